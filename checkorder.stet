@@ -3,5 +3,10 @@
 pub module
 
 import ./core/condition
+import ./core/flatten as flattening
 
 pub type Condition = condition.Condition
+
+// Merges nested groups of the same kind, and moves each negation down onto a check. The result
+// runs the same checks in the same order.
+pub fn flatten(tree: Condition) -> Condition { flattening.flatten(tree) }

@@ -1,0 +1,71 @@
+// Random trees, and a plain way to run them that uses none of the package's code.
+
+import checkorder { Condition }
+import random
+
+pub const names: List<Text> = ["a", "b", "c", "d", "e", "f", "g"]
+
+// Returns a tree of any shape that has these checks, in this order.
+pub fn random_tree(edit rng: random.Rng, leaves: [Text]) -> Condition {
+  if rng.below(6) == 0 { return :negated(random_tree(edit rng, leaves)) }
+  if leaves.size == 1 and rng.below(8) > 0 { return :check(leaves[0]) }
+
+  var parts = List<Condition>(), start = 0
+  while start < leaves.size {
+    size = if rng.below(2) == 0 { 1 } else { 1 + rng.below(leaves.size - start) }
+    parts.push(random_tree(edit rng, leaves[start..start + size]))
+    start += size
+  }
+
+  if rng.below(2) == 0 { :all(parts) } else { :any(parts) }
+}
+
+// Returns a tree in which checks may be repeated, and groups may be empty.
+pub fn untidy_tree(edit rng: random.Rng) -> Condition {
+  var leaves = List<Text>()
+  for _ in 0..1 + rng.below(9) { leaves.push(names[rng.below(5)]) }
+
+  var tree = random_tree(edit rng, leaves)
+  add_empty_groups(edit rng, edit tree)
+  tree
+}
+
+fn add_empty_groups(edit rng: random.Rng, edit tree: Condition) {
+  match edit tree {
+    :check(_) => {}
+    :negated(inner) => add_empty_groups(edit rng, edit inner)
+    :all(parts) | :any(parts) => {
+      for edit part in parts { add_empty_groups(edit rng, edit part) }
+      if rng.below(12) == 0 {
+        empty: Condition = if rng.below(2) == 0 { :all([]) } else { :any([]) }
+        parts.insert(rng.below(parts.size + 1), empty)
+      }
+    }
+  }
+}
+
+pub data Run { answer: Bool, ran: List<Text> }
+
+// An input has a bit for each of `names`, which is set if that check passes.
+pub fn passes(input: Int, name: Str) -> Bool { ((input >> (name[0] - 'a')) & 1) == 1 }
+
+pub fn run(tree: Condition, input: Int) -> Run {
+  match tree {
+    :check(name) => Run { answer: passes(input, name), ran: [name] }
+    :negated(inner) => {
+      inside = run(inner, input)
+      Run { answer: not inside.answer, ran: inside.ran }
+    }
+    :all(parts) | :any(parts) => {
+      carries_on = tree is :all(_)
+      var so_far = Run { answer: carries_on, ran: [] }
+      for part in parts {
+        if so_far.answer != carries_on { break }
+        next = run(part, input)
+        so_far = Run { answer: next.answer, ran: so_far.ran + next.ran }
+      }
+
+      so_far
+    }
+  }
+}
