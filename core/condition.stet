@@ -26,6 +26,23 @@ pub fn Condition.evaluate<E>(self, passes: fn(Str) -> Bool fails E) -> Bool fail
   }
 }
 
+// Returns the name of each check, from left to right, as often as it appears.
+pub fn Condition.names(self) -> List<Text> {
+  var names = List<Text>()
+  add_names(edit names, self)
+  names
+}
+
+fn add_names(edit names: List<Text>, tree: Condition) {
+  match tree {
+    :check(name) => names.push(name)
+    :negated(inner) => add_names(edit names, inner)
+    :all(parts) | :any(parts) => {
+      for part in parts { add_names(edit names, part) }
+    }
+  }
+}
+
 // Prints as `a and (b or not c)`. The text is for people, so names aren't quoted.
 pub Condition is Shown {
   fn text(self) -> Text {

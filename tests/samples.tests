@@ -1,6 +1,6 @@
 // Random trees, and a plain way to run them that uses none of the package's code.
 
-import checkorder { Condition }
+import checkorder { Check, Condition }
 import random
 
 pub const names: List<Text> = ["a", "b", "c", "d", "e", "f", "g"]
@@ -68,4 +68,35 @@ pub fn run(tree: Condition, input: Int) -> Run {
       so_far
     }
   }
+}
+
+// Describes each of `names`. Ties, free checks and certain answers are all common, and the numbers
+// are so short that floats hold a small tree's costs exactly.
+pub fn random_checks(edit rng: random.Rng) -> List<Check> {
+  var checks = List<Check>()
+  for name in names {
+    cost = if rng.below(2) == 0 { rng.below(4) } else { rng.below(100) }
+    checks.push(Check.estimated(name, F64(cost), F64(rng.below(9)) / 8.0))
+  }
+
+  checks
+}
+
+// Adds up what each input costs, weighted by its chance. The tree mustn't repeat a check, and
+// `checks` has estimates for the first few of `names`.
+pub fn mean_cost(tree: Condition, checks: [Check]) -> F64 {
+  var total = 0.0
+  for input in 0..1 << checks.size {
+    ran = run(tree, input).ran
+    var chance = 1.0, cost = 0.0
+    for check in checks {
+      :estimate(given) = check.evidence else panic("expected an estimate")
+      chance *= if passes(input, check.name) { given.pass_rate } else { 1.0 - given.pass_rate }
+      if ran.has(check.name) { cost += given.cost }
+    }
+
+    total += chance * cost
+  }
+
+  total
 }

@@ -1,0 +1,63 @@
+// What the caller knows about each check, and the reasons for refusing it.
+
+// `cost` is the mean cost of one run, in any unit that all of the checks share. `pass_rate` is the
+// share of runs that pass, from 0 to 1.
+pub data Estimate { cost: F64, pass_rate: F64 }
+
+// What was seen as a check ran.
+pub data Counts { runs: Int = 0, passes: Int = 0, total_cost: F64 = 0.0 }
+
+pub fn Counts.record(edit self, passed: Bool, cost: F64) {
+  @runs += 1
+  if passed { @passes += 1 }
+  @total_cost += cost
+}
+
+pub type Evidence = estimate(Estimate) | counts(Counts)
+
+pub data Check { name: Text, evidence: Evidence }
+
+pub fn Check.estimated(name: Str, cost: F64, pass_rate: F64) -> Check {
+  Check { name, evidence: :estimate(Estimate { cost, pass_rate }) }
+}
+
+pub fn Check.recorded(name: Str, counts: Counts) -> Check {
+  Check { name, evidence: :counts(counts) }
+}
+
+// A case that holds a Text has the name of the check that's at fault.
+pub type Problem =
+  | not_described(Text)
+  | described_twice(Text)
+  | bad_cost(Text)
+  | bad_pass_rate(Text)
+  | never_ran(Text)
+  | cost_overflow
+
+pub Problem is Shown {
+  fn text(self) -> Text {
+    match self {
+      :not_described(name) => "{name} is in the tree, but not in the list of checks"
+      :described_twice(name) => "{name} is in the list of checks twice"
+      :bad_cost(name) => "the cost of {name} has to be finite, and at least 0"
+      :bad_pass_rate(name) => "{name} has to pass between none and all of its runs"
+      :never_ran(name) => "{name} has no recorded runs, so it needs an estimate"
+      :cost_overflow => "the expected cost is too large for a float"
+    }
+  }
+}
+
+pub fn Check.estimate(self) -> Estimate fails Problem {
+  estimate = match @evidence {
+    :estimate(given) => given
+    :counts(Counts { runs, passes, total_cost }) => {
+      if not (0 <= passes <= runs) { fail :bad_pass_rate(@name) }
+      if runs == 0 { fail :never_ran(@name) }
+      Estimate { cost: total_cost / F64(runs), pass_rate: F64(passes) / F64(runs) }
+    }
+  }
+
+  if not (estimate.cost.is_finite() and estimate.cost >= 0.0) { fail :bad_cost(@name) }
+  if not (0.0 <= estimate.pass_rate <= 1.0) { fail :bad_pass_rate(@name) }
+  estimate
+}
