@@ -2,6 +2,7 @@
 
 pub module
 
+import ./core/arrange { arrange }
 import ./core/catalog { Catalog }
 import ./core/checks as described
 import ./core/condition
@@ -14,6 +15,26 @@ pub type Evidence = described.Evidence
 pub type Estimate = described.Estimate
 pub type Counts = described.Counts
 pub type Problem = described.Problem
+
+// The new tree, and the expected cost of one run of the given tree and of the new one.
+pub data Plan { tree: Condition, cost_before: F64, cost_after: F64 }
+
+// Returns the expected saving on each run, in the unit of the checks' costs.
+pub fn Plan.saving(self) -> F64 { @cost_before - @cost_after }
+
+// Flattens the tree, and reorders each group so that cheap, decisive checks run first. The list may
+// describe more checks than the tree uses.
+pub fn reorder(tree: Condition, checks: [Check]) -> Plan fails Problem {
+  catalog = Catalog(tree, checks)
+  cost_before = cost.expected_cost(tree, catalog)
+  flat = flatten(tree)
+  arranged = arrange(flat, catalog)
+  cost_after = cost.expected_cost(arranged, catalog)
+
+  // A gain in a branch that's hardly ever reached can be smaller than the rounding of the total.
+  if cost_after < cost_before { return Plan { tree: arranged, cost_before, cost_after } }
+  Plan { tree: flat, cost_before, cost_after: cost_before }
+}
 
 // Returns the mean cost of running the tree once, as it's written, if its checks are independent.
 pub fn expected_cost(tree: Condition, checks: [Check]) -> F64 fails Problem {

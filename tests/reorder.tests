@@ -1,0 +1,66 @@
+import checkorder { Check, reorder }
+import ./notation { tree }
+
+fn reordered(text: Str, known: [Check]) -> Text { "{reorder(tree(text), known).tree}" }
+
+const checks: List<Check> = [
+  Check.estimated("slow", 100.0, 0.5),
+  Check.estimated("rare", 2.0, 0.125),
+  Check.estimated("usual", 2.0, 0.875),
+  Check.estimated("sure", 1.0, 1.0),
+  Check.estimated("free", 0.0, 1.0),
+]
+
+test "the plan has the new tree and the saving" {
+  plan = reorder(tree("slow and rare"), checks)
+  expect plan.tree == tree("rare and slow")
+  expect plan.cost_before == 101.0 and plan.cost_after == 14.5 and plan.saving() == 86.5
+}
+
+test "an and starts with what's likely to fail, and an or with what's likely to pass" {
+  expect reordered("slow and usual and rare", checks) == "rare and usual and slow"
+  expect reordered("slow or rare or usual", checks) == "usual or rare or slow"
+  expect reordered("not rare and not usual", checks) == "not usual and not rare"
+}
+
+test "a cheap check that never decides anything goes last" {
+  expect reordered("sure and slow and free", checks) == "free and slow and sure"
+}
+
+test "checks move between groups that flatten into one" {
+  expect reordered("slow and (usual and rare)", checks) == "rare and usual and slow"
+  expect reordered("slow and not (rare or sure)", checks) == "not sure and not rare and slow"
+}
+
+test "a branch is ranked by its cost after its own parts are reordered" {
+  // The branch costs 101 as written, which would leave it last, and 14.5 once it's reordered.
+  both = checks + [Check.estimated("slower", 200.0, 0.5)]
+  expect reordered("slower or (slow and rare)", both) == "(rare and slow) or slower"
+}
+
+test "a tie keeps the given order, even if rounding favors another" {
+  ties = [
+    Check.estimated("a", 0.1, 0.9),
+    Check.estimated("b", 0.3, 0.7),
+    Check.estimated("c", 0.7, 0.3),
+  ]
+  text = each("a and b and c", "c and b and a", "b and a and c", "b and c and a")
+  expect reordered(text, ties) == text
+  expect reorder(tree(text), ties).saving() == 0.0
+}
+
+test "a tree with nothing to reorder comes back flat" {
+  expect reordered("rare and (usual and slow)", checks) == "rare and usual and slow"
+  text = each("slow", "not slow", "true", "false")
+  expect reordered(text, checks) == text
+}
+
+test "rare outcomes aren't rounded away" {
+  // 1 - 1e-20 rounds to 1, which would make `a` look as if it never decided anything.
+  tiny = [
+    Check.estimated("a", 1e-30, 1e-20),
+    Check.estimated("b", 1.0, 0.5),
+    Check.estimated("c", 9.0, 0.5),
+  ]
+  expect reordered("c or b or a", tiny) == "a or b or c"
+}
