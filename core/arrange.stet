@@ -6,7 +6,7 @@ import ./measure { Measure, free_pass }
 import ./schedule
 
 // A branch whose insides have been reordered.
-type Branch { tree: Condition, measure: Measure }
+type Branch { tree: Condition, measure: Measure, has_side_effects: Bool }
 
 // A branch, and where it stood in its group. The measure is of its role in that group: a part of an
 // `any` is negated, so that passing always means that the group carries on.
@@ -16,41 +16,62 @@ pub fn arrange(tree: Condition, catalog: Catalog) -> Condition { arranged(tree, 
 
 fn arranged(tree: Condition, catalog: Catalog) -> Branch {
   match tree {
-    :check(name) => Branch { tree, measure: Measure.of_check(catalog.estimate(name)) }
+    :check(name) => {
+      measure = Measure.of_check(catalog.estimate(name))
+      Branch { tree, measure, has_side_effects: catalog.effects.has(name) }
+    }
     :negated(inner) => {
       branch = arranged(inner, catalog)
-      Branch { tree: :negated(branch.tree), measure: branch.measure.negated() }
+      Branch { ..branch, tree: :negated(branch.tree), measure: branch.measure.negated() }
     }
     :all(parts) => arranged_group(is_all: true, parts, catalog)
     :any(parts) => arranged_group(is_all: false, parts, catalog)
   }
 }
 
+// A part with a side effect anywhere inside it stays where it is, and the parts on each side of it
+// are reordered among themselves.
 fn arranged_group(is_all: Bool, given: [Condition], catalog: Catalog) -> Branch {
-  var parts = List<Part>()
+  var placed = List<Part>(), movable = List<Part>(), has_side_effects = false
   for position, child in given {
-    Branch { tree, measure } = take arranged(child, catalog)
-    parts.push(Part { position, tree, measure: if is_all { measure } else { measure.negated() } })
+    branch = arranged(child, catalog)
+    measure = if is_all { branch.measure } else { branch.measure.negated() }
+    part = Part { position, tree: branch.tree, measure }
+    if branch.has_side_effects {
+      has_side_effects = true
+      placed.append(in_best_order(replace(edit movable, [])))
+      placed.push(part)
+    } else {
+      movable.push(part)
+    }
   }
 
-  joined(is_all, in_best_order(parts))
+  placed.append(in_best_order(movable))
+  joined(is_all, placed, has_side_effects)
 }
 
+// The parts have to be neighbors, in their given order.
 fn in_best_order(take parts: List<Part>) -> List<Part> {
+  if parts.size < 2 { return parts }
+
+  start = parts[0].position
   var turns = List.filled(parts.size, 0)
   for turn, at in schedule.choose_order(parts.map(part => part.measure)) { turns[at] = turn }
 
-  parts.sort_by(part => turns[part.position])
+  parts.sort_by(part => turns[part.position - start])
   parts
 }
 
-fn joined(is_all: Bool, take parts: List<Part>) -> Branch {
+fn joined(is_all: Bool, take parts: List<Part>, has_side_effects: Bool) -> Branch {
   var trees = List<Condition>(), measure = free_pass
   for part in take parts {
     measure = measure.then(part.measure)
     trees.push(part.tree)
   }
 
-  if is_all { return Branch { tree: :all(trees), measure } }
-  Branch { tree: :any(trees), measure: measure.negated() }
+  if is_all {
+    return Branch { tree: :all(trees), measure, has_side_effects }
+  }
+
+  Branch { tree: :any(trees), measure: measure.negated(), has_side_effects }
 }

@@ -3,7 +3,7 @@
 import ./checks { Check, Estimate, Problem }
 import ./condition { Condition }
 
-pub type Catalog { estimates: Map<Text, Estimate> }
+pub type Catalog { estimates: Map<Text, Estimate>, pub readonly effects: Set<Text> }
 
 // A check that the tree doesn't use may have no runs yet, so its evidence isn't looked at.
 pub fn Catalog.new(tree: Condition, checks: [Check]) -> Catalog fails Problem {
@@ -13,10 +13,11 @@ pub fn Catalog.new(tree: Condition, checks: [Check]) -> Catalog fails Problem {
     positions[check.name] = at
   }
 
-  var catalog = Catalog { estimates: Map() }
+  var catalog = Catalog { estimates: Map(), effects: Set() }
   for name in tree.names() {
     at = positions.get(name) else fail :not_described(name)
     catalog.estimates[name] = checks[at].estimate()
+    if checks[at].has_side_effects { catalog.effects.add(name) }
   }
 
   catalog

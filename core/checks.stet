@@ -15,7 +15,7 @@ pub fn Counts.record(edit self, passed: Bool, cost: F64) {
 
 pub type Evidence = estimate(Estimate) | counts(Counts)
 
-pub data Check { name: Text, evidence: Evidence }
+pub data Check { name: Text, evidence: Evidence, has_side_effects: Bool = false }
 
 pub fn Check.estimated(name: Str, cost: F64, pass_rate: F64) -> Check {
   Check { name, evidence: :estimate(Estimate { cost, pass_rate }) }
@@ -24,6 +24,9 @@ pub fn Check.estimated(name: Str, cost: F64, pass_rate: F64) -> Check {
 pub fn Check.recorded(name: Str, counts: Counts) -> Check {
   Check { name, evidence: :counts(counts) }
 }
+
+// Marks a check that nothing may move across.
+pub fn Check.with_side_effects(take self) -> Check { Check { ..self, has_side_effects: true } }
 
 // A case that holds a Text has the name of the check that's at fault.
 pub type Problem =

@@ -9,6 +9,7 @@ const checks: List<Check> = [
   Check.estimated("usual", 2.0, 0.875),
   Check.estimated("sure", 1.0, 1.0),
   Check.estimated("free", 0.0, 1.0),
+  Check.estimated("log", 50.0, 0.5).with_side_effects(),
 ]
 
 test "the plan has the new tree and the saving" {
@@ -63,4 +64,14 @@ test "rare outcomes aren't rounded away" {
     Check.estimated("c", 9.0, 0.5),
   ]
   expect reordered("c or b or a", tiny) == "a or b or c"
+}
+
+test "each side of a side effect is reordered by itself" {
+  expect reordered("slow and usual and log and slow and rare", checks)
+    == "usual and slow and log and rare and slow"
+}
+
+test "nothing crosses a side effect that's deep in a branch" {
+  expect reordered("slow and (slow or usual or not log) and rare", checks)
+    == "slow and (usual or slow or not log) and rare"
 }
