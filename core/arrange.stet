@@ -3,7 +3,7 @@
 import ./catalog { Catalog }
 import ./condition { Condition }
 import ./measure { Measure, free_pass }
-import ./schedule
+import ./schedule { Job }
 
 // A branch whose insides have been reordered.
 type Branch { tree: Condition, measure: Measure, has_side_effects: Bool }
@@ -56,7 +56,9 @@ fn in_best_order(take parts: List<Part>) -> List<Part> {
 
   start = parts[0].position
   var turns = List.filled(parts.size, 0)
-  for turn, at in schedule.choose_order(parts.map(part => part.measure)) { turns[at] = turn }
+  for turn, at in schedule.choose_order(parts.map(part => Job { measure: part.measure })) {
+    turns[at] = turn
+  }
 
   parts.sort_by(part => turns[part.position - start])
   parts

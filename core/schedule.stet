@@ -2,19 +2,100 @@
 
 import ./measure { Measure, free_pass }
 
+// `after` has the positions of the jobs that have to run first, which are all lower than its own.
+pub data Job { measure: Measure, after: List<Size> = [] }
+
 // A new order has to save this share of the cost. That's more than rounding can account for, so a
 // tie keeps the caller's order, and an order that only looks cheaper is never chosen.
 const least_gain = 1e-9
 
 // Returns the positions of the jobs, in the order to run them.
-pub fn choose_order(jobs: [Measure]) -> List<Size> {
+pub fn choose_order(jobs: [Job]) -> List<Size> {
   given: List<Size> = List.filled_by(jobs.size, at => at)
-  proposed = given.sorted_by(at => jobs[at].rank())
+  proposed = order_by_merging(jobs)
   if cost_in(proposed, jobs) < cost_in(given, jobs) * (1.0 - least_gain) { proposed } else { given }
 }
 
-fn cost_in(order: [Size], jobs: [Measure]) -> F64 {
+fn cost_in(order: [Size], jobs: [Job]) -> F64 {
   var total = free_pass
-  for at in order { total = total.then(jobs[at]) }
+  for at in order { total = total.then(jobs[at].measure) }
   total.cost
 }
+
+// Jobs that will run back to back. A block is kept at the position of its first job.
+type Block { measure: Measure, after: List<Size>, followers: List<Size>, is_placed: Bool }
+
+// A block is queued again whenever it grows, and `follower_count` tells its older entries apart.
+type Entry { rank: F64, block: Size, follower_count: Size }
+
+fn entry_for(blocks: [Block], at: Size) -> Entry {
+  Entry { rank: blocks[at].measure.rank(), block: at, follower_count: blocks[at].followers.size }
+}
+
+fn comes_first(a: Entry, b: Entry) -> Bool { (a.rank, a.block) < (b.rank, b.block) }
+
+// Horn's method. The block with the lowest rank should run as soon as it can: now, or else right
+// after the block that it waits for, in which case the two become one. So a dull guard is pulled
+// forward by a decisive check behind it. If no job waits for two others, no order is cheaper.
+fn order_by_merging(jobs: [Job]) -> List<Size> {
+  var blocks = jobs.map(job => {
+    Block { measure: job.measure, after: job.after, followers: [], is_placed: false }
+  })
+
+  var merged = Clusters(jobs.size), order = List<Size>()
+  var queue = Heap.of(List.filled_by(jobs.size, at => entry_for(blocks, at)), comes_first)
+  while queue.pop(comes_first) is some(entry) {
+    at = entry.block
+    if entry.follower_count != blocks[at].followers.size { continue }
+
+    var awaited = List<Size>()
+    for job in replace(edit blocks[at].after, []) {
+      other = merged.leader_of(job)
+      if not blocks[other].is_placed { awaited.push(other) }
+    }
+
+    awaited.sort()
+    awaited.dedup()
+
+    // Joining the last of them keeps every block waiting only for earlier ones, so there's no
+    // cycle.
+    if awaited.pop() is some(last) {
+      merged.join(leader: last, at)
+      blocks[last].measure = blocks[last].measure.then(blocks[at].measure)
+      blocks[last].after.append(awaited)
+      blocks[last].followers.push(at)
+      queue.push(entry_for(blocks, last), comes_first)
+    } else {
+      blocks[at].is_placed = true
+      add_jobs(edit order, blocks, at)
+    }
+  }
+
+  order
+}
+
+// Adds a block's first job, and then each block that has joined it.
+fn add_jobs(edit order: List<Size>, blocks: [Block], first: Size) {
+  var pending: List<Size> = [first]
+  while pending.pop() is some(at) {
+    order.push(at)
+    for follower in reverse blocks[at].followers { pending.push(follower) }
+  }
+}
+
+// Disjoint sets of positions, each known by its leader.
+type Clusters { parents: List<Size> }
+
+fn Clusters.new(size: Size) -> Clusters { Clusters { parents: List.filled_by(size, at => at) } }
+
+fn Clusters.leader_of(edit self, member: Size) -> Size {
+  var at = member
+  while @parents[at] != at {
+    @parents[at] = @parents[@parents[at]]
+    at = @parents[at]
+  }
+
+  at
+}
+
+fn Clusters.join(edit self, leader: Size, other_leader: Size) { @parents[other_leader] = leader }
