@@ -9,10 +9,13 @@ pub data Job { measure: Measure, after: List<Size> = [] }
 // tie keeps the caller's order, and an order that only looks cheaper is never chosen.
 const least_gain = 1e-9
 
+// The search of a tangle takes about 2^n * n steps, which for this many jobs is some 50,000.
+const largest_searched = 12
+
 // Returns the positions of the jobs, in the order to run them.
 pub fn choose_order(jobs: [Job]) -> List<Size> {
   given: List<Size> = List.filled_by(jobs.size, at => at)
-  proposed = order_by_merging(jobs)
+  proposed = order_by_merging(with_small_tangles_solved(jobs))
   if cost_in(proposed, jobs) < cost_in(given, jobs) * (1.0 - least_gain) { proposed } else { given }
 }
 
@@ -20,6 +23,74 @@ fn cost_in(order: [Size], jobs: [Job]) -> F64 {
   var total = free_pass
   for at in order { total = total.then(jobs[at].measure) }
   total.cost
+}
+
+// A tangle is a set of jobs that are linked by waiting, in which some job waits for two others.
+// Merging can miss its best order. So each small one is searched, and its jobs then wait in a
+// single line, which merging interleaves with the other jobs as well as can be done.
+fn with_small_tangles_solved(jobs: [Job]) -> List<Job> {
+  var solved = copy jobs
+  if jobs.all(job => job.after.size < 2) { return solved }
+
+  for members in linked_sets(jobs) {
+    if members.size > largest_searched or members.all(at => jobs[at].after.size < 2) { continue }
+
+    line = order_by_search(jobs, members)
+    for turn, at in line {
+      solved[at].after = if turn == 0 { [] } else { [line[turn - 1]] }
+    }
+  }
+
+  solved
+}
+
+fn linked_sets(jobs: [Job]) -> List<List<Size>> {
+  var linked = Clusters(jobs.size)
+  for at, job in jobs {
+    for other in job.after {
+      linked.join(leader: linked.leader_of(other), linked.leader_of(at))
+    }
+  }
+
+  var sets = Map<Size, List<Size>>()
+  for at in 0..jobs.size { sets.get_or_insert(linked.leader_of(at), []).push(at) }
+  sets.values()
+}
+
+// Returns the cheapest allowed order of `members`, which wait only for each other. A set of them is
+// a number with a bit for each, and the best way to finish is found for each set that could be
+// done.
+fn order_by_search(jobs: [Job], members: [Size]) -> List<Size> {
+  require members.size <= largest_searched
+
+  var awaited = List.filled(members.size, 0)
+  for i, at in members {
+    for j, other in members {
+      if jobs[at].after.has(other) { awaited[i] |= 1 << j }
+    }
+  }
+
+  everything = (1 << members.size) - 1
+  var cost_left = List.filled(everything + 1, 0.0), best_next = List.filled(everything + 1, -1)
+  for done in reverse 0..everything {
+    for i, at in members {
+      if (done & (1 << i)) != 0 or (awaited[i] & ~done) != 0 { continue }
+
+      cost = jobs[at].measure.cost + jobs[at].measure.pass_rate * cost_left[done | (1 << i)]
+      if best_next[done] < 0 or cost < cost_left[done] {
+        cost_left[done] = cost
+        best_next[done] = i
+      }
+    }
+  }
+
+  var order = List<Size>(), done = 0
+  for _ in members {
+    order.push(members[best_next[done]])
+    done |= 1 << best_next[done]
+  }
+
+  order
 }
 
 // Jobs that will run back to back. A block is kept at the position of its first job.

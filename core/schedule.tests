@@ -67,6 +67,24 @@ test "if each job waits for at most one other, no order is cheaper" (seed: u64) 
   expect plain_cost(order, jobs) == least_cost(jobs, [])
 }
 
+test "of two jobs that a third waits for, the better goes first" {
+  expect choose_order([job(9.0, 0.5), job(4.0, 0.5), job(1.0, 0.125, [0, 1])]) == [1, 0, 2]
+}
+
+test "in a small tangle, no order is cheaper" (seed: u64) {
+  var rng = random.new(seed)
+  jobs = random_jobs(edit rng, 1 + rng.below(7), most_awaited: 2)
+  order = choose_order(jobs)
+  expect order.size == jobs.size and is_allowed(order, jobs)
+  expect plain_cost(order, jobs) == least_cost(jobs, [])
+}
+
+test "a tangle of twelve is searched" {
+  var jobs = List.filled_by(11, at => job(F64(20 - at), 0.5))
+  jobs.push(job(1.0, 0.0, List.filled_by(11, at => Size(at))))
+  expect choose_order(jobs) == [10, 9, 8, 7, 6, 5, 4, 3, 2, 1, 0, 11]
+}
+
 test "however jobs wait for each other, the order is allowed and no dearer" (seed: u64) {
   var rng = random.new(seed)
   jobs = random_jobs(edit rng, rng.below(40), most_awaited: 3)
