@@ -3,7 +3,12 @@
 import ./checks { Check, Estimate, Problem }
 import ./condition { Condition }
 
-pub type Catalog { estimates: Map<Text, Estimate>, pub readonly effects: Set<Text> }
+pub type Catalog {
+  estimates: Map<Text, Estimate> = Map(),
+  guards: Map<Text, List<Text>> = Map(),
+  guard_names: Set<Text> = Set(),
+  pub readonly effects: Set<Text> = Set(),
+}
 
 // A check that the tree doesn't use may have no runs yet, so its evidence isn't looked at.
 pub fn Catalog.new(tree: Condition, checks: [Check]) -> Catalog fails Problem {
@@ -13,11 +18,13 @@ pub fn Catalog.new(tree: Condition, checks: [Check]) -> Catalog fails Problem {
     positions[check.name] = at
   }
 
-  var catalog = Catalog { estimates: Map(), effects: Set() }
-  for name in tree.names() {
-    at = positions.get(name) else fail :not_described(name)
-    catalog.estimates[name] = checks[at].estimate()
-    if checks[at].has_side_effects { catalog.effects.add(name) }
+  var catalog = Catalog {}
+  for name in Set.of(tree.names()) {
+    check = checks[positions.get(name) else fail :not_described(name)]
+    catalog.estimates[name] = check.estimate()
+    catalog.guards[name] = check.guards
+    catalog.guard_names.extend(check.guards)
+    if check.has_side_effects { catalog.effects.add(name) }
   }
 
   catalog
@@ -26,3 +33,9 @@ pub fn Catalog.new(tree: Condition, checks: [Check]) -> Catalog fails Problem {
 pub fn Catalog.estimate(self, name: Str) -> Estimate {
   @estimates.get(name) else panic("a catalog has every check of its tree")
 }
+
+pub fn Catalog.guards_of(self, name: Str) -> [Text] {
+  @guards.get(name) else panic("a catalog has every check of its tree")
+}
+
+pub fn Catalog.is_guard(self, name: Str) -> Bool { @guard_names.has(name) }

@@ -15,7 +15,13 @@ pub fn Counts.record(edit self, passed: Bool, cost: F64) {
 
 pub type Evidence = estimate(Estimate) | counts(Counts)
 
-pub data Check { name: Text, evidence: Evidence, has_side_effects: Bool = false }
+// `guards` names the checks that have to run before this one.
+pub data Check {
+  name: Text,
+  evidence: Evidence,
+  guards: List<Text> = [],
+  has_side_effects: Bool = false,
+}
 
 pub fn Check.estimated(name: Str, cost: F64, pass_rate: F64) -> Check {
   Check { name, evidence: :estimate(Estimate { cost, pass_rate }) }
@@ -25,8 +31,16 @@ pub fn Check.recorded(name: Str, counts: Counts) -> Check {
   Check { name, evidence: :counts(counts) }
 }
 
+// Adds a check that has to run before this one. Call it once for each guard.
+pub fn Check.guarded_by(take self, guard: Str) -> Check {
+  Check { ..self, guards: @guards + [guard] }
+}
+
 // Marks a check that nothing may move across.
 pub fn Check.with_side_effects(take self) -> Check { Check { ..self, has_side_effects: true } }
+
+// A guard, and a check that it protects.
+pub data Guarding { guard: Text, check: Text }
 
 // A case that holds a Text has the name of the check that's at fault.
 pub type Problem =
