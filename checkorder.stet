@@ -8,12 +8,14 @@ import ./core/checks as described
 import ./core/condition
 import ./core/cost
 import ./core/flatten as flattening
+import ./core/guards { first_unguarded }
 
 pub type Condition = condition.Condition
 pub type Check = described.Check
 pub type Evidence = described.Evidence
 pub type Estimate = described.Estimate
 pub type Counts = described.Counts
+pub type Guarding = described.Guarding
 pub type Problem = described.Problem
 
 // The new tree, and the expected cost of one run of the given tree and of the new one.
@@ -28,7 +30,11 @@ pub fn reorder(tree: Condition, checks: [Check]) -> Plan fails Problem {
   catalog = Catalog(tree, checks)
   cost_before = cost.expected_cost(tree, catalog)
   flat = flatten(tree)
+  if first_unguarded(flat, catalog) is some(guarding) { fail :unguarded(guarding) }
+
   arranged = arrange(flat, catalog)
+  if first_unguarded(arranged, catalog) is not none { panic("the new order would skip a guard") }
+
   cost_after = cost.expected_cost(arranged, catalog)
 
   // A gain in a branch that's hardly ever reached can be smaller than the rounding of the total.

@@ -49,6 +49,7 @@ pub type Problem =
   | bad_cost(Text)
   | bad_pass_rate(Text)
   | never_ran(Text)
+  | unguarded(Guarding)
   | cost_overflow
 
 pub Problem is Shown {
@@ -59,6 +60,7 @@ pub Problem is Shown {
       :bad_cost(name) => "the cost of {name} has to be finite, and at least 0"
       :bad_pass_rate(name) => "{name} has to pass between none and all of its runs"
       :never_ran(name) => "{name} has no recorded runs, so it needs an estimate"
+      :unguarded(pair) => "{pair.check} can run without its guard {pair.guard} having run first"
       :cost_overflow => "the expected cost is too large for a float"
     }
   }

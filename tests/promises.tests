@@ -55,17 +55,22 @@ fn stretches(tree: Condition, checks: [Check]) -> List<(Int, Text)> {
   pairs.sorted()
 }
 
+fn keeps_effects(tree: Condition, given: Condition, checks: [Check]) -> Bool {
+  for input in 0..32 {
+    if run_with_effects(tree, checks, input) != run_with_effects(given, checks, input) {
+      return false
+    }
+  }
+
+  stretches(tree, checks) == stretches(given, checks)
+}
+
 test "nothing crosses a side effect, and the same ones happen" (seed: u64) {
   var rng = random.new(seed)
   var checks = random_checks(edit rng)
   add_effects(edit rng, edit checks)
   given = untidy_tree(edit rng)
-  reordered = reorder(given, checks).tree
-
-  expect stretches(reordered, checks) == stretches(given, checks)
-  for input in 0..32 {
-    expect run_with_effects(reordered, checks, input) == run_with_effects(given, checks, input)
-  }
+  expect keeps_effects(reorder(given, checks).tree, given, checks)
 }
 
 fn every_order(parts: [Condition]) -> List<List<Condition>> {
@@ -89,12 +94,82 @@ fn every_arrangement(tree: Condition) -> List<Condition> {
   }
 }
 
-test "no order of the siblings is cheaper" (seed: u64) {
+fn is_always_guarded(tree: Condition, checks: [Check]) -> Bool {
+  for input in 0..1 << checks.size {
+    ran = run(tree, input).ran
+    for check in checks {
+      at = ran.find(check.name) else continue
+      if not check.guards.all(guard => ran[..at].has(guard)) { return false }
+    }
+  }
+
+  true
+}
+
+// Adds some of the guards that the tree already keeps to.
+fn add_guards(edit rng: random.Rng, edit checks: List<Check>, tree: Condition) {
+  for _ in 0..rng.below(12) {
+    at = rng.below(checks.size)
+    checks[at].guards.push(names[rng.below(checks.size)])
+    if not is_always_guarded(tree, checks) { _ = checks[at].guards.pop() }
+  }
+}
+
+test "no order of the siblings that keeps the rules is cheaper" (seed: u64) {
   var rng = random.new(seed)
   size = 2 + rng.below(4)
-  checks = copy random_checks(edit rng)[..size]
   given = random_tree(edit rng, names[..size])
+  var checks = copy random_checks(edit rng)[..size]
+  add_effects(edit rng, edit checks)
+  add_guards(edit rng, edit checks, given)
 
-  cheapest = every_arrangement(flatten(given)).map(other => mean_cost(other, checks)).min()
-  expect mean_cost(reorder(given, checks).tree, checks) == cheapest
+  allowed = every_arrangement(flatten(given)).filter(other => {
+    is_always_guarded(other, checks) and keeps_effects(other, given, checks)
+  })
+
+  reordered = reorder(given, checks).tree
+  expect allowed.has(reordered)
+  expect mean_cost(reordered, checks) == allowed.map(other => mean_cost(other, checks)).min()
+}
+
+// Returns the answers that "a" can have given when another check is reached.
+fn answers_of_a(tree: Condition, reached: Str) -> Set<Bool> {
+  var answers = Set<Bool>()
+  for input in 0..128 {
+    if run(tree, input).ran.has(reached) { answers.add(passes(input, "a")) }
+  }
+
+  answers
+}
+
+test "a repeated guard still keeps the same answers away from its checks" (seed: u64) {
+  var rng = random.new(seed), leaves = copy names[..2 + rng.below(5)]
+  for _ in 0..rng.below(4) { leaves.insert(rng.below(leaves.size), "a") }
+
+  given = random_tree(edit rng, leaves)
+  var checks = random_checks(edit rng)
+  for edit check in checks[1..] {
+    if rng.below(2) == 0 { check.guards = ["a"] }
+  }
+
+  reordered = reorder(given, checks).tree catch :unguarded(_) { return }
+  expect is_always_guarded(reordered, checks)
+  for check in checks {
+    // A check that could never be reached has no answers to compare.
+    before = answers_of_a(given, check.name)
+    if check.guards.is_empty() or before.is_empty() { continue }
+    expect before.has_all(answers_of_a(reordered, check.name))
+  }
+}
+
+test "guards run first in any tree that's accepted" (seed: u64) {
+  var rng = random.new(seed)
+  given = untidy_tree(edit rng)
+  var checks = copy random_checks(edit rng)[..5]
+  add_effects(edit rng, edit checks)
+  add_guards(edit rng, edit checks, given)
+
+  // A guard that only runs first because of how a repeated check agrees with itself is refused.
+  plan = reorder(given, checks) catch :unguarded(_) { return }
+  expect is_always_guarded(plan.tree, checks)
 }
