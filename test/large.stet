@@ -1,0 +1,63 @@
+// Reorders trees that are far wider and deeper than real filters, through the public interface.
+
+import checkorder { Check, Condition, reorder }
+import random
+
+// The checks nearly always pass, so that the order matters all the way along a wide group.
+fn some_checks(count: Size) -> List<Check> {
+  var rng = random.new(1), checks = List<Check>()
+  for at in 0..count {
+    checks.push(Check.estimated("c{at}", 1.0 + 99.0 * rng.float(), 1.0 - rng.float() / F64(count)))
+  }
+
+  checks
+}
+
+fn one_group(checks: [Check]) -> Condition {
+  :all(checks.map(check => Condition.check(check.name)))
+}
+
+// Nests to the left, as a parser would.
+fn nested(checks: [Check], alternates: Bool) -> Condition {
+  var tree: Condition = :check(checks[0].name)
+  for at in 1..checks.size {
+    var pair = List<Condition>()
+    pair.push(tree)
+    pair.push(:check(checks[at].name))
+    tree = if alternates and at % 2 == 0 { :any(pair) } else { :all(pair) }
+  }
+
+  tree
+}
+
+fn expect_saving(shape: Str, tree: Condition, checks: [Check]) {
+  plan = reorder(tree, checks)
+  if not (plan.saving() > 0.0) { panic("nothing was saved") }
+
+  turns = Map.of_pairs(with_turns(plan.tree.names()))
+  if turns.size != checks.size { panic("a check was lost") }
+  for check in checks {
+    if check.guards.any(guard => turns[guard] > turns[check.name]) { panic("a guard runs late") }
+  }
+
+  Console.print("{shape}: {plan.cost_before.to_fixed(0)} to {plan.cost_after.to_fixed(0)}")
+}
+
+fn with_turns(names: [Text]) -> List<(Text, Int)> {
+  List.filled_by(names.size, at => (copy names[at], at))
+}
+
+fn main() {
+  var checks = some_checks(100_000), rng = random.new(2)
+  expect_saving("wide", one_group(checks), checks)
+
+  for at in 1..checks.size { checks[at].guards = ["c{rng.below(at)}", "c{rng.below(at)}"] }
+  expect_saving("two guards each", one_group(checks), checks)
+
+  checks = some_checks(10_000)
+  expect_saving("deep", nested(checks, alternates: false), checks)
+  expect_saving("deep and alternating", nested(checks, alternates: true), checks)
+
+  for at in 11..checks.size by 12 { checks[at].guards = checks[at - 11..at].map(c => c.name) }
+  expect_saving("tangles of twelve", one_group(checks), checks)
+}
