@@ -9,6 +9,7 @@ import ./core/condition
 import ./core/cost
 import ./core/flatten as flattening
 import ./core/guards { first_unguarded }
+import ./core/meaning { History, World, run }
 
 pub type Condition = condition.Condition
 pub type Check = described.Check
@@ -49,4 +50,10 @@ pub fn expected_cost(tree: Condition, checks: [Check]) -> F64 fails Problem {
 
 // Merges nested groups of the same kind, and moves each negation down onto a check. The result
 // runs the same checks in the same order.
-pub fn flatten(tree: Condition) -> Condition { flattening.flatten(tree) }
+pub fn flatten(tree: Condition) -> Condition {
+  claim every world: World, history: History {
+    run(result, world, history) == run(tree, world, history)
+  }
+
+  flattening.flatten(tree)
+}

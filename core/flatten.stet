@@ -1,10 +1,15 @@
 // Removes the nesting that makes no difference, so that more checks become siblings.
 
 import ./condition { Condition }
+import ./meaning { History, Outcome, World, groups_join, negated_if, run, run_first, run_group }
 
 // Returns a tree that runs the same checks in the same order, and gives the same answer. In it,
 // only checks are negated, no group has just one part, and no group holds one of its own kind.
 pub fn flatten(tree: Condition) -> Condition {
+  claim every world: World, history: History {
+    run(result, world, history) == run(tree, world, history)
+  }
+
   var siblings = List<Condition>()
   add_flattened(edit siblings, is_all: true, tree, is_negated: false)
   group_of(is_all: true, siblings)
@@ -12,32 +17,89 @@ pub fn flatten(tree: Condition) -> Condition {
 
 // Adds a tree to the end of a group, as one part or as several.
 fn add_flattened(edit siblings: List<Condition>, is_all: Bool, tree: Condition, is_negated: Bool) {
+  claim is_extended(siblings, old siblings, is_all, tree, is_negated)
+
   match tree {
-    :check(_) => siblings.push(if is_negated { :negated(tree) } else { tree })
+    :check(_) => add_part(edit siblings, is_all, if is_negated { :negated(tree) } else { tree })
     :negated(inner) => add_flattened(edit siblings, is_all, inner, not is_negated)
     :all(parts) | :any(parts) => {
       // By De Morgan's laws, a negation turns one kind of group into the other.
       becomes_all = (tree is :all(_)) != is_negated
       if becomes_all == is_all {
-        for part in parts { add_flattened(edit siblings, is_all, part, is_negated) }
+        add_each(edit siblings, is_all, parts, is_negated)
       } else {
         var inner = List<Condition>()
-        for part in parts { add_flattened(edit inner, becomes_all, part, is_negated) }
+        add_each(edit inner, becomes_all, parts, is_negated)
         add_part(edit siblings, is_all, group_of(becomes_all, inner))
       }
     }
   }
 }
 
-fn add_part(edit siblings: List<Condition>, is_all: Bool, take part: Condition) {
-  match take part {
-    :all(inner) if is_all => siblings.append(inner)
-    :any(inner) if not is_all => siblings.append(inner)
-    other => siblings.push(other)
+fn add_each(edit siblings: List<Condition>, is_all: Bool, parts: [Condition], is_negated: Bool) {
+  claim has_first(siblings, old siblings, is_all, parts, parts.size, is_negated)
+
+  for at, part in parts {
+    invariant has_first(siblings, old siblings, is_all, parts, at, is_negated)
+
+    add_flattened(edit siblings, is_all, part, is_negated)
   }
 }
 
+fn add_part(edit siblings: List<Condition>, is_all: Bool, take part: Condition) {
+  claim is_extended(siblings, old siblings, is_all, old part, false)
+
+  added: List<Condition> = match take part {
+    :all(inner) if is_all => inner
+    :any(inner) if not is_all => inner
+    other => [other]
+  }
+
+  proof groups_join(siblings, added, is_all)
+  siblings.append(added)
+}
+
 fn group_of(is_all: Bool, take parts: List<Condition>) -> Condition {
+  claim every world: World, history: History {
+    run(result, world, history) == run_group(old parts, is_all, world, history)
+  }
+
   if parts.size == 1 { return parts.remove(0) }
   if is_all { :all(parts) } else { :any(parts) }
+}
+
+// The group `longer` runs as `shorter` would with the tree added to its end.
+spec fn is_extended(
+  longer: [Condition],
+  shorter: [Condition],
+  is_all: Bool,
+  tree: Condition,
+  is_negated: Bool,
+) -> Bool {
+  every world: World, history: History {
+    so_far = run_group(shorter, is_all, world, history)
+    run_group(longer, is_all, world, history)
+      == if so_far.answer == is_all {
+        negated_if(is_negated, run(tree, world, so_far.history))
+      } else {
+        so_far
+      }
+  }
+}
+
+// The same, with the first `count` of some parts added.
+spec fn has_first(
+  longer: [Condition],
+  shorter: [Condition],
+  is_all: Bool,
+  parts: [Condition],
+  count: Int,
+  is_negated: Bool,
+) -> Bool {
+  every world: World, history: History {
+    so_far = run_group(shorter, is_all, world, history)
+    added = run_first(parts, count, is_all != is_negated, world, so_far.history)
+    run_group(longer, is_all, world, history)
+      == if so_far.answer == is_all { negated_if(is_negated, added) } else { so_far }
+  }
 }

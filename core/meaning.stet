@@ -1,0 +1,108 @@
+// What it means to run a tree. The package's claims are written in these terms, and none of this is
+// compiled.
+
+import ./condition { Condition }
+
+// Stands for one input, and everything else that checks can see. A run of a check in `effects` is
+// added to a history, and may change what any check says from then on. So a check passes if
+// `passing` has its name with the length of the history.
+pub data World { effects: Set<Text>, passing: Set<(Text, Int)> }
+
+pub spec data History { names: List<Text> }
+pub spec data Outcome { answer: Bool, history: History }
+
+pub spec fn run(tree: Condition, world: World, history: History) -> Outcome {
+  match tree {
+    :check(name) => Outcome {
+      answer: world.passing.has((name, history.names.size)),
+      history: if world.effects.has(name) {
+        History { names: history.names + [name] }
+      } else {
+        history
+      },
+    }
+    :negated(inner) => negated_if(true, run(inner, world, history))
+    :all(parts) => run_first(parts, parts.size, true, world, history)
+    :any(parts) => run_first(parts, parts.size, false, world, history)
+  }
+}
+
+// Runs the first `count` parts of a group. An `all` carries on while they pass, and an `any` while
+// they fail.
+pub spec fn run_first(
+  parts: [Condition],
+  count: Int,
+  is_all: Bool,
+  world: World,
+  history: History,
+) -> Outcome {
+  if count <= 0 or count > parts.size { return Outcome { answer: is_all, history } }
+
+  so_far = run_first(parts, count - 1, is_all, world, history)
+  if so_far.answer == is_all { run(parts[count - 1], world, so_far.history) } else { so_far }
+}
+
+pub spec fn run_group(parts: [Condition], is_all: Bool, world: World, history: History) -> Outcome {
+  run_first(parts, parts.size, is_all, world, history)
+}
+
+pub spec fn negated_if(is_negated: Bool, outcome: Outcome) -> Outcome {
+  Outcome { answer: outcome.answer != is_negated, history: outcome.history }
+}
+
+proof fn later_parts_are_ignored(
+  front: [Condition],
+  back: [Condition],
+  count: Int,
+  is_all: Bool,
+  world: World,
+  history: History,
+) {
+  require 0 <= count <= front.size
+  claim run_first(front + back, count, is_all, world, history)
+    == run_first(front, count, is_all, world, history)
+
+  if count > 0 {
+    later_parts_are_ignored(front, back, count - 1, is_all, world, history)
+  }
+}
+
+proof fn runs_on(
+  front: [Condition],
+  back: [Condition],
+  count: Int,
+  is_all: Bool,
+  world: World,
+  history: History,
+) {
+  require 0 <= count <= back.size
+
+  spec so_far = run_group(front, is_all, world, history)
+  claim run_first(front + back, front.size + count, is_all, world, history)
+    == if so_far.answer == is_all {
+      run_first(back, count, is_all, world, so_far.history)
+    } else {
+      so_far
+    }
+
+  if count > 0 {
+    runs_on(front, back, count - 1, is_all, world, history)
+  } else {
+    later_parts_are_ignored(front, back, front.size, is_all, world, history)
+  }
+}
+
+// Running two lists of parts as one group is running the first, and then perhaps the second.
+pub proof fn groups_join(front: [Condition], back: [Condition], is_all: Bool) {
+  claim every world: World, history: History {
+    so_far = run_group(front, is_all, world, history)
+    run_group(front + back, is_all, world, history)
+      == if so_far.answer == is_all {
+        run_group(back, is_all, world, so_far.history)
+      } else {
+        so_far
+      }
+  } by {
+    runs_on(front, back, back.size, is_all, world, history)
+  }
+}
