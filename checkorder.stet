@@ -28,6 +28,17 @@ pub fn Plan.saving(self) -> F64 { @cost_before - @cost_after }
 // Flattens the tree, and reorders each group so that cheap, decisive checks run first. The list may
 // describe more checks than the tree uses.
 pub fn reorder(tree: Condition, checks: [Check]) -> Plan fails Problem {
+  // The answer and the side effects are the same, whatever those effects do to later checks.
+  claim if succeeds {
+    every world: World, history: History {
+      if notes_cover(checks, world) {
+        run(result.tree, world, history) == run(tree, world, history)
+      }
+    }
+  }
+
+  claim if succeeds { result.cost_after <= result.cost_before }
+
   catalog = Catalog(tree, checks)
   cost_before = cost.expected_cost(tree, catalog)
   flat = flatten(tree)
@@ -56,4 +67,11 @@ pub fn flatten(tree: Condition) -> Condition {
   }
 
   flattening.flatten(tree)
+}
+
+// Every check that has side effects has been marked.
+spec fn notes_cover(checks: [Check], world: World) -> Bool {
+  every name in world.effects {
+    any check in checks { check.name == name and check.has_side_effects }
+  }
 }

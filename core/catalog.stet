@@ -12,19 +12,24 @@ pub type Catalog {
 
 // A check that the tree doesn't use may have no runs yet, so its evidence isn't looked at.
 pub fn Catalog.new(tree: Condition, checks: [Check]) -> Catalog fails Problem {
-  var positions = Map<Text, Size>()
+  claim if succeeds {
+    every check in checks {
+      if check.has_side_effects { result.effects.has(check.name) }
+    }
+  }
+
+  var catalog = Catalog {}, positions = Map<Text, Size>()
   for at, check in checks {
     if positions.has(check.name) { fail :described_twice(check.name) }
     positions[check.name] = at
+    if check.has_side_effects { catalog.effects.add(check.name) }
   }
 
-  var catalog = Catalog {}
   for name in Set.of(tree.names()) {
     check = checks[positions.get(name) else fail :not_described(name)]
     catalog.estimates[name] = check.estimate()
     catalog.guards[name] = check.guards
     catalog.guard_names.extend(check.guards)
-    if check.has_side_effects { catalog.effects.add(name) }
   }
 
   catalog

@@ -106,3 +106,81 @@ pub proof fn groups_join(front: [Condition], back: [Condition], is_all: Bool) {
     runs_on(front, back, back.size, is_all, world, history)
   }
 }
+
+// Two trees give the same answer and have the same side effects, as long as the only checks with
+// side effects are among `effects`.
+pub spec fn are_equivalent(a: Condition, b: Condition, effects: Set<Text>) -> Bool {
+  every world: World, history: History {
+    if effects.has_all(world.effects) { run(a, world, history) == run(b, world, history) }
+  }
+}
+
+pub spec fn has_no_effects(tree: Condition, effects: Set<Text>) -> Bool {
+  every world: World {
+    if effects.has_all(world.effects) { is_harmless(tree, world) }
+  }
+}
+
+pub spec fn is_harmless(tree: Condition, world: World) -> Bool {
+  every history: History { run(tree, world, history).history == history }
+}
+
+// Without side effects, a group's answer depends only on whether some part stops it.
+proof fn order_is_irrelevant(
+  parts: [Condition],
+  count: Int,
+  is_all: Bool,
+  world: World,
+  history: History,
+) {
+  require 0 <= count <= parts.size
+  require every part in parts { run(part, world, history).history == history }
+
+  spec outcome = run_first(parts, count, is_all, world, history)
+  claim outcome.history == history
+  claim (outcome.answer == is_all)
+    == every at in 0..count { run(parts[at], world, history).answer == is_all }
+
+  if count > 0 {
+    order_is_irrelevant(parts, count - 1, is_all, world, history)
+  }
+}
+
+proof fn shuffle_runs_alike(
+  a: [Condition],
+  b: [Condition],
+  is_all: Bool,
+  world: World,
+  history: History,
+) {
+  require is_permutation(a, b)
+  require every part in b { run(part, world, history).history == history }
+  claim run_group(a, is_all, world, history) == run_group(b, is_all, world, history)
+
+  permutation_all(a, b, part => run(part, world, history).history == history)
+  permutation_all(a, b, part => run(part, world, history).answer == is_all)
+  permutation_all(b, a, part => run(part, world, history).answer == is_all)
+  order_is_irrelevant(a, a.size, is_all, world, history)
+  order_is_irrelevant(b, b.size, is_all, world, history)
+}
+
+// The last parts of a group can be put in any order, if they have no side effects.
+pub proof fn tail_can_be_shuffled(front: [Condition], shuffled: [Condition], tail: [Condition]) {
+  require is_permutation(shuffled, tail)
+  claim every is_all: Bool, world: World, history: History {
+    if every part in tail { is_harmless(part, world) } {
+      run_group(front + shuffled, is_all, world, history)
+        == run_group(front + tail, is_all, world, history)
+    }
+  } by {
+    runs_on(front, shuffled, shuffled.size, is_all, world, history)
+    runs_on(front, tail, tail.size, is_all, world, history)
+    shuffle_runs_alike(
+      shuffled,
+      tail,
+      is_all,
+      world,
+      run_group(front, is_all, world, history).history,
+    )
+  }
+}
