@@ -37,6 +37,16 @@ pub fn reorder(tree: Condition, checks: [Check]) -> Plan fails Problem {
     }
   }
 
+  // A guard runs before its check. A history has only the checks in `world.effects`, so this covers
+  // worlds in which every check is recorded.
+  claim if succeeds {
+    every world: World, pair: Guarding {
+      is_noted = any check in checks { check.name == pair.check and check.guards.has(pair.guard) }
+      history = run(result.tree, world, History { names: [] }).history
+      if is_noted and world.effects.has(pair.guard) { history.keeps(pair) }
+    }
+  }
+
   claim if succeeds { result.cost_after <= result.cost_before }
 
   catalog = Catalog(tree, checks)

@@ -1,11 +1,11 @@
 // The checks that one tree uses, by name.
 
-import ./checks { Check, Estimate, Problem }
+import ./checks { Check, Estimate, Guarding, Problem }
 import ./condition { Condition }
 
 pub type Catalog {
   estimates: Map<Text, Estimate> = Map(),
-  guards: Map<Text, List<Text>> = Map(),
+  pub readonly guards: Map<Text, List<Text>> = Map(),
   guard_names: Set<Text> = Set(),
   pub readonly effects: Set<Text> = Set(),
 }
@@ -18,18 +18,26 @@ pub fn Catalog.new(tree: Condition, checks: [Check]) -> Catalog fails Problem {
     }
   }
 
+  claim if succeeds {
+    every check in checks { result.guards.get(check.name) == check.guards }
+  }
+
   var catalog = Catalog {}, positions = Map<Text, Size>()
   for at, check in checks {
+    invariant every done in checks[..at] {
+      positions.has(done.name) and catalog.guards.get(done.name) == done.guards
+    }
+
     if positions.has(check.name) { fail :described_twice(check.name) }
     positions[check.name] = at
+    catalog.guards[check.name] = check.guards
+    catalog.guard_names.extend(check.guards)
     if check.has_side_effects { catalog.effects.add(check.name) }
   }
 
   for name in Set.of(tree.names()) {
     check = checks[positions.get(name) else fail :not_described(name)]
     catalog.estimates[name] = check.estimate()
-    catalog.guards[name] = check.guards
-    catalog.guard_names.extend(check.guards)
   }
 
   catalog
@@ -44,3 +52,7 @@ pub fn Catalog.guards_of(self, name: Str) -> [Text] {
 }
 
 pub fn Catalog.is_guard(self, name: Str) -> Bool { @guard_names.has(name) }
+
+pub spec fn Catalog.has_note(self, guarding: Guarding) -> Bool {
+  @guards.get(guarding.check) is some(guards) and guards.has(guarding.guard)
+}

@@ -4,6 +4,7 @@
 import ./catalog { Catalog }
 import ./checks { Guarding }
 import ./condition { Condition }
+import ./meaning { History, Outcome, World, negated_if, run, run_first }
 
 // The guards that are sure to have run when a branch passes and when it fails, and the checks in it
 // that count on a guard having run before the branch began.
@@ -12,11 +13,23 @@ type Coverage { on_pass: Set<Text>, on_fail: Set<Text>, unmet: Set<Guarding> }
 // Returns a check that could run without its guard, if there is one. It goes by the tree's shape,
 // as if each appearance of a check could give either answer.
 pub fn first_unguarded(tree: Condition, catalog: Catalog) -> Guarding? {
+  claim if result is none {
+    every world: World, guarding: Guarding {
+      if catalog.has_note(guarding) and world.effects.has(guarding.guard) {
+        run(tree, world, History { names: [] }).history.keeps(guarding)
+      }
+    }
+  }
+
   for guarding in coverage_of(tree, catalog).unmet { return guarding }
   none
 }
 
 fn coverage_of(tree: Condition, catalog: Catalog) -> Coverage {
+  claim every world: World, history: History, guarding: Guarding {
+    is_right(result, history, run(tree, world, history), world, guarding, catalog)
+  }
+
   match tree {
     :check(name) => {
       var ran = Set<Text>(), unmet = Set<Guarding>()
@@ -36,13 +49,15 @@ fn negated(take coverage: Coverage) -> Coverage {
 }
 
 fn coverage_of_all(parts: [Condition], are_negated: Bool, catalog: Catalog) -> Coverage {
+  claim describes_first(result, parts, parts.size, are_negated, catalog)
+
   var on_pass = Set<Text>(), on_fail = Set<Text>(), unmet = Set<Guarding>()
   for at, part in parts {
+    invariant describes_first(Coverage { on_pass, on_fail, unmet }, parts, at, are_negated, catalog)
+
     plain = coverage_of(part, catalog)
     next = if are_negated { negated(plain) } else { plain }
-    for guarding in next.unmet {
-      if not on_pass.has(guarding.guard) { unmet.add(guarding) }
-    }
+    unmet.add_all(next.unmet.filter(guarding => not on_pass.has(guarding.guard)))
 
     // The group can fail at any part, so a guard has to have run whichever one that is.
     if at == 0 {
@@ -55,4 +70,36 @@ fn coverage_of_all(parts: [Condition], are_negated: Bool, catalog: Catalog) -> C
   }
 
   Coverage { on_pass, on_fail, unmet }
+}
+
+// What a branch's coverage says about one guard is true of one run of that branch.
+spec fn is_right(
+  coverage: Coverage,
+  before: History,
+  outcome: Outcome,
+  world: World,
+  guarding: Guarding,
+  catalog: Catalog,
+) -> Bool {
+  guard = guarding.guard
+  if not world.effects.has(guard) { return true }
+
+  had_run = before.names.has(guard)
+  is_sure = if outcome.answer { coverage.on_pass.has(guard) } else { coverage.on_fail.has(guard) }
+  is_met = catalog.has_note(guarding) and (had_run or not coverage.unmet.has(guarding))
+  (if had_run or is_sure { outcome.history.names.has(guard) })
+    and (if is_met and before.keeps(guarding) { outcome.history.keeps(guarding) })
+}
+
+spec fn describes_first(
+  coverage: Coverage,
+  parts: [Condition],
+  count: Int,
+  are_negated: Bool,
+  catalog: Catalog,
+) -> Bool {
+  every world: World, history: History, guarding: Guarding {
+    outcome = negated_if(are_negated, run_first(parts, count, not are_negated, world, history))
+    is_right(coverage, history, outcome, world, guarding, catalog)
+  }
 }

@@ -1,7 +1,7 @@
 import random
 import ./checks { Check }
 import /tests/notation { tree }
-import /tests/samples { names, random_tree, run, untidy_tree }
+import /tests/samples { names, random_tree, untidy_tree }
 
 // Says whether "a" is found to be sure to run before "b".
 fn is_guarded(sample: Condition) -> Bool {
@@ -43,7 +43,7 @@ test "a guard that's late, missing or can be skipped is found" {
 
 fn is_guarded_on_every_input(sample: Condition) -> Bool {
   for input in 0..128 {
-    ran = run(sample, input).ran
+    ran = samples.run(sample, input).ran
     if ran.find("b") is some(at) and not ran[..at].has("a") { return false }
   }
 

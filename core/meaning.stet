@@ -1,6 +1,7 @@
 // What it means to run a tree. The package's claims are written in these terms, and none of this is
 // compiled.
 
+import ./checks { Guarding }
 import ./condition { Condition }
 
 // Stands for one input, and everything else that checks can see. A run of a check in `effects` is
@@ -48,6 +49,16 @@ pub spec fn run_group(parts: [Condition], is_all: Bool, world: World, history: H
 
 pub spec fn negated_if(is_negated: Bool, outcome: Outcome) -> Outcome {
   Outcome { answer: outcome.answer != is_negated, history: outcome.history }
+}
+
+// Each run of the check comes after a run of its guard.
+pub spec fn History.keeps(self, guarding: Guarding) -> Bool {
+  opaque
+  every at in 0..@names.size {
+    if @names[at] == guarding.check {
+      any earlier in 0..at { @names[earlier] == guarding.guard }
+    }
+  }
 }
 
 proof fn later_parts_are_ignored(
