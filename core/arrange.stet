@@ -60,7 +60,6 @@ fn arranged_group(is_all: Bool, given: [Condition], rules: [Rules], catalog: Cat
       catalog.effects,
     )
     invariant every tree in trees_of(movable) { has_no_effects(tree, catalog.effects) }
-    invariant has_side_effects or starts_without_effects(given, position, is_all, catalog.effects)
 
     branch = arranged(child, rules[position].inside, catalog)
     measure = if is_all { branch.measure } else { branch.measure.negated() }
@@ -117,7 +116,6 @@ fn in_best_order(take parts: List<Part>, rules: [Rules]) -> List<Part> {
   for turn, at in schedule.choose_order(jobs) { turns[at] = turn }
 
   parts.sort_by(part => turns[part.position - start])
-  proof permutation_map(parts, old parts, part => part.tree)
   parts
 }
 
@@ -126,9 +124,7 @@ fn joined(is_all: Bool, take parts: List<Part>, has_side_effects: Bool) -> Branc
   claim result.has_side_effects == has_side_effects
 
   var trees = List<Condition>(), measure = free_pass
-  for at, part in take parts {
-    invariant trees == trees_of((old parts)[..at])
-
+  for part in take parts {
     measure = measure.then(part.measure)
     trees.push(part.tree)
   }

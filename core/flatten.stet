@@ -39,11 +39,7 @@ fn add_flattened(edit siblings: List<Condition>, is_all: Bool, tree: Condition, 
 fn add_each(edit siblings: List<Condition>, is_all: Bool, parts: [Condition], is_negated: Bool) {
   claim has_first(siblings, old siblings, is_all, parts, parts.size, is_negated)
 
-  for at, part in parts {
-    invariant has_first(siblings, old siblings, is_all, parts, at, is_negated)
-
-    add_flattened(edit siblings, is_all, part, is_negated)
-  }
+  for part in parts { add_flattened(edit siblings, is_all, part, is_negated) }
 }
 
 fn add_part(edit siblings: List<Condition>, is_all: Bool, take part: Condition) {

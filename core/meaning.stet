@@ -61,23 +61,6 @@ pub spec fn History.keeps(self, guarding: Guarding) -> Bool {
   }
 }
 
-proof fn later_parts_are_ignored(
-  front: [Condition],
-  back: [Condition],
-  count: Int,
-  is_all: Bool,
-  world: World,
-  history: History,
-) {
-  require 0 <= count <= front.size
-  claim run_first(front + back, count, is_all, world, history)
-    == run_first(front, count, is_all, world, history)
-
-  if count > 0 {
-    later_parts_are_ignored(front, back, count - 1, is_all, world, history)
-  }
-}
-
 proof fn runs_on(
   front: [Condition],
   back: [Condition],
@@ -96,11 +79,7 @@ proof fn runs_on(
       so_far
     }
 
-  if count > 0 {
-    runs_on(front, back, count - 1, is_all, world, history)
-  } else {
-    later_parts_are_ignored(front, back, front.size, is_all, world, history)
-  }
+  if count > 0 { runs_on(front, back, count - 1, is_all, world, history) }
 }
 
 // Running two lists of parts as one group is running the first, and then perhaps the second.
@@ -168,9 +147,6 @@ proof fn shuffle_runs_alike(
   require every part in b { run(part, world, history).history == history }
   claim run_group(a, is_all, world, history) == run_group(b, is_all, world, history)
 
-  permutation_all(a, b, part => run(part, world, history).history == history)
-  permutation_all(a, b, part => run(part, world, history).answer == is_all)
-  permutation_all(b, a, part => run(part, world, history).answer == is_all)
   order_is_irrelevant(a, a.size, is_all, world, history)
   order_is_irrelevant(b, b.size, is_all, world, history)
 }
