@@ -29,6 +29,21 @@ test "the answer and the checks stay the same, and the costs are the trees' own"
   expect plan.saving() >= 0.0
 }
 
+test "estimates at the edges of a float's range still give honest costs" (seed: u64) {
+  costs = [0.0, 5e-324, 1e-300, 0.1, 1.0, 1.0 + F64.epsilon(), 1e18, 1e300]
+  rates = [0.0, 5e-324, 1e-200, 1e-17, 0.1, 0.7, 1.0 - F64.epsilon(), 1.0]
+  var rng = random.new(seed), checks = List<Check>()
+  for name in names {
+    checks.push(Check.estimated(name, costs[rng.below(8)], rates[rng.below(8)]))
+  }
+
+  given = random_tree(edit rng, names)
+  add_guards(edit rng, edit checks, given)
+  plan = reorder(given, checks)
+  expect plan.cost_after == expected_cost(plan.tree, checks)
+  expect 0.0 <= plan.cost_after <= expected_cost(given, checks)
+}
+
 // Returns the answer and the side effects, where each side effect scrambles what every check says.
 fn run_with_effects(tree: Condition, checks: [Check], first_input: Int) -> (Bool, List<Text>) {
   var input = first_input, effects = List<Text>()
