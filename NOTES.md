@@ -1,7 +1,7 @@
 # Notes
 
 ## Open questions
-- **What if the given tree already lets a check run without its guard?** That's `p and g`, or `(a or g) and p`, where `a` can pass and skip `g`. SPEC.md says that a guard *always* runs first, and mending the tree could raise its cost, so such a tree is refused.
+- **What if the given tree already lets a check run without its guard?** That's `check and guard`, or `(a or guard) and check`, where `a` can pass and skip `guard`. SPEC.md says that a guard *always* runs first, and mending the tree could raise its cost, so such a tree is refused. For `(g or h) and check`, where either guard will do, note only `g`, which keeps the whole branch ahead.
 - **What does a check cost if it appears twice?** SPEC.md assumes that checks are independent, so each appearance is paid for, and counted as a fresh draw.
 
 ## Rules that must always hold
@@ -11,3 +11,12 @@
 4. Nothing moves across a check with side effects, and such a check runs for exactly the inputs that it did before.
 5. No check is lost, added or repeated.
 6. The saving that I'm told of is the real difference between the two trees' expected costs.
+
+## Other rules
+- Siblings keep their order unless a new one saves more than a billionth of their cost, so ties and rounding move nothing.
+- A branch with a side effect anywhere inside it stays in place, at every level.
+- A guard inside a branch keeps its place in that branch, if a check outside relies on it.
+- A note about a guard applies to every appearance of its check. If the guard is repeated, a check stays behind the nearest appearance that's a sibling of it or of a group around it, and behind any that lie between.
+- Whether a guard runs first is judged by the tree's shape, as if each appearance of a check could give either answer. So if a check is only safe because of how two others combine, note both as its guards.
+- The list may describe checks that the tree doesn't use. Their costs, counts and guards aren't judged, but no name may be described twice.
+- An empty `all` passes and prints as `true`, and an empty `any` fails and prints as `false`. Checks that one makes unreachable are kept.
