@@ -51,6 +51,18 @@ pub spec fn negated_if(is_negated: Bool, outcome: Outcome) -> Outcome {
   Outcome { answer: outcome.answer != is_negated, history: outcome.history }
 }
 
+// One call that `evaluate` made, and what it returned.
+pub data Call { name: Text, answer: Bool }
+
+// Returns the history that some calls leave, or none if the world would have answered one
+// otherwise.
+pub spec fn history_after(calls: [Call], world: World) -> History? {
+  last = calls.last() else return History { names: [] }
+  before = try history_after(calls[..calls.size - 1], world)
+  outcome = run(:check(last.name), world, before)
+  if outcome.answer == last.answer { outcome.history } else { none }
+}
+
 // Each run of the check comes after a run of its guard.
 pub spec fn History.keeps(self, guarding: Guarding) -> Bool {
   opaque
@@ -59,6 +71,17 @@ pub spec fn History.keeps(self, guarding: Guarding) -> Bool {
       any earlier in 0..at { @names[earlier] == guarding.guard }
     }
   }
+}
+
+// Once a part has stopped a group, the parts after it make no difference.
+pub proof fn stays_stopped(parts: [Condition], count: Int, later: Int, is_all: Bool) {
+  require 0 <= count <= later <= parts.size
+  claim every world: World, history: History {
+    so_far = run_first(parts, count, is_all, world, history)
+    if so_far.answer != is_all { run_first(parts, later, is_all, world, history) == so_far }
+  }
+
+  if count < later { stays_stopped(parts, count, later - 1, is_all) }
 }
 
 proof fn runs_on(

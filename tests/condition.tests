@@ -1,5 +1,7 @@
 import checkorder { Condition }
+import random
 import ./notation { tree }
+import ./samples { passes, run, untidy_tree }
 
 type Offline {}
 
@@ -20,6 +22,20 @@ test "a group stops as soon as its answer is known" {
 
   expect not answer
   expect ran == "abde"
+}
+
+test "the checks are called just as a plain model calls them" (seed: u64) {
+  var rng = random.new(seed)
+  sample = untidy_tree(edit rng)
+  for input in 0..32 {
+    var ran = List<Text>()
+    answer = sample.evaluate(name => {
+      ran.push(name)
+      passes(input, name)
+    })
+
+    expect samples.Run { answer, ran } == run(sample, input)
+  }
 }
 
 test "an empty all passes, and an empty any fails" {
