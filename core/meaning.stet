@@ -14,17 +14,21 @@ pub spec data Outcome { answer: Bool, history: History }
 
 pub spec fn run(tree: Condition, world: World, history: History) -> Outcome {
   match tree {
-    :check(name) => Outcome {
-      answer: world.passing.has((name, history.names.size)),
-      history: if world.effects.has(name) {
-        History { names: history.names + [name] }
-      } else {
-        history
-      },
-    }
+    :check(name) => run_check(name, world, history)
     :negated(inner) => negated_if(true, run(inner, world, history))
     :all(parts) => run_first(parts, parts.size, true, world, history)
     :any(parts) => run_first(parts, parts.size, false, world, history)
+  }
+}
+
+pub spec fn run_check(name: Str, world: World, history: History) -> Outcome {
+  Outcome {
+    answer: world.passing.has((name, history.names.size)),
+    history: if world.effects.has(name) {
+      History { names: history.names + [name] }
+    } else {
+      history
+    },
   }
 }
 
@@ -59,7 +63,7 @@ pub data Call { name: Text, answer: Bool }
 pub spec fn history_after(calls: [Call], world: World) -> History? {
   last = calls.last() else return History { names: [] }
   before = try history_after(calls[..calls.size - 1], world)
-  outcome = run(:check(last.name), world, before)
+  outcome = run_check(last.name, world, before)
   if outcome.answer == last.answer { outcome.history } else { none }
 }
 
