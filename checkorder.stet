@@ -6,8 +6,9 @@ import ./core/arrange { arrange }
 import ./core/catalog { Catalog }
 import ./core/checks as described
 import ./core/condition
-import ./core/cost
+import ./core/cost { mean_cost }
 import ./core/flatten as flattening
+import ./core/flow { flow_of }
 import ./core/guards { first_unguarded }
 import ./core/meaning { History, World, run }
 
@@ -47,7 +48,14 @@ pub fn reorder(tree: Condition, checks: [Check]) -> Plan fails Problem {
     }
   }
 
+  // The two costs are those of the given tree and of the new one, and the new one is no dearer.
+  claim if succeeds { result.cost_before == mean_cost(flow_of(tree), checks) }
+  claim if succeeds { result.cost_after == mean_cost(flow_of(result.tree), checks) }
   claim if succeeds { result.cost_after <= result.cost_before }
+  claim if succeeds {
+    saving = mean_cost(flow_of(tree), checks) - mean_cost(flow_of(result.tree), checks)
+    identical(result.saving(), saving)
+  }
 
   catalog = Catalog(tree, checks)
   cost_before = cost.expected_cost(tree, catalog)
@@ -66,6 +74,8 @@ pub fn reorder(tree: Condition, checks: [Check]) -> Plan fails Problem {
 
 // Returns the mean cost of running the tree once, as it's written, if its checks are independent.
 pub fn expected_cost(tree: Condition, checks: [Check]) -> F64 fails Problem {
+  claim if succeeds { result == mean_cost(flow_of(tree), checks) }
+
   cost.expected_cost(tree, Catalog(tree, checks))
 }
 

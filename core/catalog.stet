@@ -1,10 +1,10 @@
 // The checks that one tree uses, by name.
 
-import ./checks { Check, Estimate, Guarding, Problem }
+import ./checks { Check, Estimate, Guarding, Problem, estimate_for }
 import ./condition { Condition }
 
 pub type Catalog {
-  estimates: Map<Text, Estimate> = Map(),
+  pub readonly estimates: Map<Text, Estimate> = Map(),
   pub readonly guards: Map<Text, List<Text>> = Map(),
   guard_names: Set<Text> = Set(),
   pub readonly effects: Set<Text> = Set(),
@@ -22,11 +22,16 @@ pub fn Catalog.new(tree: Condition, checks: [Check]) -> Catalog fails Problem {
     every check in checks { result.guards.get(check.name) == check.guards }
   }
 
+  claim if succeeds { result.has_estimates_from(checks) }
+
   var catalog = Catalog {}, positions = Map<Text, Size>()
   for at, check in checks {
     invariant every done in checks[..at] {
       positions.has(done.name) and catalog.guards.get(done.name) == done.guards
     }
+
+    invariant every name, position in positions { position < at and checks[position].name == name }
+    invariant every i in 0..at { positions.get(checks[i].name) == i }
 
     if positions.has(check.name) { fail :described_twice(check.name) }
     positions[check.name] = at
@@ -36,6 +41,8 @@ pub fn Catalog.new(tree: Condition, checks: [Check]) -> Catalog fails Problem {
   }
 
   for name in Set.of(tree.names()) {
+    invariant catalog.has_estimates_from(checks)
+
     check = checks[positions.get(name) else fail :not_described(name)]
     catalog.estimates[name] = check.estimate()
   }
@@ -55,4 +62,8 @@ pub fn Catalog.is_guard(self, name: Str) -> Bool { @guard_names.has(name) }
 
 pub spec fn Catalog.has_note(self, guarding: Guarding) -> Bool {
   @guards.get(guarding.check) is some(guards) and guards.has(guarding.guard)
+}
+
+pub spec fn Catalog.has_estimates_from(self, checks: [Check]) -> Bool {
+  every name, estimate in @estimates { identical(estimate, estimate_for(name, checks)) }
 }

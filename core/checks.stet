@@ -66,7 +66,20 @@ pub Problem is Shown {
   }
 }
 
+// What the evidence says, whether or not that's possible.
+pub spec fn Evidence.reading(self) -> Estimate {
+  match self {
+    :estimate(given) => given
+    :counts(seen) => Estimate {
+      cost: seen.total_cost / F64(seen.runs),
+      pass_rate: F64(seen.passes) / F64(seen.runs),
+    }
+  }
+}
+
 pub fn Check.estimate(self) -> Estimate fails Problem {
+  claim if succeeds { identical(result, @evidence.reading()) }
+
   estimate = match @evidence {
     :estimate(given) => given
     :counts(Counts { runs, passes, total_cost }) => {
@@ -79,4 +92,11 @@ pub fn Check.estimate(self) -> Estimate fails Problem {
   if not (estimate.cost.is_finite() and estimate.cost >= 0.0) { fail :bad_cost(@name) }
   if not (0.0 <= estimate.pass_rate <= 1.0) { fail :bad_pass_rate(@name) }
   estimate
+}
+
+// A tree is refused if it uses a check that isn't described, so it doesn't matter what that costs.
+pub spec fn estimate_for(name: Str, checks: [Check]) -> Estimate {
+  check = checks.first_where(check => check.name == name)
+    else return Estimate { cost: 0.0, pass_rate: 0.0 }
+  check.evidence.reading()
 }
