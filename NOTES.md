@@ -14,6 +14,7 @@
 
 ## Other rules
 - Siblings keep their order unless a new one saves more than a billionth of their cost, so ties and rounding move nothing.
+- A cost overflows if the cost from any one check onward does, even one that's never reached. If that only happens in the new order, the given order is kept.
 - A branch with a side effect anywhere inside it stays in place, at every level.
 - A guard inside a branch keeps its place in that branch, if a check outside relies on it.
 - A note about a guard applies to every appearance of its check. If the guard is repeated, a check stays behind the nearest appearance that's a sibling of it or of a group around it, and behind any that lie between.

@@ -65,7 +65,8 @@ pub fn reorder(tree: Condition, checks: [Check]) -> Plan fails Problem {
   arranged = arrange(flat, catalog)
   if first_unguarded(arranged, catalog) is not none { panic("the new order would skip a guard") }
 
-  cost_after = cost.expected_cost(arranged, catalog)
+  // It's no fault of the caller's if only the new order's cost overflows.
+  cost_after = cost.expected_cost(arranged, catalog) catch :cost_overflow { F64.infinity() }
 
   // A gain in a branch that's hardly ever reached can be smaller than the rounding of the total.
   if cost_after < cost_before { return Plan { tree: arranged, cost_before, cost_after } }

@@ -66,6 +66,14 @@ test "rare outcomes aren't rounded away" {
   expect reordered("c or b or a", tiny) == "a or b or c"
 }
 
+test "a tree whose cost fits in a float isn't refused because another order's doesn't" {
+  // `never` belongs first, but the two behind it would then add up to more than a float holds.
+  huge = [Check.estimated("huge", 1e308, 1.0), Check.estimated("never", 0.0, 0.0)]
+  plan = reorder(tree("huge and never and huge"), huge)
+  expect plan.tree == tree("huge and never and huge")
+  expect plan.cost_before == 1e308 and plan.saving() == 0.0
+}
+
 test "each side of a side effect is reordered by itself" {
   expect reordered("slow and usual and log and slow and rare", checks)
     == "usual and slow and log and rare and slow"
