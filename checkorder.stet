@@ -10,6 +10,7 @@ import ./core/cost { mean_cost }
 import ./core/flatten as flattening
 import ./core/flow { flow_of }
 import ./core/guards { first_unguarded }
+import ./core/layout { names_in }
 import ./core/meaning { History, World, run }
 
 pub type Condition = condition.Condition
@@ -45,6 +46,18 @@ pub fn reorder(tree: Condition, checks: [Check]) -> Plan fails Problem {
       is_noted = any check in checks { check.name == pair.check and check.guards.has(pair.guard) }
       history = run(result.tree, world, History { names: [] }).history
       if is_noted and world.effects.has(pair.guard) { history.keeps(pair) }
+    }
+  }
+
+  // No check is lost, added or repeated, and none moves across one that has side effects.
+  claim if succeeds { is_permutation(names_in(result.tree), names_in(tree)) }
+  claim if succeeds {
+    moved = names_in(result.tree)
+    given = names_in(tree)
+    every at, name in given {
+      if is_marked(name, checks) {
+        moved.get(at) == name and is_permutation(moved[..at], given[..at])
+      }
     }
   }
 
@@ -87,12 +100,16 @@ pub fn flatten(tree: Condition) -> Condition {
     run(result, world, history) == run(tree, world, history)
   }
 
+  claim names_in(result) == names_in(tree)
+
   flattening.flatten(tree)
 }
 
 // Every check that has side effects has been marked.
 spec fn notes_cover(checks: [Check], world: World) -> Bool {
-  every name in world.effects {
-    any check in checks { check.name == name and check.has_side_effects }
-  }
+  every name in world.effects { is_marked(name, checks) }
+}
+
+spec fn is_marked(name: Str, checks: [Check]) -> Bool {
+  any check in checks { check.name == name and check.has_side_effects }
 }

@@ -2,6 +2,9 @@
 
 import ./catalog { Catalog }
 import ./condition { Condition }
+import ./layout {
+  has_none_of, layouts_join, names_in, names_in_each, nothing_crosses, tail_crosses_nothing,
+}
 import ./meaning {
   History, World, are_equivalent, groups_join, has_no_effects, is_harmless, run_first, run_group,
   tail_can_be_shuffled,
@@ -20,6 +23,7 @@ type Part { position: Size, tree: Condition, measure: Measure }
 // The tree has to be flat.
 pub fn arrange(tree: Condition, catalog: Catalog) -> Condition {
   claim are_equivalent(result, tree, catalog.effects)
+  claim nothing_crosses(names_in(result), names_in(tree), catalog.effects)
 
   arranged(tree, rules_for(tree, catalog), catalog).tree
 }
@@ -27,6 +31,8 @@ pub fn arrange(tree: Condition, catalog: Catalog) -> Condition {
 fn arranged(tree: Condition, rules: [Rules], catalog: Catalog) -> Branch {
   claim are_equivalent(result.tree, tree, catalog.effects)
   claim result.has_side_effects or has_no_effects(result.tree, catalog.effects)
+  claim nothing_crosses(names_in(result.tree), names_in(tree), catalog.effects)
+  claim result.has_side_effects or has_none_of(names_in(result.tree), catalog.effects)
 
   match tree {
     :check(name) => {
@@ -49,6 +55,8 @@ fn arranged_group(is_all: Bool, given: [Condition], rules: [Rules], catalog: Cat
     and stands_for(parts_of(result.tree), given, given.size, is_all, catalog.effects)
   claim result.has_side_effects
     or starts_without_effects(given, given.size, is_all, catalog.effects)
+  claim nothing_crosses(names_in(result.tree), names_in_each(given), catalog.effects)
+  claim result.has_side_effects or has_none_of(names_in_each(given), catalog.effects)
 
   var placed = List<Part>(), movable = List<Part>(), has_side_effects = false
   for position, child in given {
@@ -60,7 +68,15 @@ fn arranged_group(is_all: Bool, given: [Condition], rules: [Rules], catalog: Cat
       catalog.effects,
     )
     invariant every tree in trees_of(movable) { has_no_effects(tree, catalog.effects) }
+    invariant nothing_crosses(
+      names_of(placed) + names_of(movable),
+      names_in_each(given[..position]),
+      catalog.effects,
+    )
+    invariant has_none_of(names_of(movable), catalog.effects)
+    invariant has_side_effects or has_none_of(names_in_each(given[..position]), catalog.effects)
 
+    spec done = names_in_each(given[..position])
     branch = arranged(child, rules[position].inside, catalog)
     measure = if is_all { branch.measure } else { branch.measure.negated() }
     part = Part { position, tree: branch.tree, measure }
@@ -68,6 +84,13 @@ fn arranged_group(is_all: Bool, given: [Condition], rules: [Rules], catalog: Cat
     if branch.has_side_effects or rules[position].is_held {
       place(edit placed, replace(edit movable, []), rules)
       proof one_more(trees_of(placed), part.tree, given, position, is_all, catalog.effects)
+      proof layouts_join(
+        names_of(placed),
+        done,
+        names_in(part.tree),
+        names_in(child),
+        catalog.effects,
+      )
       placed.push(part)
     } else {
       proof one_more(
@@ -76,6 +99,13 @@ fn arranged_group(is_all: Bool, given: [Condition], rules: [Rules], catalog: Cat
         given,
         position,
         is_all,
+        catalog.effects,
+      )
+      proof layouts_join(
+        names_of(placed) + names_of(movable),
+        done,
+        names_in(part.tree),
+        names_in(child),
         catalog.effects,
       )
       movable.push(part)
@@ -94,8 +124,20 @@ fn place(edit placed: List<Part>, take movable: List<Part>, rules: [Rules]) {
     }
   }
 
+  claim every given: List<Condition>, effects: Set<Text> {
+    if has_none_of(names_of(old movable), effects)
+        and nothing_crosses(
+          names_of(old placed) + names_of(old movable),
+          names_in_each(given),
+          effects,
+        ) {
+      nothing_crosses(names_of(placed), names_in_each(given), effects)
+    }
+  }
+
   ordered = in_best_order(movable, rules)
   proof tail_can_be_shuffled(trees_of(placed), trees_of(ordered), trees_of(old movable))
+  proof tail_crosses_nothing(names_of(placed), trees_of(ordered), trees_of(old movable))
   placed.append(ordered)
 }
 
@@ -137,6 +179,8 @@ fn joined(is_all: Bool, take parts: List<Part>, has_side_effects: Bool) -> Branc
 }
 
 spec fn trees_of(parts: [Part]) -> [Condition] { parts.map(part => part.tree) }
+
+spec fn names_of(parts: [Part]) -> [Text] { names_in_each(trees_of(parts)) }
 
 spec fn is_group(tree: Condition, is_all: Bool) -> Bool {
   if is_all { tree is :all(_) } else { tree is :any(_) }

@@ -1,5 +1,6 @@
 // A tree of named checks, and how it's run and printed.
 
+import ./layout { names_in, names_in_each }
 import ./meaning { Call, History, Outcome, World, history_after, run, run_first, stays_stopped }
 
 // A group runs its parts in order, and stops as soon as its answer is known. So an empty `all`
@@ -89,17 +90,25 @@ spec fn is_described_by<E>(passes: fn(Str) -> Bool fails E, world: World) -> Boo
 
 // Returns the name of each check, from left to right, as often as it appears.
 pub fn Condition.names(self) -> List<Text> {
+  claim result == names_in(self)
+
   var names = List<Text>()
   add_names(edit names, self)
   names
 }
 
 fn add_names(edit names: List<Text>, tree: Condition) {
+  claim names == old names + names_in(tree)
+
   match tree {
     :check(name) => names.push(name)
     :negated(inner) => add_names(edit names, inner)
     :all(parts) | :any(parts) => {
-      for part in parts { add_names(edit names, part) }
+      for at, part in parts {
+        invariant names == old names + names_in_each(parts[..at])
+
+        add_names(edit names, part)
+      }
     }
   }
 }

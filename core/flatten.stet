@@ -2,6 +2,7 @@
 
 import ./condition { Condition }
 import ./flow { Flow, flow_of, flow_of_group, flow_of_part, flows_join }
+import ./layout { names_in, names_in_each }
 import ./meaning { History, Outcome, World, groups_join, negated_if, run, run_first, run_group }
 
 // Returns a tree that runs the same checks in the same order, and gives the same answer. In it,
@@ -12,6 +13,7 @@ pub fn flatten(tree: Condition) -> Condition {
   }
 
   claim flow_of(result) == flow_of(tree)
+  claim names_in(result) == names_in(tree)
 
   var siblings = List<Condition>()
   add_flattened(edit siblings, is_all: true, tree, is_negated: false)
@@ -22,6 +24,7 @@ pub fn flatten(tree: Condition) -> Condition {
 fn add_flattened(edit siblings: List<Condition>, is_all: Bool, tree: Condition, is_negated: Bool) {
   claim is_extended(siblings, old siblings, is_all, tree, is_negated)
   claim flows_on_into(siblings, old siblings, is_all, tree, is_negated)
+  claim names_in_each(siblings) == names_in_each(old siblings) + names_in(tree)
 
   match tree {
     :check(_) => add_part(edit siblings, is_all, if is_negated { :negated(tree) } else { tree })
@@ -43,10 +46,12 @@ fn add_flattened(edit siblings: List<Condition>, is_all: Bool, tree: Condition, 
 fn add_each(edit siblings: List<Condition>, is_all: Bool, parts: [Condition], is_negated: Bool) {
   claim has_first(siblings, old siblings, is_all, parts, parts.size, is_negated)
   claim flows_on_into_first(siblings, old siblings, is_all, parts, parts.size, is_negated)
+  claim names_in_each(siblings) == names_in_each(old siblings) + names_in_each(parts)
 
   for at, part in parts {
     invariant has_first(siblings, old siblings, is_all, parts, at, is_negated)
     invariant flows_on_into_first(siblings, old siblings, is_all, parts, at, is_negated)
+    invariant names_in_each(siblings) == names_in_each(old siblings) + names_in_each(parts[..at])
 
     add_flattened(edit siblings, is_all, part, is_negated)
   }
@@ -55,6 +60,7 @@ fn add_each(edit siblings: List<Condition>, is_all: Bool, parts: [Condition], is
 fn add_part(edit siblings: List<Condition>, is_all: Bool, take part: Condition) {
   claim is_extended(siblings, old siblings, is_all, old part, false)
   claim flows_on_into(siblings, old siblings, is_all, old part, false)
+  claim names_in_each(siblings) == names_in_each(old siblings) + names_in(old part)
 
   added: List<Condition> = match take part {
     :all(inner) if is_all => inner
@@ -76,6 +82,8 @@ fn group_of(is_all: Bool, take parts: List<Condition>) -> Condition {
     flow_of_part(result, is_all, on_finish, on_stop)
       == flow_of_group(old parts, 0, is_all, on_finish, on_stop)
   }
+
+  claim names_in(result) == names_in_each(old parts)
 
   if parts.size == 1 { return parts.remove(0) }
   if is_all { :all(parts) } else { :any(parts) }
