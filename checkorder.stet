@@ -12,6 +12,7 @@ import ./core/flow { flow_of }
 import ./core/guards { first_unguarded }
 import ./core/layout { names_in }
 import ./core/meaning { History, World, run }
+import ./core/reach { no_path_means_guarded, paths_are_reaches }
 
 pub type Condition = condition.Condition
 pub type Check = described.Check
@@ -77,6 +78,11 @@ pub fn reorder(tree: Condition, checks: [Check]) -> Plan fails Problem {
 
   arranged = arrange(flat, catalog)
   if first_unguarded(arranged, catalog) is not none { panic("the new order would skip a guard") }
+
+  proof paths_are_reaches(flat)
+  proof paths_are_reaches(arranged)
+  proof no_path_means_guarded(flat)
+  proof no_path_means_guarded(arranged)
 
   // It's no fault of the caller's if only the new order's cost overflows.
   cost_after = cost.expected_cost(arranged, catalog) catch :cost_overflow { F64.infinity() }

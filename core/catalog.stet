@@ -9,6 +9,9 @@ pub type Catalog {
   guard_names: Set<Text> = Set(),
   pub readonly effects: Set<Text> = Set(),
 }
+  claim every _, guards in @guards {
+    every guard in guards { @guard_names.has(guard) }
+  }
 
 // A check that the tree doesn't use may have no runs yet, so its evidence isn't looked at.
 pub fn Catalog.new(tree: Condition, checks: [Check]) -> Catalog fails Problem {

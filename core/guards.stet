@@ -4,7 +4,10 @@
 import ./catalog { Catalog }
 import ./checks { Guarding }
 import ./condition { Condition }
-import ./meaning { History, Outcome, World, negated_if, run, run_first }
+import ./layout { has_no_empty_group }
+import ./reach {
+  Scenario, can_get_past, can_give, can_stop, one_part_further, reaches, reaches_within,
+}
 
 // The guards that are sure to have run when a branch passes and when it fails, and the checks in it
 // that count on a guard having run before the branch began.
@@ -14,11 +17,15 @@ type Coverage { on_pass: Set<Text>, on_fail: Set<Text>, unmet: Set<Guarding> }
 // as if each appearance of a check could give either answer.
 pub fn first_unguarded(tree: Condition, catalog: Catalog) -> Guarding? {
   claim if result is none {
-    every world: World, guarding: Guarding {
-      if catalog.has_note(guarding) and world.effects.has(guarding.guard) {
-        run(tree, world, History { names: [] }).history.keeps(guarding)
-      }
+    every guarding: Guarding {
+      if catalog.has_note(guarding) { not reaches(tree, guarding.check, :without(guarding.guard)) }
     }
+  }
+
+  // It raises no false alarm, except that it takes an empty group to be able to give either answer.
+  claim if result is some(guarding) {
+    catalog.has_note(guarding)
+      and (reaches(tree, guarding.check, :without(guarding.guard)) or not has_no_empty_group(tree))
   }
 
   for guarding in coverage_of(tree, catalog).unmet { return guarding }
@@ -26,9 +33,7 @@ pub fn first_unguarded(tree: Condition, catalog: Catalog) -> Guarding? {
 }
 
 fn coverage_of(tree: Condition, catalog: Catalog) -> Coverage {
-  claim every world: World, history: History, guarding: Guarding {
-    is_right(result, history, run(tree, world, history), world, guarding, catalog)
-  }
+  claim describes(result, tree, has_no_empty_group(tree), catalog)
 
   match tree {
     :check(name) => {
@@ -54,10 +59,23 @@ fn coverage_of_all(parts: [Condition], are_negated: Bool, catalog: Catalog) -> C
   var on_pass = Set<Text>(), on_fail = Set<Text>(), unmet = Set<Guarding>()
   for at, part in parts {
     invariant describes_first(Coverage { on_pass, on_fail, unmet }, parts, at, are_negated, catalog)
+    invariant at > 0 or (on_pass.is_empty() and unmet.is_empty())
 
+    proof one_part_further(parts, at, not are_negated)
     plain = coverage_of(part, catalog)
     next = if are_negated { negated(plain) } else { plain }
+    spec before = unmet
     unmet.add_all(next.unmet.filter(guarding => not on_pass.has(guarding.guard)))
+    prove every guarding: Guarding {
+      unmet.has(guarding)
+        == (before.has(guarding) or (next.unmet.has(guarding) and not on_pass.has(guarding.guard)))
+    }
+
+    prove every guarding: Guarding {
+      if unmet.has(guarding) and every other in parts { has_no_empty_group(other) } {
+        reaches_within(parts, at + 1, not are_negated, guarding.check, :without(guarding.guard))
+      }
+    }
 
     // The group can fail at any part, so a guard has to have run whichever one that is.
     if at == 0 {
@@ -72,23 +90,20 @@ fn coverage_of_all(parts: [Condition], are_negated: Bool, catalog: Catalog) -> C
   Coverage { on_pass, on_fail, unmet }
 }
 
-// What a branch's coverage says about one guard is true of one run of that branch.
-spec fn is_right(
-  coverage: Coverage,
-  before: History,
-  outcome: Outcome,
-  world: World,
-  guarding: Guarding,
-  catalog: Catalog,
-) -> Bool {
-  guard = guarding.guard
-  if not world.effects.has(guard) { return true }
-
-  had_run = before.names.has(guard)
-  is_sure = if outcome.answer { coverage.on_pass.has(guard) } else { coverage.on_fail.has(guard) }
-  is_met = catalog.has_note(guarding) and (had_run or not coverage.unmet.has(guarding))
-  (if had_run or is_sure { outcome.history.names.has(guard) })
-    and (if is_met and before.keeps(guarding) { outcome.history.keeps(guarding) })
+// What a branch's coverage says is true. If `is_exact`, it also says all that's true.
+spec fn describes(coverage: Coverage, tree: Condition, is_exact: Bool, catalog: Catalog) -> Bool {
+  every guarding: Guarding {
+    scenario: Scenario = :without(guarding.guard)
+    agrees(
+      coverage,
+      guarding,
+      is_exact,
+      catalog,
+      can_pass: can_give(tree, true, scenario),
+      can_fail: can_give(tree, false, scenario),
+      is_reached: reaches(tree, guarding.check, scenario),
+    )
+  }
 }
 
 spec fn describes_first(
@@ -98,8 +113,39 @@ spec fn describes_first(
   are_negated: Bool,
   catalog: Catalog,
 ) -> Bool {
-  every world: World, history: History, guarding: Guarding {
-    outcome = negated_if(are_negated, run_first(parts, count, not are_negated, world, history))
-    is_right(coverage, history, outcome, world, guarding, catalog)
+  every guarding: Guarding {
+    scenario: Scenario = :without(guarding.guard)
+    is_exact = count > 0 and every part in parts { has_no_empty_group(part) }
+    agrees(
+      coverage,
+      guarding,
+      is_exact,
+      catalog,
+      can_pass: can_get_past(parts, count, not are_negated, scenario),
+      can_fail: can_stop(parts, count, not are_negated, scenario),
+      is_reached: reaches_within(parts, count, not are_negated, guarding.check, scenario),
+    )
   }
+}
+
+// The last three arguments say what a branch can do without running the guard.
+spec fn agrees(
+  coverage: Coverage,
+  guarding: Guarding,
+  is_exact: Bool,
+  catalog: Catalog,
+  can_pass: Bool,
+  can_fail: Bool,
+  is_reached: Bool,
+) -> Bool {
+  if not catalog.has_note(guarding) { return not coverage.unmet.has(guarding) }
+
+  may_pass = not coverage.on_pass.has(guarding.guard)
+  may_fail = not coverage.on_fail.has(guarding.guard)
+  is_unmet = coverage.unmet.has(guarding)
+  if is_exact {
+    return may_pass == can_pass and may_fail == can_fail and is_unmet == is_reached
+  }
+
+  (may_pass or not can_pass) and (may_fail or not can_fail) and (is_unmet or not is_reached)
 }
