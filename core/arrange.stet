@@ -1,9 +1,12 @@
 // Reorders the parts of each group, from the bottom of the tree up.
 
+part proofs/arrange
+
 import ./catalog { Catalog }
 import ./condition { Condition }
 import ./layout {
-  has_none_of, layouts_join, names_in, names_in_each, nothing_crosses, tail_crosses_nothing,
+  has_none_of, is_group, layouts_join, names_in, names_in_each, nothing_crosses, parts_of,
+  tail_crosses_nothing,
 }
 import ./meaning {
   History, World, are_equivalent, groups_join, has_no_effects, is_harmless, run_first, run_group,
@@ -11,6 +14,7 @@ import ./meaning {
 }
 import ./measure { Measure, free_pass }
 import ./precedence { Rules, rules_for }
+import ./protection { comes_before, is_allowed, is_as_safe, orders_join, reordering_is_safe }
 import ./schedule { Job }
 
 // A branch whose insides have been reordered.
@@ -33,6 +37,7 @@ fn arranged(tree: Condition, rules: [Rules], catalog: Catalog) -> Branch {
   claim result.has_side_effects or has_no_effects(result.tree, catalog.effects)
   claim nothing_crosses(names_in(result.tree), names_in(tree), catalog.effects)
   claim result.has_side_effects or has_none_of(names_in(result.tree), catalog.effects)
+  claim is_as_safe(result.tree, tree, rules)
 
   match tree {
     :check(name) => {
@@ -57,26 +62,23 @@ fn arranged_group(is_all: Bool, given: [Condition], rules: [Rules], catalog: Cat
     or starts_without_effects(given, given.size, is_all, catalog.effects)
   claim nothing_crosses(names_in(result.tree), names_in_each(given), catalog.effects)
   claim result.has_side_effects or has_none_of(names_in_each(given), catalog.effects)
+  claim is_as_safe(result.tree, if is_all { :all(given) } else { :any(given) }, rules)
 
   var placed = List<Part>(), movable = List<Part>(), has_side_effects = false
   for position, child in given {
-    invariant stands_for(
+    invariant lines_up_with(
       trees_of(placed) + trees_of(movable),
       given,
       position,
       is_all,
       catalog.effects,
     )
-    invariant every tree in trees_of(movable) { has_no_effects(tree, catalog.effects) }
-    invariant nothing_crosses(
-      names_of(placed) + names_of(movable),
-      names_in_each(given[..position]),
-      catalog.effects,
-    )
-    invariant has_none_of(names_of(movable), catalog.effects)
+    invariant are_inert(trees_of(movable), catalog.effects)
     invariant has_side_effects or has_none_of(names_in_each(given[..position]), catalog.effects)
+    invariant placed.size + movable.size == position and can_follow(movable, placed.size, rules)
+    invariant is_allowed(positions_of(placed), 0, rules)
+    invariant are_safe(placed, given, rules) and are_safe(movable, given, rules)
 
-    spec done = names_in_each(given[..position])
     branch = arranged(child, rules[position].inside, catalog)
     measure = if is_all { branch.measure } else { branch.measure.negated() }
     part = Part { position, tree: branch.tree, measure }
@@ -84,13 +86,7 @@ fn arranged_group(is_all: Bool, given: [Condition], rules: [Rules], catalog: Cat
     if branch.has_side_effects or rules[position].is_held {
       place(edit placed, replace(edit movable, []), rules)
       proof one_more(trees_of(placed), part.tree, given, position, is_all, catalog.effects)
-      proof layouts_join(
-        names_of(placed),
-        done,
-        names_in(part.tree),
-        names_in(child),
-        catalog.effects,
-      )
+      proof orders_join(positions_of(placed), [part.position], rules)
       placed.push(part)
     } else {
       proof one_more(
@@ -101,53 +97,56 @@ fn arranged_group(is_all: Bool, given: [Condition], rules: [Rules], catalog: Cat
         is_all,
         catalog.effects,
       )
-      proof layouts_join(
-        names_of(placed) + names_of(movable),
-        done,
-        names_in(part.tree),
-        names_in(child),
-        catalog.effects,
-      )
       movable.push(part)
     }
   }
 
   place(edit placed, movable, rules)
-  joined(is_all, placed, has_side_effects)
+  spec order = positions_of(placed)
+  branch = joined(is_all, placed, has_side_effects)
+  proof reordering_is_safe(
+    branch.tree,
+    if is_all { :all(given) } else { :any(given) },
+    order,
+    rules,
+    is_all,
+  )
+  branch
 }
 
 fn place(edit placed: List<Part>, take movable: List<Part>, rules: [Rules]) {
-  claim every is_all: Bool, world: World, history: History {
-    if every tree in trees_of(old movable) { is_harmless(tree, world) } {
-      run_group(trees_of(placed), is_all, world, history)
-        == run_group(trees_of(old placed) + trees_of(old movable), is_all, world, history)
+  proved require is_allowed(positions_of(placed), 0, rules), can_follow(movable, placed.size, rules)
+  claim is_allowed(positions_of(placed), 0, rules)
+  claim placed.size == (old placed).size + (old movable).size
+  claim every given: List<Condition> {
+    if are_safe(old placed, given, rules) and are_safe(old movable, given, rules) {
+      are_safe(placed, given, rules)
     }
   }
 
-  claim every given: List<Condition>, effects: Set<Text> {
-    if has_none_of(names_of(old movable), effects)
-        and nothing_crosses(
-          names_of(old placed) + names_of(old movable),
-          names_in_each(given),
-          effects,
-        ) {
-      nothing_crosses(names_of(placed), names_in_each(given), effects)
+  claim every given: List<Condition>, count: Int, is_all: Bool, effects: Set<Text> {
+    before = trees_of(old placed) + trees_of(old movable)
+    if are_inert(trees_of(old movable), effects)
+        and lines_up_with(before, given, count, is_all, effects) {
+      lines_up_with(trees_of(placed), given, count, is_all, effects)
     }
   }
 
-  ordered = in_best_order(movable, rules)
-  proof tail_can_be_shuffled(trees_of(placed), trees_of(ordered), trees_of(old movable))
-  proof tail_crosses_nothing(names_of(placed), trees_of(ordered), trees_of(old movable))
+  ordered = in_best_order(movable, placed.size, rules)
+  proof tail_still_lines_up(trees_of(placed), trees_of(ordered), trees_of(old movable))
+  proof orders_join(positions_of(placed), positions_of(ordered), rules)
   placed.append(ordered)
 }
 
-// The parts have to be neighbors, in their given order.
-fn in_best_order(take parts: List<Part>, rules: [Rules]) -> List<Part> {
+fn in_best_order(take parts: List<Part>, start: Size, rules: [Rules]) -> List<Part> {
+  proved require can_follow(parts, start, rules)
+  claim is_permutation(result, old parts)
   claim is_permutation(trees_of(result), trees_of(old parts))
+  claim is_allowed(positions_of(result), start, rules)
 
+  proof given_order_is_allowed(parts, start, rules)
   if parts.size < 2 { return parts }
 
-  start = parts[0].position
   jobs = parts.map(part => {
     // A sibling from before `start` has been placed already.
     after = rules[part.position].after.filter_map(earlier => Size.of(earlier - start))
@@ -157,7 +156,24 @@ fn in_best_order(take parts: List<Part>, rules: [Rules]) -> List<Part> {
   var turns = List.filled(parts.size, 0)
   for turn, at in schedule.choose_order(jobs) { turns[at] = turn }
 
+  // The scheduler isn't proved, so its order is only used if it keeps every job behind those that
+  // it waits for. The given order always does.
+  if not schedule.keeps_waits(turns, jobs) { return parts }
+
+  prove every at in 0..parts.size {
+    every earlier in rules[start + at].after {
+      if earlier >= start { jobs[at].after.has(earlier - start) }
+    }
+  }
+
+  prove every at in 0..parts.size {
+    every earlier in 0..at {
+      if rules[start + at].after.has(start + earlier) { turns[earlier] < turns[at] }
+    }
+  }
+
   parts.sort_by(part => turns[part.position - start])
+  proof sorted_order_is_allowed(parts, old parts, turns, start, rules)
   parts
 }
 
@@ -176,63 +192,4 @@ fn joined(is_all: Bool, take parts: List<Part>, has_side_effects: Bool) -> Branc
   }
 
   Branch { tree: :any(trees), measure: measure.negated(), has_side_effects }
-}
-
-spec fn trees_of(parts: [Part]) -> [Condition] { parts.map(part => part.tree) }
-
-spec fn names_of(parts: [Part]) -> [Text] { names_in_each(trees_of(parts)) }
-
-spec fn is_group(tree: Condition, is_all: Bool) -> Bool {
-  if is_all { tree is :all(_) } else { tree is :any(_) }
-}
-
-spec fn parts_of(tree: Condition) -> [Condition] {
-  match tree {
-    :all(parts) | :any(parts) => parts
-    else => []
-  }
-}
-
-// The group `parts` runs just as the first `count` of the given parts do.
-spec fn stands_for(
-  parts: [Condition],
-  given: [Condition],
-  count: Int,
-  is_all: Bool,
-  effects: Set<Text>,
-) -> Bool {
-  every world: World, history: History {
-    if effects.has_all(world.effects) {
-      run_group(parts, is_all, world, history) == run_first(given, count, is_all, world, history)
-    }
-  }
-}
-
-spec fn starts_without_effects(
-  parts: [Condition],
-  count: Int,
-  is_all: Bool,
-  effects: Set<Text>,
-) -> Bool {
-  every world: World, history: History {
-    if effects.has_all(world.effects) {
-      run_first(parts, count, is_all, world, history).history == history
-    }
-  }
-}
-
-proof fn one_more(
-  parts: [Condition],
-  next: Condition,
-  given: [Condition],
-  count: Int,
-  is_all: Bool,
-  effects: Set<Text>,
-) {
-  require 0 <= count < given.size
-  require stands_for(parts, given, count, is_all, effects),
-    are_equivalent(next, given[count], effects)
-  claim stands_for(parts + [next], given, count + 1, is_all, effects)
-
-  groups_join(parts, [next], is_all)
 }

@@ -12,6 +12,17 @@ pub spec fn names_in(tree: Condition) -> [Text] {
 
 pub spec fn names_in_each(parts: [Condition]) -> [Text] { parts.flat_map(part => names_in(part)) }
 
+pub spec fn is_group(tree: Condition, is_all: Bool) -> Bool {
+  if is_all { tree is :all(_) } else { tree is :any(_) }
+}
+
+pub spec fn parts_of(tree: Condition) -> [Condition] {
+  match tree {
+    :all(parts) | :any(parts) => parts
+    else => []
+  }
+}
+
 pub spec fn has_no_empty_group(tree: Condition) -> Bool {
   match tree {
     :check(_) => true
@@ -23,6 +34,7 @@ pub spec fn has_no_empty_group(tree: Condition) -> Bool {
 // The two lists have the same checks, each as often. One with side effects is in the same place in
 // both, and has the same checks to its left.
 pub spec fn nothing_crosses(moved: [Text], given: [Text], effects: Set<Text>) -> Bool {
+  opaque
   moved.size == given.size and is_permutation(moved, given) and every at, name in given {
     if effects.has(name) {
       moved[at] == name and is_permutation(moved[..at], given[..at])

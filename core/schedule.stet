@@ -19,6 +19,21 @@ pub fn choose_order(jobs: [Job]) -> List<Size> {
   if cost_in(proposed, jobs) < cost_in(given, jobs) * (1.0 - least_gain) { proposed } else { given }
 }
 
+// Says whether each job's turn comes after the turns of those that it waits for.
+pub fn keeps_waits(turns: [Int], jobs: [Job]) -> Bool {
+  claim if result {
+    every at, job in jobs {
+      every earlier in job.after { turns[earlier] < turns[at] }
+    }
+  }
+
+  for at, job in jobs {
+    if job.after.any(earlier => turns[earlier] >= turns[at]) { return false }
+  }
+
+  true
+}
+
 fn cost_in(order: [Size], jobs: [Job]) -> F64 {
   var total = free_pass
   for at in order { total = total.then(jobs[at].measure) }

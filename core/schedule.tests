@@ -94,3 +94,24 @@ test "however jobs wait for each other, the order is allowed and no dearer" (see
   given: List<Size> = List.filled_by(jobs.size, at => at)
   expect plain_cost(choose_order(jobs), jobs) <= plain_cost(given, jobs)
 }
+
+test "turns are only trusted if every job comes after those that it waits for" {
+  jobs = [job(1.0, 0.5), job(1.0, 0.5), job(1.0, 0.5, [0, 1])]
+  expect keeps_waits(each([0, 1, 2], [1, 0, 2]), jobs)
+  expect not keeps_waits(each([0, 2, 1], [2, 0, 1], [0, 1, 1]), jobs)
+}
+
+// The caller would quietly keep its own order otherwise, and lose the saving.
+test "the order of hundreds of jobs, in tangles large and small, is allowed" (seed: u64) {
+  var rng = random.new(seed), jobs = List<Job>()
+  for _ in 0..12 {
+    largest = if rng.below(3) == 0 { 60 } else { 8 }
+    start = jobs.size
+    for tangled in random_jobs(edit rng, rng.below(largest), most_awaited: 3) {
+      jobs.push(Job { ..tangled, after: tangled.after.map(earlier => Size(start + earlier)) })
+    }
+  }
+
+  order = choose_order(jobs)
+  expect order.size == jobs.size and is_allowed(order, jobs)
+}

@@ -57,3 +57,12 @@ pub fn waits_among(siblings: [Sibling]) -> Waits {
 
   waits
 }
+
+// One part stays behind another, directly or by way of some that lie between them.
+pub spec fn waits_for(after: [List<Size>], later: Int, earlier: Int) -> Bool {
+  decreases later
+
+  0 <= later < after.size and any next in after[later] {
+    next < later and (next == earlier or waits_for(after, next, earlier))
+  }
+}
