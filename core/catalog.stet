@@ -2,11 +2,12 @@
 
 import ./checks { Check, Estimate, Guarding, Problem, estimate_for }
 import ./condition { Condition }
+import ./reach { Scenario }
 
 pub type Catalog {
   pub readonly estimates: Map<Text, Estimate> = Map(),
   pub readonly guards: Map<Text, List<Text>> = Map(),
-  guard_names: Set<Text> = Set(),
+  pub readonly guard_names: Set<Text> = Set(),
   pub readonly effects: Set<Text> = Set(),
 }
   claim every _, guards in @guards {
@@ -69,4 +70,9 @@ pub spec fn Catalog.has_note(self, guarding: Guarding) -> Bool {
 
 pub spec fn Catalog.has_estimates_from(self, checks: [Check]) -> Bool {
   every name, estimate in @estimates { identical(estimate, estimate_for(name, checks)) }
+}
+
+// The scenario is only about guards of this check.
+pub spec fn Catalog.covers(self, check: Str, scenario: Scenario) -> Bool {
+  @guards.get(check) is some(noted) and scenario.is_about(noted)
 }

@@ -8,16 +8,34 @@
 // appearance that keeps the check from running when the guard passes. So a check also stays behind
 // whatever could be ruling out an answer.
 
+part proofs/precedence
+
 import ./catalog { Catalog }
 import ./condition { Condition }
-import ./waits { Clue, Sibling, Waits, waits_among }
+import ./layout { names_in, names_in_each }
+import ./protection {
+  afters_of, first_have_an_answer, has_an_answer, holds, holds_each, is_steady, protects,
+  protects_each, unmentioned_is_held,
+}
+import ./reach {
+  Scenario, can_get_past, can_give, can_stop, one_part_further, reaches, reaches_within,
+}
+import ./waits {
+  Clue, Sibling, Waits, is_in_sight, is_relied_on, relies_on, serves_first, waits_among, waits_for,
+}
 
 // The rules for one part of a group. It stays behind the siblings whose positions are in `after`,
 // and if it's held, nothing moves across it. `inside` has the rules for its own parts.
 pub data Rules { after: List<Size> = [], is_held: Bool = false, inside: List<Rules> = [] }
 
 // Returns the rules for the parts of a flat tree's top group.
-pub fn rules_for(tree: Condition, catalog: Catalog) -> List<Rules> { survey(tree, catalog).rules }
+pub fn rules_for(tree: Condition, catalog: Catalog) -> List<Rules> {
+  claim every check: Text, scenario: Scenario {
+    if catalog.covers(check, scenario) { protects(result, tree, check, scenario) }
+  }
+
+  survey(tree, catalog).rules
+}
 
 // Whether a branch can give some answer: not at all, perhaps only if its guards let it, or whatever
 // they say.
@@ -46,6 +64,8 @@ fn Survey.leeway(self, answer: Bool) -> Leeway {
 }
 
 fn survey(tree: Condition, catalog: Catalog) -> Survey {
+  claim describes(result, tree, catalog)
+
   match tree {
     :check(name) => survey_check(name, catalog)
     :negated(inner) => {
@@ -59,6 +79,8 @@ fn survey(tree: Condition, catalog: Catalog) -> Survey {
 }
 
 fn survey_check(name: Str, catalog: Catalog) -> Survey {
+  claim describes(result, :check(name), catalog)
+
   var needs = Set<Clue>()
   for guard in catalog.guards_of(name) {
     needs.extend([:ran(guard), :answered(guard, true), :answered(guard, false), :dead_end])
@@ -72,10 +94,17 @@ fn survey_check(name: Str, catalog: Catalog) -> Survey {
 }
 
 fn survey_group(is_all: Bool, parts: [Condition], catalog: Catalog) -> Survey {
+  claim describes(result, if is_all { :all(parts) } else { :any(parts) }, catalog)
+
   var rules = List<Rules>(), siblings = List<Sibling>(), guards = Set<Text>()
   var to_finish = Leeway.free, to_stop = Leeway.impossible
-  for part in parts {
+  for at, part in parts {
+    invariant rules.size == at and are_surveyed(siblings, rules, parts, is_all, catalog)
+    invariant lists_guards(guards, names_in_each(parts[..at]), catalog)
+    invariant are_leeways(to_finish, to_stop, parts, at, is_all, catalog)
+
     found = survey(part, catalog)
+    proof leeways_combine(to_finish, to_stop, found, parts, at, is_all, catalog)
     to_finish = least(to_finish, found.leeway(is_all))
     to_stop = most(to_stop, found.leeway(not is_all))
     guards.add_all(found.guards)
@@ -83,14 +112,30 @@ fn survey_group(is_all: Bool, parts: [Condition], catalog: Catalog) -> Survey {
     rules.push(Rules { inside: take found.rules })
   }
 
-  Waits { after, relied_on, unmet } = take waits_among(siblings)
-  for position, earlier in take after { rules[position].after = earlier }
-  for position, relied in relied_on {
-    _ = hold(edit rules[position].inside, parts[position], relied)
-  }
+  waits = waits_among(siblings)
+  spec surveyed = rules
+  impose(edit rules, waits, parts)
+  proof waits_protect(rules, surveyed, waits, siblings, parts, is_all, catalog)
 
   (to_pass, to_fail) = if is_all { (to_finish, to_stop) } else { (to_stop, to_finish) }
-  Survey { rules, guards, needs: unmet, to_pass, to_fail }
+  Survey { rules, guards, needs: take waits.unmet, to_pass, to_fail }
+}
+
+fn impose(edit rules: List<Rules>, waits: Waits, parts: [Condition]) {
+  proved require rules.size == parts.size, waits.after.size == parts.size
+  claim are_imposed(rules, old rules, waits, parts)
+
+  for position, after in waits.after {
+    invariant rules.size == parts.size and each_is_as_strict(rules, old rules, parts)
+    invariant every at in 0..position {
+      rules[at].after == waits.after[at] and holds_relied(rules[at].inside, parts[at], waits, at)
+    }
+
+    rules[position].after = after
+    if waits.relied_on.get(position) is some(guards) {
+      _ = hold(edit rules[position].inside, parts[position], guards)
+    }
+  }
 }
 
 // Says what's found out if a part gives `answer`, which is the one that lets its group carry on.
@@ -101,6 +146,13 @@ fn sibling_for(
   guards: Set<Text>,
   take needs: Set<Clue>,
 ) -> Sibling {
+  claim identical(result.needs, old needs)
+  claim every catalog: Catalog {
+    if lists_guards(guards, names_in(part), catalog) and is_leeway(leeway, part, answer, catalog) {
+      says_what_blocks(result, part, answer, catalog)
+    }
+  }
+
   var shows = List<Clue>(), may_show = List<Clue>()
   match part {
     :check(name) | :negated(:check(name)) => if guards.has(name) {
@@ -109,6 +161,13 @@ fn sibling_for(
     else => {
       if leeway is :impossible { shows = [:dead_end] }
       for guard in guards {
+        invariant every done in guards {
+          _rest.has(done)
+            or (may_show.has(:ran(done))
+              and (leeway is not :up_to_guards
+                or (may_show.has(:answered(done, true)) and may_show.has(:answered(done, false)))))
+        }
+
         may_show.push(:ran(guard))
         if leeway is :up_to_guards {
           may_show.append([:answered(guard, true), :answered(guard, false)])
@@ -123,18 +182,35 @@ fn sibling_for(
 // Holds each part of a branch that has one of the guards in it, at every depth, so that they run
 // for the same inputs as before. Returns whether the branch has any.
 fn hold(edit rules: List<Rules>, branch: Condition, guards: Set<Text>) -> Bool {
+  claim is_as_strict(rules, old rules, branch)
+  claim every guard in guards {
+    holds(rules, branch, guard) and (result or not names_in(branch).has(guard))
+  }
+
   match branch {
     :check(name) => guards.has(name)
     :negated(inner) => hold(edit rules, inner, guards)
     :all(parts) | :any(parts) => {
       var has_guard = false
       for position, part in parts {
+        invariant each_is_as_strict(rules, old rules, parts)
+          and afters_of(rules) == afters_of(old rules)
+        invariant every guard in guards, at in 0..position {
+          if names_in(parts[at]).has(guard) {
+            has_guard
+              and at < rules.size
+              and rules[at].is_held
+              and holds(rules[at].inside, parts[at], guard)
+          }
+        }
+
         if hold(edit rules[position].inside, part, guards) {
           rules[position].is_held = true
           has_guard = true
         }
       }
 
+      proof strictness_lifts(rules, old rules, branch, parts)
       has_guard
     }
   }

@@ -128,7 +128,12 @@ pub proof fn has_an_answer(tree: Condition, scenario: Scenario) {
   }
 }
 
-proof fn first_have_an_answer(parts: [Condition], count: Int, is_all: Bool, scenario: Scenario) {
+pub proof fn first_have_an_answer(
+  parts: [Condition],
+  count: Int,
+  is_all: Bool,
+  scenario: Scenario,
+) {
   require 0 <= count <= parts.size
   claim can_get_past(parts, count, is_all, scenario)
     or can_stop(parts, count, is_all, scenario)

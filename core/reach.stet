@@ -16,6 +16,14 @@ pub spec fn Scenario.allows(self, name: Str, answer: Bool) -> Bool {
   }
 }
 
+// The scenario only restricts these guards, of which there's at least one.
+pub spec fn Scenario.is_about(self, guards: [Text]) -> Bool {
+  match self {
+    :without(guard) => guards.has(guard)
+    :given(answers) => guards.size > 0 and every guard, _ in answers { guards.has(guard) }
+  }
+}
+
 // Some path that the scenario allows leads to the check.
 pub spec fn has_path_to(check: Str, flow: Flow, scenario: Scenario) -> Bool {
   match flow {
