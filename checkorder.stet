@@ -12,7 +12,7 @@ import ./core/flow { flow_of }
 import ./core/guards { first_unguarded }
 import ./core/layout { names_in }
 import ./core/meaning { History, World, run }
-import ./core/reach { no_path_means_guarded, paths_are_reaches }
+import ./core/reach { Scenario, has_path_to, no_path_means_guarded, paths_are_reaches }
 
 pub type Condition = condition.Condition
 pub type Check = described.Check
@@ -50,6 +50,15 @@ pub fn reorder(tree: Condition, checks: [Check]) -> Plan fails Problem {
     }
   }
 
+  // If some answers from its guards left no path to a check, they still leave none.
+  claim if succeeds {
+    every check in checks, scenario: Scenario {
+      if scenario.is_about(check.guards) and not has_path_to(check.name, flow_of(tree), scenario) {
+        not has_path_to(check.name, flow_of(result.tree), scenario)
+      }
+    }
+  }
+
   // No check is lost, added or repeated, and none moves across one that has side effects.
   claim if succeeds { is_permutation(names_in(result.tree), names_in(tree)) }
   claim if succeeds {
@@ -77,8 +86,6 @@ pub fn reorder(tree: Condition, checks: [Check]) -> Plan fails Problem {
   if first_unguarded(flat, catalog) is some(guarding) { fail :unguarded(guarding) }
 
   arranged = arrange(flat, catalog)
-  if first_unguarded(arranged, catalog) is not none { panic("the new order would skip a guard") }
-
   proof paths_are_reaches(flat)
   proof paths_are_reaches(arranged)
   proof no_path_means_guarded(flat)

@@ -15,6 +15,7 @@ import ./meaning {
 import ./measure { Measure, free_pass }
 import ./precedence { Rules, rules_for }
 import ./protection { comes_before, is_allowed, is_as_safe, orders_join, reordering_is_safe }
+import ./reach { Scenario, reaches }
 import ./schedule { Job }
 
 // A branch whose insides have been reordered.
@@ -28,6 +29,11 @@ type Part { position: Size, tree: Condition, measure: Measure }
 pub fn arrange(tree: Condition, catalog: Catalog) -> Condition {
   claim are_equivalent(result, tree, catalog.effects)
   claim nothing_crosses(names_in(result), names_in(tree), catalog.effects)
+  claim every check: Text, scenario: Scenario {
+    if catalog.covers(check, scenario) and reaches(result, check, scenario) {
+      reaches(tree, check, scenario)
+    }
+  }
 
   arranged(tree, rules_for(tree, catalog), catalog).tree
 }
