@@ -3,14 +3,14 @@
 pub module
 
 import ./core/arrange { arrange }
-import ./core/catalog { Catalog }
+import ./core/catalog { Catalog, describes_each, is_badly_described }
 import ./core/checks as described
 import ./core/condition
 import ./core/cost { mean_cost }
 import ./core/flatten as flattening
 import ./core/flow { flow_of }
 import ./core/guards { first_unguarded }
-import ./core/layout { names_in }
+import ./core/layout { has_no_empty_group, names_in }
 import ./core/meaning { History, World, run }
 import ./core/reach { Scenario, has_path_to, no_path_means_guarded, paths_are_reaches }
 
@@ -44,9 +44,8 @@ pub fn reorder(tree: Condition, checks: [Check]) -> Plan fails Problem {
   // worlds in which every check is recorded.
   claim if succeeds {
     every world: World, pair: Guarding {
-      is_noted = any check in checks { check.name == pair.check and check.guards.has(pair.guard) }
       history = run(result.tree, world, History { names: [] }).history
-      if is_noted and world.effects.has(pair.guard) { history.keeps(pair) }
+      if is_noted(pair, checks) and world.effects.has(pair.guard) { history.keeps(pair) }
     }
   }
 
@@ -80,13 +79,17 @@ pub fn reorder(tree: Condition, checks: [Check]) -> Plan fails Problem {
     identical(result.saving(), saving)
   }
 
+  // It only fails for a reason that's true, and it accepts nothing that's described wrongly.
+  claim if fails problem { is_true_reason(problem, tree, checks) }
+  claim if succeeds { describes_each(checks, names_in(tree)) }
+
   catalog = Catalog(tree, checks)
   cost_before = cost.expected_cost(tree, catalog)
   flat = flatten(tree)
+  proof paths_are_reaches(flat)
   if first_unguarded(flat, catalog) is some(guarding) { fail :unguarded(guarding) }
 
   arranged = arrange(flat, catalog)
-  proof paths_are_reaches(flat)
   proof paths_are_reaches(arranged)
   proof no_path_means_guarded(flat)
   proof no_path_means_guarded(arranged)
@@ -102,6 +105,10 @@ pub fn reorder(tree: Condition, checks: [Check]) -> Plan fails Problem {
 // Returns the mean cost of running the tree once, as it's written, if its checks are independent.
 pub fn expected_cost(tree: Condition, checks: [Check]) -> F64 fails Problem {
   claim if succeeds { result == mean_cost(flow_of(tree), checks) }
+  claim if succeeds { describes_each(checks, names_in(tree)) }
+  claim if fails problem {
+    is_true_reason(problem, tree, checks) and problem is not :unguarded(_)
+  }
 
   cost.expected_cost(tree, Catalog(tree, checks))
 }
@@ -125,4 +132,19 @@ spec fn notes_cover(checks: [Check], world: World) -> Bool {
 
 spec fn is_marked(name: Str, checks: [Check]) -> Bool {
   any check in checks { check.name == name and check.has_side_effects }
+}
+
+spec fn is_noted(pair: Guarding, checks: [Check]) -> Bool {
+  any check in checks { check.name == pair.check and check.guards.has(pair.guard) }
+}
+
+spec fn is_true_reason(problem: Problem, tree: Condition, checks: [Check]) -> Bool {
+  match problem {
+    // An empty group is taken to be able to give either answer, so it can cause a false alarm.
+    :unguarded(pair) => is_noted(pair, checks)
+      and (has_path_to(pair.check, flow_of(tree), :without(pair.guard))
+        or not has_no_empty_group(tree))
+    :cost_overflow => not mean_cost(flow_of(tree), checks).is_finite()
+    else => is_badly_described(problem, names_in(tree), checks)
+  }
 }

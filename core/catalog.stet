@@ -2,6 +2,7 @@
 
 import ./checks { Check, Estimate, Guarding, Problem, estimate_for }
 import ./condition { Condition }
+import ./layout { names_in }
 import ./reach { Scenario }
 
 pub type Catalog {
@@ -26,7 +27,17 @@ pub fn Catalog.new(tree: Condition, checks: [Check]) -> Catalog fails Problem {
     every check in checks { result.guards.get(check.name) == check.guards }
   }
 
-  claim if succeeds { result.has_estimates_from(checks) }
+  claim if succeeds {
+    every name, guards in result.guards {
+      any check in checks { check.name == name and check.guards == guards }
+    }
+  }
+
+  claim if succeeds {
+    result.has_estimates_from(checks) and describes_each(checks, names_in(tree))
+  }
+
+  claim if fails problem { is_badly_described(problem, names_in(tree), checks) }
 
   var catalog = Catalog {}, positions = Map<Text, Size>()
   for at, check in checks {
@@ -36,6 +47,9 @@ pub fn Catalog.new(tree: Condition, checks: [Check]) -> Catalog fails Problem {
 
     invariant every name, position in positions { position < at and checks[position].name == name }
     invariant every i in 0..at { positions.get(checks[i].name) == i }
+    invariant every name, guards in catalog.guards {
+      any done in checks { done.name == name and done.guards == guards }
+    }
 
     if positions.has(check.name) { fail :described_twice(check.name) }
     positions[check.name] = at
@@ -44,8 +58,12 @@ pub fn Catalog.new(tree: Condition, checks: [Check]) -> Catalog fails Problem {
     if check.has_side_effects { catalog.effects.add(check.name) }
   }
 
-  for name in Set.of(tree.names()) {
+  used = Set.of(tree.names())
+  for name in used {
     invariant catalog.has_estimates_from(checks)
+    invariant every done in used {
+      _rest.has(done) or any check in checks { check.name == done and check.evidence.is_usable() }
+    }
 
     check = checks[positions.get(name) else fail :not_described(name)]
     catalog.estimates[name] = check.estimate()
@@ -75,4 +93,27 @@ pub spec fn Catalog.has_estimates_from(self, checks: [Check]) -> Bool {
 // The scenario is only about guards of this check.
 pub spec fn Catalog.covers(self, check: Str, scenario: Scenario) -> Bool {
   @guards.get(check) is some(noted) and scenario.is_about(noted)
+}
+
+// No name is described twice, and each of these has a cost and a pass rate that are possible.
+pub spec fn describes_each(checks: [Check], names: [Text]) -> Bool {
+  (every at, check in checks {
+    every other in checks[..at] { other.name != check.name }
+  })
+    and every name in names {
+      any check in checks { check.name == name and check.evidence.is_usable() }
+    }
+}
+
+// The problem names a check that really is described wrongly.
+pub spec fn is_badly_described(problem: Problem, names: [Text], checks: [Check]) -> Bool {
+  match problem {
+    :not_described(name) => names.has(name) and every check in checks { check.name != name }
+    :described_twice(name) => any at, check in checks {
+      check.name == name and any other in checks[..at] { other.name == name }
+    }
+    :bad_cost(name) | :bad_pass_rate(name) | :never_ran(name) => names.has(name)
+      and any check in checks { check.name == name and not check.evidence.is_usable() }
+    :unguarded(_) | :cost_overflow => false
+  }
 }

@@ -77,7 +77,21 @@ pub spec fn Evidence.reading(self) -> Estimate {
   }
 }
 
+pub spec fn Evidence.is_usable(self) -> Bool {
+  if self is :counts(seen) and (seen.runs <= 0 or seen.passes < 0 or seen.passes > seen.runs) {
+    return false
+  }
+
+  Estimate { cost, pass_rate } = @reading()
+  cost.is_finite() and cost >= 0.0 and 0.0 <= pass_rate <= 1.0
+}
+
 pub fn Check.estimate(self) -> Estimate fails Problem {
+  claim succeeds == @evidence.is_usable()
+  claim if fails problem {
+    problem is :bad_cost(name) | :bad_pass_rate(name) | :never_ran(name) and name == @name
+  }
+
   claim if succeeds { identical(result, @evidence.reading()) }
 
   estimate = match @evidence {

@@ -26,6 +26,8 @@ pub fn expected_cost(tree: Condition, catalog: Catalog) -> F64 fails Problem {
     }
   }
 
+  claim if fails problem { problem is :cost_overflow }
+
   cost = cost_from(tree, catalog, after_pass: 0.0, after_fail: 0.0)
   if not cost.is_finite() { fail :cost_overflow }
   cost
