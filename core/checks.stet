@@ -33,11 +33,18 @@ pub fn Check.recorded(name: Str, counts: Counts) -> Check {
 
 // Adds a check that has to run before this one. Call it once for each guard.
 pub fn Check.guarded_by(take self, guard: Str) -> Check {
+  claim identical(result, Check { ..old self, guards: result.guards })
+  claim result.guards == old @guards + [guard]
+
   Check { ..self, guards: @guards + [guard] }
 }
 
 // Marks a check that nothing may move across.
-pub fn Check.with_side_effects(take self) -> Check { Check { ..self, has_side_effects: true } }
+pub fn Check.with_side_effects(take self) -> Check {
+  claim identical(result, Check { ..old self, has_side_effects: true })
+
+  Check { ..self, has_side_effects: true }
+}
 
 // A guard, and a check that it protects.
 pub data Guarding { guard: Text, check: Text }

@@ -34,7 +34,7 @@ fn expect_saving(shape: Str, tree: Condition, checks: [Check]) {
   plan = reorder(tree, checks)
   if not (plan.saving() > 0.0) { panic("nothing was saved") }
 
-  turns = Map.of_pairs(with_turns(plan.tree.names()))
+  turns = first_turns(plan.tree.names())
   if turns.size != checks.size { panic("a check was lost") }
   for check in checks {
     if check.guards.any(guard => turns[guard] > turns[check.name]) { panic("a guard runs late") }
@@ -43,8 +43,10 @@ fn expect_saving(shape: Str, tree: Condition, checks: [Check]) {
   Console.print("{shape}: {plan.cost_before.to_fixed(0)} to {plan.cost_after.to_fixed(0)}")
 }
 
-fn with_turns(names: [Text]) -> List<(Text, Int)> {
-  List.filled_by(names.size, at => (copy names[at], at))
+fn first_turns(names: [Text]) -> Map<Text, Int> {
+  var turns = Map<Text, Int>()
+  for at, name in reverse names { turns[name] = at }
+  turns
 }
 
 fn main() {
@@ -53,6 +55,12 @@ fn main() {
 
   for at in 1..checks.size { checks[at].guards = ["c{rng.below(at)}", "c{rng.below(at)}"] }
   expect_saving("two guards each", one_group(checks), checks)
+
+  // Each check would wait for every earlier appearance of its guard, if those weren't pruned.
+  for at in 1..checks.size { checks[at].guards = ["c0"] }
+  pairs = checks[1..].map(check => Condition.all([:check("c0"), :check(check.name)]))
+  expect_saving("one guard, repeated in a group", :all(pairs), checks)
+  expect_saving("one guard, repeated in each branch", :any(pairs), checks)
 
   checks = some_checks(10_000)
   expect_saving("deep", nested(checks, alternates: false), checks)

@@ -74,3 +74,8 @@ test "a total that no float can hold is refused" {
 }
 
 expect "{Problem.never_ran("b")}" == "b has no recorded runs, so it needs an estimate"
+expect "{Problem.not_described("b")}" == "b is in the tree, but not in the list of checks"
+expect "{Problem.described_twice("b")}" == "b is in the list of checks twice"
+expect "{Problem.bad_cost("b")}" == "the cost of b has to be finite, and at least 0"
+expect "{Problem.bad_pass_rate("b")}" == "b has to pass between none and all of its runs"
+expect "{Problem.cost_overflow}" == "the expected cost is too large for a float"

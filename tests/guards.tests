@@ -52,6 +52,21 @@ test "a guard protects a check beyond a side effect" {
   expect reordered("guard and log and cheap and check") == "guard and log and check and cheap"
 }
 
+test "a check can have both guards and side effects, noted in either order" {
+  plain = Check.estimated("send", 1.0, 0.5)
+  send = each(
+    plain.guarded_by("guard").with_side_effects(),
+    plain.with_side_effects().guarded_by("guard"),
+  )
+  given = tree("guard and send and cheap")
+  expect reorder(given, checks + [send]).tree == given
+  expect reorder(tree("send and guard"), checks + [send]) fails :unguarded(_)
+}
+
+test "an empty group isn't counted on to keep a check from running" {
+  expect reordered("false and check") fails :unguarded(_)
+}
+
 test "a tree in which a check can run unguarded is refused" {
   text = each("check and guard", "check", "(cheap or guard) and check")
   expect reordered(text) fails :unguarded(Guarding { guard: "guard", check: "check" })

@@ -188,3 +188,50 @@ test "guards run first in any tree that's accepted" (seed: u64) {
   plan = reorder(given, checks) catch :unguarded(_) { return }
   expect is_always_guarded(plan.tree, checks)
 }
+
+// Returns each tree that can be made by swapping two neighbors in one group.
+fn every_swap(tree: Condition) -> List<Condition> {
+  var trees = List<Condition>()
+  if tree is :all(parts) | :any(parts) {
+    var groups = List<List<Condition>>()
+    for at, part in parts {
+      for other in every_swap(part) { groups.push(parts[..at] + [other] + parts[at + 1..]) }
+      if at > 0 {
+        groups.push(parts[..at - 1] + [part, parts[at - 1]] + parts[at + 1..])
+      }
+    }
+
+    for group in groups {
+      trees.push(if tree is :all(_) { :all(group) } else { :any(group) })
+    }
+  }
+
+  trees
+}
+
+// Trying every order only reaches five checks.
+test "in a tree of dozens of checks, no swap of neighbors that keeps the guards is cheaper" (
+  seed: u64,
+) {
+  var rng = random.new(seed)
+  leaves = List.filled_by(20 + rng.below(30), at => "c{at}")
+  given = random_tree(edit rng, leaves)
+  var checks = List<Check>()
+  for name in leaves {
+    checks.push(Check.estimated(name, 1.0 + 99.0 * rng.float(), 0.05 + 0.9 * rng.float()))
+  }
+
+  // One guard for each check at most, so that there's no large tangle to guess at.
+  for at in 1..checks.size by 3 {
+    checks[at].guards = [leaves[rng.below(at)]]
+    _ = reorder(given, checks) catch :unguarded(_) { checks[at].guards = [] }
+  }
+
+  plan = reorder(given, checks)
+  for other in every_swap(plan.tree) {
+    swapped = reorder(other, checks) catch :unguarded(_) { continue }
+
+    // Each group may pass up a billionth of its cost.
+    expect swapped.cost_before >= plan.cost_after * (1.0 - 1e-9 * F64(leaves.size))
+  }
+}
