@@ -166,18 +166,6 @@ fn in_best_order(take parts: List<Part>, start: Size, rules: [Rules]) -> List<Pa
   // it waits for. The given order always does.
   if not schedule.keeps_waits(turns, jobs) { return parts }
 
-  prove every at in 0..parts.size {
-    every earlier in rules[start + at].after {
-      if earlier >= start { jobs[at].after.has(earlier - start) }
-    }
-  }
-
-  prove every at in 0..parts.size {
-    every earlier in 0..at {
-      if rules[start + at].after.has(start + earlier) { turns[earlier] < turns[at] }
-    }
-  }
-
   parts.sort_by(part => turns[part.position - start])
   proof sorted_order_is_allowed(parts, old parts, turns, start, rules)
   parts

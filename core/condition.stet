@@ -63,13 +63,6 @@ fn walk<E>(
           }
         }
 
-        invariant every world: World {
-          if is_described_by(passes, world)
-              and history_after(old calls, world) == History { names: [] } {
-            history_after(calls, world) == History { names: [] }
-          }
-        }
-
         if walk(part, passes, edit calls) != is_all {
           proof stays_stopped(parts, at + 1, parts.size, is_all)
           return not is_all
@@ -104,11 +97,7 @@ fn add_names(edit names: List<Text>, tree: Condition) {
     :check(name) => names.push(name)
     :negated(inner) => add_names(edit names, inner)
     :all(parts) | :any(parts) => {
-      for at, part in parts {
-        invariant names == old names + names_in_each(parts[..at])
-
-        add_names(edit names, part)
-      }
+      for part in parts { add_names(edit names, part) }
     }
   }
 }

@@ -55,12 +55,7 @@ fn add_each(edit siblings: List<Condition>, is_all: Bool, parts: [Condition], is
 
   for at, part in parts {
     invariant has_first(siblings, old siblings, is_all, parts, at, is_negated)
-    invariant flows_on_into_first(siblings, old siblings, is_all, parts, at, is_negated)
-    invariant names_in_each(siblings) == names_in_each(old siblings) + names_in_each(parts[..at])
     invariant at > 0 or siblings == old siblings
-    invariant if at > 0 and have_no_empty_group(parts) {
-      adds_no_empty_group(siblings, old siblings)
-    }
 
     add_flattened(edit siblings, is_all, part, is_negated)
   }

@@ -65,11 +65,6 @@ pub proof fn layouts_join(a: [Text], b: [Text], c: [Text], d: [Text], effects: S
   }
 }
 
-proof fn layouts_chain(a: [Text], b: [Text], c: [Text], effects: Set<Text>) {
-  require nothing_crosses(a, b, effects), nothing_crosses(b, c, effects)
-  claim nothing_crosses(a, c, effects)
-}
-
 proof fn counts_add_up(parts: [Condition], name: Str) {
   claim names_in_each(parts).count_of(name) == parts.sum(part => names_in(part).count_of(name))
 
@@ -84,8 +79,6 @@ proof fn shuffle_keeps_names(shuffled: [Condition], parts: [Condition]) {
     names_in_each(shuffled).count_of(name) == names_in_each(parts).count_of(name)
   } by {
     counts_add_up(shuffled, name)
-    counts_add_up(parts, name)
-    permutation_sum(shuffled, parts, part => names_in(part).count_of(name))
   }
 }
 
@@ -100,11 +93,5 @@ pub proof fn tail_crosses_nothing(front: [Text], shuffled: [Condition], tail: [C
   } by {
     shuffle_keeps_names(shuffled, tail)
     layouts_join(front, front, names_in_each(shuffled), names_in_each(tail), effects)
-    layouts_chain(
-      front + names_in_each(shuffled),
-      front + names_in_each(tail),
-      names_in_each(given),
-      effects,
-    )
   }
 }

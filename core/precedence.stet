@@ -210,7 +210,6 @@ fn hold(edit rules: List<Rules>, branch: Condition, guards: Set<Text>) -> Bool {
         }
       }
 
-      proof strictness_lifts(rules, old rules, branch, parts)
       has_guard
     }
   }

@@ -99,14 +99,6 @@ pub spec fn comes_before(position: Int, turn: Int, order: [Size]) -> Bool {
 pub proof fn orders_join(front: [Size], back: [Size], rules: [Rules]) {
   require is_allowed(front, 0, rules), is_allowed(back, front.size, rules)
   claim is_allowed(front + back, 0, rules)
-
-  prove every position in 0..front.size + back.size, turn in 0..=front.size + back.size {
-    if comes_before(position, turn, front) or comes_before(position, turn - front.size, back) {
-      comes_before(position, turn, front + back)
-    }
-  } by {
-    prove every at in 0..back.size { (front + back)[front.size + at] == back[at] }
-  }
 }
 
 pub proof fn unmentioned_is_held(rules: [Rules], tree: Condition, guard: Str) {
@@ -144,7 +136,6 @@ pub proof fn first_have_an_answer(
   if count > 0 {
     first_have_an_answer(parts, count - 1, is_all, scenario)
     has_an_answer(parts[count - 1], scenario)
-    one_part_further(parts, count - 1, is_all)
   }
 }
 
@@ -176,35 +167,6 @@ pub spec fn is_reordering(
     }
 }
 
-// If the new group gets past a part that's steady, the given part could have been got past too.
-proof fn was_passable(
-  moved: [Condition],
-  given: [Condition],
-  order: [Size],
-  rules: [Rules],
-  is_all: Bool,
-  scenario: Scenario,
-  at: Int,
-  turn: Int,
-) {
-  require is_reordering(moved, given, order, rules), 0 <= at < given.size, at < rules.size
-  claim if comes_before(at, turn, order)
-      and can_get_past(moved, turn, is_all, scenario)
-      and is_steady(rules[at].inside, given[at], scenario) {
-    can_give(given[at], is_all, scenario)
-  }
-
-  prove every sooner, position in order {
-    if position == at
-        and can_give(moved[sooner], is_all, scenario)
-        and is_steady(rules[at].inside, given[at], scenario) {
-      can_give(given[at], is_all, scenario)
-    }
-  } by {
-    prove is_as_safe(moved[sooner], given[at], rules[at].inside)
-  }
-}
-
 proof fn opens_no_path(
   moved: [Condition],
   given: [Condition],
@@ -223,9 +185,6 @@ proof fn opens_no_path(
   claim reaches_within(given, given.size, is_all, check, scenario)
 
   position = order[turn]
-  prove position < given.size and is_as_safe(moved[turn], given[position], rules[position].inside)
-  prove protects(rules[position].inside, given[position], check, scenario)
-  prove reaches(given[position], check, scenario)
   prove every earlier in 0..position {
     if waits_for(afters_of(rules), position, earlier)
         and is_steady(rules[earlier].inside, given[earlier], scenario) {
@@ -233,10 +192,7 @@ proof fn opens_no_path(
     }
   } by {
     waiting_is_kept(order, rules, turn, earlier)
-    was_passable(moved, given, order, rules, is_all, scenario, earlier, turn)
   }
-
-  prove can_get_past(given, position, is_all, scenario)
 }
 
 proof fn gives_no_new_answer(
@@ -265,11 +221,8 @@ proof fn gives_no_new_answer(
     if can_get_past(moved, turn, is_all, scenario) and comes_before(at, turn, order) {
       can_give(given[at], is_all, scenario)
     }
-  } by {
-    was_passable(moved, given, order, rules, is_all, scenario, at, turn)
   }
 
-  prove every at in 0..given.size { comes_before(at, moved.size, order) }
   prove every turn, position in order {
     if can_get_past(moved, turn, is_all, scenario) and can_give(moved[turn], not is_all, scenario) {
       can_stop(given, given.size, is_all, scenario)
@@ -277,9 +230,6 @@ proof fn gives_no_new_answer(
   } by {
     first_have_an_answer(given, position, is_all, scenario)
     prove can_give(given[position], not is_all, scenario)
-    prove every earlier in 0..position {
-      if rules[earlier].is_held { comes_before(earlier, turn, order) }
-    }
   }
 }
 

@@ -28,8 +28,9 @@ pub fn waits_among(siblings: [Sibling]) -> Waits {
 
   var waits = Waits {}, sightings = Map<Clue, Sightings>()
   for position, sibling in siblings {
+    // The parts so far are served, and the sightings have all that a later one could need of them.
     invariant serves_first(waits, siblings, position)
-    invariant remembers_first(sightings, waits, siblings, position)
+      and remembers_first(sightings, waits, siblings, position)
 
     spec waits_before = waits
     spec sightings_before = sightings

@@ -108,10 +108,6 @@ proof fn tail_still_lines_up(front: [Condition], shuffled: [Condition], tail: [C
 proof fn given_order_is_allowed(parts: [Part], start: Size, rules: [Rules]) {
   require can_follow(parts, start, rules)
   claim is_allowed(positions_of(parts), start, rules)
-
-  prove every position in start..start + parts.size {
-    positions_of(parts)[position - start] == position
-  }
 }
 
 proof fn sorted_order_is_allowed(

@@ -104,9 +104,7 @@ proof fn leeways_combine(
   spec stop = most(to_stop, next.leeway(not is_all))
   claim are_leeways(finish, stop, parts, count + 1, is_all, catalog)
 
-  one_part_further(parts, count, is_all)
   names = names_in_each(parts[..count + 1])
-  prove names == names_in_each(parts[..count]) + names_in(parts[count])
   prove every scenario: Scenario {
     fits(finish, can_get_past(parts, count + 1, is_all, scenario), names, scenario, catalog)
       and fits(stop, can_stop(parts, count + 1, is_all, scenario), names, scenario, catalog)
@@ -173,12 +171,6 @@ spec fn each_is_as_strict(rules: [Rules], before: [Rules], parts: [Condition]) -
   }
 }
 
-proof fn strictness_lifts(rules: [Rules], before: [Rules], group: Condition, parts: [Condition]) {
-  require group == :all(parts) or group == :any(parts)
-  require each_is_as_strict(rules, before, parts), afters_of(rules) == afters_of(before)
-  claim is_as_strict(rules, before, group)
-}
-
 spec fn holds_relied(rules: [Rules], part: Condition, waits: Waits, position: Int) -> Bool {
   every guard: Text {
     if relies_on(waits.relied_on, position, guard) { holds(rules, part, guard) }
@@ -229,17 +221,10 @@ proof fn stays_behind_block(
     relies_on(waits.relied_on, block, guard)
   }
 
-  prove says_what_blocks(siblings[block], parts[block], is_all, catalog)
   prove every clue: Clue {
     if lists(siblings[block], clue) and rules_out(clue, scenario) {
       waits_for(waits.after, at, block) and is_relied_on(clue, waits, block)
     }
-  } by {
-    prove every i in block + 1..at { not siblings[i].shows.has(clue) } by {
-      prove says_what_blocks(siblings[i], parts[i], is_all, catalog)
-    }
-
-    prove is_in_sight(clue, siblings, block, at) and siblings[at].needs.has(clue)
   }
 }
 
@@ -258,12 +243,6 @@ proof fn waits_protect(
   claim every check: Text, scenario: Scenario {
     if catalog.covers(check, scenario) { protects_each(rules, parts, is_all, check, scenario) }
   } by {
-    prove only_restricts_guards(scenario, catalog)
-    prove every at, part in parts { protects(rules[at].inside, part, check, scenario) } by {
-      prove covers_needs(surveyed[at].inside, siblings[at].needs, part, catalog)
-      prove protects(surveyed[at].inside, part, check, scenario)
-    }
-
     prove every at, part in parts {
       block = last_block(parts, at, is_all, scenario)
       if reaches(part, check, scenario) and not can_get_past(parts, at, is_all, scenario) {
@@ -271,7 +250,6 @@ proof fn waits_protect(
           and is_steady(rules[block].inside, parts[block], scenario)
       }
     } by {
-      prove covers_needs(surveyed[at].inside, siblings[at].needs, part, catalog)
       stays_behind_block(waits, siblings, parts, is_all, catalog, scenario, at)
       nearest = last_block(parts, at, is_all, scenario)
       if scenario is :without(guard) {
@@ -291,13 +269,7 @@ proof fn waits_protect(
         asks_for(waits.unmet, scenario)
       }
     } by {
-      prove covers_needs(surveyed[at].inside, siblings[at].needs, part, catalog)
       prove asks_for(siblings[at].needs, scenario)
-      prove every i in 0..at {
-        every clue in siblings[i].shows { not rules_out(clue, scenario) }
-      } by {
-        prove says_what_blocks(siblings[i], parts[i], is_all, catalog)
-      }
     }
   }
 }

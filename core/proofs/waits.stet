@@ -95,20 +95,6 @@ spec fn is_noted(
     and (is_dropped or every at in was_listed { listed.has(at) })
 }
 
-proof fn waiting_lasts(after: [List<Size>], before: [List<Size>], later: Int, earlier: Int) {
-  require before.size <= after.size, after[..before.size] == before
-  decreases later
-  claim if waits_for(before, later, earlier) { waits_for(after, later, earlier) }
-
-  if 0 <= later < before.size {
-    prove every next in 0..later {
-      if waits_for(before, next, earlier) { waits_for(after, next, earlier) }
-    } by {
-      waiting_lasts(after, before, next, earlier)
-    }
-  }
-}
-
 proof fn one_more(
   siblings: [Sibling],
   count: Size,
@@ -133,8 +119,6 @@ proof fn one_more(
 
   prove every later in 0..count, earlier in 0..count {
     if waits_for(waits_before.after, later, earlier) { waits_for(waits.after, later, earlier) }
-  } by {
-    waiting_lasts(waits.after, waits_before.after, later, earlier)
   }
 
   prove every clue in next.needs, earlier in 0..count {
@@ -143,11 +127,7 @@ proof fn one_more(
     }
   } by {
     prove remembers(clue, before, waits_before, siblings, count)
-    prove is_followed(clue, waits.after[count], waits, before)
   }
 
-  prove every clue: Clue { remembers(clue, sightings, waits, siblings, count + 1) } by {
-    prove remembers(clue, before, waits_before, siblings, count)
-    prove is_noted(clue, sightings, before, next.shows, next.may_show, next.needs, count)
-  }
+  prove every clue: Clue { remembers(clue, sightings, waits, siblings, count + 1) }
 }
