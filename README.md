@@ -41,31 +41,43 @@ demo/main.stet runs a mail filter, counts what its checks do, reorders it and me
 | `expected_cost(tree, checks)` | The mean cost of one run of a tree, as it's written. |
 | `flatten(tree)` | Merges nested groups and moves negations onto checks, without reordering. |
 
-`reorder` and `expected_cost` fail with a `Problem` if a check is described twice or not at all, has an impossible cost or pass rate, or has counts with no runs, or if the total overflows a float. `reorder` also refuses a tree that already lets a check run without its guard, such as `(a or guard) and check`.
+`reorder` and `expected_cost` fail with a `Problem` if a check is described twice or not at all, has an impossible cost or pass rate, or has counts with no runs, or if the cost overflows a float. `reorder` also refuses a tree that already lets a check run without its guard, such as `(a or guard) and check`.
 
 ## How it orders
 
 Siblings are sorted by cost divided by the chance of deciding their group, from the bottom of the tree up. A dull guard moves forward if the checks behind it are worth it. Costs assume that checks are independent, so the real saving differs if they aren't.
 
-Where no check is repeated, the result is the cheapest order of siblings that keeps your notes, with one exception. If more than 12 siblings are linked by guards, and one of them waits for two others, the order is a good guess that's no dearer than yours.
+Where no check is repeated and no group is empty, the result is the cheapest order of siblings that keeps your notes, with one exception. If more than 12 siblings are linked by guards, and one of them waits for two others, the order is a good guess that's no dearer than yours.
 
-A group of 100,000 checks takes under a second, unless thousands of guards protect one check, or many small tangles have to be searched. Nesting uses the stack: 10,000 levels work in a native program, and 100,000 can panic.
+A group of 100,000 checks takes under a second, unless thousands of guards protect one check, or many small tangles have to be searched. Guards that are nested deeply take time for each level above them. Nesting also uses the stack: 10,000 levels work in a native program, and 100,000 can panic.
 
 ## What's proved
 
-For every tree that `reorder` accepts, and every input:
-- The new tree gives the same answer. The same checks with side effects run, in the same order. That holds even if each side effect changes what any later check says, provided that they're all marked.
+For every tree and list of checks that `reorder` accepts, and every input:
+- **The answer is the same.** The same checks with side effects run, in the same order. That holds even if each side effect changes what any later check says, provided that they're all marked.
+- **No check is lost, added or repeated,** and each stays on its own side of every check that's marked as having side effects.
+- **A guard runs before each check that it protects.**
+- **A check runs on no new answers from its guards.** If some answers from its guards left no path to it in your tree, they leave none in the new one. So a check that only ran when its guard passed still does, however often either appears.
+- **The costs are the trees' own.** `cost_before` and `cost_after` are the expected costs of your tree and of the new one, the second is no higher, and `saving()` is their difference. `expected_cost` returns that same cost for any tree.
+
+Also:
+- `reorder` and `expected_cost` only fail if the `Problem`'s check really is described wrongly or can run unguarded, or if the cost overflows. The exception is that a tree with an empty group may be refused as unguarded when it isn't, as `false and check` is. They accept no name that's described twice, and no check in the tree that's undescribed or has an impossible cost or pass rate.
 - `flatten` changes neither the answer, nor which checks run, nor their order.
+- `evaluate` gives the answer, and makes the calls, that these proofs take a tree to mean (core/meaning.stet).
 
-These are about the meaning of a tree that core/meaning.stet gives.
+**Where the proofs stop:**
+- They're about calls that return, so they don't rule out a panic, such as running out of stack.
+- A path lets each appearance of any other check give either answer. So if a check is only safe because two appearances of another agree, note that one as its guard too. If a guard's answer changes during a run, what's proved is that some earlier run of it gave the answer that's needed, and not that the latest did.
+- An expected cost is the formula `mean_cost` in core/cost.stet, worked out in floats. A gain or a loss that's smaller than its rounding can't be seen.
+- If your function for `evaluate` changes anything, the proof is about a record of its calls, which `walk` in core/condition.stet writes beside the one line that makes them.
 
-**Checked on every call:**
-- A guard runs before each check that it protects. The code that checks this is proved to miss no case, and `reorder` would panic rather than return such a tree.
-- The new tree's computed cost is no higher. If it isn't lower, you get your own order back.
+**Checked on every call,** which the proofs above rely on:
+- The search for a cheap order isn't proved. Each group's new order is checked against the guards, and the group keeps your order if it would break one.
+- The new tree's cost is compared with yours. If it isn't lower, you get your own order back.
 
-**Only tested,** mostly on random trees against plain models that try every input and every order:
-- The computed costs are right, and the order is the cheapest.
-- Valid trees are accepted, and flattened trees are flat.
-- No check is lost or added, and each stays on its own side of every side effect.
-- A check that only ran when its guard passed (or failed) still does, unless that rested on two appearances of some other check agreeing.
-- `evaluate` runs a tree as described.
+**Only tested,** mostly on random trees against plain models:
+- The order is the cheapest. That's tried against every order of up to five checks or seven siblings, and against every swap of neighbors in trees of up to 49 checks. Returning your own order every time would meet all of the proofs.
+- The formula for the cost gives the mean over all inputs.
+- `Counts.record` adds up its runs, a `Problem` names the right kind of fault in a check's numbers, and `evaluate` passes your function's failure on.
+- Flattened trees are flat, and trees print as shown.
+- Trees of 100,000 checks, or 10,000 levels, are reordered without a panic.
