@@ -57,7 +57,7 @@ For every tree and list of checks that `reorder` accepts, and every input:
 - **The answer is the same.** The same checks with side effects run, in the same order. That holds even if each side effect changes what any later check says, provided that they're all marked.
 - **No check is lost, added or repeated,** and each stays on its own side of every check that's marked as having side effects.
 - **A guard runs before each check that it protects.**
-- **A check runs on no new answers from its guards.** If some answers from its guards left no path to it in your tree, they leave none in the new one. So a check that only ran when its guard passed still does, however often either appears.
+- **A check runs on no new answers from its guards.** If some answers from its guards left no path to it in your tree, they leave none in the new one. So if every path to a check has its guard pass, that stays true, however often either appears.
 - **The costs are the trees' own.** `cost_before` and `cost_after` are the expected costs of your tree and of the new one, the second is no higher, and `saving()` is their difference. `expected_cost` returns that same cost for any tree.
 
 Also:
