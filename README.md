@@ -47,7 +47,7 @@ demo/main.stet runs a mail filter, counts what its checks do, reorders it and me
 
 Siblings are sorted by cost divided by the chance of deciding their group, from the bottom of the tree up. A dull guard moves forward if the checks behind it are worth it. Costs assume that checks are independent, so the real saving differs if they aren't.
 
-Where no check is repeated and no group is empty, the result is the cheapest order of siblings that keeps your notes, with one exception. If more than 12 siblings are linked by guards, and one of them waits for two others, the order is a good guess that's no dearer than yours.
+Where no check is repeated and no group is empty, the result is the cheapest order of siblings that keeps your notes, with one exception. If more than 12 siblings are linked by guards, and one of them waits for two others, the order is a guess that's no dearer than yours. Up to 60 it's usually within a few percent of the best. Beyond that, a cheap check can pull a slow guard forward, and the order can cost many times the best.
 
 A group of 100,000 checks takes under a second, unless thousands of guards protect one check, or many small tangles have to be searched. Guards that are nested deeply take time for each level above them. Nesting also uses the stack: 10,000 levels work in a native program, and 100,000 can panic.
 
@@ -76,7 +76,7 @@ Also:
 - The new tree's cost is compared with yours. If it isn't lower, you get your own order back.
 
 **Only tested,** mostly on random trees against plain models:
-- The order is the cheapest. That's tried against every order of up to five checks or seven siblings, and against every swap of neighbors in trees of up to 49 checks. Returning your own order every time would meet all of the proofs.
+- The order is the cheapest. That's tried against every order of up to five checks or seven siblings, and against every swap of neighbors in trees of up to 49 checks. The guess is tried against the best order of up to 16 linked siblings. Returning your own order every time would meet all of the proofs.
 - The formula for the cost gives the mean over all inputs.
 - `Counts.record` adds up its runs, a `Problem` names the right kind of fault in a check's numbers, and `evaluate` passes your function's failure on.
 - Flattened trees are flat, and trees print as shown.

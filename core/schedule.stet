@@ -12,10 +12,13 @@ const least_gain = 1e-9
 // The search of a tangle takes about 2^n * n steps, which for this many jobs is some 50,000.
 const largest_searched = 12
 
+// Bundling takes about n^3 / 3 steps, which for this many jobs is some 70,000.
+const largest_bundled = 60
+
 // Returns the positions of the jobs, in the order to run them.
 pub fn choose_order(jobs: [Job]) -> List<Size> {
   given: List<Size> = List.filled_by(jobs.size, at => at)
-  proposed = order_by_merging(with_small_tangles_solved(jobs))
+  proposed = order_by_merging(with_tangles_in_line(jobs))
   if cost_in(proposed, jobs) < cost_in(given, jobs) * (1.0 - least_gain) { proposed } else { given }
 }
 
@@ -41,24 +44,26 @@ fn cost_in(order: [Size], jobs: [Job]) -> F64 {
 }
 
 // A tangle is a set of jobs that are linked by waiting, in which some job waits for two others.
-// Merging can miss its best order. So each small one is searched, and its jobs then wait in a
+// Merging can miss its best order. So each one is ordered by itself, and its jobs then wait in a
 // single line, which merging interleaves with the other jobs as well as can be done.
-fn with_small_tangles_solved(jobs: [Job]) -> List<Job> {
-  var solved = copy jobs
-  if jobs.all(job => job.after.size < 2) { return solved }
+fn with_tangles_in_line(jobs: [Job]) -> List<Job> {
+  var lined_up = copy jobs
+  if jobs.all(job => job.after.size < 2) { return lined_up }
 
   for members in linked_sets(jobs) {
-    if members.size > largest_searched or members.all(at => jobs[at].after.size < 2) { continue }
+    if members.all(at => jobs[at].after.size < 2) { continue }
 
-    line = order_by_search(jobs, members)
+    line = order_of_tangle(renumbered(jobs, members)).map(at => members[at])
     for turn, at in line {
-      solved[at].after = if turn == 0 { [] } else { [line[turn - 1]] }
+      lined_up[at].after = if turn == 0 { [] } else { [line[turn - 1]] }
     }
   }
 
-  solved
+  lined_up
 }
 
+// Each set is in order of rank, as far as waiting allows. Both guesses at a tangle's order fall
+// back on the order that they're given, and the caller's could be the worst there is.
 fn linked_sets(jobs: [Job]) -> List<List<Size>> {
   var linked = Clusters(jobs.size)
   for at, job in jobs {
@@ -68,44 +73,118 @@ fn linked_sets(jobs: [Job]) -> List<List<Size>> {
   }
 
   var sets = Map<Size, List<Size>>()
-  for at in 0..jobs.size { sets.get_or_insert(linked.leader_of(at), []).push(at) }
+  for at in order_by_rank(jobs) { sets.get_or_insert(linked.leader_of(at), []).push(at) }
   sets.values()
 }
 
-// Returns the cheapest allowed order of `members`, which wait only for each other. A set of them is
-// a number with a bit for each, and the best way to finish is found for each set that could be
-// done.
-fn order_by_search(jobs: [Job], members: [Size]) -> List<Size> {
-  require members.size <= largest_searched
+// Always runs the job with the lowest rank, of those that have nothing left to wait for.
+fn order_by_rank(jobs: [Job]) -> List<Size> {
+  var waiters = List.filled(jobs.size, List<Size>()), ready = Heap<(F64, Size)>()
+  for at, job in jobs {
+    for earlier in job.after { waiters[earlier].push(at) }
+    if job.after.is_empty() { ready.push((job.measure.rank(), at), (a, b) => a < b) }
+  }
 
-  var awaited = List.filled(members.size, 0)
-  for i, at in members {
-    for j, other in members {
-      if jobs[at].after.has(other) { awaited[i] |= 1 << j }
+  var waits_left: List<Int> = jobs.map(job => job.after.size), order = List<Size>()
+  while ready.pop((a, b) => a < b) is some((_, at)) {
+    order.push(at)
+    for waiter in waiters[at] {
+      waits_left[waiter] -= 1
+      if waits_left[waiter] == 0 {
+        ready.push((jobs[waiter].measure.rank(), waiter), (a, b) => a < b)
+      }
     }
   }
 
-  everything = (1 << members.size) - 1
+  order
+}
+
+// Returns just the jobs in `members`, which wait only for each other, with their places in that
+// list as their positions.
+fn renumbered(jobs: [Job], members: [Size]) -> List<Job> {
+  var places = Map<Size, Size>()
+  for place, at in members { places[at] = place }
+  members.map(at => {
+    Job { measure: jobs[at].measure, after: jobs[at].after.map(earlier => places[earlier]) }
+  })
+}
+
+// Finding the best order of any tangle is NP-hard, so a large one gets a guess. Merging is often
+// exact but sometimes far off, and bundling is seldom exact but rarely far off.
+fn order_of_tangle(jobs: [Job]) -> List<Size> {
+  if jobs.size <= largest_searched { return order_by_search(jobs) }
+
+  merged = order_by_merging(jobs)
+  if jobs.size > largest_bundled { return merged }
+
+  bundled = order_by_bundling(jobs)
+  if cost_in(bundled, jobs) < cost_in(merged, jobs) { bundled } else { merged }
+}
+
+// Returns the cheapest allowed order. A set of jobs is a number with a bit for each, and the best
+// way to finish is found for each set that could be done.
+fn order_by_search(jobs: [Job]) -> List<Size> {
+  require jobs.size <= largest_searched
+
+  var awaited = List.filled(jobs.size, 0)
+  for at, job in jobs {
+    for earlier in job.after { awaited[at] |= 1 << earlier }
+  }
+
+  everything = (1 << jobs.size) - 1
   var cost_left = List.filled(everything + 1, 0.0), best_next = List.filled(everything + 1, -1)
   for done in reverse 0..everything {
-    for i, at in members {
-      if (done & (1 << i)) != 0 or (awaited[i] & ~done) != 0 { continue }
+    for at, job in jobs {
+      if (done & (1 << at)) != 0 or (awaited[at] & ~done) != 0 { continue }
 
-      cost = jobs[at].measure.cost + jobs[at].measure.pass_rate * cost_left[done | (1 << i)]
+      cost = job.measure.cost + job.measure.pass_rate * cost_left[done | (1 << at)]
       if best_next[done] < 0 or cost < cost_left[done] {
         cost_left[done] = cost
-        best_next[done] = i
+        best_next[done] = at
       }
     }
   }
 
   var order = List<Size>(), done = 0
-  for _ in members {
-    order.push(members[best_next[done]])
+  for _ in jobs {
+    order.push(best_next[done])
     done |= 1 << best_next[done]
   }
 
   order
+}
+
+// A job's bundle has a bit for it, and for each job that still has to run before it can. The bundle
+// with the lowest rank runs next, so a job is only pulled forward if it's worth all that it needs.
+fn order_by_bundling(jobs: [Job]) -> List<Size> {
+  require jobs.size <= largest_bundled
+
+  var bundles = List<Int>()
+  for at, job in jobs {
+    var bundle = 1 << at
+    for earlier in job.after { bundle |= bundles[earlier] }
+    bundles.push(bundle)
+  }
+
+  var order = List<Size>()
+  while bundles.min_by(bundle => rank_of(bundle, jobs)) is some(best) {
+    for at in 0..jobs.size {
+      if (best & (1 << at)) != 0 { order.push(at) }
+    }
+
+    bundles = bundles.map(bundle => bundle & ~best).filter(bundle => bundle != 0)
+  }
+
+  order
+}
+
+fn rank_of(bundle: Int, jobs: [Job]) -> F64 {
+  var total = free_pass
+  for at, job in jobs {
+    if (bundle & (1 << at)) != 0 { total = total.then(job.measure) }
+  }
+
+  total.rank()
 }
 
 // Jobs that will run back to back. A block is kept at the position of its first job.

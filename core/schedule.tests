@@ -88,7 +88,8 @@ test "a tangle of twelve is searched" {
 test "however jobs wait for each other, the order is allowed and no dearer" (seed: u64) {
   var rng = random.new(seed)
   jobs = random_jobs(edit rng, rng.below(40), most_awaited: 3)
-  order = each(choose_order(jobs), order_by_merging(jobs))
+  order =
+    each(choose_order(jobs), order_by_merging(jobs), order_by_bundling(jobs), order_by_rank(jobs))
   expect order.size == jobs.size and is_allowed(order, jobs)
 
   given: List<Size> = List.filled_by(jobs.size, at => at)
