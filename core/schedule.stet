@@ -62,8 +62,6 @@ fn with_tangles_in_line(jobs: [Job]) -> List<Job> {
   lined_up
 }
 
-// Each set is in order of rank, as far as waiting allows. Both guesses at a tangle's order fall
-// back on the order that they're given, and the caller's could be the worst there is.
 fn linked_sets(jobs: [Job]) -> List<List<Size>> {
   var linked = Clusters(jobs.size)
   for at, job in jobs {
@@ -73,7 +71,7 @@ fn linked_sets(jobs: [Job]) -> List<List<Size>> {
   }
 
   var sets = Map<Size, List<Size>>()
-  for at in order_by_rank(jobs) { sets.get_or_insert(linked.leader_of(at), []).push(at) }
+  for at in 0..jobs.size { sets.get_or_insert(linked.leader_of(at), []).push(at) }
   sets.values()
 }
 
@@ -109,16 +107,25 @@ fn renumbered(jobs: [Job], members: [Size]) -> List<Job> {
   })
 }
 
-// Finding the best order of any tangle is NP-hard, so a large one gets a guess. Merging is often
-// exact but sometimes far off, and bundling is seldom exact but rarely far off.
+// Finding the best order of any tangle is NP-hard, so a large one gets the best of a few guesses.
+// Merging is often exact but sometimes far off, and bundling is less often exact but rarely far
+// off.
 fn order_of_tangle(jobs: [Job]) -> List<Size> {
   if jobs.size <= largest_searched { return order_by_search(jobs) }
 
-  merged = order_by_merging(jobs)
-  if jobs.size > largest_bundled { return merged }
+  // Both fall back on the order that they start from, and the caller's could be the worst there is.
+  ranked = order_by_rank(jobs)
+  by_rank = renumbered(jobs, ranked)
+  var guesses: List<List<Size>> = [
+    order_by_merging(jobs),
+    order_by_merging(by_rank).map(at => ranked[at]),
+  ]
 
-  bundled = order_by_bundling(jobs)
-  if cost_in(bundled, jobs) < cost_in(merged, jobs) { bundled } else { merged }
+  if jobs.size <= largest_bundled {
+    guesses.push(order_by_bundling(by_rank).map(at => ranked[at]))
+  }
+
+  guesses.min_by(order => cost_in(order, jobs)) else panic("there's always a guess")
 }
 
 // Returns the cheapest allowed order. A set of jobs is a number with a bit for each, and the best

@@ -116,3 +116,15 @@ test "the order of hundreds of jobs, in tangles large and small, is allowed" (se
   order = choose_order(jobs)
   expect order.size == jobs.size and is_allowed(order, jobs)
 }
+
+test "where jobs wait for ever more of the others, the caller's order is a start too" (seed: u64) {
+  var rng = random.new(seed), jobs = List<Job>(), dull = List<Size>()
+  for _ in 0..40 {
+    dull.push(jobs.size)
+    jobs.push(job(1.0 + 99.0 * rng.float(), 1.0 - 0.01 * rng.float()))
+    jobs.push(job(1.0 + 99.0 * rng.float(), 1.0 - 0.05 * rng.float(), dull))
+  }
+
+  merged = plain_cost(order_by_merging(jobs), jobs)
+  expect plain_cost(choose_order(jobs), jobs) <= merged * (1.0 + 2.0 * least_gain)
+}
