@@ -31,7 +31,11 @@ fn nested(checks: [Check], alternates: Bool) -> Condition {
 }
 
 fn expect_saving(shape: Str, tree: Condition, checks: [Check]) {
+  start = Clock.monotonic()
   plan = reorder(tree, checks)
+
+  // This leaves room for a slow machine, though not for time that grows with the size's square.
+  if Clock.monotonic() - start > 20s { panic("it took too long") }
   if not (plan.saving() > 0.0) { panic("nothing was saved") }
 
   turns = first_turns(plan.tree.names())
@@ -61,6 +65,20 @@ fn main() {
   pairs = checks[1..].map(check => Condition.all([:check("c0"), :check(check.name)]))
   expect_saving("one guard, repeated in a group", :all(pairs), checks)
   expect_saving("one guard, repeated in each branch", :any(pairs), checks)
+
+  checks = some_checks(100_000)
+  last = Check { ..Check.estimated("last", 0.01, 0.01), guards: checks.map(check => check.name) }
+  expect_saving("one check behind all others", one_group(checks + [last]), checks + [last])
+
+  // Each check in the second half stays behind each branch in the first.
+  var parts: List<Condition> = [:check("c0")]
+  for at in 1..checks.size {
+    checks[at].guards = ["c0"]
+    check: Condition = :check(checks[at].name)
+    parts.push(if at < checks.size / 2 { :any([:negated(:check("c0")), check]) } else { check })
+  }
+
+  expect_saving("one guard, in many branches ahead of many checks", :all(parts), checks)
 
   checks = some_checks(10_000)
   expect_saving("deep", nested(checks, alternates: false), checks)
