@@ -195,7 +195,15 @@ fn rank_of(bundle: Int, jobs: [Job]) -> F64 {
 }
 
 // Jobs that will run back to back. A block is kept at the position of its first job.
-type Block { measure: Measure, after: List<Size>, followers: List<Size>, is_placed: Bool }
+type Block { measure: Measure, after: Heap<Size>, followers: List<Size>, is_placed: Bool }
+
+fn is_later(a: Size, b: Size) -> Bool { a > b }
+
+// Takes on another block's waits. Moving the fewer keeps a long run of merges from being quadratic.
+fn Block.wait_for(edit self, take others: Heap<Size>) {
+  if others.size > @after.size { swap(edit others, edit @after) }
+  for job in others.unordered() { @after.push(job, is_later) }
+}
 
 // A block is queued again whenever it grows, and `follower_count` tells its older entries apart.
 type Entry { rank: F64, block: Size, follower_count: Size }
@@ -211,7 +219,8 @@ fn comes_first(a: Entry, b: Entry) -> Bool { (a.rank, a.block) < (b.rank, b.bloc
 // forward by a decisive check behind it. If no job waits for two others, no order is cheaper.
 fn order_by_merging(jobs: [Job]) -> List<Size> {
   var blocks = jobs.map(job => {
-    Block { measure: job.measure, after: job.after, followers: [], is_placed: false }
+    after = Heap.of(job.after, is_later)
+    Block { measure: job.measure, after, followers: [], is_placed: false }
   })
 
   var merged = Clusters(jobs.size), order = List<Size>()
@@ -220,21 +229,12 @@ fn order_by_merging(jobs: [Job]) -> List<Size> {
     at = entry.block
     if entry.follower_count != blocks[at].followers.size { continue }
 
-    var awaited = List<Size>()
-    for job in replace(edit blocks[at].after, []) {
-      other = merged.leader_of(job)
-      if not blocks[other].is_placed { awaited.push(other) }
-    }
-
-    awaited.sort()
-    awaited.dedup()
-
-    // Joining the last of them keeps every block waiting only for earlier ones, so there's no
-    // cycle.
-    if awaited.pop() is some(last) {
+    // Joining the last one keeps every block waiting only for earlier ones, so there's no cycle.
+    var awaited = replace(edit blocks[at].after, Heap())
+    if pop_last_block(edit awaited, at, blocks, edit merged) is some(last) {
       merged.join(leader: last, at)
       blocks[last].measure = blocks[last].measure.then(blocks[at].measure)
-      blocks[last].after.append(awaited)
+      blocks[last].wait_for(awaited)
       blocks[last].followers.push(at)
       queue.push(entry_for(blocks, last), comes_first)
     } else {
@@ -244,6 +244,24 @@ fn order_by_merging(jobs: [Job]) -> List<Size> {
   }
 
   order
+}
+
+// Removes and returns the last block that `waiter` still has to wait for. A job in `awaited` may
+// have been placed since it was added, or have joined an earlier block.
+fn pop_last_block(
+  edit awaited: Heap<Size>,
+  waiter: Size,
+  blocks: [Block],
+  edit merged: Clusters,
+) -> Size? {
+  while awaited.pop(is_later) is some(job) {
+    block = merged.leader_of(job)
+    if block == waiter or blocks[block].is_placed or awaited.peek() == job { continue }
+    if block == job { return block }
+    awaited.push(block, is_later)
+  }
+
+  none
 }
 
 // Adds a block's first job, and then each block that has joined it.
