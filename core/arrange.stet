@@ -14,9 +14,12 @@ import ./meaning {
 }
 import ./measure { Measure, free_pass }
 import ./precedence { Rules, rules_for }
-import ./protection { comes_before, is_allowed, is_as_safe, orders_join, reordering_is_safe }
+import ./protection {
+  comes_before, is_allowed, is_as_safe, orders_join, reordering_is_safe, ties_of,
+}
 import ./reach { Scenario, reaches }
-import ./schedule { Job }
+import ./turns { choose_turns, keeps_waits }
+import ./waits { waits_for }
 
 // A branch whose insides have been reordered.
 type Branch { tree: Condition, measure: Measure, has_side_effects: Bool }
@@ -153,18 +156,13 @@ fn in_best_order(take parts: List<Part>, start: Size, rules: [Rules]) -> List<Pa
   proof given_order_is_allowed(parts, start, rules)
   if parts.size < 2 { return parts }
 
-  jobs = parts.map(part => {
-    // A sibling from before `start` has been placed already.
-    after = rules[part.position].after.filter_map(earlier => Size.of(earlier - start))
-    Job { measure: part.measure, after }
-  })
+  // Any sibling from before `start` has been placed already.
+  ties = parts.map(part => rules[part.position].ties)
+  turns = choose_turns(parts.map(part => part.measure), ties)
 
-  var turns = List.filled(parts.size, 0)
-  for turn, at in schedule.choose_order(jobs) { turns[at] = turn }
-
-  // The scheduler isn't proved, so its order is only used if it keeps every job behind those that
+  // The scheduler isn't proved, so its order is only used if it keeps every part behind those that
   // it waits for. The given order always does.
-  if not schedule.keeps_waits(turns, jobs) { return parts }
+  if not keeps_waits(turns, ties) { return parts }
 
   parts.sort_by(part => turns[part.position - start])
   proof sorted_order_is_allowed(parts, old parts, turns, start, rules)

@@ -14,19 +14,20 @@ import ./catalog { Catalog }
 import ./condition { Condition }
 import ./layout { names_in, names_in_each }
 import ./protection {
-  afters_of, first_have_an_answer, has_an_answer, holds, holds_each, is_steady, protects,
+  ties_of, first_have_an_answer, has_an_answer, holds, holds_each, is_steady, protects,
   protects_each, unmentioned_is_held,
 }
 import ./reach {
   Scenario, can_get_past, can_give, can_stop, one_part_further, reaches, reaches_within,
 }
 import ./waits {
-  Clue, Sibling, Waits, is_in_sight, is_relied_on, relies_on, serves_first, waits_among, waits_for,
+  Clue, Sibling, Ties, Waits, is_in_sight, is_relied_on, relies_on, serves_first, waits_among,
+  waits_for,
 }
 
-// The rules for one part of a group. It stays behind the siblings whose positions are in `after`,
+// The rules for one part of a group. It stays behind the siblings that its `ties` say,
 // and if it's held, nothing moves across it. `inside` has the rules for its own parts.
-pub data Rules { after: List<Size> = [], is_held: Bool = false, inside: List<Rules> = [] }
+pub data Rules { ties: Ties = Ties {}, is_held: Bool = false, inside: List<Rules> = [] }
 
 // Returns the rules for the parts of a flat tree's top group.
 pub fn rules_for(tree: Condition, catalog: Catalog) -> List<Rules> {
@@ -122,16 +123,16 @@ fn survey_group(is_all: Bool, parts: [Condition], catalog: Catalog) -> Survey {
 }
 
 fn impose(edit rules: List<Rules>, waits: Waits, parts: [Condition]) {
-  proved require rules.size == parts.size, waits.after.size == parts.size
+  proved require rules.size == parts.size, waits.ties.size == parts.size
   claim are_imposed(rules, old rules, waits, parts)
 
-  for position, after in waits.after {
+  for position, ties in waits.ties {
     invariant rules.size == parts.size and each_is_as_strict(rules, old rules, parts)
     invariant every at in 0..position {
-      rules[at].after == waits.after[at] and holds_relied(rules[at].inside, parts[at], waits, at)
+      rules[at].ties == waits.ties[at] and holds_relied(rules[at].inside, parts[at], waits, at)
     }
 
-    rules[position].after = after
+    rules[position].ties = ties
     if waits.relied_on.get(position) is some(guards) {
       _ = hold(edit rules[position].inside, parts[position], guards)
     }
@@ -194,7 +195,7 @@ fn hold(edit rules: List<Rules>, branch: Condition, guards: Set<Text>) -> Bool {
       var has_guard = false
       for position, part in parts {
         invariant each_is_as_strict(rules, old rules, parts)
-          and afters_of(rules) == afters_of(old rules)
+          and ties_of(rules) == ties_of(old rules)
         invariant every guard in guards, at in 0..position {
           if names_in(parts[at]).has(guard) {
             has_guard

@@ -6,7 +6,7 @@ import ./precedence { Rules }
 import ./reach {
   Scenario, can_get_past, can_give, can_stop, one_part_further, reaches, reaches_within,
 }
-import ./waits { waits_for }
+import ./waits { Ties, waits_for }
 
 // Wherever the scenario can't get as far as the check, the rules keep it behind a part that's in
 // the way, and that will still be in the way once its own parts are reordered.
@@ -29,14 +29,14 @@ pub spec fn protects_each(
     is_blocked = reaches(part, check, scenario) and not can_get_past(parts, at, is_all, scenario)
     protects(rules[at].inside, part, check, scenario)
       and (not is_blocked or any earlier in 0..at {
-        waits_for(afters_of(rules), at, earlier)
+        waits_for(ties_of(rules), at, earlier)
           and not can_give(parts[earlier], is_all, scenario)
           and is_steady(rules[earlier].inside, parts[earlier], scenario)
       })
   }
 }
 
-pub spec fn afters_of(rules: [Rules]) -> [List<Size>] { rules.map(rule => rule.after) }
+pub spec fn ties_of(rules: [Rules]) -> [Ties] { rules.map(rule => rule.ties) }
 
 // The order within a branch can decide whether a guard runs, though never the branch's answer.
 pub spec fn is_steady(rules: [Rules], tree: Condition, scenario: Scenario) -> Bool {
@@ -85,7 +85,7 @@ pub spec fn is_allowed(order: [Size], start: Int, rules: [Rules]) -> Bool {
     and (every position in start..end { comes_before(position, order.size, order) })
     and every turn, position in order {
       start <= position < end and every earlier in start..position {
-        if rules[position].after.has(earlier) or rules[earlier].is_held {
+        if waits_for(ties_of(rules), position, earlier) or rules[earlier].is_held {
           comes_before(earlier, turn, order)
         }
       }
@@ -139,19 +139,6 @@ pub proof fn first_have_an_answer(
   }
 }
 
-proof fn waiting_is_kept(order: [Size], rules: [Rules], turn: Int, earlier: Int) {
-  require is_allowed(order, 0, rules), 0 <= turn < order.size
-  require waits_for(afters_of(rules), order[turn], earlier)
-  decreases turn
-  claim comes_before(earlier, turn, order)
-
-  prove every sooner in 0..turn {
-    if waits_for(afters_of(rules), order[sooner], earlier) { comes_before(earlier, turn, order) }
-  } by {
-    waiting_is_kept(order, rules, sooner, earlier)
-  }
-}
-
 // `moved` has the given parts in an allowed order, and each has been reordered safely itself.
 pub spec fn is_reordering(
   moved: [Condition],
@@ -186,12 +173,10 @@ proof fn opens_no_path(
 
   position = order[turn]
   prove every earlier in 0..position {
-    if waits_for(afters_of(rules), position, earlier)
+    if waits_for(ties_of(rules), position, earlier)
         and is_steady(rules[earlier].inside, given[earlier], scenario) {
       can_give(given[earlier], is_all, scenario)
     }
-  } by {
-    waiting_is_kept(order, rules, turn, earlier)
   }
 }
 

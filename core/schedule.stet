@@ -10,7 +10,7 @@ pub data Job { measure: Measure, after: List<Size> = [] }
 const least_gain = 1e-9
 
 // The search of a tangle takes about 2^n * n steps, which for this many jobs is some 50,000.
-const largest_searched = 12
+pub const largest_searched = 12
 
 // Bundling takes about n^3 / 3 steps, which for this many jobs is some 70,000.
 const largest_bundled = 60
@@ -20,21 +20,6 @@ pub fn choose_order(jobs: [Job]) -> List<Size> {
   given: List<Size> = List.filled_by(jobs.size, at => at)
   proposed = order_by_merging(with_tangles_in_line(jobs))
   if cost_in(proposed, jobs) < cost_in(given, jobs) * (1.0 - least_gain) { proposed } else { given }
-}
-
-// Says whether each job's turn comes after the turns of those that it waits for.
-pub fn keeps_waits(turns: [Int], jobs: [Job]) -> Bool {
-  claim if result {
-    every at, job in jobs {
-      every earlier in job.after { turns[earlier] < turns[at] }
-    }
-  }
-
-  for at, job in jobs {
-    if job.after.any(earlier => turns[earlier] >= turns[at]) { return false }
-  }
-
-  true
 }
 
 fn cost_in(order: [Size], jobs: [Job]) -> F64 {

@@ -96,12 +96,6 @@ test "however jobs wait for each other, the order is allowed and no dearer" (see
   expect plain_cost(choose_order(jobs), jobs) <= plain_cost(given, jobs)
 }
 
-test "turns are only trusted if every job comes after those that it waits for" {
-  jobs = [job(1.0, 0.5), job(1.0, 0.5), job(1.0, 0.5, [0, 1])]
-  expect keeps_waits(each([0, 1, 2], [1, 0, 2]), jobs)
-  expect not keeps_waits(each([0, 2, 1], [2, 0, 1], [0, 1, 1]), jobs)
-}
-
 // The caller would quietly keep its own order otherwise, and lose the saving.
 test "the order of hundreds of jobs, in tangles large and small, is allowed" (seed: u64) {
   var rng = random.new(seed), jobs = List<Job>()

@@ -11,22 +11,30 @@ pub type Clue = ran(Text) | answered(Text, Bool) | dead_end
 // may have shown each of `may_show`.
 pub data Sibling { needs: Set<Clue>, shows: List<Clue>, may_show: List<Clue> }
 
-// For each part, the earlier ones that it stays behind, and the guards that a later part relies on
-// it to run. `unmet` has the needs that are left to the groups around this one.
+// Numbers a set of siblings that may show one clue. Many parts can wait for the same many siblings,
+// so they share a roster, where a list for each would grow with the square of the group's size.
+pub type Roster = Int
+
+// The rosters that a part is on. It stays behind each earlier sibling on those that it `awaits`.
+pub data Ties { on: List<Roster> = [], awaits: List<Roster> = [] }
+
+// For each part, its ties and the guards that a later part relies on it to run. `unmet` has the
+// needs that are left to the groups around this one.
 pub data Waits {
-  after: List<List<Size>> = [],
+  ties: List<Ties> = [],
   relied_on: Map<Size, Set<Text>> = Map(),
   unmet: Set<Clue> = Set(),
 }
 
-// The siblings so far that a part has to follow if it needs one clue. Once a sibling is sure to
-// show the clue, what came before that no longer matters.
-type Sightings { positions: List<Size> = [], is_shown: Bool = false }
+// The siblings so far that a part has to follow if it needs one clue. Most clues are never needed,
+// so a sibling is `pending` until its clue is, and only then put on the roster. Once a sibling is
+// sure to show the clue, what came before that no longer matters, and a new roster begins.
+type Sightings { roster: Roster, pending: List<Size> = [], is_shown: Bool = false }
 
 pub fn waits_among(siblings: [Sibling]) -> Waits {
   claim serves_first(result, siblings, siblings.size)
 
-  var waits = Waits {}, sightings = Map<Clue, Sightings>()
+  var waits = Waits {}, sightings = Map<Clue, Sightings>(), roster_count = 0
   for position, sibling in siblings {
     // The parts so far are served, and the sightings have all that a later one could need of them.
     invariant serves_first(waits, siblings, position)
@@ -34,103 +42,93 @@ pub fn waits_among(siblings: [Sibling]) -> Waits {
 
     spec waits_before = waits
     spec sightings_before = sightings
-    waits.add_part(sibling.needs, sightings)
-    note_sightings(edit sightings, sibling, position)
-    proof one_more(siblings, position, waits_before, waits, sightings_before, sightings)
+    waits.add_part(sibling.needs, edit sightings)
+    proof serves_one_more(siblings, position, waits_before, waits, sightings_before, sightings)
+    spec sightings_between = sightings
+    note_sightings(edit sightings, edit roster_count, sibling, position)
+    proof remembers_one_more(siblings, position, waits, sightings_between, sightings)
   }
 
   waits
 }
 
-fn Waits.add_part(edit self, needs: Set<Clue>, sightings: Map<Clue, Sightings>) {
-  claim is_one_longer(self, old self, needs, sightings)
+fn Waits.add_part(edit self, needs: Set<Clue>, edit sightings: Map<Clue, Sightings>) {
+  claim @ties.size == (old @ties).size + 1 and has_grown(self, old self)
+  claim forgets_nothing(sightings, self, old sightings, old self)
+  claim every clue in needs {
+    is_followed(clue, @ties[(old @ties).size].awaits, self, old sightings, old self)
+  }
 
-  var after = List<Size>()
+  var awaits = List<Roster>()
   for clue in needs {
-    invariant has_grown(self, old self) and @after == old @after
-    invariant every done in needs { _rest.has(done) or is_followed(done, after, self, sightings) }
+    invariant @ties.size == (old @ties).size and has_grown(self, old self)
+    invariant forgets_nothing(sightings, self, old sightings, old self)
+    invariant every done in needs {
+      _rest.has(done) or is_followed(done, awaits, self, old sightings, old self)
+    }
 
-    if sightings.get(clue) is some(seen) {
-      after.extend(seen.positions)
-      if clue is :ran(guard) { rely_on(edit @relied_on, seen.positions, guard) }
+    if edit sightings.get(clue) is some(seen) {
+      @enroll(replace(edit seen.pending, []), seen.roster, clue)
+      awaits.push(seen.roster)
       if seen.is_shown { continue }
     }
 
     @unmet.add(clue)
   }
 
-  after.sort()
-  after.dedup()
-  @after.push(after)
+  @ties.push(Ties { awaits })
 }
 
-fn rely_on(edit relied_on: Map<Size, Set<Text>>, positions: [Size], guard: Str) {
-  claim every position: Size, other: Text {
-    relies_on(relied_on, position, other)
-      == (relies_on(old relied_on, position, other) or (positions.has(position) and other == guard))
-  }
+fn Waits.enroll(edit self, positions: [Size], roster: Roster, clue: Clue) {
+  claim @ties.size == (old @ties).size and has_grown(self, old self)
+  claim every position in positions { is_enrolled(position, roster, clue, self) }
 
-  for at, earlier in positions {
-    invariant every position: Size, other: Text {
-      relies_on(relied_on, position, other)
-        == (relies_on(old relied_on, position, other)
-          or (positions[..at].has(position) and other == guard))
-    }
+  for at, position in positions {
+    invariant @ties.size == (old @ties).size and has_grown(self, old self)
+    invariant every done in positions[..at] { is_enrolled(done, roster, clue, self) }
 
-    relied_on.get_or_insert(earlier, Set()).add(guard)
+    @ties[position].on.push(roster)
+    if clue is :ran(guard) { @relied_on.get_or_insert(position, Set()).add(guard) }
   }
 }
 
-fn note_sightings(edit sightings: Map<Clue, Sightings>, sibling: Sibling, position: Size) {
+fn note_sightings(
+  edit sightings: Map<Clue, Sightings>,
+  edit roster_count: Int,
+  sibling: Sibling,
+  position: Size,
+) {
   claim every clue: Clue {
-    is_noted(
-      clue,
-      sightings,
-      old sightings,
-      sibling.shows,
-      sibling.may_show,
-      sibling.needs,
-      position,
-    )
+    is_noted(clue, sightings, old sightings, sibling.shows, sibling.may_show, position)
   }
 
   for at, clue in sibling.may_show {
     invariant every other: Clue {
-      is_noted(other, sightings, old sightings, [], sibling.may_show[..at], sibling.needs, position)
+      is_noted(other, sightings, old sightings, [], sibling.may_show[..at], position)
     }
 
-    edit seen = sightings.get_or_insert(clue, Sightings {})
-
-    // A part that needs the clue follows the earlier sightings, so it can stand for them.
-    if sibling.needs.has(clue) { seen.positions.clear() }
-    seen.positions.push(position)
+    roster_count += 1
+    sightings.get_or_insert(clue, Sightings { roster: roster_count }).pending.push(position)
   }
 
   for at, clue in sibling.shows {
     invariant every other: Clue {
-      is_noted(
-        other,
-        sightings,
-        old sightings,
-        sibling.shows[..at],
-        sibling.may_show,
-        sibling.needs,
-        position,
-      )
+      is_noted(other, sightings, old sightings, sibling.shows[..at], sibling.may_show, position)
     }
 
-    sightings[clue] = Sightings { positions: [position], is_shown: true }
+    roster_count += 1
+    sightings[clue] = Sightings { roster: roster_count, pending: [position], is_shown: true }
   }
 }
 
 // Each need of the first `count` parts is met or passed on. A part stays behind the nearest one
 // that's sure to show a clue that it needs, and behind any since then that may show it.
 pub spec fn serves_first(waits: Waits, siblings: [Sibling], count: Int) -> Bool {
-  0 <= count <= siblings.size and waits.after.size == count and every at in 0..count {
+  0 <= count <= siblings.size and waits.ties.size == count and every at in 0..count {
     every clue in siblings[at].needs {
       (waits.unmet.has(clue) or is_shown_before(clue, siblings, at)) and every earlier in 0..at {
         if is_in_sight(clue, siblings, earlier, at) {
-          waits_for(waits.after, at, earlier) and is_relied_on(clue, waits, earlier)
+          waits_for(waits.ties, at, earlier) and is_relied_on(clue, waits, earlier)
         }
       }
     }
@@ -156,11 +154,8 @@ pub spec fn relies_on(relied_on: Map<Size, Set<Text>>, position: Int, guard: Str
   Size.of(position) is some(at) and relied_on.get(at) is some(guards) and guards.has(guard)
 }
 
-// One part stays behind another, directly or by way of some that lie between them.
-pub spec fn waits_for(after: [List<Size>], later: Int, earlier: Int) -> Bool {
-  decreases later
-
-  0 <= later < after.size and any next in after[later] {
-    next < later and (next == earlier or waits_for(after, next, earlier))
-  }
+// One part stays behind another.
+pub spec fn waits_for(ties: [Ties], later: Int, earlier: Int) -> Bool {
+  0 <= earlier < later < ties.size
+    and any roster in ties[later].awaits { ties[earlier].on.has(roster) }
 }

@@ -127,7 +127,7 @@ proof fn sorted_order_is_allowed(
 
   require every at in 0..parts.size {
     every earlier in 0..at {
-      if rules[start + at].after.has(start + earlier) { turns[earlier] < turns[at] }
+      if waits_for(ties_of(rules), start + at, start + earlier) { turns[earlier] < turns[at] }
     }
   }
 

@@ -179,7 +179,7 @@ spec fn holds_relied(rules: [Rules], part: Condition, waits: Waits, position: In
 
 spec fn are_imposed(rules: [Rules], before: [Rules], waits: Waits, parts: [Condition]) -> Bool {
   rules.size == parts.size
-    and afters_of(rules) == waits.after
+    and ties_of(rules) == waits.ties
     and each_is_as_strict(rules, before, parts)
     and every at, part in parts { holds_relied(rules[at].inside, part, waits, at) }
 }
@@ -216,14 +216,14 @@ proof fn stays_behind_block(
   require only_restricts_guards(scenario, catalog), not can_get_past(parts, at, is_all, scenario)
 
   spec block = last_block(parts, at, is_all, scenario)
-  claim waits_for(waits.after, at, block)
+  claim waits_for(waits.ties, at, block)
   claim if scenario is :without(guard) and names_in(parts[block]).has(guard) {
     relies_on(waits.relied_on, block, guard)
   }
 
   prove every clue: Clue {
     if lists(siblings[block], clue) and rules_out(clue, scenario) {
-      waits_for(waits.after, at, block) and is_relied_on(clue, waits, block)
+      waits_for(waits.ties, at, block) and is_relied_on(clue, waits, block)
     }
   }
 }
@@ -246,7 +246,7 @@ proof fn waits_protect(
     prove every at, part in parts {
       block = last_block(parts, at, is_all, scenario)
       if reaches(part, check, scenario) and not can_get_past(parts, at, is_all, scenario) {
-        waits_for(afters_of(rules), at, block)
+        waits_for(ties_of(rules), at, block)
           and is_steady(rules[block].inside, parts[block], scenario)
       }
     } by {

@@ -2,15 +2,28 @@
 
 part of waits
 
-spec fn positions_for(clue: Clue, sightings: Map<Clue, Sightings>) -> [Size] {
-  if sightings.get(clue) is some(seen) { seen.positions } else { [] }
-}
-
 spec fn is_shown(clue: Clue, sightings: Map<Clue, Sightings>) -> Bool {
   sightings.get(clue) is some(seen) and seen.is_shown
 }
 
-// Each of the first `count` parts that's still in sight is listed, or else one that follows it is.
+spec fn is_enrolled(position: Size, roster: Roster, clue: Clue, waits: Waits) -> Bool {
+  position < waits.ties.size
+    and waits.ties[position].on.has(roster)
+    and is_relied_on(clue, waits, position)
+}
+
+// The part is on the clue's roster, or will be once the clue is needed.
+spec fn is_listed(
+  position: Size,
+  clue: Clue,
+  sightings: Map<Clue, Sightings>,
+  waits: Waits,
+) -> Bool {
+  sightings.get(clue) is some(seen)
+    and (seen.pending.has(position) or is_enrolled(position, seen.roster, clue, waits))
+}
+
+// Each of the first `count` parts that's still in sight is listed.
 spec fn remembers_first(
   sightings: Map<Clue, Sightings>,
   waits: Waits,
@@ -18,33 +31,23 @@ spec fn remembers_first(
   count: Int,
 ) -> Bool {
   opaque
-  every clue: Clue { remembers(clue, sightings, waits, siblings, count) }
-}
-
-spec fn remembers(
-  clue: Clue,
-  sightings: Map<Clue, Sightings>,
-  waits: Waits,
-  siblings: [Sibling],
-  count: Int,
-) -> Bool {
-  listed = positions_for(clue, sightings)
-  (every at in listed { at < count })
-    and (not is_shown(clue, sightings) or is_shown_before(clue, siblings, count))
-    and every earlier in 0..count {
-      if is_in_sight(clue, siblings, earlier, count) {
-        any at in listed {
-          at == earlier
-            or (waits_for(waits.after, at, earlier) and is_relied_on(clue, waits, earlier))
-        }
-      }
+  (every clue: Clue {
+    if is_shown(clue, sightings) { is_shown_before(clue, siblings, count) }
+  })
+    and every clue: Clue, earlier: Size {
+      if is_in_sight(clue, siblings, earlier, count) { is_listed(earlier, clue, sightings, waits) }
     }
 }
 
 spec fn has_grown(waits: Waits, before: Waits) -> Bool {
-  (every clue: Clue {
-    if before.unmet.has(clue) { waits.unmet.has(clue) }
-  })
+  before.ties.size <= waits.ties.size
+    and (every at, ties in before.ties {
+      waits.ties[at].awaits == ties.awaits
+        and every roster in ties.on { waits.ties[at].on.has(roster) }
+    })
+    and (every clue: Clue {
+      if before.unmet.has(clue) { waits.unmet.has(clue) }
+    })
     and every position: Size, guard: Text {
       if relies_on(before.relied_on, position, guard) {
         relies_on(waits.relied_on, position, guard)
@@ -52,29 +55,33 @@ spec fn has_grown(waits: Waits, before: Waits) -> Bool {
     }
 }
 
-spec fn is_followed(
-  clue: Clue,
-  after: [Size],
-  waits: Waits,
+spec fn forgets_nothing(
   sightings: Map<Clue, Sightings>,
+  waits: Waits,
+  before: Map<Clue, Sightings>,
+  waits_before: Waits,
 ) -> Bool {
-  (waits.unmet.has(clue) or is_shown(clue, sightings))
-    and every at in positions_for(clue, sightings) {
-      after.has(at) and is_relied_on(clue, waits, at)
+  (every clue: Clue { is_shown(clue, sightings) == is_shown(clue, before) })
+    and every clue: Clue, position: Size {
+      if is_listed(position, clue, before, waits_before) {
+        is_listed(position, clue, sightings, waits)
+      }
     }
 }
 
-spec fn is_one_longer(
+// Awaiting these rosters keeps a part behind all that were listed for the clue.
+spec fn is_followed(
+  clue: Clue,
+  awaits: [Roster],
   waits: Waits,
-  before: Waits,
-  needs: Set<Clue>,
-  sightings: Map<Clue, Sightings>,
+  before: Map<Clue, Sightings>,
+  waits_before: Waits,
 ) -> Bool {
-  count = before.after.size
-  has_grown(waits, before)
-    and waits.after.size == count + 1
-    and waits.after[..count] == before.after
-    and every clue in needs { is_followed(clue, waits.after[count], waits, sightings) }
+  (waits.unmet.has(clue) or is_shown(clue, before)) and every position: Size {
+    if is_listed(position, clue, before, waits_before) {
+      any roster in awaits { is_enrolled(position, roster, clue, waits) }
+    }
+  }
 }
 
 spec fn is_noted(
@@ -83,19 +90,20 @@ spec fn is_noted(
   before: Map<Clue, Sightings>,
   shows: [Clue],
   may_show: [Clue],
-  needs: Set<Clue>,
   position: Size,
 ) -> Bool {
-  listed = positions_for(clue, sightings)
-  was_listed = positions_for(clue, before)
-  is_dropped = shows.has(clue) or (may_show.has(clue) and needs.has(clue))
-  is_shown(clue, sightings) == (is_shown(clue, before) or shows.has(clue))
-    and (every at in listed { at == position or was_listed.has(at) })
-    and (listed.has(position) or not (shows.has(clue) or may_show.has(clue)))
-    and (is_dropped or every at in was_listed { listed.has(at) })
+  seen = sightings.get(clue)
+    else return not before.has(clue) and not shows.has(clue) and not may_show.has(clue)
+  seen.is_shown == (is_shown(clue, before) or shows.has(clue))
+    and (seen.pending.has(position) or not (shows.has(clue) or may_show.has(clue)))
+    and if before.get(clue) is some(was) and not shows.has(clue) {
+      seen.roster == was.roster and every at in was.pending { seen.pending.has(at) }
+    } else {
+      true
+    }
 }
 
-proof fn one_more(
+proof fn serves_one_more(
   siblings: [Sibling],
   count: Size,
   waits_before: Waits,
@@ -103,31 +111,33 @@ proof fn one_more(
   before: Map<Clue, Sightings>,
   sightings: Map<Clue, Sightings>,
 ) {
-  require count < siblings.size
-
-  spec next = siblings[count]
-
+  require count < siblings.size, waits.ties.size == count + 1
   require serves_first(waits_before, siblings, count),
     remembers_first(before, waits_before, siblings, count)
-  require is_one_longer(waits, waits_before, next.needs, before)
-  require every clue: Clue {
-    is_noted(clue, sightings, before, next.shows, next.may_show, next.needs, count)
+  require has_grown(waits, waits_before), forgets_nothing(sightings, waits, before, waits_before)
+  require every clue in siblings[count].needs {
+    is_followed(clue, waits.ties[count].awaits, waits, before, waits_before)
   }
 
   claim serves_first(waits, siblings, count + 1)
-  claim remembers_first(sightings, waits, siblings, count + 1)
+  claim remembers_first(sightings, waits, siblings, count)
 
   prove every later in 0..count, earlier in 0..count {
-    if waits_for(waits_before.after, later, earlier) { waits_for(waits.after, later, earlier) }
+    if waits_for(waits_before.ties, later, earlier) { waits_for(waits.ties, later, earlier) }
+  }
+}
+
+proof fn remembers_one_more(
+  siblings: [Sibling],
+  count: Size,
+  waits: Waits,
+  before: Map<Clue, Sightings>,
+  sightings: Map<Clue, Sightings>,
+) {
+  require count < siblings.size, remembers_first(before, waits, siblings, count)
+  require every clue: Clue {
+    is_noted(clue, sightings, before, siblings[count].shows, siblings[count].may_show, count)
   }
 
-  prove every clue in next.needs, earlier in 0..count {
-    if is_in_sight(clue, siblings, earlier, count) {
-      waits_for(waits.after, count, earlier) and is_relied_on(clue, waits, earlier)
-    }
-  } by {
-    prove remembers(clue, before, waits_before, siblings, count)
-  }
-
-  prove every clue: Clue { remembers(clue, sightings, waits, siblings, count + 1) }
+  claim remembers_first(sightings, waits, siblings, count + 1)
 }
