@@ -83,3 +83,10 @@ test "nothing crosses a side effect that's deep in a branch" {
   expect reordered("slow and (slow or usual or not log) and rare", checks)
     == "slow and (usual or slow or not log) and rare"
 }
+
+test "a note on a check that the tree doesn't use holds nothing back" {
+  used = checks + [Check.estimated("inner", 1.0, 0.875).guarded_by("usual")]
+  unused = Check.estimated("elsewhere", 1.0, 0.5).guarded_by("slow")
+  expect reordered("(usual and slow) or (usual and inner)", each(used, used + [unused]))
+    == "(usual and inner) or (usual and slow)"
+}
