@@ -189,6 +189,32 @@ test "guards run first in any tree that's accepted" (seed: u64) {
   expect is_always_guarded(plan.tree, checks)
 }
 
+test "describing checks that the tree doesn't use changes nothing" (seed: u64) {
+  var rng = random.new(seed)
+  for _ in 0..20 {
+    // Each branch begins with the one guard, so the tree is accepted and its guard is repeated.
+    var branches = List<Condition>(), checks = random_checks(edit rng)
+    for _ in 0..2 + rng.below(3) {
+      leaves = List.filled_by(1 + rng.below(2), _ => names[1 + rng.below(4)])
+      branches.push(:all([:check("a"), random_tree(edit rng, leaves)]))
+    }
+
+    for edit check in checks[1..] {
+      if rng.below(2) == 0 { check.guards = ["a"] }
+    }
+
+    given: Condition = :any(branches)
+    used = checks.filter(check => given.names().has(check.name))
+    for edit check in checks {
+      if given.names().has(check.name) { continue }
+      check.guards = names.filter(_ => rng.below(2) == 0)
+      check.has_side_effects = rng.below(2) == 0
+    }
+
+    expect reorder(given, checks) == reorder(given, used)
+  }
+}
+
 // Returns each tree that can be made by swapping two neighbors in one group.
 fn every_swap(tree: Condition) -> List<Condition> {
   var trees = List<Condition>()
