@@ -12,7 +12,9 @@ import ./core/flow { flow_of }
 import ./core/guards { first_unguarded }
 import ./core/layout { has_no_empty_group, names_in }
 import ./core/meaning { History, World, run }
-import ./core/reach { Scenario, has_path_to, no_path_means_guarded, paths_are_reaches }
+import ./core/reach {
+  Scenario, has_path_to, no_path_means_guarded, only_reaches_its_own, paths_are_reaches,
+}
 
 pub type Condition = condition.Condition
 pub type Check = described.Check
@@ -91,6 +93,8 @@ pub fn reorder(tree: Condition, checks: [Check]) -> Plan fails Problem {
 
   arranged = arrange(flat, catalog)
   proof paths_are_reaches(arranged)
+  proof only_reaches_its_own(flat)
+  proof only_reaches_its_own(arranged)
   proof no_path_means_guarded(flat)
   proof no_path_means_guarded(arranged)
 

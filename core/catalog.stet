@@ -15,7 +15,8 @@ pub type Catalog {
     every guard in guards { @guard_names.has(guard) }
   }
 
-// A check that the tree doesn't use may have no runs yet, so its evidence isn't looked at.
+// A check that the tree doesn't use may have no runs yet, so its evidence isn't looked at. Nor
+// are its guards, which would hold back the checks that are used.
 pub fn Catalog.new(tree: Condition, checks: [Check]) -> Catalog fails Problem {
   claim if succeeds {
     every check in checks {
@@ -24,7 +25,9 @@ pub fn Catalog.new(tree: Condition, checks: [Check]) -> Catalog fails Problem {
   }
 
   claim if succeeds {
-    every check in checks { result.guards.get(check.name) == check.guards }
+    every check in checks {
+      if names_in(tree).has(check.name) { result.guards.get(check.name) == check.guards }
+    }
   }
 
   claim if succeeds {
@@ -41,20 +44,11 @@ pub fn Catalog.new(tree: Condition, checks: [Check]) -> Catalog fails Problem {
 
   var catalog = Catalog {}, positions = Map<Text, Size>()
   for at, check in checks {
-    invariant every done in checks[..at] {
-      positions.has(done.name) and catalog.guards.get(done.name) == done.guards
-    }
-
     invariant every name, position in positions { position < at and checks[position].name == name }
     invariant every i in 0..at { positions.get(checks[i].name) == i }
-    invariant every name, guards in catalog.guards {
-      any done in checks { done.name == name and done.guards == guards }
-    }
 
     if positions.has(check.name) { fail :described_twice(check.name) }
     positions[check.name] = at
-    catalog.guards[check.name] = check.guards
-    catalog.guard_names.extend(check.guards)
     if check.has_side_effects { catalog.effects.add(check.name) }
   }
 
@@ -65,8 +59,20 @@ pub fn Catalog.new(tree: Condition, checks: [Check]) -> Catalog fails Problem {
       _rest.has(done) or any check in checks { check.name == done and check.evidence.is_usable() }
     }
 
+    invariant every check in checks {
+      if used.has(check.name) and not _rest.has(check.name) {
+        catalog.guards.get(check.name) == check.guards
+      }
+    }
+
+    invariant every done, guards in catalog.guards {
+      any check in checks { check.name == done and check.guards == guards }
+    }
+
     check = checks[positions.get(name) else fail :not_described(name)]
     catalog.estimates[name] = check.estimate()
+    catalog.guards[name] = check.guards
+    catalog.guard_names.extend(check.guards)
   }
 
   catalog

@@ -3,6 +3,7 @@
 import ./checks { Guarding }
 import ./condition { Condition }
 import ./flow { Flow, flow_into, flow_is_faithful, flow_of, flow_of_group, follow }
+import ./layout { names_in }
 import ./meaning { History, World, run, run_check }
 
 // Picks out the runs that haven't got past some guard, or those in which some guards only give
@@ -165,6 +166,24 @@ pub proof fn one_part_further(parts: [Condition], count: Int, is_all: Bool) {
       == (reaches_within(parts, count, is_all, check, scenario)
         or (can_get_past(parts, count, is_all, scenario)
           and reaches(parts[count], check, scenario)))
+  }
+}
+
+pub proof fn only_reaches_its_own(tree: Condition) {
+  claim every check: Text, scenario: Scenario {
+    if reaches(tree, check, scenario) { names_in(tree).has(check) }
+  }
+
+  match tree {
+    :check(_) => {}
+    :negated(inner) => only_reaches_its_own(inner)
+    :all(parts) | :any(parts) => {
+      prove every part in parts, check: Text, scenario: Scenario {
+        if reaches(part, check, scenario) { names_in(part).has(check) }
+      } by {
+        only_reaches_its_own(part)
+      }
+    }
   }
 }
 
