@@ -63,8 +63,11 @@ test "a check can have both guards and side effects, noted in either order" {
   expect reorder(tree("send and guard"), checks + [send]) fails :unguarded(_)
 }
 
-test "an empty group isn't counted on to keep a check from running" {
-  expect reordered("false and check") fails :unguarded(_)
+test "a guard that only an empty group could skip is accepted" {
+  expect reordered("((false and fair) or guard) and check and cheap")
+    == "cheap and ((false and fair) or guard) and check"
+  expect reordered("false and check") == "false and check"
+  expect reordered("((true or fair) or guard) and check") fails :unguarded(_)
 }
 
 test "a tree in which a check can run unguarded is refused" {
