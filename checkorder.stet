@@ -10,7 +10,7 @@ import ./core/cost { mean_cost }
 import ./core/flatten as flattening
 import ./core/flow { flow_of }
 import ./core/guards { first_unguarded }
-import ./core/layout { has_no_empty_group, names_in }
+import ./core/layout { names_in }
 import ./core/meaning { History, World, run }
 import ./core/reach {
   Scenario, has_path_to, no_path_means_guarded, only_reaches_its_own, paths_are_reaches,
@@ -144,10 +144,8 @@ spec fn is_noted(pair: Guarding, checks: [Check]) -> Bool {
 
 spec fn is_true_reason(problem: Problem, tree: Condition, checks: [Check]) -> Bool {
   match problem {
-    // An empty group is taken to be able to give either answer, so it can cause a false alarm.
-    :unguarded(pair) => is_noted(pair, checks)
-      and (has_path_to(pair.check, flow_of(tree), :without(pair.guard))
-        or not has_no_empty_group(tree))
+    :unguarded(pair) =>
+      is_noted(pair, checks) and has_path_to(pair.check, flow_of(tree), :without(pair.guard))
     :cost_overflow => not mean_cost(flow_of(tree), checks).is_finite()
     else => is_badly_described(problem, names_in(tree), checks)
   }
