@@ -19,6 +19,6 @@
 - A guard inside a branch keeps its place in that branch, if a check outside relies on it.
 - A note about a guard applies to every appearance of its check. If the guard is repeated, a check stays behind the nearest appearance that's a sibling of it or of a group around it, and behind any that lie between.
 - A check also stays behind what could be ruling out an answer: the nearest `guard` and the nearest `not guard`, any branch with the guard in it that guards alone could make stop its group, and a branch that always stops it.
-- Whether a guard runs first is judged by the tree's shape, as if each appearance of a check, and each empty group, could give either answer. So if a check is only safe because of how two others combine, note both as its guards.
+- Whether a guard runs first is judged by the tree's shape, as if each appearance of a check could give either answer. So if a check is only safe because of how two others combine, note both as its guards.
 - The list may describe checks that the tree doesn't use. Their costs, counts and guards aren't judged and change nothing, but no name may be described twice.
-- An empty `all` passes and prints as `true`, and an empty `any` fails and prints as `false`. Checks that one makes unreachable are kept.
+- An empty `all` passes and prints as `true`, and an empty `any` fails and prints as `false`. Checks that one makes unreachable are kept, and need no guard to run first.

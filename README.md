@@ -61,7 +61,7 @@ For every tree and list of checks that `reorder` accepts, and every input:
 - **The costs are the trees' own.** `cost_before` and `cost_after` are the expected costs of your tree and of the new one, the second is no higher, and `saving()` is their difference. `expected_cost` returns that same cost for any tree.
 
 Also:
-- `reorder` and `expected_cost` only fail if the `Problem`'s check really is described wrongly or can run unguarded, or if the cost overflows. The exception is that a tree with an empty group may be refused as unguarded when it isn't, as `false and check` is. They accept no name that's described twice, and no check in the tree that's undescribed or has an impossible cost or pass rate.
+- `reorder` and `expected_cost` only fail if the `Problem`'s check really is described wrongly or can run unguarded, or if the cost overflows. They accept no name that's described twice, and no check in the tree that's undescribed or has an impossible cost or pass rate.
 - `flatten` changes neither the answer, nor which checks run, nor their order.
 - `evaluate` gives the answer, and makes the calls, that these proofs take a tree to mean (core/meaning.stet).
 

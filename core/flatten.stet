@@ -2,7 +2,7 @@
 
 import ./condition { Condition }
 import ./flow { Flow, flow_of, flow_of_group, flow_of_part, flows_join }
-import ./layout { has_no_empty_group, names_in, names_in_each }
+import ./layout { names_in, names_in_each }
 import ./meaning { History, Outcome, World, groups_join, negated_if, run, run_first, run_group }
 
 // Returns a tree that runs the same checks in the same order, and gives the same answer. In it,
@@ -14,7 +14,6 @@ pub fn flatten(tree: Condition) -> Condition {
 
   claim flow_of(result) == flow_of(tree)
   claim names_in(result) == names_in(tree)
-  claim if has_no_empty_group(tree) { has_no_empty_group(result) }
 
   var siblings = List<Condition>()
   add_flattened(edit siblings, is_all: true, tree, is_negated: false)
@@ -26,7 +25,6 @@ fn add_flattened(edit siblings: List<Condition>, is_all: Bool, tree: Condition, 
   claim is_extended(siblings, old siblings, is_all, tree, is_negated)
   claim flows_on_into(siblings, old siblings, is_all, tree, is_negated)
   claim names_in_each(siblings) == names_in_each(old siblings) + names_in(tree)
-  claim if has_no_empty_group(tree) { adds_no_empty_group(siblings, old siblings) }
 
   match tree {
     :check(_) => add_part(edit siblings, is_all, if is_negated { :negated(tree) } else { tree })
@@ -49,9 +47,6 @@ fn add_each(edit siblings: List<Condition>, is_all: Bool, parts: [Condition], is
   claim has_first(siblings, old siblings, is_all, parts, parts.size, is_negated)
   claim flows_on_into_first(siblings, old siblings, is_all, parts, parts.size, is_negated)
   claim names_in_each(siblings) == names_in_each(old siblings) + names_in_each(parts)
-  claim if parts.size > 0 and have_no_empty_group(parts) {
-    adds_no_empty_group(siblings, old siblings)
-  }
 
   for at, part in parts {
     invariant has_first(siblings, old siblings, is_all, parts, at, is_negated)
@@ -65,7 +60,6 @@ fn add_part(edit siblings: List<Condition>, is_all: Bool, take part: Condition) 
   claim is_extended(siblings, old siblings, is_all, old part, false)
   claim flows_on_into(siblings, old siblings, is_all, old part, false)
   claim names_in_each(siblings) == names_in_each(old siblings) + names_in(old part)
-  claim if has_no_empty_group(old part) { adds_no_empty_group(siblings, old siblings) }
 
   added: List<Condition> = match take part {
     :all(inner) if is_all => inner
@@ -89,7 +83,6 @@ fn group_of(is_all: Bool, take parts: List<Condition>) -> Condition {
   }
 
   claim names_in(result) == names_in_each(old parts)
-  claim if (old parts).size > 0 and have_no_empty_group(old parts) { has_no_empty_group(result) }
 
   if parts.size == 1 { return parts.remove(0) }
   if is_all { :all(parts) } else { :any(parts) }
@@ -165,12 +158,4 @@ spec fn flows_on_into_first(
     flow_of_group(longer, 0, is_all, rest, on_stop)
       == flow_of_group(shorter, 0, is_all, whole, on_stop)
   }
-}
-
-spec fn have_no_empty_group(parts: [Condition]) -> Bool {
-  every part in parts { has_no_empty_group(part) }
-}
-
-spec fn adds_no_empty_group(longer: [Condition], shorter: [Condition]) -> Bool {
-  longer.size > 0 and (have_no_empty_group(longer) or not have_no_empty_group(shorter))
 }

@@ -23,14 +23,6 @@ pub spec fn parts_of(tree: Condition) -> [Condition] {
   }
 }
 
-pub spec fn has_no_empty_group(tree: Condition) -> Bool {
-  match tree {
-    :check(_) => true
-    :negated(inner) => has_no_empty_group(inner)
-    :all(parts) | :any(parts) => parts.size > 0 and every part in parts { has_no_empty_group(part) }
-  }
-}
-
 // The two lists have the same checks, each as often. One with side effects is in the same place in
 // both, and has the same checks to its left.
 pub spec fn nothing_crosses(moved: [Text], given: [Text], effects: Set<Text>) -> Bool {
