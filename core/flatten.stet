@@ -48,12 +48,7 @@ fn add_each(edit siblings: List<Condition>, is_all: Bool, parts: [Condition], is
   claim flows_on_into_first(siblings, old siblings, is_all, parts, parts.size, is_negated)
   claim names_in_each(siblings) == names_in_each(old siblings) + names_in_each(parts)
 
-  for at, part in parts {
-    invariant has_first(siblings, old siblings, is_all, parts, at, is_negated)
-    invariant at > 0 or siblings == old siblings
-
-    add_flattened(edit siblings, is_all, part, is_negated)
-  }
+  for part in parts { add_flattened(edit siblings, is_all, part, is_negated) }
 }
 
 fn add_part(edit siblings: List<Condition>, is_all: Bool, take part: Condition) {

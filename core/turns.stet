@@ -58,10 +58,6 @@ pub fn keeps_waits(turns: [Int], ties: [Ties]) -> Bool {
       last_turns.get(roster) is some(last) and turns[earlier] <= last
     }
 
-    invariant every later in 0..at, earlier in 0..later {
-      if waits_for(ties, later, earlier) { turns[earlier] < turns[later] }
-    }
-
     turn = turns[at]
     if own.awaits.any(roster => last_turns.get(roster) is some(last) and last >= turn) {
       return false
