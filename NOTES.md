@@ -1,8 +1,9 @@
 # Notes
 
 ## Open questions
-- **What if the given tree already lets a check run without its guard?** That's `check and guard`, or `(a or guard) and check`, where `a` can pass and skip `guard`. SPEC.md says that a guard *always* runs first, and mending the tree could raise its cost, so such a tree is refused. For `(g or h) and check`, where either guard will do, note only `g`, which keeps the whole branch ahead.
-- **What does a check cost if it appears twice?** SPEC.md assumes that checks are independent, so each appearance is paid for, and counted as a fresh draw.
+- **What if the given tree already lets a check run without its guard?** That's `check and guard`, or `(a or guard) and check`, where `a` can pass and skip `guard`. SPEC.md says that a guard *always* runs first, and mending the tree could raise its cost, so such a tree is refused.
+- **Should a note be able to say that either of two guards will do?** Today it can't. For `(g or h) and check`, note only `g`, which keeps the whole branch ahead. But that isn't enough if `g` appears again nearer the check: `(g or h) and (g or check)` can become `(g or check) and (g or h)`, which runs `check` when neither has passed. Noting `h` too is refused, so the only way to keep that order is to mark `h` as having side effects.
+- **What does a check cost if it appears twice?** SPEC.md assumes that checks are independent, so each appearance is paid for, and counted as a fresh draw. If both always agree, the new order can really cost more. With `a` costing 40, `x` costing 60 and each passing half the time, `a or x or a` becomes `a or a or x`, which is said to go from 80 to 75 and really goes to 90.
 
 ## Rules that must always hold
 1. The new tree gives the same answer as mine, for every input.

@@ -45,11 +45,11 @@ demo/main.stet runs a mail filter, counts what its checks do, reorders it and me
 
 ## How it orders
 
-Siblings are sorted by cost divided by the chance of deciding their group, from the bottom of the tree up. A dull guard moves forward if the checks behind it are worth it. Costs assume that checks are independent, so the real saving differs if they aren't.
+Siblings are sorted by cost divided by the chance of deciding their group, from the bottom of the tree up. A dull guard moves forward if the checks behind it are worth it. Costs assume that checks are independent, so the real saving differs if they aren't. That includes a check that appears twice, where the new order can really cost more than yours.
 
 Where no check is repeated and no group is empty, the result is the cheapest order of siblings that keeps your notes, with one exception. If more than 12 siblings are linked by guards, and one of them waits for two others, the order is a guess that's no dearer than yours. Up to 60 it's usually within a few percent of the best. Beyond that, a cheap check can pull a slow guard forward, and the order can cost many times the best.
 
-A group of 100,000 checks takes under a second, unless thousands of guards protect one check, or many small tangles have to be searched. Guards that are nested deeply take time for each level above them. Nesting also uses the stack: 10,000 levels work in a native program, and 100,000 can panic.
+A group of 100,000 checks takes about a second, or a few if it's made of small tangles that have to be searched. Guards that are nested deeply take time for each level above them, so with a guard at every level, 1,000 levels take 0.2 seconds and 10,000 take half a minute. Nesting also uses the stack: 10,000 levels work in a native program, and 100,000 can panic.
 
 ## What's proved
 
@@ -61,13 +61,13 @@ For every tree and list of checks that `reorder` accepts, and every input:
 - **The costs are the trees' own.** `cost_before` and `cost_after` are the expected costs of your tree and of the new one, the second is no higher, and `saving()` is their difference. `expected_cost` returns that same cost for any tree.
 
 Also:
-- `reorder` and `expected_cost` only fail if the `Problem`'s check really is described wrongly or can run unguarded, or if the cost overflows. They accept no name that's described twice, and no check in the tree that's undescribed or has an impossible cost or pass rate.
+- `reorder` and `expected_cost` only fail if the `Problem`'s check really is described wrongly, or has a path to it that skips its guard, or if the cost overflows. They accept no name that's described twice, and no check in the tree that's undescribed or has an impossible cost or pass rate.
 - `flatten` changes neither the answer, nor which checks run, nor their order.
 - `evaluate` gives the answer, and makes the calls, that these proofs take a tree to mean (core/meaning.stet).
 
 **Where the proofs stop:**
 - They're about calls that return, so they don't rule out a panic, such as running out of stack.
-- A path lets each appearance of any other check give either answer. So if a check is only safe because two appearances of another agree, note that one as its guard too. If a guard's answer changes during a run, what's proved is that some earlier run of it gave the answer that's needed, and not that the latest did.
+- A path lets each appearance of any other check give either answer. So if a check is only safe because two appearances of another agree, note that one as its guard too. And a tree is refused if its guard only runs first because they agree, as in `(a or guard) and not a and check`. If a guard's answer changes during a run, what's proved is that some earlier run of it gave the answer that's needed, and not that the latest did.
 - An expected cost is the formula `mean_cost` in core/cost.stet, worked out in floats. A gain or a loss that's smaller than its rounding can't be seen.
 - If your function for `evaluate` changes anything, the proof is about a record of its calls, which `walk` in core/condition.stet writes beside the one line that makes them.
 
@@ -80,4 +80,5 @@ Also:
 - The formula for the cost gives the mean over all inputs.
 - `Counts.record` adds up its runs, a `Problem` names the right kind of fault in a check's numbers, and `evaluate` passes your function's failure on.
 - Flattened trees are flat, and trees print as shown.
-- Trees of 100,000 checks, or 10,000 levels, are reordered without a panic.
+- Trees of 100,000 checks, or 10,000 levels, are reordered without a panic, and a group's time grows about as its size does.
+- Describing checks that the tree doesn't use changes nothing.
