@@ -10,6 +10,7 @@ import ./core/cost { mean_cost }
 import ./core/flatten as flattening
 import ./core/flow { flow_of }
 import ./core/guards { first_unguarded }
+import ./core/inputs { Input, runs_on, runs_on_one_like }
 import ./core/layout { names_in }
 import ./core/meaning { History, World, run }
 import ./core/reach {
@@ -56,6 +57,15 @@ pub fn reorder(tree: Condition, checks: [Check]) -> Plan fails Problem {
     every check in checks, scenario: Scenario {
       if scenario.is_about(check.guards) and not has_path_to(check.name, flow_of(tree), scenario) {
         not has_path_to(check.name, flow_of(result.tree), scenario)
+      }
+    }
+  }
+
+  // The same goes for inputs, on which every appearance of a check gives the same answer.
+  claim if succeeds {
+    every check in checks, input: Input {
+      if check.guards.size > 0 and runs_on(check.name, flow_of(result.tree), input) {
+        runs_on_one_like(check.name, flow_of(tree), input, check.guards)
       }
     }
   }

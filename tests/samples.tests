@@ -70,6 +70,19 @@ pub fn run(tree: Condition, input: Int) -> Run {
   }
 }
 
+// Returns what a check's guards say, or would say, on each input that runs the check. The tree only
+// has the first five of `names`.
+pub fn guards_seen(tree: Condition, check: Check) -> Set<List<Bool>> {
+  var seen = Set<List<Bool>>()
+  for input in 0..32 {
+    if run(tree, input).ran.has(check.name) {
+      seen.add(check.guards.map(guard => passes(input, guard)))
+    }
+  }
+
+  seen
+}
+
 // Describes each of `names`. Ties, free checks and certain answers are all common, and the numbers
 // are so short that floats hold a small tree's costs exactly.
 pub fn random_checks(edit rng: random.Rng) -> List<Check> {
