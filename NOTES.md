@@ -8,7 +8,7 @@
 ## Rules that must always hold
 1. The new tree gives the same answer as mine, for every input.
 2. Under my estimates, the new tree never costs more than mine.
-3. A guard always runs before the check that it protects. If some answers from its guards kept a check from running, they still do.
+3. A guard always runs before the check that it protects. If some answers from its guards kept a check from running, they still do, however checks repeat.
 4. Nothing moves across a check with side effects, and such a check runs for exactly the inputs that it did before.
 5. No check is lost, added or repeated.
 6. The saving that I'm told of is the real difference between the two trees' expected costs.
@@ -20,6 +20,7 @@
 - A guard inside a branch keeps its place in that branch, if a check outside relies on it.
 - A note about a guard applies to every appearance of its check. If the guard is repeated, a check stays behind the nearest appearance that's a sibling of it or of a group around it, and behind any that lie between.
 - A check also stays behind what could be ruling out an answer: the nearest `guard` and the nearest `not guard`, any branch with the guard in it that guards alone could make stop its group, and a branch that always stops it.
-- Whether a guard runs first is judged by the tree's shape, as if each appearance of a check could give either answer. So if a check is only safe because of how two others combine, note both as its guards.
+- A repeated check is *contested* if runs on their way to guarded checks may need it to pass at one place and to fail at another. A guarded check stays behind any branch with a contested check in it that guards and contested checks alone could make stop its group. That holds for an appearance that no input reaches too.
+- Whether a guard runs first is judged by the tree's shape, as if each appearance of a check could give either answer. If a check is only safe because of how two others combine, note both as its guards.
 - The list may describe checks that the tree doesn't use. Their costs, counts and guards aren't judged and change nothing, but no name may be described twice.
 - An empty `all` passes and prints as `true`, and an empty `any` fails and prints as `false`. Checks that one makes unreachable are kept, and need no guard to run first.

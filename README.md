@@ -57,7 +57,7 @@ For every tree and list of checks that `reorder` accepts, and every input:
 - **The answer is the same.** The same checks with side effects run, in the same order. That holds even if each side effect changes what any later check says, provided that they're all marked.
 - **No check is lost, added or repeated,** and each stays on its own side of every check that's marked as having side effects.
 - **A guard runs before each check that it protects.**
-- **A check runs on no new answers from its guards.** If some answers from its guards left no path to it in your tree, they leave none in the new one. So if every path to a check has its guard pass, that stays true, however often either appears.
+- **A check runs on no new answers from its guards.** Take an input on which each check has one answer throughout. If the new tree runs a guarded check on it, yours ran that check on some such input with the same answers from its guards. Also, if some answers from its guards left no path to it in your tree, they leave none in the new one. So if every path to a check has its guard pass, that stays true, however often either appears.
 - **The costs are the trees' own.** `cost_before` and `cost_after` are the expected costs of your tree and of the new one, the second is no higher, and `saving()` is their difference. `expected_cost` returns that same cost for any tree.
 
 Also:
@@ -67,7 +67,7 @@ Also:
 
 **Where the proofs stop:**
 - They're about calls that return, so they don't rule out a panic, such as running out of stack.
-- A path lets each appearance of any other check give either answer. So if a check is only safe because two appearances of another agree, note that one as its guard too. And a tree is refused if its guard only runs first because they agree, as in `(a or guard) and not a and check`. If a guard's answer changes during a run, what's proved is that some earlier run of it gave the answer that's needed, and not that the latest did.
+- A path lets each appearance of any other check give either answer. So a tree is refused if its guard only runs first because they agree, as in `(a or guard) and not a and check`. If a guard's answer changes during a run, what's proved is that some earlier run of it gave the answer that's needed, and not that the latest did.
 - An expected cost is the formula `mean_cost` in core/cost.stet, worked out in floats. A gain or a loss that's smaller than its rounding can't be seen.
 - If your function for `evaluate` changes anything, the proof is about a record of its calls, which `walk` in core/condition.stet writes beside the one line that makes them.
 

@@ -6,15 +6,16 @@ import ./core/arrange { arrange }
 import ./core/catalog { Catalog, describes_each, is_badly_described }
 import ./core/checks as described
 import ./core/condition
+import ./core/contested { watched }
 import ./core/cost { mean_cost }
 import ./core/flatten as flattening
 import ./core/flow { flow_of }
 import ./core/guards { first_unguarded }
-import ./core/inputs { Input, runs_on, runs_on_one_like }
+import ./core/inputs { Input, run_is_a_path, runs_on, runs_on_one_like }
 import ./core/layout { names_in }
 import ./core/meaning { History, World, run }
 import ./core/reach {
-  Scenario, has_path_to, no_path_means_guarded, only_reaches_its_own, paths_are_reaches,
+  Scenario, has_path_to, no_path_means_guarded, only_reaches_its_own, paths_are_reaches, reaches,
 }
 
 pub type Condition = condition.Condition
@@ -107,6 +108,8 @@ pub fn reorder(tree: Condition, checks: [Check]) -> Plan fails Problem {
   proof only_reaches_its_own(arranged)
   proof no_path_means_guarded(flat)
   proof no_path_means_guarded(arranged)
+  proof no_new_inputs(arranged, flat, tree, checks, catalog)
+  proof no_new_inputs(flat, flat, tree, checks, catalog)
 
   // It's no fault of the caller's if only the new order's cost overflows.
   cost_after = cost.expected_cost(arranged, catalog) catch :cost_overflow { F64.infinity() }
@@ -158,5 +161,40 @@ spec fn is_true_reason(problem: Problem, tree: Condition, checks: [Check]) -> Bo
       is_noted(pair, checks) and has_path_to(pair.check, flow_of(tree), :without(pair.guard))
     :cost_overflow => not mean_cost(flow_of(tree), checks).is_finite()
     else => is_badly_described(problem, names_in(tree), checks)
+  }
+}
+
+proof fn no_new_inputs(
+  moved: Condition,
+  flat: Condition,
+  given: Condition,
+  checks: [Check],
+  catalog: Catalog,
+) {
+  require flow_of(flat) == flow_of(given), catalog.settles_paths(given)
+  require every check in checks {
+    if names_in(moved).has(check.name) { catalog.guards.get(check.name) == check.guards }
+  }
+
+  require every check: Text, scenario: Scenario {
+    if catalog.covers(check, scenario) and reaches(moved, check, scenario) {
+      reaches(flat, check, scenario)
+    }
+  }
+
+  claim every check in checks, input: Input {
+    if check.guards.size > 0 and runs_on(check.name, flow_of(moved), input) {
+      runs_on_one_like(check.name, flow_of(given), input, check.guards)
+    }
+  } by {
+    fixed = watched(check.guards, catalog.contested)
+    paths_are_reaches(moved)
+    paths_are_reaches(flat)
+    paths_are_reaches(given)
+    only_reaches_its_own(moved)
+    run_is_a_path(check.name, flow_of(moved), fixed, input)
+    prove reaches(moved, check.name, :given(fixed, input))
+    prove catalog.covers(check.name, :given(fixed, input))
+    prove reaches(given, check.name, :given(fixed, input))
   }
 }

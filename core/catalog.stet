@@ -2,14 +2,18 @@
 
 import ./checks { Check, Estimate, Guarding, Problem, estimate_for }
 import ./condition { Condition }
+import ./contested { Roles, contested_in, watched }
+import ./flow { flow_of }
+import ./inputs { Input, runs_on_one_like }
 import ./layout { names_in }
-import ./reach { Scenario }
+import ./reach { Scenario, reaches }
 
 pub type Catalog {
   pub readonly estimates: Map<Text, Estimate> = Map(),
   pub readonly guards: Map<Text, List<Text>> = Map(),
   pub readonly guard_names: Set<Text> = Set(),
   pub readonly effects: Set<Text> = Set(),
+  pub readonly contested: Set<Text> = Set(),
 }
   claim every _, guards in @guards {
     every guard in guards { @guard_names.has(guard) }
@@ -40,6 +44,7 @@ pub fn Catalog.new(tree: Condition, checks: [Check]) -> Catalog fails Problem {
     result.has_estimates_from(checks) and describes_each(checks, names_in(tree))
   }
 
+  claim if succeeds { result.settles_paths(tree) }
   claim if fails problem { is_badly_described(problem, names_in(tree), checks) }
 
   var catalog = Catalog {}, positions = Map<Text, Size>()
@@ -52,8 +57,11 @@ pub fn Catalog.new(tree: Condition, checks: [Check]) -> Catalog fails Problem {
     if check.has_side_effects { catalog.effects.add(check.name) }
   }
 
-  used = Set.of(tree.names())
+  names = tree.names()
+  used = Set.of(names)
+  var guarded = Set<Text>()
   for name in used {
+    invariant every done, guards in catalog.guards { guards.is_empty() or guarded.has(done) }
     invariant catalog.has_estimates_from(checks)
     invariant every done in used {
       _rest.has(done) or any check in checks { check.name == done and check.evidence.is_usable() }
@@ -73,9 +81,28 @@ pub fn Catalog.new(tree: Condition, checks: [Check]) -> Catalog fails Problem {
     catalog.estimates[name] = check.estimate()
     catalog.guards[name] = check.guards
     catalog.guard_names.extend(check.guards)
+    if not check.guards.is_empty() { guarded.add(name) }
   }
 
+  roles = Roles { repeated: repeats_among(names), guards: catalog.guard_names, guarded }
+  catalog.contested = contested_in(tree, roles)
   catalog
+}
+
+fn repeats_among(names: [Text]) -> Set<Text> {
+  claim every name: Text { result.has(name) == (names.count_of(name) > 1) }
+
+  var seen = Set<Text>(), repeated = Set<Text>()
+  for at, name in names {
+    invariant every other: Text {
+      seen.has(other) == (names[..at].count_of(other) > 0)
+        and repeated.has(other) == (names[..at].count_of(other) > 1)
+    }
+
+    if not seen.add(name) { repeated.add(name) }
+  }
+
+  repeated
 }
 
 pub fn Catalog.estimate(self, name: Str) -> Estimate {
@@ -88,6 +115,8 @@ pub fn Catalog.guards_of(self, name: Str) -> [Text] {
 
 pub fn Catalog.is_guard(self, name: Str) -> Bool { @guard_names.has(name) }
 
+pub fn Catalog.is_contested(self, name: Str) -> Bool { @contested.has(name) }
+
 pub spec fn Catalog.has_note(self, guarding: Guarding) -> Bool {
   @guards.get(guarding.check) is some(guards) and guards.has(guarding.guard)
 }
@@ -96,9 +125,21 @@ pub spec fn Catalog.has_estimates_from(self, checks: [Check]) -> Bool {
   every name, estimate in @estimates { identical(estimate, estimate_for(name, checks)) }
 }
 
-// The scenario is only about guards of this check.
+// The scenario is only about guards of this check, and perhaps the answers of contested checks.
 pub spec fn Catalog.covers(self, check: Str, scenario: Scenario) -> Bool {
-  @guards.get(check) is some(noted) and scenario.is_about(noted)
+  noted = @guards.get(check) else return false
+  :given(fixed, _) = scenario else return scenario.is_about(noted)
+  noted.size > 0 and every name in fixed.keys() { noted.has(name) or @contested.has(name) }
+}
+
+// If there's a path to a guarded check once its guards and the contested checks have answered, some
+// real input runs it on those answers from its guards.
+pub spec fn Catalog.settles_paths(self, tree: Condition) -> Bool {
+  every check, guards in @guards, input: Input {
+    if guards.size > 0 and reaches(tree, check, :given(watched(guards, @contested), input)) {
+      runs_on_one_like(check, flow_of(tree), input, guards)
+    }
+  }
 }
 
 // No name is described twice, and each of these has a cost and a pass rate that are possible.

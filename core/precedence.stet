@@ -6,13 +6,14 @@
 //
 // Nor is it enough that the guard has run. In `not guard and guard and check`, it's the first
 // appearance that keeps the check from running when the guard passes. So a check also stays behind
-// whatever could be ruling out an answer.
+// whatever could be ruling out an answer. That includes a contested check, which isn't its guard
+// but could be passing a guard's answer on (see contested.stet).
 
 part proofs/precedence
 
 import ./catalog { Catalog }
 import ./condition { Condition }
-import ./layout { names_in, names_in_each }
+import ./layout { has_none_of, names_in, names_in_each }
 import ./protection {
   ties_of, first_have_an_answer, has_an_answer, holds, holds_each, is_steady, protects,
   protects_each, unmentioned_is_held,
@@ -38,8 +39,8 @@ pub fn rules_for(tree: Condition, catalog: Catalog) -> List<Rules> {
   survey(tree, catalog).rules
 }
 
-// Whether a branch can give some answer: not at all, perhaps only if its guards let it, or whatever
-// they say.
+// Whether a branch can give some answer: not at all, perhaps only if its guards and contested
+// checks let it, or whatever they say.
 type Leeway = impossible | up_to_guards | free
 
 fn least(a: Leeway, b: Leeway) -> Leeway {
@@ -56,6 +57,7 @@ type Survey {
   rules: List<Rules> = [],
   guards: Set<Text> = Set(),
   needs: Set<Clue> = Set(),
+  has_contested: Bool,
   to_pass: Leeway,
   to_fail: Leeway,
 }
@@ -87,21 +89,23 @@ fn survey_check(name: Str, catalog: Catalog) -> Survey {
     needs.extend([:ran(guard), :answered(guard, true), :answered(guard, false), :dead_end])
   }
 
-  if not catalog.is_guard(name) { return Survey { needs, to_pass: :free, to_fail: :free } }
-
   var guards = Set<Text>()
-  guards.add(name)
-  Survey { guards, needs, to_pass: :up_to_guards, to_fail: :up_to_guards }
+  if catalog.is_guard(name) { guards.add(name) }
+
+  has_contested = catalog.is_contested(name)
+  leeway: Leeway = if guards.is_empty() and not has_contested { :free } else { :up_to_guards }
+  Survey { guards, needs, has_contested, to_pass: leeway, to_fail: leeway }
 }
 
 fn survey_group(is_all: Bool, parts: [Condition], catalog: Catalog) -> Survey {
   claim describes(result, if is_all { :all(parts) } else { :any(parts) }, catalog)
 
   var rules = List<Rules>(), siblings = List<Sibling>(), guards = Set<Text>()
-  var to_finish = Leeway.free, to_stop = Leeway.impossible
+  var to_finish = Leeway.free, to_stop = Leeway.impossible, has_contested = false
   for at, part in parts {
     invariant rules.size == at and are_surveyed(siblings, rules, parts, is_all, catalog)
     invariant lists_guards(guards, names_in_each(parts[..at]), catalog)
+    invariant has_contested or has_none_of(names_in_each(parts[..at]), catalog.contested)
     invariant are_leeways(to_finish, to_stop, parts, at, is_all, catalog)
 
     found = survey(part, catalog)
@@ -109,7 +113,11 @@ fn survey_group(is_all: Bool, parts: [Condition], catalog: Catalog) -> Survey {
     to_finish = least(to_finish, found.leeway(is_all))
     to_stop = most(to_stop, found.leeway(not is_all))
     guards.add_all(found.guards)
-    siblings.push(sibling_for(part, is_all, found.leeway(is_all), found.guards, take found.needs))
+    if found.has_contested { has_contested = true }
+    leeway = found.leeway(is_all)
+    siblings.push(
+      sibling_for(part, is_all, leeway, found.guards, found.has_contested, take found.needs)
+    )
     rules.push(Rules { inside: take found.rules })
   }
 
@@ -119,7 +127,7 @@ fn survey_group(is_all: Bool, parts: [Condition], catalog: Catalog) -> Survey {
   proof waits_protect(rules, surveyed, waits, siblings, parts, is_all, catalog)
 
   (to_pass, to_fail) = if is_all { (to_finish, to_stop) } else { (to_stop, to_finish) }
-  Survey { rules, guards, needs: take waits.unmet, to_pass, to_fail }
+  Survey { rules, guards, needs: take waits.unmet, has_contested, to_pass, to_fail }
 }
 
 fn impose(edit rules: List<Rules>, waits: Waits, parts: [Condition]) {
@@ -145,16 +153,23 @@ fn sibling_for(
   answer: Bool,
   leeway: Leeway,
   guards: Set<Text>,
+  has_contested: Bool,
   take needs: Set<Clue>,
 ) -> Sibling {
   claim identical(result.needs, old needs)
   claim every catalog: Catalog {
-    if lists_guards(guards, names_in(part), catalog) and is_leeway(leeway, part, answer, catalog) {
+    if lists_guards(guards, names_in(part), catalog)
+        and (has_contested or has_none_of(names_in(part), catalog.contested))
+        and is_leeway(leeway, part, answer, catalog) {
       says_what_blocks(result, part, answer, catalog)
     }
   }
 
   var shows = List<Clue>(), may_show = List<Clue>()
+
+  // The part may need a contested check to give an answer that it didn't give elsewhere.
+  if has_contested and leeway is not :free { may_show.push(:dead_end) }
+
   match part {
     :check(name) | :negated(:check(name)) => if guards.has(name) {
       shows = [:ran(name), :answered(name, answer == (part is :check(_)))]
@@ -162,6 +177,7 @@ fn sibling_for(
     else => {
       if leeway is :impossible { shows = [:dead_end] }
       for guard in guards {
+        invariant if has_contested and leeway is not :free { may_show.has(:dead_end) }
         invariant every done in guards {
           _rest.has(done)
             or (may_show.has(:ran(done))

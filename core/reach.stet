@@ -3,17 +3,19 @@
 import ./checks { Guarding }
 import ./condition { Condition }
 import ./flow { Flow, flow_into, flow_is_faithful, flow_of, flow_of_group, follow }
+import ./inputs { Input }
 import ./layout { names_in }
 import ./meaning { History, World, run, run_check }
 
-// Picks out the runs that haven't got past some guard, or those in which some guards only give
-// certain answers. Any other check may give either answer, each time that it appears.
-pub type Scenario = without(Text) | given(Map<Text, Bool>)
+// Picks out the runs that haven't got past some guard, or those in which some checks only give the
+// answers that they do on one input. Any other check may give either answer, each time that it
+// appears.
+pub spec type Scenario = without(Text) | given(SpecSet<Text>, Input)
 
 pub spec fn Scenario.allows(self, name: Str, answer: Bool) -> Bool {
   match self {
     :without(guard) => name != guard
-    :given(answers) => answers.get(name) != (not answer)
+    :given(fixed, input) => not fixed.has(name) or input.passing.has(name) == answer
   }
 }
 
@@ -21,7 +23,7 @@ pub spec fn Scenario.allows(self, name: Str, answer: Bool) -> Bool {
 pub spec fn Scenario.is_about(self, guards: [Text]) -> Bool {
   match self {
     :without(guard) => guards.has(guard)
-    :given(answers) => guards.size > 0 and every guard, _ in answers { guards.has(guard) }
+    :given(fixed, _) => guards.size > 0 and every guard in fixed.keys() { guards.has(guard) }
   }
 }
 
@@ -67,7 +69,7 @@ pub proof fn no_path_means_no_run(check: Str, tree: Condition, scenario: Scenari
 pub spec fn is_recorded(scenario: Scenario, world: World) -> Bool {
   match scenario {
     :without(guard) => world.effects.has(guard)
-    :given(answers) => every guard, _ in answers { world.effects.has(guard) }
+    :given(fixed, _) => every guard in fixed.keys() { world.effects.has(guard) }
   }
 }
 

@@ -17,6 +17,34 @@ test "a check stays behind a repeat that passes on its guard's answer" {
   expect "{plan.tree}" == "vip or (empty and urgent) or (urgent and parse)"
 }
 
+// Cost alone would put `a` and `b` first, and `slow` last.
+const guarded: List<Check> = [
+  Check.estimated("g", 1.0, 0.5),
+  Check.estimated("h", 2.0, 0.5),
+  Check.estimated("a", 0.5, 0.5).guarded_by("g"),
+  Check.estimated("b", 0.25, 0.5).guarded_by("h"),
+  Check.estimated("slow", 50.0, 0.5),
+  Check.estimated("slower", 90.0, 0.5),
+]
+
+fn reordered(text: Str) -> Text { "{reorder(tree(text), guarded).tree}" }
+
+test "a guard's answer can be passed on through several repeats" {
+  text = "(g or slow) and (not slow or slower) and not slower and a"
+  expect reordered(text).ends_with("and a")
+}
+
+test "a check that repeats rule out stays ruled out" {
+  expect reordered("slow and not slow and g and a") == "g and slow and not slow and a"
+}
+
+test "a repeat that rules nothing out holds nothing back" {
+  expect reordered("slow and g and a and (slow or h)") == "g and a and slow and (h or slow)"
+  expect reordered("g and ((slow and a) or (slow and h))") == "g and ((a and slow) or (h and slow))"
+  expect reordered("g and slow and g and a and h and slower and h and b")
+    == "g and a and g and h and b and h and slow and slower"
+}
+
 test "on any input, a check only runs on answers from its guards that it ran on before" (
   seed: u64,
 ) {

@@ -4,6 +4,7 @@ part of precedence
 
 spec fn describes(found: Survey, tree: Condition, catalog: Catalog) -> Bool {
   lists_guards(found.guards, names_in(tree), catalog)
+    and (found.has_contested or has_none_of(names_in(tree), catalog.contested))
     and is_leeway(found.to_pass, tree, true, catalog)
     and is_leeway(found.to_fail, tree, false, catalog)
     and covers_needs(found.rules, found.needs, tree, catalog)
@@ -22,29 +23,34 @@ spec fn covers_needs(rules: [Rules], needs: Set<Clue>, tree: Condition, catalog:
   every check: Text, scenario: Scenario {
     if catalog.covers(check, scenario) {
       protects(rules, tree, check, scenario)
-        and (not reaches(tree, check, scenario) or asks_for(needs, scenario))
+        and (not reaches(tree, check, scenario) or asks_for(needs, scenario, catalog))
     }
   }
 }
 
-spec fn asks_for(needs: Set<Clue>, scenario: Scenario) -> Bool {
+spec fn asks_for(needs: Set<Clue>, scenario: Scenario, catalog: Catalog) -> Bool {
   every clue: Clue {
-    if rules_out(clue, scenario) { needs.has(clue) }
+    if rules_out(clue, scenario, catalog) { needs.has(clue) }
   }
 }
 
-spec fn rules_out(clue: Clue, scenario: Scenario) -> Bool {
+// A contested check's answer counts as a dead end, which every guarded check asks for.
+spec fn rules_out(clue: Clue, scenario: Scenario, catalog: Catalog) -> Bool {
   match clue {
     :ran(guard) => scenario is :without(missing) and missing == guard
-    :answered(guard, answer) => scenario is :given(_) and not scenario.allows(guard, answer)
+    :answered(guard, answer) => scenario is :given(_, _)
+      and not scenario.allows(guard, answer)
+      and not catalog.contested.has(guard)
     :dead_end => true
   }
 }
 
-spec fn only_restricts_guards(scenario: Scenario, catalog: Catalog) -> Bool {
+spec fn only_restricts_watched(scenario: Scenario, catalog: Catalog) -> Bool {
   match scenario {
     :without(guard) => catalog.guard_names.has(guard)
-    :given(answers) => every guard, _ in answers { catalog.guard_names.has(guard) }
+    :given(fixed, _) => every name in fixed.keys() {
+      catalog.guard_names.has(name) or catalog.contested.has(name)
+    }
   }
 }
 
@@ -62,7 +68,8 @@ spec fn fits(
 ) -> Bool {
   if leeway is :impossible { return not can }
 
-  is_free = leeway is :free and scenario is :given(_) and only_restricts_guards(scenario, catalog)
+  is_free =
+    leeway is :free and scenario is :given(_, _) and only_restricts_watched(scenario, catalog)
   can or not (is_free or leaves_alone(scenario, names))
 }
 
@@ -127,12 +134,12 @@ spec fn says_what_blocks(
   opaque
   every scenario: Scenario {
     if can_give(part, answer, scenario) {
-      every clue in sibling.shows { not rules_out(clue, scenario) }
+      every clue in sibling.shows { not rules_out(clue, scenario, catalog) }
     } else if scenario is :without(guard) and names_in(part).has(guard) {
       not catalog.guard_names.has(guard) or lists(sibling, :ran(guard))
     } else {
-      not only_restricts_guards(scenario, catalog)
-        or any clue: Clue { lists(sibling, clue) and rules_out(clue, scenario) }
+      not only_restricts_watched(scenario, catalog)
+        or any clue: Clue { lists(sibling, clue) and rules_out(clue, scenario, catalog) }
     }
   }
 }
@@ -159,6 +166,9 @@ spec fn is_as_strict(rules: [Rules], before: [Rules], tree: Condition) -> Bool {
   (every guard: Text {
     if holds(before, tree, guard) { holds(rules, tree, guard) }
   })
+    and (every scenario: Scenario {
+      if is_steady(before, tree, scenario) { is_steady(rules, tree, scenario) }
+    })
     and every check: Text, scenario: Scenario {
       if protects(before, tree, check, scenario) { protects(rules, tree, check, scenario) }
     }
@@ -212,8 +222,8 @@ proof fn stays_behind_block(
 ) {
   require siblings.size == parts.size, serves_first(waits, siblings, siblings.size)
   require every i, sibling in siblings { says_what_blocks(sibling, parts[i], is_all, catalog) }
-  require 0 <= at < parts.size, asks_for(siblings[at].needs, scenario)
-  require only_restricts_guards(scenario, catalog), not can_get_past(parts, at, is_all, scenario)
+  require 0 <= at < parts.size, asks_for(siblings[at].needs, scenario, catalog)
+  require only_restricts_watched(scenario, catalog), not can_get_past(parts, at, is_all, scenario)
 
   spec block = last_block(parts, at, is_all, scenario)
   claim waits_for(waits.ties, at, block)
@@ -222,7 +232,7 @@ proof fn stays_behind_block(
   }
 
   prove every clue: Clue {
-    if lists(siblings[block], clue) and rules_out(clue, scenario) {
+    if lists(siblings[block], clue) and rules_out(clue, scenario, catalog) {
       waits_for(waits.ties, at, block) and is_relied_on(clue, waits, block)
     }
   }
@@ -261,15 +271,15 @@ proof fn waits_protect(
   claim every check: Text, scenario: Scenario {
     if catalog.covers(check, scenario)
         and reaches_within(parts, parts.size, is_all, check, scenario) {
-      asks_for(waits.unmet, scenario)
+      asks_for(waits.unmet, scenario, catalog)
     }
   } by {
     prove every at, part in parts {
       if can_get_past(parts, at, is_all, scenario) and reaches(part, check, scenario) {
-        asks_for(waits.unmet, scenario)
+        asks_for(waits.unmet, scenario, catalog)
       }
     } by {
-      prove asks_for(siblings[at].needs, scenario)
+      prove asks_for(siblings[at].needs, scenario, catalog)
     }
   }
 }
