@@ -1,6 +1,6 @@
 // On one input, a check gives the same answer each time that it appears.
 
-import checkorder { Check, Condition, reorder }
+import checkorder { Check, Condition, expected_cost, reorder }
 import random
 import ./notation { tree }
 import ./samples { guards_seen, names, random_checks, untidy_tree }
@@ -65,4 +65,26 @@ test "on any input, a check only runs on answers from its guards that it ran on 
       expect guards_seen(given, check).has_all(guards_seen(reordered, check))
     }
   }
+}
+
+test "a repeat that looks cheap isn't moved up to where it decides nothing" {
+  checks = [Check.estimated("a", 40.0, 0.5), Check.estimated("x", 60.0, 0.5)]
+  plan = reorder(tree("a or x or a"), checks)
+  expect plan.tree == tree("a or x or a")
+  expect plan.cost_before == 80.0 and plan.cost_after == 80.0
+  expect expected_cost(tree("a or a or x"), checks) == 90.0
+}
+
+test "a swap that would only be cheaper if a repeat were a fresh draw isn't made" {
+  checks = [
+    Check.estimated("e", 50.0, 0.3),
+    Check.estimated("g", 10.0, 0.85),
+    Check.estimated("h", 2.0, 0.4),
+  ]
+
+  given = tree("(h and not g) or (e and g)")
+  plan = reorder(given, checks)
+  expect plan.tree == given and plan.saving() == 0.0
+  expect (plan.cost_before - 55.82).abs() < 1e-12
+  expect (expected_cost(tree("(h and not g) or (g and e)"), checks) - 57.9).abs() < 1e-12
 }
