@@ -1,9 +1,9 @@
 // On one input, a check gives the same answer each time that it appears.
 
-import checkorder { Check, Condition, expected_cost, reorder }
+import checkorder { Check, Condition, expected_cost, flatten, reorder }
 import random
 import ./notation { tree }
-import ./samples { guards_seen, names, random_checks, untidy_tree }
+import ./samples { guards_seen, mean_cost, names, random_checks, untidy_tree }
 
 test "a check stays behind a repeat that passes on its guard's answer" {
   checks = [
@@ -87,4 +87,21 @@ test "a swap that would only be cheaper if a repeat were a fresh draw isn't made
   expect plan.tree == given and plan.saving() == 0.0
   expect (plan.cost_before - 55.82).abs() < 1e-12
   expect (expected_cost(tree("(h and not g) or (g and e)"), checks) - 57.9).abs() < 1e-12
+}
+
+test "however checks repeat, the costs are the means over inputs, and a new order is cheaper" (
+  seed: u64,
+) {
+  var rng = random.new(seed)
+  for _ in 0..20 {
+    given = untidy_tree(edit rng)
+    var checks = copy random_checks(edit rng)[..5]
+    for edit check in checks { check.has_side_effects = rng.below(7) == 0 }
+
+    plan = reorder(given, checks)
+    expect expected_cost(given, checks) == mean_cost(given, checks)
+    expect plan.cost_before == mean_cost(given, checks)
+    expect plan.cost_after == mean_cost(plan.tree, checks)
+    expect plan.cost_after < plan.cost_before or plan.tree == flatten(given)
+  }
 }

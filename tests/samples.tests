@@ -1,6 +1,6 @@
 // Random trees, and a plain way to run them that uses none of the package's code.
 
-import checkorder { Check, Condition }
+import checkorder { Check, Condition, Estimate }
 import random
 
 pub const names: List<Text> = ["a", "b", "c", "d", "e", "f", "g"]
@@ -95,21 +95,50 @@ pub fn random_checks(edit rng: random.Rng) -> List<Check> {
   checks
 }
 
-// Adds up what each input costs, weighted by its chance. The tree mustn't repeat a check, and
-// `checks` has estimates for the first few of `names`.
+// Adds up what each input costs, weighted by its chance. `checks` has estimates for the first few
+// of `names`.
 pub fn mean_cost(tree: Condition, checks: [Check]) -> F64 {
   var total = 0.0
   for input in 0..1 << checks.size {
-    ran = run(tree, input).ran
-    var chance = 1.0, cost = 0.0
+    var chance = 1.0
     for check in checks {
-      :estimate(given) = check.evidence else panic("expected an estimate")
-      chance *= if passes(input, check.name) { given.pass_rate } else { 1.0 - given.pass_rate }
-      if ran.has(check.name) { cost += given.cost }
+      rate = estimate_of(check).pass_rate
+      chance *= if passes(input, check.name) { rate } else { 1.0 - rate }
     }
 
-    total += chance * cost
+    total += chance * run_on_average(tree, checks, input).cost
   }
 
   total
+}
+
+fn estimate_of(check: Check) -> Estimate {
+  :estimate(given) = check.evidence else panic("expected an estimate")
+  given
+}
+
+// The input decides every check but those with side effects, each run of which is a fresh draw.
+fn run_on_average(tree: Condition, checks: [Check], input: Int) -> Estimate {
+  match tree {
+    :check(name) => {
+      check = checks[name[0] - 'a']
+      if check.has_side_effects { return estimate_of(check) }
+      Estimate { ..estimate_of(check), pass_rate: if passes(input, name) { 1.0 } else { 0.0 } }
+    }
+    :negated(inner) => {
+      inside = run_on_average(inner, checks, input)
+      Estimate { ..inside, pass_rate: 1.0 - inside.pass_rate }
+    }
+    :all(parts) | :any(parts) => {
+      is_all = tree is :all(_)
+      var cost = 0.0, chance = 1.0
+      for part in parts {
+        next = run_on_average(part, checks, input)
+        cost += chance * next.cost
+        chance *= if is_all { next.pass_rate } else { 1.0 - next.pass_rate }
+      }
+
+      Estimate { cost, pass_rate: if is_all { chance } else { 1.0 - chance } }
+    }
+  }
 }
