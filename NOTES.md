@@ -3,19 +3,18 @@
 ## Open questions
 - **What if the given tree already lets a check run without its guard?** That's `check and guard`, or `(a or guard) and check`, where `a` can pass and skip `guard`. SPEC.md says that a guard *always* runs first, and mending the tree could raise its cost, so such a tree is refused.
 - **Should a note be able to say that either of two guards will do?** Today it can't. For `(g or h) and check`, note only `g`, which keeps the whole branch ahead. But that isn't enough if `g` appears again nearer the check: `(g or h) and (g or check)` can become `(g or check) and (g or h)`, which runs `check` when neither has passed. Noting `h` too is refused, so the only way to keep that order is to mark `h` as having side effects.
-- **What does a check cost if it appears twice?** SPEC.md assumes that checks are independent, so each appearance is paid for, and counted as a fresh draw. If both always agree, the new order can really cost more. With `a` costing 40, `x` costing 60 and each passing half the time, `a or x or a` becomes `a or a or x`, which is said to go from 80 to 75 and really goes to 90.
 
 ## Rules that must always hold
 1. The new tree gives the same answer as mine, for every input.
-2. Under my estimates, the new tree never costs more than mine.
+2. Under my estimates, the new tree never costs more than mine. Where a plan says that its costs are exact, they're the true means over inputs.
 3. A guard always runs before the check that it protects. If some answers from its guards kept a check from running, they still do, however checks repeat.
 4. Nothing moves across a check with side effects, and such a check runs for exactly the inputs that it did before.
 5. No check is lost, added or repeated.
 6. The saving that I'm told of is the real difference between the two trees' expected costs.
 
 ## Other rules
-- Siblings keep their order unless a new one saves more than a billionth of their cost, so ties and rounding move nothing.
-- A cost overflows if the cost from any one check onward does, even one that's never reached. If that only happens in the new order, the given order is kept.
+- Siblings keep their order unless a new one saves more than a billionth of their cost, so ties and rounding move nothing. Where exact costs allow for a repeated check, the whole tree has to save a billionth of its cost too.
+- A cost overflows if the cost from any one check onward does, even one that's never reached, for any answers from the repeated checks. If that only happens in the new order, the given order is kept.
 - A branch with a side effect anywhere inside it stays in place, at every level.
 - A guard inside a branch keeps its place in that branch, if a check outside relies on it.
 - A note about a guard applies to every appearance of its check. If the guard is repeated, a check stays behind the nearest appearance that's a sibling of it or of a group around it, and behind any that lie between.

@@ -37,19 +37,25 @@ demo/main.stet runs a mail filter, counts what its checks do, reorders it and me
 | `Check.recorded(name, counts)` | The same from `Counts`, which `counts.record(passed, cost)` adds to. |
 | `check.guarded_by(name)` | Notes a check that has to run first. Call it once for each guard. |
 | `check.with_side_effects()` | Notes that nothing may move across this check. |
-| `reorder(tree, checks)` | Returns a `Plan`, with `tree`, `cost_before`, `cost_after` and `saving()`. |
+| `reorder(tree, checks)` | Returns a `Plan`, with `tree`, `cost_before`, `cost_after`, `is_exact` and `saving()`. |
 | `expected_cost(tree, checks)` | The mean cost of one run of a tree, as it's written. |
 | `flatten(tree)` | Merges nested groups and moves negations onto checks, without reordering. |
 
 `reorder` and `expected_cost` fail with a `Problem` if a check is described twice or not at all, has an impossible cost or pass rate, or has counts with no runs, or if the cost overflows a float. `reorder` also refuses a tree that already lets a check run without its guard, such as `(a or guard) and check`.
 
+## How it costs
+
+An expected cost is the mean over inputs. Different checks are taken to be independent, so the real saving differs if they aren't. All appearances of one check agree, even across a side effect, and each one that runs is paid for. A check that's marked as having side effects is a fresh draw each time.
+
+That's exact if **at most 12** different unmarked checks are repeated. With more, every appearance is costed as a fresh draw, by `expected_cost` too, and the plan's `is_exact` is false. The new order can then really cost more than yours.
+
 ## How it orders
 
-Siblings are sorted by cost divided by the chance of deciding their group, from the bottom of the tree up. A dull guard moves forward if the checks behind it are worth it. Costs assume that checks are independent, so the real saving differs if they aren't. That includes a check that appears twice, where the new order can really cost more than yours.
+Siblings are sorted by cost divided by the chance of deciding their group, from the bottom of the tree up. A dull guard moves forward if the checks behind it are worth it. The sorting takes each appearance as a fresh draw, so with a repeated check the order may not be the cheapest. If the whole tree isn't cheaper for it, you get your own order back, flattened.
 
 Where no check is repeated and no group is empty, the result is the cheapest order of siblings that keeps your notes, with one exception. If more than 12 siblings are linked by guards, and one of them waits for two others, the order is a guess that's no dearer than yours. Up to 60 it's usually within a few percent of the best. Beyond that, a cheap check can pull a slow guard forward, and the order can cost many times the best.
 
-A group of 100,000 checks takes about a second, or a few if it's made of small tangles that have to be searched. Guards that are nested deeply take time for each level above them, so with a guard at every level, 1,000 levels take 0.2 seconds and 10,000 take half a minute. Nesting also uses the stack: 10,000 levels work in a native program, and 100,000 can panic.
+A group of 100,000 checks takes about a second, or a few if it's made of small tangles that have to be searched. Each repeated check, up to the limit, doubles the work of costing: with 12, a tree of 10,000 checks takes under a second. Guards that are nested deeply take time for each level above them, so with a guard at every level, 1,000 levels take 0.2 seconds and 10,000 take half a minute. Nesting also uses the stack: 10,000 levels work in a native program, and 100,000 can panic.
 
 ## What's proved
 
@@ -58,7 +64,7 @@ For every tree and list of checks that `reorder` accepts, and every input:
 - **No check is lost, added or repeated,** and each stays on its own side of every check that's marked as having side effects.
 - **A guard runs before each check that it protects.**
 - **A check runs on no new answers from its guards.** Take an input on which each check has one answer throughout. If the new tree runs a guarded check on it, yours ran that check on some such input with the same answers from its guards. Also, if some answers from its guards left no path to it in your tree, they leave none in the new one. So if every path to a check has its guard pass, that stays true, however often either appears.
-- **The costs are the trees' own.** `cost_before` and `cost_after` are the expected costs of your tree and of the new one, the second is no higher, and `saving()` is their difference. `expected_cost` returns that same cost for any tree.
+- **The costs are the trees' own.** `cost_before` and `cost_after` are the expected costs of your tree and of the new one, the second is no higher, and `saving()` is their difference. `expected_cost` returns that same cost for any tree. `is_exact` is true just when the tree is within the limit of 12.
 
 Also:
 - `reorder` and `expected_cost` only fail if the `Problem`'s check really is described wrongly, or has a path to it that skips its guard, or if the cost overflows. They accept no name that's described twice, and no check in the tree that's undescribed or has an impossible cost or pass rate.
@@ -77,7 +83,7 @@ Also:
 
 **Only tested,** mostly on random trees against plain models:
 - The order is the cheapest. That's tried against every order of up to five checks or seven siblings, and against every swap of neighbors in trees of up to 49 checks. The guess is tried against the best order of up to 16 linked siblings. Returning your own order every time would meet all of the proofs.
-- The formula for the cost gives the mean over all inputs.
+- The formula for the cost gives the mean over all inputs, with repeated checks and side effects too.
 - `Counts.record` adds up its runs, a `Problem` names the right kind of fault in a check's numbers, and `evaluate` passes your function's failure on.
 - Flattened trees are flat, and trees print as shown.
 - Trees of 100,000 checks, or 10,000 levels, are reordered without a panic, and a group's time grows about as its size does.

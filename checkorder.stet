@@ -3,7 +3,9 @@
 pub module
 
 import ./core/arrange { arrange }
-import ./core/catalog { Catalog, describes_each, is_badly_described }
+import ./core/catalog {
+  Catalog, agreeing_among, describes_each, is_badly_described, the_same_checks_agree,
+}
 import ./core/checks as described
 import ./core/condition
 import ./core/contested { watched }
@@ -17,6 +19,7 @@ import ./core/meaning { History, World, run }
 import ./core/reach {
   Scenario, has_path_to, no_path_means_guarded, only_reaches_its_own, paths_are_reaches, reaches,
 }
+import ./core/schedule { least_gain }
 
 pub type Condition = condition.Condition
 pub type Check = described.Check
@@ -26,8 +29,9 @@ pub type Counts = described.Counts
 pub type Guarding = described.Guarding
 pub type Problem = described.Problem
 
-// The new tree, and the expected cost of one run of the given tree and of the new one.
-pub data Plan { tree: Condition, cost_before: F64, cost_after: F64 }
+// The new tree, and the expected cost of one run of the given tree and of the new one. The costs
+// are exact unless more than 12 different checks without side effects are repeated.
+pub data Plan { tree: Condition, cost_before: F64, cost_after: F64, is_exact: Bool }
 
 // Returns the expected saving on each run, in the unit of the checks' costs.
 pub fn Plan.saving(self) -> F64 { @cost_before - @cost_after }
@@ -84,12 +88,21 @@ pub fn reorder(tree: Condition, checks: [Check]) -> Plan fails Problem {
   }
 
   // The two costs are those of the given tree and of the new one, and the new one is no dearer.
-  claim if succeeds { result.cost_before == mean_cost(flow_of(tree), checks) }
-  claim if succeeds { result.cost_after == mean_cost(flow_of(result.tree), checks) }
+  claim if succeeds { result.cost_before == mean_cost(tree, checks) }
+  claim if succeeds { result.cost_after == mean_cost(result.tree, checks) }
   claim if succeeds { result.cost_after <= result.cost_before }
   claim if succeeds {
-    saving = mean_cost(flow_of(tree), checks) - mean_cost(flow_of(result.tree), checks)
+    saving = mean_cost(tree, checks) - mean_cost(result.tree, checks)
     identical(result.saving(), saving)
+  }
+
+  // The costs are exact up to the limit, and an order that saves nothing isn't changed.
+  claim if succeeds {
+    result.is_exact == (agreeing_among(names_in(tree), checks).size <= 12)
+  }
+
+  claim if succeeds {
+    result.cost_after < result.cost_before or flow_of(result.tree) == flow_of(tree)
   }
 
   // It only fails for a reason that's true, and it accepts nothing that's described wrongly.
@@ -110,18 +123,29 @@ pub fn reorder(tree: Condition, checks: [Check]) -> Plan fails Problem {
   proof no_path_means_guarded(arranged)
   proof no_new_inputs(arranged, flat, tree, checks, catalog)
   proof no_new_inputs(flat, flat, tree, checks, catalog)
+  proof the_same_checks_agree(names_in(arranged), names_in(tree), checks)
 
   // It's no fault of the caller's if only the new order's cost overflows.
   cost_after = cost.expected_cost(arranged, catalog) catch :cost_overflow { F64.infinity() }
 
   // A gain in a branch that's hardly ever reached can be smaller than the rounding of the total.
-  if cost_after < cost_before { return Plan { tree: arranged, cost_before, cost_after } }
-  Plan { tree: flat, cost_before, cost_after: cost_before }
+  // And groups are ordered as if repeats were fresh draws, so with those there may be no gain at
+  // all, and rounding mustn't pass for one.
+  is_exact = cost.is_exact(catalog)
+  is_doubtful = is_exact and not catalog.agreeing.is_empty()
+  if cost_after < cost_before
+      and (not is_doubtful or cost_after < cost_before * (1.0 - least_gain)) {
+    return Plan { tree: arranged, cost_before, cost_after, is_exact }
+  }
+
+  Plan { tree: flat, cost_before, cost_after: cost_before, is_exact }
 }
 
-// Returns the mean cost of running the tree once, as it's written, if its checks are independent.
+// Returns the mean cost of running the tree once, as it's written. Different checks are
+// independent. The appearances of one check agree, unless it has side effects, or more than 12
+// different checks without them are repeated.
 pub fn expected_cost(tree: Condition, checks: [Check]) -> F64 fails Problem {
-  claim if succeeds { result == mean_cost(flow_of(tree), checks) }
+  claim if succeeds { result == mean_cost(tree, checks) }
   claim if succeeds { describes_each(checks, names_in(tree)) }
   claim if fails problem {
     is_true_reason(problem, tree, checks) and problem is not :unguarded(_)
@@ -159,7 +183,7 @@ spec fn is_true_reason(problem: Problem, tree: Condition, checks: [Check]) -> Bo
   match problem {
     :unguarded(pair) =>
       is_noted(pair, checks) and has_path_to(pair.check, flow_of(tree), :without(pair.guard))
-    :cost_overflow => not mean_cost(flow_of(tree), checks).is_finite()
+    :cost_overflow => not mean_cost(tree, checks).is_finite()
     else => is_badly_described(problem, names_in(tree), checks)
   }
 }

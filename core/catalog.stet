@@ -8,12 +8,15 @@ import ./inputs { Input, runs_on_one_like }
 import ./layout { names_in }
 import ./reach { Scenario, reaches }
 
+// `agreeing` has the checks that are repeated and have no side effects. They're in the order of the
+// caller's list, so that a cost is rounded in the same way whichever order of the tree it's for.
 pub type Catalog {
   pub readonly estimates: Map<Text, Estimate> = Map(),
   pub readonly guards: Map<Text, List<Text>> = Map(),
   pub readonly guard_names: Set<Text> = Set(),
   pub readonly effects: Set<Text> = Set(),
   pub readonly contested: Set<Text> = Set(),
+  pub readonly agreeing: List<Text> = [],
 }
   claim every _, guards in @guards {
     every guard in guards { @guard_names.has(guard) }
@@ -45,6 +48,7 @@ pub fn Catalog.new(tree: Condition, checks: [Check]) -> Catalog fails Problem {
   }
 
   claim if succeeds { result.settles_paths(tree) }
+  claim if succeeds { result.agreeing == agreeing_among(names_in(tree), checks) }
   claim if fails problem { is_badly_described(problem, names_in(tree), checks) }
 
   var catalog = Catalog {}, positions = Map<Text, Size>()
@@ -84,8 +88,11 @@ pub fn Catalog.new(tree: Condition, checks: [Check]) -> Catalog fails Problem {
     if not check.guards.is_empty() { guarded.add(name) }
   }
 
-  roles = Roles { repeated: repeats_among(names), guards: catalog.guard_names, guarded }
-  catalog.contested = contested_in(tree, roles)
+  repeated = repeats_among(names)
+  catalog.agreeing = checks
+    .filter(check => repeated.has(check.name) and not check.has_side_effects)
+    .map(check => check.name)
+  catalog.contested = contested_in(tree, Roles { repeated, guards: catalog.guard_names, guarded })
   catalog
 }
 
@@ -140,6 +147,17 @@ pub spec fn Catalog.settles_paths(self, tree: Condition) -> Bool {
       runs_on_one_like(check, flow_of(tree), input, guards)
     }
   }
+}
+
+pub spec fn agreeing_among(names: [Text], checks: [Check]) -> [Text] {
+  checks
+    .filter(check => names.count_of(check.name) > 1 and not check.has_side_effects)
+    .map(check => check.name)
+}
+
+pub proof fn the_same_checks_agree(moved: [Text], given: [Text], checks: [Check]) {
+  require is_permutation(moved, given)
+  claim agreeing_among(moved, checks) == agreeing_among(given, checks)
 }
 
 // No name is described twice, and each of these has a cost and a pass rate that are possible.

@@ -7,7 +7,7 @@ pub data Job { measure: Measure, after: List<Size> = [] }
 
 // A new order has to save this share of the cost. That's more than rounding can account for, so a
 // tie keeps the caller's order, and an order that only looks cheaper is never chosen.
-const least_gain = 1e-9
+pub const least_gain = 1e-9
 
 // The search of a tangle takes about 2^n * n steps, which for this many jobs is some 50,000.
 pub const largest_searched = 12

@@ -84,6 +84,16 @@ fn main() {
   expect_saving("deep", nested(checks, alternates: false), checks)
   expect_saving("deep and alternating", nested(checks, alternates: true), checks)
 
+  // The first twelve checks are repeated throughout, so each order is costed 4,096 times.
+  var repeating = List<Check>()
+  for at, check in checks[..8_000] {
+    repeating.push(check)
+    if at % 4 == 0 { repeating.push(checks[at / 4 % 12]) }
+  }
+
+  expect_saving("twelve repeated", one_group(repeating), checks[..8_000])
+  expect_saving("twelve repeated, deep", nested(repeating, alternates: true), checks[..8_000])
+
   for at in 11..checks.size by 12 { checks[at].guards = checks[at - 11..at].map(c => c.name) }
   expect_saving("tangles of twelve", one_group(checks), checks)
 }

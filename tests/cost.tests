@@ -12,8 +12,8 @@ expect cost_of("a or b") == 8.0
 expect cost_of("not a and b") == 8.0
 expect cost_of("false and b") == 0.0
 
-// Each appearance is paid for, and is a fresh draw.
-expect cost_of("a and a and b") == 3.0
+// Each appearance is paid for, and they all agree.
+expect cost_of("a and a and b") == 4.5
 
 test "the expected cost is the mean over all inputs" (seed: u64) {
   var rng = random.new(seed)

@@ -1,6 +1,6 @@
 // On one input, a check gives the same answer each time that it appears.
 
-import checkorder { Check, Condition, expected_cost, flatten, reorder }
+import checkorder { Check, Condition, Plan, expected_cost, flatten, reorder }
 import random
 import ./notation { tree }
 import ./samples { guards_seen, mean_cost, names, random_checks, untidy_tree }
@@ -15,6 +15,7 @@ test "a check stays behind a repeat that passes on its guard's answer" {
 
   plan = reorder(tree("(empty and urgent) or (urgent and parse) or vip"), checks)
   expect "{plan.tree}" == "vip or (empty and urgent) or (urgent and parse)"
+  expect plan.cost_before == 27.125 and plan.cost_after == 14.25 and plan.is_exact
 }
 
 // Cost alone would put `a` and `b` first, and `slow` last.
@@ -89,6 +90,57 @@ test "a swap that would only be cheaper if a repeat were a fresh draw isn't made
   expect (expected_cost(tree("(h and not g) or (g and e)"), checks) - 57.9).abs() < 1e-12
 }
 
+test "branches that repeat a guard still change places" {
+  checks = [
+    Check.estimated("g", 10.0, 0.5),
+    Check.estimated("a", 100.0, 0.5).guarded_by("g"),
+    Check.estimated("b", 4.0, 0.5).guarded_by("g"),
+  ]
+
+  plan = reorder(tree("(g and a) or (g and b)"), checks)
+  expect plan.tree == tree("(g and b) or (g and a)")
+  expect plan.cost_before == 68.5 and plan.cost_after == 44.5 and plan.is_exact
+}
+
+// Plans `c1 and c1 and c2 and c2`, and so on.
+fn plan_for_pairs(count: Size, is_last_marked: Bool = false) -> Plan {
+  var checks = List.filled_by(count, at => Check.estimated("c{at + 1}", 1.0, 0.5))
+  checks[count - 1].has_side_effects = is_last_marked
+  given = tree(checks.map(check => "{check.name} and {check.name}").join(" and "))
+  plan = reorder(given, checks)
+  expect expected_cost(given, checks) == plan.cost_before
+  plan
+}
+
+test "costs are exact for up to twelve repeated checks, not counting those with side effects" {
+  twelve = plan_for_pairs(12)
+  expect twelve.cost_before == 2.999267578125 and twelve.is_exact
+
+  thirteen = plan_for_pairs(13)
+  expect thirteen.cost_before == 2.0 - F64(0.5).powi(25) and not thirteen.is_exact
+
+  marked = plan_for_pairs(13, is_last_marked: true)
+  expect marked.cost_before == 2.999267578125 + 1.5 / 4096.0 and marked.is_exact
+}
+
+test "a check with side effects is a fresh draw, and others agree across it" {
+  checks = [Check.estimated("r", 8.0, 0.5).with_side_effects(), Check.estimated("x", 4.0, 0.5)]
+  plan = reorder(tree("r or r or x"), checks)
+  expect plan.cost_before == 13.0 and plan.is_exact
+  expect expected_cost(tree("x or r or x or r"), checks) == 11.0
+}
+
+test "an order that only rounding favors isn't chosen" (seed: u64) {
+  // Once `a` and `b` have passed, their repeats cost the same in either order.
+  given = tree("a and log and b and log and {each("a and b", "b and a")} and log")
+  var rng = random.new(seed)
+  for _ in 0..50 {
+    var checks = ["a", "b", "log"].map(name => Check.estimated(name, rng.float(), rng.float()))
+    checks[2].has_side_effects = true
+    expect reorder(given, checks).tree == given
+  }
+}
+
 test "however checks repeat, the costs are the means over inputs, and a new order is cheaper" (
   seed: u64,
 ) {
@@ -99,6 +151,7 @@ test "however checks repeat, the costs are the means over inputs, and a new orde
     for edit check in checks { check.has_side_effects = rng.below(7) == 0 }
 
     plan = reorder(given, checks)
+    expect plan.is_exact
     expect expected_cost(given, checks) == mean_cost(given, checks)
     expect plan.cost_before == mean_cost(given, checks)
     expect plan.cost_after == mean_cost(plan.tree, checks)
