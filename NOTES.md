@@ -2,12 +2,11 @@
 
 ## Open questions
 - **What if the given tree already lets a check run without its guard?** That's `check and guard`, or `(a or guard) and check`, where `a` can pass and skip `guard`. SPEC.md says that a guard *always* runs first, and mending the tree could raise its cost, so such a tree is refused.
-- **Should a note be able to say that either of two guards will do?** Today it can't. For `(g or h) and check`, note only `g`, which keeps the whole branch ahead. But that isn't enough if `g` appears again nearer the check: `(g or h) and (g or check)` can become `(g or check) and (g or h)`, which runs `check` when neither has passed. Noting `h` too is refused, so the only way to keep that order is to mark `h` as having side effects.
 
 ## Rules that must always hold
 1. The new tree gives the same answer as mine, for every input.
 2. Under my estimates, the new tree never costs more than mine. Where a plan says that its costs are exact, they're the true means over inputs.
-3. A guard always runs before the check that it protects. If some answers from its guards kept a check from running, they still do, however checks repeat.
+3. A guard always runs before the check that it protects, and so does at least one from each of its lists of guards. If some answers from its guards kept a check from running, they still do, however checks repeat.
 4. Nothing moves across a check with side effects, and such a check runs for exactly the inputs that it did before.
 5. No check is lost, added or repeated.
 6. The saving that I'm told of is the real difference between the two trees' expected costs.
@@ -21,5 +20,7 @@
 - A check also stays behind what could be ruling out an answer: the nearest `guard` and the nearest `not guard`, any branch with the guard in it that guards alone could make stop its group, and a branch that always stops it.
 - A repeated check is *contested* if runs on their way to guarded checks may need it to pass at one place and to fail at another. A guarded check stays behind any branch with a contested check in it that guards and contested checks alone could make stop its group. That holds for an appearance that no input reaches too.
 - Whether a guard runs first is judged by the tree's shape, as if each appearance of a check could give either answer. If a check is only safe because of how two others combine, note both as its guards.
-- The list may describe checks that the tree doesn't use. Their costs, counts and guards aren't judged and change nothing, but no name may be described twice.
+- In the rules about answers and about staying behind, every check in a list of guards counts as a guard, even if another in the list has already run.
+- A list of one guard is refused just as a plain guard is. An empty list is refused unless an empty group leaves no path to its check.
+- The list of checks may describe checks that the tree doesn't use. Their costs, counts and guards aren't judged and change nothing, but no name may be described twice.
 - An empty `all` passes and prints as `true`, and an empty `any` fails and prints as `false`. Checks that one makes unreachable are kept, and need no guard to run first.
