@@ -19,7 +19,7 @@
 - A note about a guard applies to every appearance of its check. If the guard is repeated, a check stays behind the nearest appearance that's a sibling of it or of a group around it, and behind any that lie between.
 - A check also stays behind what could be ruling out an answer: the nearest `guard` and the nearest `not guard`, any branch with the guard in it that guards alone could make stop its group, and a branch that always stops it.
 - A repeated check is *contested* if runs on their way to guarded checks may need it to pass at one place and to fail at another. A guarded check stays behind any branch with a contested check in it that guards and contested checks alone could make stop its group. That holds for an appearance that no input reaches too.
-- Whether a guard runs first is judged by the tree's shape, as if each appearance of a check could give either answer. If a check is only safe because of how two others combine, note both as its guards.
+- Whether a guard runs first is judged by the tree's shape, as if each appearance of a check could give either answer. If a check is only safe because of how two others combine, note both as its guards, or list them if either will do.
 - In the rules about answers and about staying behind, every check in a list of guards counts as a guard, even if another in the list has already run.
 - A list of one guard is refused just as a plain guard is. An empty list is refused unless an empty group leaves no path to its check.
 - The list of checks may describe checks that the tree doesn't use. Their costs, counts and guards aren't judged and change nothing, but no name may be described twice.

@@ -36,12 +36,13 @@ demo/main.stet runs a mail filter, counts what its checks do, reorders it and me
 | `Check.estimated(name, cost, pass_rate)` | A check's mean cost, in any one unit, and the share of its runs that pass. |
 | `Check.recorded(name, counts)` | The same from `Counts`, which `counts.record(passed, cost)` adds to. |
 | `check.guarded_by(name)` | Notes a check that has to run first. Call it once for each guard. |
+| `check.guarded_by_any(names)` | Notes a list of checks, at least one of which has to run first. Call it once for each list. A listed check needn't be in the tree. |
 | `check.with_side_effects()` | Notes that nothing may move across this check. |
 | `reorder(tree, checks)` | Returns a `Plan`, with `tree`, `cost_before`, `cost_after`, `is_exact` and `saving()`. |
 | `expected_cost(tree, checks)` | The mean cost of one run of a tree, as it's written. |
 | `flatten(tree)` | Merges nested groups and moves negations onto checks, without reordering. |
 
-`reorder` and `expected_cost` fail with a `Problem` if a check is described twice or not at all, has an impossible cost or pass rate, or has counts with no runs, or if the cost overflows a float. `reorder` also refuses a tree that already lets a check run without its guard, such as `(a or guard) and check`.
+`reorder` and `expected_cost` fail with a `Problem` if a check is described twice or not at all, has an impossible cost or pass rate, or has counts with no runs, or if the cost overflows a float. `reorder` also refuses a tree that already lets a check run without its guard, such as `(a or guard) and check`, as `:unguarded`. If a path skips a whole list of guards, that's `:unguarded_by_any`, which names them all. A list of one is a plain guard, and an empty list can never be met.
 
 ## How it costs
 
@@ -62,12 +63,12 @@ A group of 100,000 checks takes about a second, or a few if it's made of small t
 For every tree and list of checks that `reorder` accepts, and every input:
 - **The answer is the same.** The same checks with side effects run, in the same order. That holds even if each side effect changes what any later check says, provided that they're all marked.
 - **No check is lost, added or repeated,** and each stays on its own side of every check that's marked as having side effects.
-- **A guard runs before each check that it protects.**
-- **A check runs on no new answers from its guards.** Take an input on which each check has one answer throughout. If the new tree runs a guarded check on it, yours ran that check on some such input with the same answers from its guards. Also, if some answers from its guards left no path to it in your tree, they leave none in the new one. So if every path to a check has its guard pass, that stays true, however often either appears.
+- **A guard runs before each check that it protects,** and so does at least one from each of the check's lists.
+- **A check runs on no new answers from its guards.** Each check in a list counts, with the answer that it would give. Take an input on which each check has one answer throughout. If the new tree runs a guarded check on it, yours ran that check on some such input with the same answers from its guards. Also, if some answers from its guards left no path to it in your tree, they leave none in the new one. So if every path to a check has its guard pass, that stays true, however often either appears.
 - **The costs are the trees' own.** `cost_before` and `cost_after` are the expected costs of your tree and of the new one, the second is no higher, and `saving()` is their difference. `expected_cost` returns that same cost for any tree. `is_exact` is true just when the tree is within the limit of 12.
 
 Also:
-- `reorder` and `expected_cost` only fail if the `Problem`'s check really is described wrongly, or has a path to it that skips its guard, or if the cost overflows. They accept no name that's described twice, and no check in the tree that's undescribed or has an impossible cost or pass rate.
+- `reorder` and `expected_cost` only fail if the `Problem`'s check really is described wrongly, or has a path to it that skips its guard or a whole list of them, or if the cost overflows. They accept no name that's described twice, and no check in the tree that's undescribed or has an impossible cost or pass rate.
 - `flatten` changes neither the answer, nor which checks run, nor their order.
 - `evaluate` gives the answer, and makes the calls, that these proofs take a tree to mean (core/meaning.stet).
 

@@ -17,7 +17,8 @@ import ./core/inputs { Input, run_is_a_path, runs_on, runs_on_one_like }
 import ./core/layout { names_in }
 import ./core/meaning { History, World, run }
 import ./core/reach {
-  Scenario, has_path_to, no_path_means_guarded, only_reaches_its_own, paths_are_reaches, reaches,
+  Scenario, has_path_to, is_recorded, no_path_means_guarded, only_reaches_its_own,
+  paths_are_reaches, reaches,
 }
 import ./core/schedule { least_gain }
 
@@ -27,6 +28,7 @@ pub type Evidence = described.Evidence
 pub type Estimate = described.Estimate
 pub type Counts = described.Counts
 pub type Guarding = described.Guarding
+pub type Note = described.Note
 pub type Problem = described.Problem
 
 // The new tree, and the expected cost of one run of the given tree and of the new one. The costs
@@ -48,19 +50,21 @@ pub fn reorder(tree: Condition, checks: [Check]) -> Plan fails Problem {
     }
   }
 
-  // A guard runs before its check. A history has only the checks in `world.effects`, so this covers
-  // worlds in which every check is recorded.
+  // A guard runs before its check, and so does one from each list. A history has only the checks in
+  // `world.effects`, so this covers worlds in which every check is recorded.
   claim if succeeds {
-    every world: World, pair: Guarding {
+    every world: World, note: Note {
       history = run(result.tree, world, History { names: [] }).history
-      if is_noted(pair, checks) and world.effects.has(pair.guard) { history.keeps(pair) }
+      if is_noted(note, checks) and is_recorded(:without(note), world) { history.keeps(note) }
     }
   }
 
   // If some answers from its guards left no path to a check, they still leave none.
   claim if succeeds {
     every check in checks, scenario: Scenario {
-      if scenario.is_about(check.guards) and not has_path_to(check.name, flow_of(tree), scenario) {
+      if check.is_guarded()
+          and scenario.is_about(check.every_guard())
+          and not has_path_to(check.name, flow_of(tree), scenario) {
         not has_path_to(check.name, flow_of(result.tree), scenario)
       }
     }
@@ -69,8 +73,8 @@ pub fn reorder(tree: Condition, checks: [Check]) -> Plan fails Problem {
   // The same goes for inputs, on which every appearance of a check gives the same answer.
   claim if succeeds {
     every check in checks, input: Input {
-      if check.guards.size > 0 and runs_on(check.name, flow_of(result.tree), input) {
-        runs_on_one_like(check.name, flow_of(tree), input, check.guards)
+      if check.is_guarded() and runs_on(check.name, flow_of(result.tree), input) {
+        runs_on_one_like(check.name, flow_of(tree), input, check.every_guard())
       }
     }
   }
@@ -113,7 +117,10 @@ pub fn reorder(tree: Condition, checks: [Check]) -> Plan fails Problem {
   cost_before = cost.expected_cost(tree, catalog)
   flat = flatten(tree)
   proof paths_are_reaches(flat)
-  if first_unguarded(flat, catalog) is some(guarding) { fail :unguarded(guarding) }
+  if first_unguarded(flat, catalog.notes) is some(note) {
+    if note.guards is [guard] { fail :unguarded(Guarding { guard, check: note.check }) }
+    fail :unguarded_by_any(note)
+  }
 
   arranged = arrange(flat, catalog)
   proof paths_are_reaches(arranged)
@@ -121,6 +128,7 @@ pub fn reorder(tree: Condition, checks: [Check]) -> Plan fails Problem {
   proof only_reaches_its_own(arranged)
   proof no_path_means_guarded(flat)
   proof no_path_means_guarded(arranged)
+  proof notes_stay_met(arranged, flat, checks, catalog)
   proof no_new_inputs(arranged, flat, tree, checks, catalog)
   proof no_new_inputs(flat, flat, tree, checks, catalog)
   proof the_same_checks_agree(names_in(arranged), names_in(tree), checks)
@@ -148,7 +156,7 @@ pub fn expected_cost(tree: Condition, checks: [Check]) -> F64 fails Problem {
   claim if succeeds { result == mean_cost(tree, checks) }
   claim if succeeds { describes_each(checks, names_in(tree)) }
   claim if fails problem {
-    is_true_reason(problem, tree, checks) and problem is not :unguarded(_)
+    is_true_reason(problem, tree, checks) and problem is not :unguarded(_) | :unguarded_by_any(_)
   }
 
   cost.expected_cost(tree, Catalog(tree, checks))
@@ -175,16 +183,47 @@ spec fn is_marked(name: Str, checks: [Check]) -> Bool {
   any check in checks { check.name == name and check.has_side_effects }
 }
 
-spec fn is_noted(pair: Guarding, checks: [Check]) -> Bool {
-  any check in checks { check.name == pair.check and check.guards.has(pair.guard) }
+spec fn is_noted(note: Note, checks: [Check]) -> Bool {
+  any check in checks { check.has_note(note) }
+}
+
+spec fn can_be_skipped(note: Note, tree: Condition, checks: [Check]) -> Bool {
+  is_noted(note, checks) and has_path_to(note.check, flow_of(tree), :without(note))
 }
 
 spec fn is_true_reason(problem: Problem, tree: Condition, checks: [Check]) -> Bool {
   match problem {
-    :unguarded(pair) =>
-      is_noted(pair, checks) and has_path_to(pair.check, flow_of(tree), :without(pair.guard))
+    :unguarded(pair) => any note: Note {
+      note.guards == [pair.guard]
+        and note.check == pair.check
+        and can_be_skipped(note, tree, checks)
+    }
+    :unguarded_by_any(note) => note.guards.size != 1 and can_be_skipped(note, tree, checks)
     :cost_overflow => not mean_cost(tree, checks).is_finite()
     else => is_badly_described(problem, names_in(tree), checks)
+  }
+}
+
+proof fn notes_stay_met(moved: Condition, flat: Condition, checks: [Check], catalog: Catalog) {
+  require every check in checks {
+    if names_in(moved).has(check.name) { catalog.has_guards_of(check) }
+  }
+
+  require every note: Note {
+    if catalog.notes.has(note) { not reaches(flat, note.check, :without(note)) }
+  }
+
+  require every check: Text, scenario: Scenario {
+    if catalog.covers(check, scenario) and reaches(moved, check, scenario) {
+      reaches(flat, check, scenario)
+    }
+  }
+
+  claim every check in checks, note: Note {
+    if check.has_note(note) { not reaches(moved, note.check, :without(note)) }
+  } by {
+    only_reaches_its_own(moved)
+    prove every guard in note.guards { check.every_guard().has(guard) }
   }
 }
 
@@ -197,7 +236,7 @@ proof fn no_new_inputs(
 ) {
   require flow_of(flat) == flow_of(given), catalog.settles_paths(given)
   require every check in checks {
-    if names_in(moved).has(check.name) { catalog.guards.get(check.name) == check.guards }
+    if names_in(moved).has(check.name) { catalog.has_guards_of(check) }
   }
 
   require every check: Text, scenario: Scenario {
@@ -207,11 +246,11 @@ proof fn no_new_inputs(
   }
 
   claim every check in checks, input: Input {
-    if check.guards.size > 0 and runs_on(check.name, flow_of(moved), input) {
-      runs_on_one_like(check.name, flow_of(given), input, check.guards)
+    if check.is_guarded() and runs_on(check.name, flow_of(moved), input) {
+      runs_on_one_like(check.name, flow_of(given), input, check.every_guard())
     }
   } by {
-    fixed = watched(check.guards, catalog.contested)
+    fixed = watched(check.every_guard(), catalog.contested)
     paths_are_reaches(moved)
     paths_are_reaches(flat)
     paths_are_reaches(given)

@@ -1,18 +1,22 @@
 // The checks that one tree uses, by name.
 
-import ./checks { Check, Estimate, Guarding, Problem, estimate_for }
+import ./checks { Check, Estimate, Note, Problem, estimate_for }
 import ./condition { Condition }
 import ./contested { Roles, contested_in, watched }
 import ./flow { flow_of }
 import ./inputs { Input, runs_on_one_like }
 import ./layout { names_in }
+import ./notes { Notes }
 import ./reach { Scenario, reaches }
 
+// `guards` has an entry for each check that has notes, with every guard that they name.
+//
 // `agreeing` has the checks that are repeated and have no side effects. They're in the order of the
 // caller's list, so that a cost is rounded in the same way whichever order of the tree it's for.
 pub type Catalog {
   pub readonly estimates: Map<Text, Estimate> = Map(),
   pub readonly guards: Map<Text, List<Text>> = Map(),
+  pub readonly notes: Notes = Notes(),
   pub readonly guard_names: Set<Text> = Set(),
   pub readonly effects: Set<Text> = Set(),
   pub readonly contested: Set<Text> = Set(),
@@ -33,15 +37,11 @@ pub fn Catalog.new(tree: Condition, checks: [Check]) -> Catalog fails Problem {
 
   claim if succeeds {
     every check in checks {
-      if names_in(tree).has(check.name) { result.guards.get(check.name) == check.guards }
+      if names_in(tree).has(check.name) { result.has_guards_of(check) }
     }
   }
 
-  claim if succeeds {
-    every name, guards in result.guards {
-      any check in checks { check.name == name and check.guards == guards }
-    }
-  }
+  claim if succeeds { result.has_only_notes_from(checks) }
 
   claim if succeeds {
     result.has_estimates_from(checks) and describes_each(checks, names_in(tree))
@@ -63,37 +63,68 @@ pub fn Catalog.new(tree: Condition, checks: [Check]) -> Catalog fails Problem {
 
   names = tree.names()
   used = Set.of(names)
-  var guarded = Set<Text>()
   for name in used {
-    invariant every done, guards in catalog.guards { guards.is_empty() or guarded.has(done) }
     invariant catalog.has_estimates_from(checks)
     invariant every done in used {
       _rest.has(done) or any check in checks { check.name == done and check.evidence.is_usable() }
     }
 
     invariant every check in checks {
-      if used.has(check.name) and not _rest.has(check.name) {
-        catalog.guards.get(check.name) == check.guards
-      }
+      if used.has(check.name) and not _rest.has(check.name) { catalog.has_guards_of(check) }
     }
 
-    invariant every done, guards in catalog.guards {
-      any check in checks { check.name == done and check.guards == guards }
-    }
+    invariant catalog.has_only_notes_from(checks)
 
     check = checks[positions.get(name) else fail :not_described(name)]
     catalog.estimates[name] = check.estimate()
-    catalog.guards[name] = check.guards
-    catalog.guard_names.extend(check.guards)
-    if not check.guards.is_empty() { guarded.add(name) }
+    catalog.add_guards(check)
   }
 
   repeated = repeats_among(names)
   catalog.agreeing = checks
     .filter(check => repeated.has(check.name) and not check.has_side_effects)
     .map(check => check.name)
+  guarded = Set.of(catalog.guards.keys())
   catalog.contested = contested_in(tree, Roles { repeated, guards: catalog.guard_names, guarded })
   catalog
+}
+
+fn Catalog.add_guards(edit self, check: Check) {
+  claim @has_guards_of(check)
+  claim every other: Check {
+    if other.name != check.name and (old self).has_guards_of(other) { @has_guards_of(other) }
+  }
+
+  claim every note: Note {
+    (old @notes).has(note) or check.has_note(note) or not @notes.has(note)
+  }
+
+  if check.guards.is_empty() and check.guard_lists.is_empty() { return }
+
+  for at, guard in check.guards {
+    invariant every note: Note {
+      @notes.has(note)
+        == ((old @notes).has(note)
+          or (note.check == check.name and note.guards is [only] and check.guards[..at].has(only)))
+    }
+
+    @notes.add([guard], check.name)
+  }
+
+  spec plain = @notes
+  for at, guards in check.guard_lists {
+    invariant every note: Note {
+      @notes.has(note)
+        == (plain.has(note)
+          or (note.check == check.name and check.guard_lists[..at].has(note.guards)))
+    }
+
+    @notes.add(guards, check.name)
+  }
+
+  guards = check.guards + check.guard_lists.flat_map(list => list)
+  @guard_names.extend(guards)
+  @guards[check.name] = guards
 }
 
 fn repeats_among(names: [Text]) -> Set<Text> {
@@ -116,16 +147,24 @@ pub fn Catalog.estimate(self, name: Str) -> Estimate {
   @estimates.get(name) else panic("a catalog has every check of its tree")
 }
 
-pub fn Catalog.guards_of(self, name: Str) -> [Text] {
-  @guards.get(name) else panic("a catalog has every check of its tree")
-}
-
 pub fn Catalog.is_guard(self, name: Str) -> Bool { @guard_names.has(name) }
 
 pub fn Catalog.is_contested(self, name: Str) -> Bool { @contested.has(name) }
 
-pub spec fn Catalog.has_note(self, guarding: Guarding) -> Bool {
-  @guards.get(guarding.check) is some(guards) and guards.has(guarding.guard)
+pub spec fn Catalog.has_guards_of(self, check: Check) -> Bool {
+  (not check.is_guarded()
+      or (@guards.get(check.name) is some(guards) and guards == check.every_guard()))
+    and every note: Note {
+      if check.has_note(note) { @notes.has(note) }
+    }
+}
+
+pub spec fn Catalog.has_only_notes_from(self, checks: [Check]) -> Bool {
+  every note: Note {
+    if @notes.has(note) {
+      any check in checks { check.has_note(note) }
+    }
+  }
 }
 
 pub spec fn Catalog.has_estimates_from(self, checks: [Check]) -> Bool {
@@ -136,14 +175,14 @@ pub spec fn Catalog.has_estimates_from(self, checks: [Check]) -> Bool {
 pub spec fn Catalog.covers(self, check: Str, scenario: Scenario) -> Bool {
   noted = @guards.get(check) else return false
   :given(fixed, _) = scenario else return scenario.is_about(noted)
-  noted.size > 0 and every name in fixed.keys() { noted.has(name) or @contested.has(name) }
+  every name in fixed.keys() { noted.has(name) or @contested.has(name) }
 }
 
 // If there's a path to a guarded check once its guards and the contested checks have answered, some
 // real input runs it on those answers from its guards.
 pub spec fn Catalog.settles_paths(self, tree: Condition) -> Bool {
   every check, guards in @guards, input: Input {
-    if guards.size > 0 and reaches(tree, check, :given(watched(guards, @contested), input)) {
+    if reaches(tree, check, :given(watched(guards, @contested), input)) {
       runs_on_one_like(check, flow_of(tree), input, guards)
     }
   }
@@ -179,6 +218,6 @@ pub spec fn is_badly_described(problem: Problem, names: [Text], checks: [Check])
     }
     :bad_cost(name) | :bad_pass_rate(name) | :never_ran(name) => names.has(name)
       and any check in checks { check.name == name and not check.evidence.is_usable() }
-    :unguarded(_) | :cost_overflow => false
+    :unguarded(_) | :unguarded_by_any(_) | :cost_overflow => false
   }
 }

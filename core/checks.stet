@@ -15,11 +15,13 @@ pub fn Counts.record(edit self, passed: Bool, cost: F64) {
 
 pub type Evidence = estimate(Estimate) | counts(Counts)
 
-// `guards` names the checks that have to run before this one.
+// `guards` names the checks that have to run before this one. So does at least one check from each
+// of `guard_lists`.
 pub data Check {
   name: Text,
   evidence: Evidence,
   guards: List<Text> = [],
+  guard_lists: List<List<Text>> = [],
   has_side_effects: Bool = false,
 }
 
@@ -39,6 +41,16 @@ pub fn Check.guarded_by(take self, guard: Str) -> Check {
   Check { ..self, guards: @guards + [guard] }
 }
 
+// Adds a list of checks, at least one of which has to run before this one. Call it once for each
+// list.
+pub fn Check.guarded_by_any(take self, guards: [Text]) -> Check {
+  claim identical(result, Check { ..old self, guard_lists: result.guard_lists })
+  claim result.guard_lists == old @guard_lists + [guards]
+
+  @guard_lists.push(copy guards)
+  self
+}
+
 // Marks a check that nothing may move across.
 pub fn Check.with_side_effects(take self) -> Check {
   claim identical(result, Check { ..old self, has_side_effects: true })
@@ -49,6 +61,19 @@ pub fn Check.with_side_effects(take self) -> Check {
 // A guard, and a check that it protects.
 pub data Guarding { guard: Text, check: Text }
 
+// A check, and guards of which at least one has to run before it.
+pub data Note { guards: List<Text>, check: Text }
+
+// The note is one of this check's lists, or has just one of its plain guards.
+pub spec fn Check.has_note(self, note: Note) -> Bool {
+  note.check == @name
+    and (@guard_lists.has(note.guards) or (note.guards is [guard] and @guards.has(guard)))
+}
+
+pub spec fn Check.is_guarded(self) -> Bool { @guards.size > 0 or @guard_lists.size > 0 }
+
+pub spec fn Check.every_guard(self) -> [Text] { @guards + @guard_lists.flat_map(list => list) }
+
 // A case that holds a Text has the name of the check that's at fault.
 pub type Problem =
   | not_described(Text)
@@ -57,6 +82,7 @@ pub type Problem =
   | bad_pass_rate(Text)
   | never_ran(Text)
   | unguarded(Guarding)
+  | unguarded_by_any(Note)
   | cost_overflow
 
 pub Problem is Shown {
@@ -68,6 +94,10 @@ pub Problem is Shown {
       :bad_pass_rate(name) => "{name} has to pass between none and all of its runs"
       :never_ran(name) => "{name} has no recorded runs, so it needs an estimate"
       :unguarded(pair) => "{pair.check} can run without its guard {pair.guard} having run first"
+      :unguarded_by_any(note) if note.guards.is_empty() =>
+        "{note.check} has an empty list of guards, which can never be met"
+      :unguarded_by_any(note) =>
+        "{note.check} can run without any of its guards {note.guards.join(", ")} having run first"
       :cost_overflow => "the expected cost is too large for a float"
     }
   }

@@ -1,55 +1,65 @@
 // Decides whether every guard is sure to run before the check that it protects. It shares nothing
 // with the code that reorders, so it can judge that code's result as well as the caller's tree.
 
-import ./catalog { Catalog }
-import ./checks { Guarding }
+import ./checks { Note }
 import ./condition { Condition }
+import ./notes { Entry, Notes }
 import ./reach {
   Scenario, can_get_past, can_give, can_stop, one_part_further, reaches, reaches_within,
 }
 
-// The guards that are sure to have run when a branch passes and when it fails, and the checks in it
-// that count on a guard having run before the branch began. Empty groups can leave a branch with
-// only one answer that it can give.
+// The lists that are sure to have had a guard run when a branch passes and when it fails, and the
+// notes in it that count on one having run before the branch began. Empty groups can leave a branch
+// with only one answer that it can give.
 type Coverage {
   can_pass: Bool,
   can_fail: Bool,
-  on_pass: Set<Text>,
-  on_fail: Set<Text>,
-  unmet: Set<Guarding>,
+  on_pass: Set<Size>,
+  on_fail: Set<Size>,
+  unmet: Set<Entry>,
 }
 
-// Returns a check that could run without its guard, if there is one. It goes by the tree's shape,
-// as if each appearance of a check could give either answer.
-pub fn first_unguarded(tree: Condition, catalog: Catalog) -> Guarding? {
+// Returns a note whose check could run without any of its guards, if there is one. It goes by the
+// tree's shape, as if each appearance of a check could give either answer.
+pub fn first_unguarded(tree: Condition, notes: Notes) -> Note? {
   claim if result is none {
-    every guarding: Guarding {
-      if catalog.has_note(guarding) { not reaches(tree, guarding.check, :without(guarding.guard)) }
+    every note: Note {
+      if notes.has(note) { not reaches(tree, note.check, :without(note)) }
     }
   }
 
   // It raises no false alarm.
-  claim if result is some(guarding) {
-    catalog.has_note(guarding) and reaches(tree, guarding.check, :without(guarding.guard))
+  claim if result is some(note) {
+    notes.has(note) and reaches(tree, note.check, :without(note))
   }
 
-  for guarding in coverage_of(tree, catalog).unmet { return guarding }
+  for entry in coverage_of(tree, notes).unmet { return notes.note_for(entry) }
+  prove every check, numbers in notes.by_check {
+    every list in numbers {
+      entry = Entry { list, check }
+      notes.has_entry(entry) and not reaches(tree, check, :without(notes.note_for(entry)))
+    }
+  }
+
   none
 }
 
-fn coverage_of(tree: Condition, catalog: Catalog) -> Coverage {
-  claim describes(result, tree, catalog)
+fn coverage_of(tree: Condition, notes: Notes) -> Coverage {
+  claim describes(result, tree, notes)
 
   match tree {
     :check(name) => {
-      var ran = Set<Text>(), unmet = Set<Guarding>()
-      if catalog.is_guard(name) { ran.add(name) }
-      for guard in catalog.guards_of(name) { unmet.add(Guarding { guard, check: name }) }
+      var ran = Set<Size>(), unmet = Set<Entry>()
+      if notes.by_guard.get(name) is some(lists) { ran.extend(lists) }
+      if notes.by_check.get(name) is some(lists) {
+        for list in lists { unmet.add(Entry { list, check: name }) }
+      }
+
       Coverage { can_pass: true, can_fail: true, on_pass: ran, on_fail: ran, unmet }
     }
-    :negated(inner) => negated(coverage_of(inner, catalog))
-    :all(parts) => coverage_of_all(parts, are_negated: false, catalog)
-    :any(parts) => negated(coverage_of_all(parts, are_negated: true, catalog))
+    :negated(inner) => negated(coverage_of(inner, notes))
+    :all(parts) => coverage_of_all(parts, are_negated: false, notes)
+    :any(parts) => negated(coverage_of_all(parts, are_negated: true, notes))
   }
 }
 
@@ -58,35 +68,35 @@ fn negated(take coverage: Coverage) -> Coverage {
   Coverage { can_pass: can_fail, can_fail: can_pass, on_pass: on_fail, on_fail: on_pass, unmet }
 }
 
-fn coverage_of_all(parts: [Condition], are_negated: Bool, catalog: Catalog) -> Coverage {
-  claim describes_first(result, parts, parts.size, are_negated, catalog)
+fn coverage_of_all(parts: [Condition], are_negated: Bool, notes: Notes) -> Coverage {
+  claim describes_first(result, parts, parts.size, are_negated, notes)
 
   var can_pass = true, can_fail = false
-  var on_pass = Set<Text>(), on_fail = Set<Text>(), unmet = Set<Guarding>()
+  var on_pass = Set<Size>(), on_fail = Set<Size>(), unmet = Set<Entry>()
   for at, part in parts {
     invariant describes_first(
       Coverage { can_pass, can_fail, on_pass, on_fail, unmet },
       parts,
       at,
       are_negated,
-      catalog,
+      notes,
     )
 
     proof one_part_further(parts, at, not are_negated)
     if not can_pass { continue }
 
-    plain = coverage_of(part, catalog)
+    plain = coverage_of(part, notes)
     next = if are_negated { negated(plain) } else { plain }
     spec before = unmet
-    unmet.add_all(next.unmet.filter(guarding => not on_pass.has(guarding.guard)))
-    prove every guarding: Guarding {
-      unmet.has(guarding)
-        == (before.has(guarding) or (next.unmet.has(guarding) and not on_pass.has(guarding.guard)))
+    unmet.add_all(next.unmet.filter(entry => not on_pass.has(entry.list)))
+    prove every entry: Entry {
+      unmet.has(entry)
+        == (before.has(entry) or (next.unmet.has(entry) and not on_pass.has(entry.list)))
     }
 
     // The group can fail at any part, so a guard has to have run whichever one that is.
     if next.can_fail and can_fail {
-      on_fail.retain(guard => on_pass.has(guard) or next.on_fail.has(guard))
+      on_fail.retain(list => on_pass.has(list) or next.on_fail.has(list))
     } else if next.can_fail {
       can_fail = true
       on_fail = next.on_fail
@@ -101,16 +111,16 @@ fn coverage_of_all(parts: [Condition], are_negated: Bool, catalog: Catalog) -> C
 }
 
 // A branch's coverage says just what's true.
-spec fn describes(coverage: Coverage, tree: Condition, catalog: Catalog) -> Bool {
-  every guarding: Guarding {
-    scenario: Scenario = :without(guarding.guard)
+spec fn describes(coverage: Coverage, tree: Condition, notes: Notes) -> Bool {
+  every entry: Entry {
+    scenario = without(entry, notes)
     agrees(
       coverage,
-      guarding,
-      catalog,
+      entry,
+      notes,
       can_pass: can_give(tree, true, scenario),
       can_fail: can_give(tree, false, scenario),
-      is_reached: reaches(tree, guarding.check, scenario),
+      is_reached: reaches(tree, entry.check, scenario),
     )
   }
 }
@@ -120,33 +130,37 @@ spec fn describes_first(
   parts: [Condition],
   count: Int,
   are_negated: Bool,
-  catalog: Catalog,
+  notes: Notes,
 ) -> Bool {
-  every guarding: Guarding {
-    scenario: Scenario = :without(guarding.guard)
+  every entry: Entry {
+    scenario = without(entry, notes)
     agrees(
       coverage,
-      guarding,
-      catalog,
+      entry,
+      notes,
       can_pass: can_get_past(parts, count, not are_negated, scenario),
       can_fail: can_stop(parts, count, not are_negated, scenario),
-      is_reached: reaches_within(parts, count, not are_negated, guarding.check, scenario),
+      is_reached: reaches_within(parts, count, not are_negated, entry.check, scenario),
     )
   }
 }
 
-// The last three arguments say what a branch can do without running the guard.
+spec fn without(entry: Entry, notes: Notes) -> Scenario {
+  :without(Note { guards: notes.lists.get(entry.list) else [], check: entry.check })
+}
+
+// The last three arguments say what a branch can do without running any guard in the list.
 spec fn agrees(
   coverage: Coverage,
-  guarding: Guarding,
-  catalog: Catalog,
+  entry: Entry,
+  notes: Notes,
   can_pass: Bool,
   can_fail: Bool,
   is_reached: Bool,
 ) -> Bool {
-  if not catalog.has_note(guarding) { return not coverage.unmet.has(guarding) }
+  if not notes.has_entry(entry) { return not coverage.unmet.has(entry) }
 
-  can_pass == (coverage.can_pass and not coverage.on_pass.has(guarding.guard))
-    and can_fail == (coverage.can_fail and not coverage.on_fail.has(guarding.guard))
-    and is_reached == coverage.unmet.has(guarding)
+  can_pass == (coverage.can_pass and not coverage.on_pass.has(entry.list))
+    and can_fail == (coverage.can_fail and not coverage.on_fail.has(entry.list))
+    and is_reached == coverage.unmet.has(entry)
 }

@@ -1,4 +1,5 @@
 import random
+import ./catalog { Catalog }
 import ./checks { Check }
 import /tests/notation { tree }
 import /tests/samples { names, random_tree, untidy_tree }
@@ -7,7 +8,7 @@ import /tests/samples { names, random_tree, untidy_tree }
 fn is_guarded(sample: Condition) -> Bool {
   var described = names.map(name => Check.estimated(name, 1.0, 0.5))
   described[1].guards = ["a"]
-  first_unguarded(sample, Catalog(sample, described)) is none
+  first_unguarded(sample, Catalog(sample, described).notes) is none
 }
 
 test "a guard that always runs first is accepted, whatever its answer" {

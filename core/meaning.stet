@@ -1,7 +1,7 @@
 // What it means to run a tree. The package's claims are written in these terms, and none of this is
 // compiled.
 
-import ./checks { Guarding }
+import ./checks { Note }
 import ./condition { Condition }
 
 // Stands for one input, and everything else that checks can see. A run of a check in `effects` is
@@ -67,12 +67,12 @@ pub spec fn history_after(calls: [Call], world: World) -> History? {
   if outcome.answer == last.answer { outcome.history } else { none }
 }
 
-// Each run of the check comes after a run of its guard.
-pub spec fn History.keeps(self, guarding: Guarding) -> Bool {
+// Each run of the check comes after a run of one of the guards.
+pub spec fn History.keeps(self, note: Note) -> Bool {
   opaque
   every at in 0..@names.size {
-    if @names[at] == guarding.check {
-      any earlier in 0..at { @names[earlier] == guarding.guard }
+    if @names[at] == note.check {
+      any earlier in 0..at { note.guards.has(@names[earlier]) }
     }
   }
 }

@@ -16,7 +16,7 @@ import ./condition { Condition }
 import ./layout { has_none_of, names_in, names_in_each }
 import ./protection {
   ties_of, first_have_an_answer, has_an_answer, holds, holds_each, is_steady, protects,
-  protects_each, unmentioned_is_held,
+  protects_each, has_missing_guard, only_its_own_guards_need_holding,
 }
 import ./reach {
   Scenario, can_get_past, can_give, can_stop, one_part_further, reaches, reaches_within,
@@ -85,9 +85,16 @@ fn survey_check(name: Str, catalog: Catalog) -> Survey {
   claim describes(result, :check(name), catalog)
 
   var needs = Set<Clue>()
-  for guard in catalog.guards_of(name) {
-    needs.extend([:ran(guard), :answered(guard, true), :answered(guard, false), :dead_end])
+  if catalog.guards.get(name) is some(own) {
+    for guard in own {
+      needs.extend([:ran(guard), :answered(guard, true), :answered(guard, false), :dead_end])
+    }
+
+    // A check whose only list is empty has no guards, and has to stay out of reach.
+    needs.add(:dead_end)
   }
+
+  proof asks_for_its_own(needs, name, catalog)
 
   var guards = Set<Text>()
   if catalog.is_guard(name) { guards.add(name) }

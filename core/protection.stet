@@ -40,7 +40,8 @@ pub spec fn ties_of(rules: [Rules]) -> [Ties] { rules.map(rule => rule.ties) }
 
 // The order within a branch can decide whether a guard runs, though never the branch's answer.
 pub spec fn is_steady(rules: [Rules], tree: Condition, scenario: Scenario) -> Bool {
-  if scenario is :without(guard) { holds(rules, tree, guard) } else { true }
+  :without(note) = scenario else return true
+  every guard in note.guards { holds(rules, tree, guard) }
 }
 
 // Each part that has the guard in it is held, at every depth.
@@ -101,17 +102,33 @@ pub proof fn orders_join(front: [Size], back: [Size], rules: [Rules]) {
   claim is_allowed(front + back, 0, rules)
 }
 
-pub proof fn unmentioned_is_held(rules: [Rules], tree: Condition, guard: Str) {
+pub proof fn only_its_own_guards_need_holding(rules: [Rules], tree: Condition, scenario: Scenario) {
+  claim if scenario is :without(note) {
+    every guard in note.guards { names_in(tree).has(guard) or holds(rules, tree, guard) }
+  }
+
+  if scenario is :without(note) {
+    prove every guard in note.guards { names_in(tree).has(guard) or holds(rules, tree, guard) } by {
+      unmentioned_is_held(rules, tree, guard)
+    }
+  }
+}
+
+proof fn unmentioned_is_held(rules: [Rules], tree: Condition, guard: Str) {
   claim names_in(tree).has(guard) or holds(rules, tree, guard)
 
   if tree is :negated(inner) { unmentioned_is_held(rules, inner, guard) }
 }
 
-// A branch has some answer, unless it can't do without the guard that the scenario leaves out.
+pub spec fn has_missing_guard(tree: Condition, scenario: Scenario) -> Bool {
+  scenario is :without(note) and any guard in note.guards { names_in(tree).has(guard) }
+}
+
+// A branch has some answer, unless it can't do without a guard that the scenario leaves out.
 pub proof fn has_an_answer(tree: Condition, scenario: Scenario) {
   claim can_give(tree, true, scenario)
     or can_give(tree, false, scenario)
-    or (scenario is :without(guard) and names_in(tree).has(guard))
+    or has_missing_guard(tree, scenario)
 
   match tree {
     :check(_) => {}
@@ -129,9 +146,9 @@ pub proof fn first_have_an_answer(
   require 0 <= count <= parts.size
   claim can_get_past(parts, count, is_all, scenario)
     or can_stop(parts, count, is_all, scenario)
-    or (scenario is :without(guard) and any at in 0..count {
-      names_in(parts[at]).has(guard) and not can_give(parts[at], is_all, scenario)
-    })
+    or any at in 0..count {
+      has_missing_guard(parts[at], scenario) and not can_give(parts[at], is_all, scenario)
+    }
 
   if count > 0 {
     first_have_an_answer(parts, count - 1, is_all, scenario)
@@ -189,7 +206,10 @@ proof fn gives_no_new_answer(
   scenario: Scenario,
 ) {
   require is_reordering(moved, given, order, rules)
-  require if scenario is :without(guard) { holds_each(rules, given, guard) }
+  require if scenario is :without(note) {
+    every guard in note.guards { holds_each(rules, given, guard) }
+  }
+
   claim if can_get_past(moved, moved.size, is_all, scenario) {
     can_get_past(given, given.size, is_all, scenario)
   }
@@ -199,7 +219,7 @@ proof fn gives_no_new_answer(
   }
 
   prove every at, part in given { is_steady(rules[at].inside, part, scenario) } by {
-    if scenario is :without(guard) { unmentioned_is_held(rules[at].inside, part, guard) }
+    only_its_own_guards_need_holding(rules[at].inside, part, scenario)
   }
 
   prove every at in 0..given.size, turn in 0..=moved.size {

@@ -1,29 +1,29 @@
 // What it means for guards to keep a check from running. None of this is compiled.
 
-import ./checks { Guarding }
+import ./checks { Note }
 import ./condition { Condition }
 import ./flow { Flow, flow_into, flow_is_faithful, flow_of, flow_of_group, follow }
 import ./inputs { Input }
 import ./layout { names_in }
 import ./meaning { History, World, run, run_check }
 
-// Picks out the runs that haven't got past some guard, or those in which some checks only give the
-// answers that they do on one input. Any other check may give either answer, each time that it
-// appears.
-pub spec type Scenario = without(Text) | given(SpecSet<Text>, Input)
+// Picks out the runs that haven't got past any of a note's guards, or those in which some checks
+// only give the answers that they do on one input. Any other check may give either answer, each
+// time that it appears.
+pub spec type Scenario = without(Note) | given(SpecSet<Text>, Input)
 
 pub spec fn Scenario.allows(self, name: Str, answer: Bool) -> Bool {
   match self {
-    :without(guard) => name != guard
+    :without(note) => not note.guards.has(name)
     :given(fixed, input) => not fixed.has(name) or input.passing.has(name) == answer
   }
 }
 
-// The scenario only restricts these guards, of which there's at least one.
+// The scenario only restricts these guards.
 pub spec fn Scenario.is_about(self, guards: [Text]) -> Bool {
   match self {
-    :without(guard) => guards.has(guard)
-    :given(fixed, _) => guards.size > 0 and every guard in fixed.keys() { guards.has(guard) }
+    :without(note) => every guard in note.guards { guards.has(guard) }
+    :given(fixed, _) => every guard in fixed.keys() { guards.has(guard) }
   }
 }
 
@@ -68,7 +68,7 @@ pub proof fn no_path_means_no_run(check: Str, tree: Condition, scenario: Scenari
 
 pub spec fn is_recorded(scenario: Scenario, world: World) -> Bool {
   match scenario {
-    :without(guard) => world.effects.has(guard)
+    :without(note) => every guard in note.guards { world.effects.has(guard) }
     :given(fixed, _) => every guard in fixed.keys() { world.effects.has(guard) }
   }
 }
@@ -90,12 +90,12 @@ proof fn stays_outside(check: Str, flow: Flow, scenario: Scenario, world: World,
 }
 
 pub proof fn no_path_means_guarded(tree: Condition) {
-  claim every world: World, guarding: Guarding {
-    has_path = has_path_to(guarding.check, flow_of(tree), :without(guarding.guard))
+  claim every world: World, note: Note {
+    has_path = has_path_to(note.check, flow_of(tree), :without(note))
     history = run(tree, world, History { names: [] }).history
-    if world.effects.has(guarding.guard) and not has_path { history.keeps(guarding) }
+    if is_recorded(:without(note), world) and not has_path { history.keeps(note) }
   } by {
-    no_path_means_no_run(guarding.check, tree, :without(guarding.guard), world)
+    no_path_means_no_run(note.check, tree, :without(note), world)
   }
 }
 

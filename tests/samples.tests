@@ -73,11 +73,10 @@ pub fn run(tree: Condition, input: Int) -> Run {
 // Returns what a check's guards say, or would say, on each input that runs the check. The tree only
 // has the first five of `names`.
 pub fn guards_seen(tree: Condition, check: Check) -> Set<List<Bool>> {
+  guards = check.guards + check.guard_lists.flat_map(list => list)
   var seen = Set<List<Bool>>()
   for input in 0..32 {
-    if run(tree, input).ran.has(check.name) {
-      seen.add(check.guards.map(guard => passes(input, guard)))
-    }
+    if run(tree, input).ran.has(check.name) { seen.add(guards.map(guard => passes(input, guard))) }
   }
 
   seen

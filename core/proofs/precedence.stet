@@ -37,7 +37,7 @@ spec fn asks_for(needs: Set<Clue>, scenario: Scenario, catalog: Catalog) -> Bool
 // A contested check's answer counts as a dead end, which every guarded check asks for.
 spec fn rules_out(clue: Clue, scenario: Scenario, catalog: Catalog) -> Bool {
   match clue {
-    :ran(guard) => scenario is :without(missing) and missing == guard
+    :ran(guard) => scenario is :without(note) and note.guards.has(guard)
     :answered(guard, answer) => scenario is :given(_, _)
       and not scenario.allows(guard, answer)
       and not catalog.contested.has(guard)
@@ -45,9 +45,21 @@ spec fn rules_out(clue: Clue, scenario: Scenario, catalog: Catalog) -> Bool {
   }
 }
 
+proof fn asks_for_its_own(needs: Set<Clue>, check: Str, catalog: Catalog) {
+  require if catalog.guards.get(check) is some(own) {
+    needs.has(:dead_end) and every guard in own {
+      needs.has(:ran(guard))
+        and needs.has(:answered(guard, true))
+        and needs.has(:answered(guard, false))
+    }
+  }
+
+  claim covers_needs([], needs, :check(check), catalog)
+}
+
 spec fn only_restricts_watched(scenario: Scenario, catalog: Catalog) -> Bool {
   match scenario {
-    :without(guard) => catalog.guard_names.has(guard)
+    :without(note) => every guard in note.guards { catalog.guard_names.has(guard) }
     :given(fixed, _) => every name in fixed.keys() {
       catalog.guard_names.has(name) or catalog.contested.has(name)
     }
@@ -135,8 +147,12 @@ spec fn says_what_blocks(
   every scenario: Scenario {
     if can_give(part, answer, scenario) {
       every clue in sibling.shows { not rules_out(clue, scenario, catalog) }
-    } else if scenario is :without(guard) and names_in(part).has(guard) {
-      not catalog.guard_names.has(guard) or lists(sibling, :ran(guard))
+    } else if scenario is :without(note) and has_missing_guard(part, scenario) {
+      every guard in note.guards {
+        if names_in(part).has(guard) and catalog.guard_names.has(guard) {
+          lists(sibling, :ran(guard))
+        }
+      }
     } else {
       not only_restricts_watched(scenario, catalog)
         or any clue: Clue { lists(sibling, clue) and rules_out(clue, scenario, catalog) }
@@ -227,8 +243,10 @@ proof fn stays_behind_block(
 
   spec block = last_block(parts, at, is_all, scenario)
   claim waits_for(waits.ties, at, block)
-  claim if scenario is :without(guard) and names_in(parts[block]).has(guard) {
-    relies_on(waits.relied_on, block, guard)
+  claim if scenario is :without(note) {
+    every guard in note.guards {
+      if names_in(parts[block]).has(guard) { relies_on(waits.relied_on, block, guard) }
+    }
   }
 
   prove every clue: Clue {
@@ -262,9 +280,7 @@ proof fn waits_protect(
     } by {
       stays_behind_block(waits, siblings, parts, is_all, catalog, scenario, at)
       nearest = last_block(parts, at, is_all, scenario)
-      if scenario is :without(guard) {
-        unmentioned_is_held(rules[nearest].inside, parts[nearest], guard)
-      }
+      only_its_own_guards_need_holding(rules[nearest].inside, parts[nearest], scenario)
     }
   }
 

@@ -1,0 +1,75 @@
+// The notes about guards that one tree has to meet. A plain guard is a list of one.
+
+import ./checks { Note }
+
+// A list of guards can be long, and many checks can share it, so each different one has a number.
+pub type Notes {
+  pub readonly lists: List<List<Text>> = [],
+  numbers: Map<List<Text>, Size> = Map(),
+  pub readonly by_guard: Map<Text, List<Size>> = Map(),
+  pub readonly by_check: Map<Text, List<Size>> = Map(),
+}
+  claim every guards, number in @numbers { @lists.get(number) == guards }
+  claim every guard: Text, number: Size {
+    is_filed(@by_guard, guard, number) == (@lists.get(number) is some(guards) and guards.has(guard))
+  }
+  claim every _, numbers in @by_check {
+    every number in numbers { number < @lists.size }
+  }
+
+// A note, with its list's number in place of the list.
+pub data Entry { list: Size, check: Text }
+
+pub fn Notes.new() -> Notes {
+  claim every note: Note { not result.has(note) }
+
+  Notes {}
+}
+
+pub fn Notes.add(edit self, take guards: List<Text>, check: Str) {
+  claim every note: Note {
+    @has(note) == ((old self).has(note) or (note.guards == old guards and note.check == check))
+  }
+
+  number = @number_for(guards)
+  @by_check.get_or_insert(check, []).push(number)
+}
+
+fn Notes.number_for(edit self, take guards: List<Text>) -> Size {
+  claim @lists.get(result) == old guards and (old @lists).is_prefix_of(@lists)
+  claim identical(@by_check, old @by_check)
+
+  if @numbers.get(guards) is some(number) { return number }
+
+  number = @lists.size
+  file_under(edit @by_guard, guards, number)
+  @numbers[guards] = number
+  @lists.push(guards)
+  number
+}
+
+fn file_under(edit by_guard: Map<Text, List<Size>>, guards: [Text], added: Size) {
+  claim every guard: Text, number: Size {
+    is_filed(by_guard, guard, number)
+      == (is_filed(old by_guard, guard, number) or (number == added and guards.has(guard)))
+  }
+
+  for guard in guards { by_guard.get_or_insert(guard, []).push(added) }
+}
+
+pub fn Notes.note_for(self, entry: Entry) -> Note {
+  Note { guards: @lists[entry.list], check: entry.check }
+}
+
+pub spec fn Notes.has_entry(self, entry: Entry) -> Bool {
+  @by_check.get(entry.check) is some(numbers) and numbers.has(entry.list)
+}
+
+pub spec fn Notes.has(self, note: Note) -> Bool {
+  @by_check.get(note.check) is some(numbers)
+    and any number in numbers { @lists.get(number) == note.guards }
+}
+
+spec fn is_filed(by_guard: Map<Text, List<Size>>, guard: Str, number: Size) -> Bool {
+  by_guard.get(guard) is some(numbers) and numbers.has(number)
+}
