@@ -15,7 +15,7 @@
 - Siblings keep their order unless a new one saves more than a billionth of their cost, so ties and rounding move nothing. Where exact costs allow for a repeated check, the whole tree has to save a billionth of its cost too.
 - A cost overflows if the cost from any one check onward does, even one that's never reached, for any answers from the repeated checks. If that only happens in the new order, the given order is kept.
 - A branch with a side effect anywhere inside it stays in place, at every level.
-- A guard inside a branch keeps its place in that branch, if a check outside relies on it.
+- A guard inside a branch keeps its place in that branch, if a check outside relies on it. One that's only in lists of two or more can move, unless freeing all such guards would leave some note unmet.
 - A note about a guard applies to every appearance of its check. If the guard is repeated, a check stays behind the nearest appearance that's a sibling of it or of a group around it, and behind any that lie between.
 - A check also stays behind what could be ruling out an answer: the nearest `guard` and the nearest `not guard`, any branch with the guard in it that guards alone could make stop its group, and a branch that always stops it.
 - A repeated check is *contested* if runs on their way to guarded checks may need it to pass at one place and to fail at another. A guarded check stays behind any branch with a contested check in it that guards and contested checks alone could make stop its group. That holds for an appearance that no input reaches too.

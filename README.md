@@ -54,9 +54,11 @@ That's exact if **at most 12** different unmarked checks are repeated. With more
 
 Siblings are sorted by cost divided by the chance of deciding their group, from the bottom of the tree up. A dull guard moves forward if the checks behind it are worth it. The sorting takes each appearance as a fresh draw, so with a repeated check the order may not be the cheapest. If the whole tree isn't cheaper for it, you get your own order back, flattened.
 
-Where no check is repeated and no group is empty, the result is the cheapest order of siblings that keeps your notes, with one exception. If more than 12 siblings are linked by guards, and one of them waits for two others, the order is a guess that's no dearer than yours. Up to 60 it's usually within a few percent of the best. Beyond that, a cheap check can pull a slow guard forward, and the order can cost many times the best.
+Where no check is repeated, no group is empty and there are no lists of guards, the result is the cheapest order of siblings that keeps your notes, with one exception. If more than 12 siblings are linked by guards, and one of them waits for two others, the order is a guess that's no dearer than yours. Up to 60 it's usually within a few percent of the best. Beyond that, a cheap check can pull a slow guard forward, and the order can cost many times the best.
 
-A group of 100,000 checks takes about a second, or a few if it's made of small tangles that have to be searched. Each repeated check, up to the limit, doubles the work of costing: with 12, a tree of 10,000 checks takes under a second. Guards that are nested deeply take time for each level above them, so with a guard at every level, 1,000 levels take 0.2 seconds and 10,000 take half a minute. Nesting also uses the stack: 10,000 levels work in a native program, and 100,000 can panic.
+A check stays behind each guard in its lists that came before it, though one would do. Those guards can change places, so `(g or h) and check` can become `(h or g) and check`. But if that order would skip any list, they all keep their places inside their branches.
+
+A group of 100,000 checks takes about a second, or a few if it's made of small tangles that have to be searched. Each repeated check, up to the limit, doubles the work of costing: with 12, a tree of 10,000 checks takes about half a second, and one of 100,000 about six seconds. A guard that's both repeated and in many different lists takes time for each pair of those: 3,000 of each take under a second, and 10,000 of each take seven. Guards that are nested deeply take time for each level above them, so with a guard at every level, 1,000 levels take 0.2 seconds and 10,000 take half a minute. Nesting also uses the stack: 10,000 levels work in a native program, and 100,000 can panic.
 
 ## What's proved
 
@@ -68,7 +70,7 @@ For every tree and list of checks that `reorder` accepts, and every input:
 - **The costs are the trees' own.** `cost_before` and `cost_after` are the expected costs of your tree and of the new one, the second is no higher, and `saving()` is their difference. `expected_cost` returns that same cost for any tree. `is_exact` is true just when the tree is within the limit of 12.
 
 Also:
-- `reorder` and `expected_cost` only fail if the `Problem`'s check really is described wrongly, or has a path to it that skips its guard or a whole list of them, or if the cost overflows. They accept no name that's described twice, and no check in the tree that's undescribed or has an impossible cost or pass rate.
+- `reorder` and `expected_cost` only fail if the `Problem`'s check really is described wrongly, or has a path to it that skips its guard or a whole list of them, or if the cost overflows. `reorder` accepts no tree with such a path. They accept no name that's described twice, and no check in the tree that's undescribed or has an impossible cost or pass rate.
 - `flatten` changes neither the answer, nor which checks run, nor their order.
 - `evaluate` gives the answer, and makes the calls, that these proofs take a tree to mean (core/meaning.stet).
 
@@ -80,6 +82,7 @@ Also:
 
 **Checked on every call,** which the proofs above rely on:
 - The search for a cheap order isn't proved. Each group's new order is checked against the guards, and the group keeps your order if it would break one.
+- An order in which listed guards were free to move is checked for a path that skips a note. If it has one, the tree is ordered again with them held in place.
 - The new tree's cost is compared with yours. If it isn't lower, you get your own order back.
 
 **Only tested,** mostly on random trees against plain models:

@@ -59,10 +59,18 @@ pub fn reorder(tree: Condition, checks: [Check]) -> Plan fails Problem {
     }
   }
 
+  // Neither tree has a path that skips a note, even if it would take two appearances that disagree.
+  claim if succeeds {
+    every note: Note {
+      not can_be_skipped(note, tree, checks) and not can_be_skipped(note, result.tree, checks)
+    }
+  }
+
   // If some answers from its guards left no path to a check, they still leave none.
   claim if succeeds {
     every check in checks, scenario: Scenario {
       if check.is_guarded()
+          and scenario is :given(_, _)
           and scenario.is_about(check.every_guard())
           and not has_path_to(check.name, flow_of(tree), scenario) {
         not has_path_to(check.name, flow_of(result.tree), scenario)
@@ -129,6 +137,7 @@ pub fn reorder(tree: Condition, checks: [Check]) -> Plan fails Problem {
   proof no_path_means_guarded(flat)
   proof no_path_means_guarded(arranged)
   proof notes_stay_met(arranged, flat, checks, catalog)
+  proof notes_stay_met(flat, flat, checks, catalog)
   proof no_new_inputs(arranged, flat, tree, checks, catalog)
   proof no_new_inputs(flat, flat, tree, checks, catalog)
   proof the_same_checks_agree(names_in(arranged), names_in(tree), checks)
@@ -209,15 +218,8 @@ proof fn notes_stay_met(moved: Condition, flat: Condition, checks: [Check], cata
     if names_in(moved).has(check.name) { catalog.has_guards_of(check) }
   }
 
-  require every note: Note {
-    if catalog.notes.has(note) { not reaches(flat, note.check, :without(note)) }
-  }
-
-  require every check: Text, scenario: Scenario {
-    if catalog.covers(check, scenario) and reaches(moved, check, scenario) {
-      reaches(flat, check, scenario)
-    }
-  }
+  require catalog.notes.are_met_by(flat)
+  require catalog.keeps_protection(moved, flat)
 
   claim every check in checks, note: Note {
     if check.has_note(note) { not reaches(moved, note.check, :without(note)) }
@@ -239,11 +241,7 @@ proof fn no_new_inputs(
     if names_in(moved).has(check.name) { catalog.has_guards_of(check) }
   }
 
-  require every check: Text, scenario: Scenario {
-    if catalog.covers(check, scenario) and reaches(moved, check, scenario) {
-      reaches(flat, check, scenario)
-    }
-  }
+  require catalog.keeps_protection(moved, flat)
 
   claim every check in checks, input: Input {
     if check.is_guarded() and runs_on(check.name, flow_of(moved), input) {

@@ -4,6 +4,7 @@ part proofs/arrange
 
 import ./catalog { Catalog }
 import ./condition { Condition }
+import ./guards { first_unguarded }
 import ./layout {
   has_none_of, is_group, layouts_join, names_in, names_in_each, nothing_crosses, parts_of,
   tail_crosses_nothing,
@@ -13,11 +14,10 @@ import ./meaning {
   tail_can_be_shuffled,
 }
 import ./measure { Measure, free_pass }
-import ./precedence { Rules, rules_for }
+import ./precedence { Rules, release, rules_for }
 import ./protection {
   comes_before, is_allowed, is_as_safe, orders_join, reordering_is_safe, ties_of,
 }
-import ./reach { Scenario, reaches }
 import ./turns { choose_turns, keeps_waits }
 import ./waits { waits_for }
 
@@ -32,13 +32,20 @@ type Part { position: Size, tree: Condition, measure: Measure }
 pub fn arrange(tree: Condition, catalog: Catalog) -> Condition {
   claim are_equivalent(result, tree, catalog.effects)
   claim nothing_crosses(names_in(result), names_in(tree), catalog.effects)
-  claim every check: Text, scenario: Scenario {
-    if catalog.covers(check, scenario) and reaches(result, check, scenario) {
-      reaches(tree, check, scenario)
-    }
+  claim catalog.keeps_protection(result, tree)
+
+  rules = rules_for(tree, catalog)
+
+  // In `(g or h) and check`, either guard can go first if either will do. That's hard to tell from
+  // inside the branch, so the tree is first tried with such guards free to move.
+  if catalog.notes.has_choices() {
+    var looser = copy rules
+    _ = release(edit looser, tree, catalog.notes)
+    proposed = arranged(tree, looser, catalog).tree
+    if first_unguarded(proposed, catalog.notes) is none { return proposed }
   }
 
-  arranged(tree, rules_for(tree, catalog), catalog).tree
+  arranged(tree, rules, catalog).tree
 }
 
 fn arranged(tree: Condition, rules: [Rules], catalog: Catalog) -> Branch {

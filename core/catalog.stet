@@ -178,6 +178,22 @@ pub spec fn Catalog.covers(self, check: Str, scenario: Scenario) -> Bool {
   every name in fixed.keys() { noted.has(name) or @contested.has(name) }
 }
 
+// A reordered tree opens no path that the guards' answers ruled out, and none that skips a note.
+pub spec fn Catalog.keeps_protection(self, moved: Condition, given: Condition) -> Bool {
+  (every check: Text, scenario: Scenario {
+    if scenario is :given(_, _) and @covers(check, scenario) and reaches(moved, check, scenario) {
+      reaches(given, check, scenario)
+    }
+  })
+    and every note: Note {
+      if @notes.has(note)
+          and @covers(note.check, :without(note))
+          and reaches(moved, note.check, :without(note)) {
+        reaches(given, note.check, :without(note))
+      }
+    }
+}
+
 // If there's a path to a guarded check once its guards and the contested checks have answered, some
 // real input runs it on those answers from its guards.
 pub spec fn Catalog.settles_paths(self, tree: Condition) -> Bool {

@@ -22,11 +22,7 @@ type Coverage {
 // Returns a note whose check could run without any of its guards, if there is one. It goes by the
 // tree's shape, as if each appearance of a check could give either answer.
 pub fn first_unguarded(tree: Condition, notes: Notes) -> Note? {
-  claim if result is none {
-    every note: Note {
-      if notes.has(note) { not reaches(tree, note.check, :without(note)) }
-    }
-  }
+  claim if result is none { notes.are_met_by(tree) }
 
   // It raises no false alarm.
   claim if result is some(note) {

@@ -1,6 +1,8 @@
 // The notes about guards that one tree has to meet. A plain guard is a list of one.
 
 import ./checks { Note }
+import ./condition { Condition }
+import ./reach { reaches }
 
 // A list of guards can be long, and many checks can share it, so each different one has a number.
 pub type Notes {
@@ -55,6 +57,20 @@ fn file_under(edit by_guard: Map<Text, List<Size>>, guards: [Text], added: Size)
   }
 
   for guard in guards { by_guard.get_or_insert(guard, []).push(added) }
+}
+
+// Says whether some check has no other guard that would do in place of this one.
+pub fn Notes.is_plain_guard(self, name: Str) -> Bool {
+  alone: List<Text> = [name]
+  @numbers.has(alone)
+}
+
+pub fn Notes.has_choices(self) -> Bool { @lists.any(guards => guards.size > 1) }
+
+pub spec fn Notes.are_met_by(self, tree: Condition) -> Bool {
+  every note: Note {
+    if @has(note) { not reaches(tree, note.check, :without(note)) }
+  }
 }
 
 pub fn Notes.note_for(self, entry: Entry) -> Note {

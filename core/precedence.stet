@@ -14,6 +14,7 @@ part proofs/precedence
 import ./catalog { Catalog }
 import ./condition { Condition }
 import ./layout { has_none_of, names_in, names_in_each }
+import ./notes { Notes }
 import ./protection {
   ties_of, first_have_an_answer, has_an_answer, holds, holds_each, is_steady, protects,
   protects_each, has_missing_guard, only_its_own_guards_need_holding,
@@ -235,6 +236,43 @@ fn hold(edit rules: List<Rules>, branch: Condition, guards: Set<Text>) -> Bool {
       }
 
       has_guard
+    }
+  }
+}
+
+// Lets go of each held part that has no plain guard in it, at every depth. A list of guards may
+// then be skipped, but the rules about answers still hold. Returns whether the branch has a plain
+// guard.
+pub fn release(edit rules: List<Rules>, branch: Condition, notes: Notes) -> Bool {
+  claim keeps_answers(rules, old rules, branch)
+
+  match branch {
+    :check(name) => notes.is_plain_guard(name)
+    :negated(inner) => release(edit rules, inner, notes)
+    :all(parts) | :any(parts) => {
+      var has_guard = false
+      for position, part in parts {
+        invariant rules.size == (old rules).size and ties_of(rules) == ties_of(old rules)
+        invariant every at in 0..min(rules.size, parts.size) {
+          keeps_answers(rules[at].inside, (old rules)[at].inside, parts[at])
+        }
+
+        if release(edit rules[position].inside, part, notes) {
+          has_guard = true
+        } else {
+          rules[position].is_held = false
+        }
+      }
+
+      has_guard
+    }
+  }
+}
+
+pub spec fn keeps_answers(rules: [Rules], before: [Rules], tree: Condition) -> Bool {
+  every check: Text, scenario: Scenario {
+    if scenario is :given(_, _) and protects(before, tree, check, scenario) {
+      protects(rules, tree, check, scenario)
     }
   }
 }

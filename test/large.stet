@@ -80,6 +80,23 @@ fn main() {
 
   expect_saving("one guard, in many branches ahead of many checks", :all(parts), checks)
 
+  checks = some_checks(100_000)
+  names = checks.map(check => check.name)
+  last_of_any = Check.estimated("last", 0.01, 0.01).guarded_by_any(names)
+  any_one: Condition = :any(names.map(name => Condition.check(name)))
+  expect_saving("one list of all others", :all([any_one, :check("last")]), checks + [last_of_any])
+
+  // Each appearance of c0 meets every one of these lists.
+  checks = some_checks(6_667)
+  parts = []
+  for at in 1..checks.size by 2 {
+    checks[at + 1].guard_lists = [["c0", checks[at].name]]
+    parts.push(:any([:check(checks[at].name), :check("c0")]))
+    parts.push(:check(checks[at + 1].name))
+  }
+
+  expect_saving("one guard, repeated and in many lists", :all(parts), checks)
+
   checks = some_checks(10_000)
   expect_saving("deep", nested(checks, alternates: false), checks)
   expect_saving("deep and alternating", nested(checks, alternates: true), checks)

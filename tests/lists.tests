@@ -27,6 +27,30 @@ test "a list is met though no one of its guards is sure to run" {
   })
 }
 
+fn reordered(text: Str) -> Text {
+  checks = [
+    even("g", 50.0),
+    even("h", 5.0),
+    even("x"),
+    even("y", 0.25),
+    even("check", 0.5).guarded_by_any(["g", "h"]),
+    even("inner", 0.5).guarded_by("x"),
+  ]
+
+  "{reorder(tree(text), checks).tree}"
+}
+
+test "guards of which either will do can change places" {
+  expect reordered("(g or h) and check") == "(h or g) and check"
+  expect reordered("((x and g) or (y and h)) and check") == "((y and h) or (x and g)) and check"
+  expect reordered("(x or y) and inner and (g or h) and check")
+    == "(x or y) and inner and (h or g) and check"
+}
+
+test "they keep their places if the cheapest order would skip them all" {
+  expect reordered("(g or h or x) and check") == "(g or h or x) and check"
+}
+
 test "a tree with a path that skips a whole list is refused" {
   checks = [even("x"), even("g"), even("h"), even("check").guarded_by_any(["g", "h"])]
 
