@@ -225,7 +225,6 @@ proof fn notes_stay_met(moved: Condition, flat: Condition, checks: [Check], cata
     if check.has_note(note) { not reaches(moved, note.check, :without(note)) }
   } by {
     only_reaches_its_own(moved)
-    prove every guard in note.guards { check.every_guard().has(guard) }
   }
 }
 
@@ -256,6 +255,5 @@ proof fn no_new_inputs(
     run_is_a_path(check.name, flow_of(moved), fixed, input)
     prove reaches(moved, check.name, :given(fixed, input))
     prove catalog.covers(check.name, :given(fixed, input))
-    prove reaches(given, check.name, :given(fixed, input))
   }
 }

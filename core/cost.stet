@@ -109,7 +109,6 @@ fn add_steps(
     :all(parts) => {
       var rest = on_pass
       for at, part in reverse parts {
-        invariant carries_on(steps, old steps)
         invariant every checks: List<Check>, if_passed: Flow, if_failed: Flow {
           if catalog.has_estimates_from(checks)
               and leads_to(on_pass, old steps, if_passed, checks, agreeing)
@@ -133,7 +132,6 @@ fn add_steps(
     :any(parts) => {
       var rest = on_fail
       for at, part in reverse parts {
-        invariant carries_on(steps, old steps)
         invariant every checks: List<Check>, if_passed: Flow, if_failed: Flow {
           if catalog.has_estimates_from(checks)
               and leads_to(on_pass, old steps, if_passed, checks, agreeing)

@@ -87,7 +87,10 @@ fn survey_check(name: Str, catalog: Catalog) -> Survey {
 
   var needs = Set<Clue>()
   if catalog.guards.get(name) is some(own) {
-    for guard in own {
+    for at, guard in own {
+      // Without this, the proof needs the longer search.
+      invariant every done in own[..at] { asks_about(needs, done) }
+
       needs.extend([:ran(guard), :answered(guard, true), :answered(guard, false), :dead_end])
     }
 

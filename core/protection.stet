@@ -106,18 +106,6 @@ pub proof fn only_its_own_guards_need_holding(rules: [Rules], tree: Condition, s
   claim if scenario is :without(note) {
     every guard in note.guards { names_in(tree).has(guard) or holds(rules, tree, guard) }
   }
-
-  if scenario is :without(note) {
-    prove every guard in note.guards { names_in(tree).has(guard) or holds(rules, tree, guard) } by {
-      unmentioned_is_held(rules, tree, guard)
-    }
-  }
-}
-
-proof fn unmentioned_is_held(rules: [Rules], tree: Condition, guard: Str) {
-  claim names_in(tree).has(guard) or holds(rules, tree, guard)
-
-  if tree is :negated(inner) { unmentioned_is_held(rules, inner, guard) }
 }
 
 pub spec fn has_missing_guard(tree: Condition, scenario: Scenario) -> Bool {
