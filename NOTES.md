@@ -2,6 +2,7 @@
 
 ## Open questions
 - **What if the given tree already lets a check run without its guard?** That's `check and guard`, or `(a or guard) and check`, where `a` can pass and skip `guard`. SPEC.md says that a guard *always* runs first, and mending the tree could raise its cost, so such a tree is refused.
+- **Should a tree be reordered when its costs are only approximate?** With more than 12 repeated checks it is, by costs that take each appearance as a fresh draw. So rules 2 and 6 below then hold only for those costs, and the filter can really get slower. The plan's `is_exact` is false, which lets a caller keep its own tree.
 
 ## Rules that must always hold
 1. The new tree gives the same answer as mine, for every input.

@@ -90,5 +90,6 @@ Also:
 - The formula for the cost gives the mean over all inputs, with repeated checks and side effects too.
 - `Counts.record` adds up its runs, a `Problem` names the right kind of fault in a check's numbers, and `evaluate` passes your function's failure on.
 - Flattened trees are flat, and trees print as shown.
-- Trees of 100,000 checks, or 10,000 levels, are reordered without a panic, and a group's time grows about as its size does.
+- Trees of 100,000 checks, or 10,000 levels, are reordered without a panic, and with plain guards a group's time grows about as its size does.
+- A list of one gets the same plan as a plain guard.
 - Describing checks that the tree doesn't use changes nothing.
