@@ -87,15 +87,13 @@ fn survey_check(name: Str, catalog: Catalog) -> Survey {
 
   var needs = Set<Clue>()
   if catalog.guards.get(name) is some(own) {
-    for at, guard in own {
-      // Without this, the proof needs the longer search.
-      invariant every done in own[..at] { asks_about(needs, done) }
-
-      needs.extend([:ran(guard), :answered(guard, true), :answered(guard, false), :dead_end])
-    }
-
-    // A check whose only list is empty has no guards, and has to stay out of reach.
+    // A check whose only list is empty has no guards, and still has to stay out of reach.
     needs.add(:dead_end)
+    for guard in own {
+      needs.add(:ran(guard))
+      needs.add(:answered(guard, true))
+      needs.add(:answered(guard, false))
+    }
   }
 
   proof asks_for_its_own(needs, name, catalog)

@@ -45,15 +45,13 @@ spec fn rules_out(clue: Clue, scenario: Scenario, catalog: Catalog) -> Bool {
   }
 }
 
-spec fn asks_about(needs: Set<Clue>, guard: Text) -> Bool {
-  every clue: Clue {
-    if clue is :ran(name) | :answered(name, _) and name == guard { needs.has(clue) }
-  }
-}
-
 proof fn asks_for_its_own(needs: Set<Clue>, check: Str, catalog: Catalog) {
   require if catalog.guards.get(check) is some(own) {
-    needs.has(:dead_end) and every guard in own { asks_about(needs, guard) }
+    needs.has(:dead_end) and every guard in own {
+      needs.has(:ran(guard))
+        and needs.has(:answered(guard, true))
+        and needs.has(:answered(guard, false))
+    }
   }
 
   claim covers_needs([], needs, :check(check), catalog)
