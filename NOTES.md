@@ -1,16 +1,17 @@
 # Notes
 
 ## Open questions
-- **What if the given tree already lets a check run without its guard?** That's `check and guard`, or `(a or guard) and check`, where `a` can pass and skip `guard`. SPEC.md says that a guard *always* runs first, and mending the tree could raise its cost, so such a tree is refused.
-- **Should a tree be reordered when its costs are only approximate?** With more than 12 repeated checks it is, by costs that take each appearance as a fresh draw. So rules 2 and 6 below then hold only for those costs, and the filter can really get slower. The plan's `is_exact` is false, which lets a caller keep its own tree.
+None.
 
 ## Rules that must always hold
 1. The new tree gives the same answer as mine, for every input.
-2. Under my estimates, the new tree never costs more than mine. Where a plan says that its costs are exact, they're the true means over inputs.
-3. A guard always runs before the check that it protects, and so does at least one from each of its lists of guards. If some answers from its guards kept a check from running, they still do, however checks repeat.
+2. Under my estimates, the new tree never costs more than mine. Where a plan says that its costs are exact, they're the true means over inputs. Past 12 repeated checks a tree is still reordered, by approximate costs, and its plan says so.
+3. A guard always runs before the check that it protects, and so does at least one from each of its lists of guards. If some answers from its guards kept a check from running, they still do, however checks repeat. A tree that already skips a guard is refused.
 4. Nothing moves across a check with side effects, and such a check runs for exactly the inputs that it did before.
 5. No check is lost, added or repeated.
 6. The saving that I'm told of is the real difference between the two trees' expected costs.
+7. Measuring on samples is as safe as running my filter: the same side effects happen, nothing crosses them, and no check is called without its guards or on answers that they ruled out.
+8. A plan from samples has what the two trees really cost on them, and the new one is never dearer there. No answer or cost is guessed. Rules 1, 3, 4 and 5 hold for it on every input, sampled or not.
 
 ## Other rules
 - Siblings keep their order unless a new one saves more than a billionth of their cost, so ties and rounding move nothing. Where exact costs allow for a repeated check, the whole tree has to save a billionth of its cost too.
@@ -25,3 +26,11 @@
 - A list of one guard is refused just as a plain guard is. An empty list is refused unless an empty group leaves no path to its check.
 - The list of checks may describe checks that the tree doesn't use. Their costs, counts and guards aren't judged and change nothing, but no name may be described twice.
 - An empty `all` passes and prints as `true`, and an empty `any` fails and prints as `false`. Checks that one makes unreachable are kept, and need no guard to run first.
+
+## Other rules for samples
+- A check gets an extra call wherever some order that keeps the rules above would run it on that sample, or would if no guard had to keep its place inside a branch. The calls on a sample go from left to right.
+- A check's estimate or counts are ignored, and aren't judged. A name that's listed twice is refused even if the tree doesn't use it.
+- An empty list of samples is refused first, then a name that's listed twice, and then a skipped guard.
+- A bad cost is refused even if it comes from an extra call.
+- The total that mustn't overflow is what my own tree costs on all of the samples together, even if their mean would fit. It's refused after the sample on which it overflows. Any other order whose total overflows just isn't chosen.
+- A sibling is only moved by itself if that saves over a billionth of the whole tree's cost.
