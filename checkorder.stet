@@ -10,6 +10,7 @@ import ./core/checks as described
 import ./core/condition
 import ./core/contested { watched }
 import ./core/cost { mean_cost }
+import ./core/explore { try_samples }
 import ./core/flatten as flattening
 import ./core/flow { flow_of }
 import ./core/guards { first_unguarded }
@@ -21,6 +22,7 @@ import ./core/reach {
   paths_are_reaches, reaches,
 }
 import ./core/schedule { least_gain }
+import ./core/trials
 
 pub type Condition = condition.Condition
 pub type Check = described.Check
@@ -30,9 +32,12 @@ pub type Counts = described.Counts
 pub type Guarding = described.Guarding
 pub type Note = described.Note
 pub type Problem = described.Problem
+pub type Reading = trials.Reading
+pub type SamplingError<E> = explore.SamplingError<E>
 
-// The new tree, and the expected cost of one run of the given tree and of the new one. The costs
-// are exact unless more than 12 different checks without side effects are repeated.
+// The new tree, and the expected cost of one run of the given tree and of the new one. Costs from
+// samples are exact. So are the others, unless more than 12 different checks without side effects
+// are repeated.
 pub data Plan { tree: Condition, cost_before: F64, cost_after: F64, is_exact: Bool }
 
 // Returns the expected saving on each run, in the unit of the checks' costs.
@@ -125,10 +130,7 @@ pub fn reorder(tree: Condition, checks: [Check]) -> Plan fails Problem {
   cost_before = cost.expected_cost(tree, catalog)
   flat = flatten(tree)
   proof paths_are_reaches(flat)
-  if first_unguarded(flat, catalog.notes) is some(note) {
-    if note.guards is [guard] { fail :unguarded(Guarding { guard, check: note.check }) }
-    fail :unguarded_by_any(note)
-  }
+  refuse_unguarded(flat, catalog)
 
   arranged = arrange(flat, catalog)
   proof paths_are_reaches(arranged)
@@ -156,6 +158,32 @@ pub fn reorder(tree: Condition, checks: [Check]) -> Plan fails Problem {
   }
 
   Plan { tree: flat, cost_before, cost_after: cost_before, is_exact }
+}
+
+// Reorders the tree by what its checks do on some samples, and not by estimates. `run_check` runs
+// one named check on one sample. Only checks with notes need to be listed. The plan's costs are
+// means over the samples, and say nothing sure about other inputs.
+pub fn reorder_by_samples<Sample, E>(
+  tree: Condition,
+  checks: [Check],
+  samples: [Sample],
+  run_check: fn(Str, Sample) -> Reading fails E,
+) -> Plan fails SamplingError<E> {
+  if samples.is_empty() { fail :refused(:no_samples) }
+
+  catalog = Catalog(tree, checks, :samples) catch problem { fail :refused(problem) }
+  flat = flatten(tree)
+  refuse_unguarded(flat, catalog) catch problem { fail :refused(problem) }
+
+  findings = try_samples(flat, catalog, samples, run_check)
+  cost_before = findings.total / F64(samples.size)
+  Plan { tree: flat, cost_before, cost_after: cost_before, is_exact: true }
+}
+
+fn refuse_unguarded(flat: Condition, catalog: Catalog) fails Problem {
+  note = first_unguarded(flat, catalog.notes) else return
+  if note.guards is [guard] { fail :unguarded(Guarding { guard, check: note.check }) }
+  fail :unguarded_by_any(note)
 }
 
 // Returns the mean cost of running the tree once, as it's written. Different checks are

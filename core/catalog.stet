@@ -26,9 +26,13 @@ pub type Catalog {
     every guard in guards { @guard_names.has(guard) }
   }
 
+// Where costs come from. With samples, a check needn't be described, and its evidence is ignored.
+pub type Source = evidence | samples
+
 // A check that the tree doesn't use may have no runs yet, so its evidence isn't looked at. Nor
 // are its guards, which would hold back the checks that are used.
-pub fn Catalog.new(tree: Condition, checks: [Check]) -> Catalog fails Problem {
+pub fn Catalog.new(tree: Condition, checks: [Check], source: Source = :evidence) -> Catalog
+    fails Problem {
   claim if succeeds {
     every check in checks {
       if check.has_side_effects { result.effects.has(check.name) }
@@ -43,13 +47,14 @@ pub fn Catalog.new(tree: Condition, checks: [Check]) -> Catalog fails Problem {
 
   claim if succeeds { result.has_only_notes_from(checks) }
 
+  spec evidenced = if source is :evidence { names_in(tree) } else { [] }
   claim if succeeds {
-    result.has_estimates_from(checks) and describes_each(checks, names_in(tree))
+    result.has_estimates_from(checks) and describes_each(checks, evidenced)
   }
 
   claim if succeeds { result.settles_paths(tree) }
   claim if succeeds { result.agreeing == agreeing_among(names_in(tree), checks) }
-  claim if fails problem { is_badly_described(problem, names_in(tree), checks) }
+  claim if fails problem { is_badly_described(problem, evidenced, checks) }
 
   var catalog = Catalog {}, positions = Map<Text, Size>()
   for at, check in checks {
@@ -66,7 +71,9 @@ pub fn Catalog.new(tree: Condition, checks: [Check]) -> Catalog fails Problem {
   for name in used {
     invariant catalog.has_estimates_from(checks)
     invariant every done in used {
-      _rest.has(done) or any check in checks { check.name == done and check.evidence.is_usable() }
+      source is :samples
+        or _rest.has(done)
+        or any check in checks { check.name == done and check.evidence.is_usable() }
     }
 
     invariant every check in checks {
@@ -75,8 +82,13 @@ pub fn Catalog.new(tree: Condition, checks: [Check]) -> Catalog fails Problem {
 
     invariant catalog.has_only_notes_from(checks)
 
-    check = checks[positions.get(name) else fail :not_described(name)]
-    catalog.estimates[name] = check.estimate()
+    position = positions.get(name) else {
+      if source is :samples { continue }
+      fail :not_described(name)
+    }
+
+    check = checks[position]
+    if source is :evidence { catalog.estimates[name] = check.estimate() }
     catalog.add_guards(check)
   }
 
@@ -234,6 +246,6 @@ pub spec fn is_badly_described(problem: Problem, names: [Text], checks: [Check])
     }
     :bad_cost(name) | :bad_pass_rate(name) | :never_ran(name) => names.has(name)
       and any check in checks { check.name == name and not check.evidence.is_usable() }
-    :unguarded(_) | :unguarded_by_any(_) | :cost_overflow => false
+    :unguarded(_) | :unguarded_by_any(_) | :cost_overflow | :no_samples => false
   }
 }

@@ -33,6 +33,9 @@ pub fn Check.recorded(name: Str, counts: Counts) -> Check {
   Check { name, evidence: :counts(counts) }
 }
 
+// A check with no runs yet, to put notes on. That's all that reordering from samples needs.
+pub fn Check.named(name: Str) -> Check { Check.recorded(name, Counts {}) }
+
 // Adds a check that has to run before this one. Call it once for each guard.
 pub fn Check.guarded_by(take self, guard: Str) -> Check {
   claim identical(result, Check { ..old self, guards: result.guards })
@@ -84,6 +87,7 @@ pub type Problem =
   | unguarded(Guarding)
   | unguarded_by_any(Note)
   | cost_overflow
+  | no_samples
 
 pub Problem is Shown {
   fn text(self) -> Text {
@@ -99,6 +103,7 @@ pub Problem is Shown {
       :unguarded_by_any(note) =>
         "{note.check} can run without any of its guards {note.guards.join(", ")} having run first"
       :cost_overflow => "the expected cost is too large for a float"
+      :no_samples => "there are no samples to try the tree on"
     }
   }
 }
