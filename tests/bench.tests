@@ -1,8 +1,8 @@
 // Runs `reorder_by_samples` on made-up samples, and keeps a list of the calls that it makes.
 
-import checkorder { Check, Condition, Plan, Reading, reorder_by_samples }
+import checkorder { Check, Condition, Plan, Reading, reorder, reorder_by_samples }
 import random
-import ./samples { names, passes }
+import ./samples { names, passes, untidy_tree }
 
 // What each check gives on one sample, at first and after each side effect. The last table stays.
 pub data Sample { tables: List<Map<Text, Reading>> }
@@ -16,6 +16,46 @@ pub fn sample(costs: [(Text, F64)], passing: Str) -> Sample {
   readings =
     costs.map(((name, cost)) => (name, Reading { passed: passing.words().has(name), cost }))
   Sample { tables: [Map.of_pairs(readings)] }
+}
+
+// Returns a sample for each set of answers.
+pub fn every_sample(costs: [(Text, F64)]) -> List<Sample> {
+  List.filled_by(1 << costs.size, input => {
+    var passing = ""
+    for at, (name, _) in costs {
+      if ((input >> at) & 1) == 1 { passing.add("{name} ") }
+    }
+
+    sample(costs, passing)
+  })
+}
+
+pub data Filter { tree: Condition, checks: List<Check> }
+
+// Returns a tree with repeats and empty groups, and notes of each kind that it keeps to.
+pub fn random_filter(edit rng: random.Rng) -> Filter {
+  parts = List.filled_by(1 + rng.below(2), _ => untidy_tree(edit rng))
+  given: Condition = if rng.below(2) == 0 { :all(parts) } else { :any(parts) }
+  var checks = names.map(name => Check.estimated(name, 1.0, 0.5))
+  if rng.below(2) == 0 {
+    for edit check in checks { check.has_side_effects = rng.below(5) == 0 }
+  }
+
+  for _ in 0..rng.below(16) {
+    at = rng.below(5)
+    guards = List.filled_by(1 + rng.below(3), _ => names[rng.below(6)])
+    var noted = copy checks
+    if guards is [guard] {
+      noted[at].guards.push(guard)
+    } else {
+      noted[at].guard_lists.push(guards)
+    }
+
+    _ = reorder(given, noted) catch :unguarded(_) | :unguarded_by_any(_) { continue }
+    checks = noted
+  }
+
+  Filter { tree: given, checks }
 }
 
 // Some inputs come up again and again, so the checks go together. Costs are whole numbers, so their
