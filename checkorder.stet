@@ -22,7 +22,7 @@ import ./core/reach {
   paths_are_reaches, reaches,
 }
 import ./core/schedule { least_gain }
-import ./core/trials
+import ./core/trials { estimates_from, total_cost }
 
 pub type Condition = condition.Condition
 pub type Check = described.Check
@@ -171,12 +171,21 @@ pub fn reorder_by_samples<Sample, E>(
 ) -> Plan fails SamplingError<E> {
   if samples.is_empty() { fail :refused(:no_samples) }
 
-  catalog = Catalog(tree, checks, :samples) catch problem { fail :refused(problem) }
+  var catalog = Catalog(tree, checks, :samples) catch problem { fail :refused(problem) }
   flat = flatten(tree)
   refuse_unguarded(flat, catalog) catch problem { fail :refused(problem) }
 
   findings = try_samples(flat, catalog, samples, run_check)
   cost_before = findings.total / F64(samples.size)
+  catalog.set_estimates(estimates_from(findings.trials, flat.names()))
+  arranged = arrange(flat, catalog)
+  if total_cost(arranged, findings.trials, catalog.effects) is some(total) {
+    cost_after = total / F64(samples.size)
+    if cost_after < cost_before * (1.0 - least_gain) {
+      return Plan { tree: arranged, cost_before, cost_after, is_exact: true }
+    }
+  }
+
   Plan { tree: flat, cost_before, cost_after: cost_before, is_exact: true }
 }
 

@@ -155,6 +155,10 @@ fn repeats_among(names: [Text]) -> Set<Text> {
   repeated
 }
 
+pub fn Catalog.set_estimates(edit self, take estimates: Map<Text, Estimate>) {
+  @estimates = estimates
+}
+
 pub fn Catalog.estimate(self, name: Str) -> Estimate {
   @estimates.get(name) else panic("a catalog has every check of its tree")
 }
