@@ -2,7 +2,7 @@
 
 pub module
 
-import ./core/arrange { arrange }
+import ./core/arrange { arrange, tune }
 import ./core/catalog {
   Catalog, agreeing_among, describes_each, is_badly_described, the_same_checks_agree,
 }
@@ -10,7 +10,7 @@ import ./core/checks as described
 import ./core/condition
 import ./core/contested { watched }
 import ./core/cost { mean_cost }
-import ./core/explore { try_samples }
+import ./core/explore { Findings, try_samples }
 import ./core/flatten as flattening
 import ./core/flow { flow_of }
 import ./core/guards { first_unguarded }
@@ -176,17 +176,25 @@ pub fn reorder_by_samples<Sample, E>(
   refuse_unguarded(flat, catalog) catch problem { fail :refused(problem) }
 
   findings = try_samples(flat, catalog, samples, run_check)
-  cost_before = findings.total / F64(samples.size)
   catalog.set_estimates(estimates_from(findings.trials, flat.names()))
-  arranged = arrange(flat, catalog)
-  if total_cost(arranged, findings.trials, catalog.effects) is some(total) {
-    cost_after = total / F64(samples.size)
-    if cost_after < cost_before * (1.0 - least_gain) {
-      return Plan { tree: arranged, cost_before, cost_after, is_exact: true }
+  plan_from(findings, flat, catalog)
+}
+
+// Single moves can get stuck, and estimates can mislead. So siblings are moved both from the given
+// order and from the one that the estimates suggest, and the samples judge between the two.
+fn plan_from(findings: Findings, flat: Condition, catalog: Catalog) -> Plan {
+  count = F64(findings.trials.size)
+  cost_before = findings.total / count
+  var plan = Plan { tree: flat, cost_before, cost_after: cost_before, is_exact: true }
+  for start in [flat, arrange(flat, catalog)] {
+    tuned = tune(start, catalog, findings.trials)
+    total = total_cost(tuned, findings.trials, catalog.effects) else continue
+    if total / count < plan.cost_after * (1.0 - least_gain) {
+      plan = Plan { ..plan, tree: tuned, cost_after: total / count }
     }
   }
 
-  Plan { tree: flat, cost_before, cost_after: cost_before, is_exact: true }
+  plan
 }
 
 fn refuse_unguarded(flat: Condition, catalog: Catalog) fails Problem {

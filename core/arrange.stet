@@ -14,11 +14,13 @@ import ./meaning {
   tail_can_be_shuffled,
 }
 import ./measure { Measure, free_pass }
+import ./moves { turns_by_trials }
 import ./precedence { Rules, release, rules_for }
 import ./protection {
   comes_before, is_allowed, is_as_safe, orders_join, reordering_is_safe, ties_of,
 }
-import ./turns { choose_turns, keeps_waits }
+import ./trials { Trial }
+import ./turns { Turn, choose_turns, keeps_waits }
 import ./waits { waits_for }
 
 // A branch whose insides have been reordered.
@@ -41,14 +43,25 @@ pub fn arrange(tree: Condition, catalog: Catalog) -> Condition {
   if catalog.notes.has_choices() {
     var looser = copy rules
     _ = release(edit looser, tree, catalog.notes)
-    proposed = arranged(tree, looser, catalog).tree
+    proposed = arranged(tree, looser, catalog, chosen: []).tree
     if first_unguarded(proposed, catalog.notes) is none { return proposed }
   }
 
-  arranged(tree, rules, catalog).tree
+  arranged(tree, rules, catalog, chosen: []).tree
 }
 
-fn arranged(tree: Condition, rules: [Rules], catalog: Catalog) -> Branch {
+// Moves siblings of a flat tree wherever that makes it cheaper on the samples.
+pub fn tune(tree: Condition, catalog: Catalog, trials: [Trial]) -> Condition {
+  claim are_equivalent(result, tree, catalog.effects)
+  claim nothing_crosses(names_in(result), names_in(tree), catalog.effects)
+  claim catalog.keeps_protection(result, tree)
+
+  rules = rules_for(tree, catalog)
+  arranged(tree, rules, catalog, turns_by_trials(tree, rules, catalog.effects, trials)).tree
+}
+
+// If no turns have been `chosen`, each group's are chosen from the estimates.
+fn arranged(tree: Condition, rules: [Rules], catalog: Catalog, chosen: [Turn]) -> Branch {
   claim are_equivalent(result.tree, tree, catalog.effects)
   claim result.has_side_effects or has_no_effects(result.tree, catalog.effects)
   claim nothing_crosses(names_in(result.tree), names_in(tree), catalog.effects)
@@ -61,17 +74,23 @@ fn arranged(tree: Condition, rules: [Rules], catalog: Catalog) -> Branch {
       Branch { tree, measure, has_side_effects: catalog.effects.has(name) }
     }
     :negated(inner) => {
-      branch = arranged(inner, rules, catalog)
+      branch = arranged(inner, rules, catalog, chosen)
       Branch { ..branch, tree: :negated(branch.tree), measure: branch.measure.negated() }
     }
-    :all(parts) => arranged_group(is_all: true, parts, rules, catalog)
-    :any(parts) => arranged_group(is_all: false, parts, rules, catalog)
+    :all(parts) => arranged_group(is_all: true, parts, rules, catalog, chosen)
+    :any(parts) => arranged_group(is_all: false, parts, rules, catalog, chosen)
   }
 }
 
 // A part that's held, or has a side effect anywhere inside it, stays where it is. The parts on each
 // side of it are reordered among themselves.
-fn arranged_group(is_all: Bool, given: [Condition], rules: [Rules], catalog: Catalog) -> Branch {
+fn arranged_group(
+  is_all: Bool,
+  given: [Condition],
+  rules: [Rules],
+  catalog: Catalog,
+  chosen: [Turn],
+) -> Branch {
   claim is_group(result.tree, is_all)
     and stands_for(parts_of(result.tree), given, given.size, is_all, catalog.effects)
   claim result.has_side_effects
@@ -97,12 +116,13 @@ fn arranged_group(is_all: Bool, given: [Condition], rules: [Rules], catalog: Cat
     invariant is_allowed(positions_of(placed), 0, rules)
     invariant are_safe(placed, given, rules) and are_safe(movable, given, rules)
 
-    branch = arranged(child, rules[position].inside, catalog)
+    chosen_inside: [Turn] = if chosen.is_empty() { [] } else { chosen[position].inside }
+    branch = arranged(child, rules[position].inside, catalog, chosen_inside)
     measure = if is_all { branch.measure } else { branch.measure.negated() }
     part = Part { position, tree: branch.tree, measure }
     if branch.has_side_effects { has_side_effects = true }
     if branch.has_side_effects or rules[position].is_held {
-      place(edit placed, replace(edit movable, []), rules)
+      place(edit placed, replace(edit movable, []), rules, chosen)
       proof one_more(trees_of(placed), part.tree, given, position, is_all, catalog.effects)
       proof orders_join(positions_of(placed), [part.position], rules)
       placed.push(part)
@@ -119,7 +139,7 @@ fn arranged_group(is_all: Bool, given: [Condition], rules: [Rules], catalog: Cat
     }
   }
 
-  place(edit placed, movable, rules)
+  place(edit placed, movable, rules, chosen)
   spec order = positions_of(placed)
   branch = joined(is_all, placed, has_side_effects)
   proof reordering_is_safe(
@@ -132,7 +152,7 @@ fn arranged_group(is_all: Bool, given: [Condition], rules: [Rules], catalog: Cat
   branch
 }
 
-fn place(edit placed: List<Part>, take movable: List<Part>, rules: [Rules]) {
+fn place(edit placed: List<Part>, take movable: List<Part>, rules: [Rules], chosen: [Turn]) {
   proved require is_allowed(positions_of(placed), 0, rules), can_follow(movable, placed.size, rules)
   claim is_allowed(positions_of(placed), 0, rules)
   claim placed.size == (old placed).size + (old movable).size
@@ -150,13 +170,18 @@ fn place(edit placed: List<Part>, take movable: List<Part>, rules: [Rules]) {
     }
   }
 
-  ordered = in_best_order(movable, placed.size, rules)
+  ordered = in_best_order(movable, placed.size, rules, chosen)
   proof tail_still_lines_up(trees_of(placed), trees_of(ordered), trees_of(old movable))
   proof orders_join(positions_of(placed), positions_of(ordered), rules)
   placed.append(ordered)
 }
 
-fn in_best_order(take parts: List<Part>, start: Size, rules: [Rules]) -> List<Part> {
+fn in_best_order(
+  take parts: List<Part>,
+  start: Size,
+  rules: [Rules],
+  chosen: [Turn],
+) -> List<Part> {
   proved require can_follow(parts, start, rules)
   claim is_permutation(result, old parts)
   claim is_permutation(trees_of(result), trees_of(old parts))
@@ -167,9 +192,13 @@ fn in_best_order(take parts: List<Part>, start: Size, rules: [Rules]) -> List<Pa
 
   // Any sibling from before `start` has been placed already.
   ties = parts.map(part => rules[part.position].ties)
-  turns = choose_turns(parts.map(part => part.measure), ties)
+  turns = if chosen.is_empty() {
+    choose_turns(parts.map(part => part.measure), ties)
+  } else {
+    parts.map(part => chosen[part.position].number)
+  }
 
-  // The scheduler isn't proved, so its order is only used if it keeps every part behind those that
+  // Neither search is proved, so an order is only used if it keeps every part behind those that
   // it waits for. The given order always does.
   if not keeps_waits(turns, ties) { return parts }
 

@@ -4,6 +4,9 @@ import ./measure { Measure, free_pass }
 import ./schedule { Job, choose_order, largest_searched }
 import ./waits { Roster, Ties, waits_for }
 
+// A part's turn in its group, where the lowest runs first, and the turns of its own parts.
+pub data Turn { number: Int, inside: List<Turn> = [] }
+
 // Returns a number for each part, such that the lowest should run first.
 pub fn choose_turns(measures: [Measure], ties: [Ties]) -> List<Int> {
   var jobs = List<Job>(), job_of_part = List<Size>(), members = Map<Roster, List<Size>>()
