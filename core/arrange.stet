@@ -52,9 +52,7 @@ pub fn arrange(tree: Condition, catalog: Catalog) -> Condition {
 
 // Moves siblings of a flat tree wherever that makes it cheaper on the samples.
 pub fn tune(tree: Condition, catalog: Catalog, trials: [Trial]) -> Condition {
-  claim are_equivalent(result, tree, catalog.effects)
-  claim nothing_crosses(names_in(result), names_in(tree), catalog.effects)
-  claim catalog.keeps_protection(result, tree)
+  claim catalog.allows(result, tree)
 
   rules = rules_for(tree, catalog)
   arranged(tree, rules, catalog, turns_by_trials(tree, rules, catalog.effects, trials)).tree

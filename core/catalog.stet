@@ -5,7 +5,8 @@ import ./condition { Condition }
 import ./contested { Roles, contested_in, watched }
 import ./flow { flow_of }
 import ./inputs { Input, runs_on_one_like }
-import ./layout { names_in }
+import ./layout { names_in, nothing_crosses }
+import ./meaning { are_equivalent }
 import ./notes { Notes }
 import ./reach { Scenario, reaches }
 
@@ -192,6 +193,13 @@ pub spec fn Catalog.covers(self, check: Str, scenario: Scenario) -> Bool {
   noted = @guards.get(check) else return false
   :given(fixed, _) = scenario else return scenario.is_about(noted)
   every name in fixed.keys() { noted.has(name) or @contested.has(name) }
+}
+
+// One order can stand in for another.
+pub spec fn Catalog.allows(self, moved: Condition, given: Condition) -> Bool {
+  are_equivalent(moved, given, @effects)
+    and nothing_crosses(names_in(moved), names_in(given), @effects)
+    and @keeps_protection(moved, given)
 }
 
 // A reordered tree opens no path that the guards' answers ruled out, and none that skips a note.

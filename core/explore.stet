@@ -22,6 +22,8 @@ pub fn try_samples<Sample, E>(
   samples: [Sample],
   run_check: fn(Str, Sample) -> Reading fails E,
 ) -> Findings fails SamplingError<E> {
+  claim if fails :refused(problem) { problem is :bad_cost(_) | :cost_overflow }
+
   rules = rules_for(tree, catalog)
   marks = marks_of(tree, catalog.effects)
   var findings = Findings {}
@@ -51,6 +53,8 @@ fn Probe.explore<Sample, E>(
   sample: Sample,
   run_check: fn(Str, Sample) -> Reading fails E,
 ) -> Bool fails SamplingError<E> {
+  claim if fails :refused(problem) { problem is :bad_cost(_) }
+
   match tree {
     :check(name) => @ask(name, marks.has_side_effects, sample, run_check)
     :negated(inner) => not @explore(inner, rules, marks, sample, run_check)

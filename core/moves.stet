@@ -123,6 +123,8 @@ fn Node.improve(edit self, samples: [Size], least_saving: F64) {
   var parts = replace(edit @parts, [])
   for part in take parts {
     var improved = part
+
+    // allow(may-not-terminate): a part is smaller than the group that it was taken out of.
     improved.improve(reaching, least_saving)
 
     // A part that can't move has a row to itself.
