@@ -18,7 +18,7 @@ import ./core/meaning { History, World, run }
 import ./core/promises { can_be_skipped, keeps_promises, promises_are_kept }
 import ./core/reach { paths_are_reaches }
 import ./core/schedule { least_gain }
-import ./core/trials { estimates_from, total_cost }
+import ./core/trials { Trial, estimates_from, total_along, total_cost }
 
 pub type Condition = condition.Condition
 pub type Check = described.Check
@@ -104,6 +104,9 @@ pub fn reorder_by_samples<Sample, E>(
 ) -> Plan fails SamplingError<E> {
   claim if succeeds { keeps_promises(result.tree, tree, checks) }
 
+  // The new tree saves over a billionth of the cost, or else it's the given one.
+  claim if succeeds { result.is_exact and is_worth_changing(result, tree) }
+
   // It only refuses for a reason that's true, and it accepts no name that's listed twice.
   claim if fails :refused(problem) {
     match problem {
@@ -133,18 +136,24 @@ pub fn reorder_by_samples<Sample, E>(
 // Single moves can get stuck, and estimates can mislead. So siblings are moved both from the given
 // order and from the one that the estimates suggest, and the samples judge between the two.
 fn plan_from(findings: Findings, flat: Condition, catalog: Catalog) -> Plan {
+  proved require findings.are_totaled(flat, catalog.effects), findings.trials.size > 0
   claim catalog.allows(result.tree, flat)
+  claim is_mean_of(result.cost_before, flat, findings.trials, catalog.effects)
+  claim is_mean_of(result.cost_after, result.tree, findings.trials, catalog.effects)
+  claim result.is_exact and is_worth_changing(result, flat)
 
   count = F64(findings.trials.size)
   cost_before = findings.total / count
   var plan = Plan { tree: flat, cost_before, cost_after: cost_before, is_exact: true }
   for start in [flat, arrange(flat, catalog)] {
-    invariant catalog.allows(plan.tree, flat)
+    invariant catalog.allows(plan.tree, flat) and is_worth_changing(plan, flat)
+    invariant is_mean_of(plan.cost_after, plan.tree, findings.trials, catalog.effects)
 
     tuned = tune(start, catalog, findings.trials)
     total = total_cost(tuned, findings.trials, catalog.effects) else continue
-    if total / count < plan.cost_after * (1.0 - least_gain) {
-      plan = Plan { ..plan, tree: tuned, cost_after: total / count }
+    cost_after = total / count
+    if cost_after < plan.cost_after and cost_after < cost_before * (1.0 - least_gain) {
+      plan = Plan { ..plan, tree: tuned, cost_after }
     }
   }
 
@@ -180,6 +189,16 @@ pub fn flatten(tree: Condition) -> Condition {
   claim names_in(result) == names_in(tree)
 
   flattening.flatten(tree)
+}
+
+spec fn is_mean_of(cost: F64, tree: Condition, tried: [Trial], effects: Set<Text>) -> Bool {
+  total_along(flow_of(tree), tried, effects) is some(total)
+    and identical(cost, total / F64(tried.size))
+}
+
+spec fn is_worth_changing(plan: Plan, given: Condition) -> Bool {
+  plan.cost_after <= plan.cost_before
+    and (plan.cost_after < plan.cost_before * (1.0 - 1e-9) or flow_of(plan.tree) == flow_of(given))
 }
 
 spec fn is_true_reason(problem: Problem, tree: Condition, checks: [Check]) -> Bool {

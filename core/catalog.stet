@@ -41,6 +41,12 @@ pub fn Catalog.new(tree: Condition, checks: [Check], source: Source = :evidence)
   }
 
   claim if succeeds {
+    every name in result.effects {
+      any check in checks { check.name == name and check.has_side_effects }
+    }
+  }
+
+  claim if succeeds {
     every check in checks {
       if names_in(tree).has(check.name) { result.has_guards_of(check) }
     }

@@ -4,9 +4,10 @@
 import ./catalog { Catalog }
 import ./checks { Problem }
 import ./condition { Condition }
+import ./flow { flow_of }
 import ./marks { Marks, marks_of }
 import ./precedence { Rules, rules_for }
-import ./trials { Occasion, Reading, Trial, add_cost }
+import ./trials { Reading, Trial, add_cost, total_along }
 import ./waits { Roster }
 
 // The caller's function could fail with a Problem of its own, so its failure is kept apart.
@@ -15,6 +16,12 @@ pub type SamplingError<E> = refused(Problem) | check_failed(E)
 // `total` is what the given tree costs on all of the samples together.
 pub data Findings { trials: List<Trial> = [], total: F64 = 0.0 }
 
+pub spec fn Findings.are_totaled(self, tree: Condition, effects: Set<Text>) -> Bool {
+  total_along(flow_of(tree), @trials, effects) is some(total)
+    and identical(total, @total)
+    and total.is_finite()
+}
+
 // The tree has to be flat.
 pub fn try_samples<Sample, E>(
   tree: Condition,
@@ -22,12 +29,18 @@ pub fn try_samples<Sample, E>(
   samples: [Sample],
   run_check: fn(Str, Sample) -> Reading fails E,
 ) -> Findings fails SamplingError<E> {
+  claim if succeeds {
+    result.trials.size == samples.size and result.are_totaled(tree, catalog.effects)
+  }
+
   claim if fails :refused(problem) { problem is :bad_cost(_) | :cost_overflow }
 
   rules = rules_for(tree, catalog)
   marks = marks_of(tree, catalog.effects)
   var findings = Findings {}
-  for sample in samples {
+  for at, sample in samples {
+    invariant findings.trials.size == at and findings.are_totaled(tree, catalog.effects)
+
     var probe = Probe {}
     _ = probe.explore(tree, rules, marks, sample, run_check)
     findings.total = add_cost(findings.total, tree, probe.trial, catalog.effects)
@@ -40,7 +53,7 @@ pub fn try_samples<Sample, E>(
 }
 
 // The measuring of one sample, so far.
-type Probe { trial: Trial = Map(), effect_count: Size = 0 }
+type Probe { trial: Trial = Map(), effect_count: Int = 0 }
 
 // Returns a branch's answer. Once a group has stopped, the rest of that stretch between side
 // effects is still tried. But a part that stays behind a sibling is only tried if that sibling let
@@ -88,7 +101,7 @@ fn Probe.ask<Sample, E>(
   sample: Sample,
   run_check: fn(Str, Sample) -> Reading fails E,
 ) -> Bool fails SamplingError<E> {
-  occasion = Occasion { name, effect_count: @effect_count }
+  occasion: (Text, Int) = (name, @effect_count)
   if @trial.get(occasion) is some(known) { return known.passed }
 
   reading = run_check(name, sample) catch failure { fail :check_failed(failure) }

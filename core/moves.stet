@@ -5,7 +5,7 @@ import ./condition { Condition }
 import ./marks { Marks, marks_of }
 import ./precedence { Rules }
 import ./schedule { least_gain }
-import ./trials { Occasion, Reading, Trial }
+import ./trials { Reading, Trial }
 import ./turns { Turn }
 import ./waits { Ties }
 
@@ -25,7 +25,7 @@ pub fn turns_by_trials(
 ) -> List<Turn> {
   var root = Node(tree, rules, marks_of(tree, effects), trials.size)
   for sample, trial in trials {
-    var effect_count: Size = 0
+    var effect_count = 0
     root.look_up(tree, sample, trial, edit effect_count)
   }
 
@@ -69,10 +69,10 @@ fn Node.new(tree: Condition, rules: [Rules], marks: Marks, sample_count: Size) -
 }
 
 // Fills in one sample's readings, before any part has moved.
-fn Node.look_up(edit self, tree: Condition, sample: Size, trial: Trial, edit effect_count: Size) {
+fn Node.look_up(edit self, tree: Condition, sample: Size, trial: Trial, edit effect_count: Int) {
   match tree {
     :check(name) => {
-      @readings[sample] = trial.get(Occasion { name, effect_count }) else return
+      @readings[sample] = trial.get((name, effect_count)) else return
       if @has_side_effects { effect_count += 1 }
     }
     :negated(inner) => {
