@@ -126,6 +126,7 @@ pub fn reorder_by_samples<Sample, E>(
   proof paths_are_reaches(flat)
   refuse_unguarded(flat, catalog) catch problem { fail :refused(problem) }
 
+  proof paths_are_reaches(tree)
   findings = try_samples(flat, catalog, samples, run_check)
   catalog.set_estimates(estimates_from(findings.trials, flat.names()))
   plan = plan_from(findings, flat, catalog)

@@ -1,12 +1,19 @@
 // Runs the caller's checks on each sample: those that the tree would run, and those that another
 // order could run without breaking its rules.
 
+part proofs/explore
+
 import ./catalog { Catalog }
-import ./checks { Problem }
+import ./checks { Check, Note, Problem }
 import ./condition { Condition }
+import ./contested { watched }
 import ./flow { flow_of }
-import ./marks { Marks, marks_of }
+import ./inputs { Input, runs_on_one_like }
+import ./marks { Marks, are_marks, marks_of }
+import ./meaning { Call, History, Outcome, World, history_after, run, run_first, stays_stopped }
 import ./precedence { Rules, rules_for }
+import ./protection { protects }
+import ./reach { Scenario, can_get_past, can_give, can_stop, one_part_further, reaches }
 import ./trials { Reading, Trial, add_cost, total_along }
 import ./waits { Roster }
 
@@ -29,6 +36,7 @@ pub fn try_samples<Sample, E>(
   samples: [Sample],
   run_check: fn(Str, Sample) -> Reading fails E,
 ) -> Findings fails SamplingError<E> {
+  proved require catalog.notes.are_met_by(tree), catalog.settles_paths(tree)
   claim if succeeds {
     result.trials.size == samples.size and result.are_totaled(tree, catalog.effects)
   }
@@ -41,8 +49,7 @@ pub fn try_samples<Sample, E>(
   for at, sample in samples {
     invariant findings.trials.size == at and findings.are_totaled(tree, catalog.effects)
 
-    var probe = Probe {}
-    _ = probe.explore(tree, rules, marks, sample, run_check)
+    var probe = try_sample(tree, catalog, rules, marks, sample, run_check)
     findings.total = add_cost(findings.total, tree, probe.trial, catalog.effects)
       else panic("the given tree's own run is always measured")
     if not findings.total.is_finite() { fail :refused(:cost_overflow) }
@@ -52,8 +59,72 @@ pub fn try_samples<Sample, E>(
   findings
 }
 
-// The measuring of one sample, so far.
-type Probe { trial: Trial = Map(), effect_count: Int = 0 }
+fn try_sample<Sample, E>(
+  tree: Condition,
+  catalog: Catalog,
+  rules: [Rules],
+  marks: Marks,
+  sample: Sample,
+  run_check: fn(Str, Sample) -> Reading fails E,
+) -> Probe fails SamplingError<E> {
+  proved require is_ready(tree, catalog, rules, marks)
+
+  // The side effects are those of running the tree, whatever they do to later checks.
+  claim if succeeds {
+    every world: World {
+      if result.history_in(world, catalog.effects) is some(history) {
+        history == run(tree, world, History { names: [] }).history
+      }
+    }
+  }
+
+  // A guard is called before its check, and so is one from each list.
+  claim if succeeds {
+    every check: Check, note: Note, at, call in result.calls {
+      if catalog.has_guards_of(check) and check.has_note(note) and call.name == check.name {
+        any sooner, earlier in result.calls { sooner < at and note.guards.has(earlier.name) }
+      }
+    }
+  }
+
+  // If a check is called on an input, the tree runs it on one with the same answers from its
+  // guards.
+  claim if succeeds {
+    every check: Check, input: Input {
+      if catalog.has_guards_of(check)
+          and check.is_guarded()
+          and (every call in result.calls { input.passing.has(call.name) == call.answer })
+          and (any call in result.calls { call.name == check.name }) {
+        runs_on_one_like(check.name, flow_of(tree), input, check.every_guard())
+      }
+    }
+  }
+
+  var probe = Probe {}
+  _ = probe.explore(tree, rules, marks, sample, run_check)
+  prove every check: Check, note: Note {
+    if catalog.has_guards_of(check) and check.has_note(note) {
+      catalog.covers(check.name, :without(note)) and probe.keeps_out(check.name, :without(note))
+    }
+  }
+
+  prove every check, guards in catalog.guards, input: Input {
+    scenario: Scenario = :given(watched(guards, catalog.contested), input)
+    catalog.covers(check, scenario)
+      and (reaches(tree, check, scenario) or probe.keeps_out(check, scenario))
+  }
+
+  probe
+}
+
+// The measuring of one sample, so far. `calls` lets claims speak of the calls of `run_check`. It
+// isn't compiled.
+type Probe {
+  trial: Trial = Map(),
+  effect_count: Int = 0,
+  calls: ProofOnly<List<Call>> = proof_only([]),
+}
+  claim @remembers_calls()
 
 // Returns a branch's answer. Once a group has stopped, the rest of that stretch between side
 // effects is still tried. But a part that stays behind a sibling is only tried if that sibling let
@@ -68,6 +139,28 @@ fn Probe.explore<Sample, E>(
 ) -> Bool fails SamplingError<E> {
   claim if fails :refused(problem) { problem is :bad_cost(_) }
 
+  // Extra calls have no side effects, and an old reading is only used while it still holds.
+  claim if succeeds {
+    every effects: Set<Text> {
+      if are_marks(marks, tree, effects) and (old self).is_up_to_date(effects) {
+        @is_up_to_date(effects)
+          and @has_run(old self, tree, result, effects)
+          and (marks.has_side_effects or @has_same_effects(old self, effects))
+      }
+    }
+  }
+
+  // Within a scenario, the answer is one that the branch can give, and no check is called that the
+  // branch couldn't reach.
+  claim if succeeds {
+    every scenario: Scenario {
+      @has_left(scenario)
+        or (not (old self).has_left(scenario) and can_give(tree, result, scenario))
+    }
+  }
+
+  claim if succeeds { @keeps_to(rules, tree, old self) }
+
   match tree {
     :check(name) => @ask(name, marks.has_side_effects, sample, run_check)
     :negated(inner) => not @explore(inner, rules, marks, sample, run_check)
@@ -75,6 +168,25 @@ fn Probe.explore<Sample, E>(
       is_all = tree is :all(_)
       var has_stopped = false, blocked = Set<Roster>()
       for at, part in parts {
+        invariant has_stopped or blocked.is_empty()
+        invariant @keeps_to(rules, tree, old self)
+        invariant every effects: Set<Text> {
+          count = if has_stopped { parts.size } else { at }
+          if are_marks(marks, tree, effects) and (old self).is_up_to_date(effects) {
+            @is_up_to_date(effects)
+              and @has_run_first(old self, parts, count, is_all, is_all != has_stopped, effects)
+              and (marks.has_side_effects or @has_same_effects(old self, effects))
+          }
+        }
+
+        invariant every scenario: Scenario {
+          @has_left(scenario)
+            or (not (old self).has_left(scenario)
+              and is_possible(has_stopped, blocked, parts, rules, at, is_all, scenario))
+        }
+
+        proof one_part_further(parts, at, is_all)
+        proof stays_stopped(parts, at + 1, parts.size, is_all)
         has_side_effects = marks.inside[at].has_side_effects
         if has_stopped and has_side_effects { break }
 
@@ -101,10 +213,35 @@ fn Probe.ask<Sample, E>(
   sample: Sample,
   run_check: fn(Str, Sample) -> Reading fails E,
 ) -> Bool fails SamplingError<E> {
+  claim if fails :refused(problem) { problem == :bad_cost(name) }
+  claim if succeeds {
+    every effects: Set<Text> {
+      if has_side_effects == effects.has(name) and (old self).is_up_to_date(effects) {
+        @is_up_to_date(effects) and @has_run(old self, :check(name), result, effects)
+      }
+    }
+  }
+
+  claim if succeeds {
+    every scenario: Scenario {
+      @has_left(scenario) or (not (old self).has_left(scenario) and scenario.allows(name, result))
+    }
+  }
+
+  claim if succeeds {
+    every check: Text, scenario: Scenario {
+      if (old self).keeps_out(check, scenario)
+          and ((old self).has_left(scenario) or name != check) {
+        @keeps_out(check, scenario)
+      }
+    }
+  }
+
   occasion: (Text, Int) = (name, @effect_count)
   if @trial.get(occasion) is some(known) { return known.passed }
 
   reading = run_check(name, sample) catch failure { fail :check_failed(failure) }
+  @calls = proof_only(@calls + [Call { name, answer: reading.passed }])
   if not (reading.cost.is_finite() and reading.cost >= 0.0) { fail :refused(:bad_cost(name)) }
 
   @trial[occasion] = reading

@@ -1,0 +1,130 @@
+// The terms and lemmas that the proofs in explore.stet use.
+
+part of explore
+
+// One of the first `count` calls gave an answer that the scenario doesn't allow.
+spec fn has_strayed(calls: [Call], count: Int, scenario: Scenario) -> Bool {
+  any at, call in calls { at < count and not scenario.allows(call.name, call.answer) }
+}
+
+spec fn Probe.has_left(self, scenario: Scenario) -> Bool {
+  has_strayed(@calls, @calls.size, scenario)
+}
+
+// The check has only been called once the scenario no longer held.
+spec fn Probe.keeps_out(self, check: Str, scenario: Scenario) -> Bool {
+  every at, call in @calls {
+    if call.name == check { has_strayed(@calls, at, scenario) }
+  }
+}
+
+// Since `before`, no check has been called in a scenario in which the rules keep it out of reach.
+spec fn Probe.keeps_to(self, rules: [Rules], tree: Condition, before: Probe) -> Bool {
+  every check: Text, scenario: Scenario {
+    if before.keeps_out(check, scenario)
+        and protects(rules, tree, check, scenario)
+        and (before.has_left(scenario) or not reaches(tree, check, scenario)) {
+      @keeps_out(check, scenario)
+    }
+  }
+}
+
+// The scenario lets the first `count` parts stop a group or not, as they did. Each of them that
+// can't let the group carry on has blocked its rosters.
+spec fn is_possible(
+  has_stopped: Bool,
+  blocked: Set<Roster>,
+  parts: [Condition],
+  rules: [Rules],
+  count: Int,
+  is_all: Bool,
+  scenario: Scenario,
+) -> Bool {
+  is_allowed = if has_stopped {
+    can_stop(parts, count, is_all, scenario)
+  } else {
+    can_get_past(parts, count, is_all, scenario)
+  }
+
+  is_allowed and every at in 0..min(count, parts.size) {
+    can_give(parts[at], is_all, scenario)
+      or (at < rules.size and every roster in rules[at].ties.on { blocked.has(roster) })
+  }
+}
+
+// Each reading comes from a call.
+spec fn Probe.remembers_calls(self) -> Bool {
+  every occasion, reading in @trial {
+    any call in @calls { call.name == occasion.0 and call.answer == reading.passed }
+  }
+}
+
+// The rules and the marks are this tree's, and it skips no guard.
+spec fn is_ready(tree: Condition, catalog: Catalog, rules: [Rules], marks: Marks) -> Bool {
+  catalog.notes.are_met_by(tree)
+    and catalog.settles_paths(tree)
+    and are_marks(marks, tree, catalog.effects)
+    and every check: Text, scenario: Scenario {
+      if catalog.covers(check, scenario) { protects(rules, tree, check, scenario) }
+    }
+}
+
+// In any world that would have given the same answers to the calls, each reading still holds after
+// as many side effects. None of those is ever taken from an old reading.
+spec fn Probe.is_up_to_date(self, effects: Set<Text>) -> Bool {
+  opaque
+  (every occasion, _ in @trial {
+    occasion.1 < @effect_count or (occasion.1 == @effect_count and not effects.has(occasion.0))
+  })
+    and every world: World {
+      if @history_in(world, effects) is some(history) {
+        history.names.size == @effect_count
+          and every occasion, reading in @trial { world.passing.has(occasion) == reading.passed }
+      }
+    }
+}
+
+// The side effects so far, if the world has just these and would have given the same answers.
+spec fn Probe.history_in(self, world: World, effects: Set<Text>) -> History? {
+  if world.effects == effects { history_after(@calls, world) } else { none }
+}
+
+// Since `before`, the calls have had the side effects of one run of a branch that gave this answer.
+spec fn Probe.has_run(
+  self,
+  before: Probe,
+  tree: Condition,
+  answer: Bool,
+  effects: Set<Text>,
+) -> Bool {
+  every world: World {
+    if @history_in(world, effects) is some(history) {
+      before.history_in(world, effects) is some(earlier)
+        and run(tree, world, earlier) == Outcome { answer, history }
+    }
+  }
+}
+
+// The same for the first `count` parts of a group.
+spec fn Probe.has_run_first(
+  self,
+  before: Probe,
+  parts: [Condition],
+  count: Int,
+  is_all: Bool,
+  answer: Bool,
+  effects: Set<Text>,
+) -> Bool {
+  every world: World {
+    if @history_in(world, effects) is some(history) {
+      before.history_in(world, effects) is some(earlier)
+        and run_first(parts, count, is_all, world, earlier) == Outcome { answer, history }
+    }
+  }
+}
+
+spec fn Probe.has_same_effects(self, before: Probe, effects: Set<Text>) -> Bool {
+  every world: World {
+    if @history_in(world, effects) is some(history) { before.history_in(world, effects) == history }
+  }
+}
