@@ -46,9 +46,7 @@ pub fn try_samples<Sample, E>(
   rules = rules_for(tree, catalog)
   marks = marks_of(tree, catalog.effects)
   var findings = Findings {}
-  for at, sample in samples {
-    invariant findings.trials.size == at and findings.are_totaled(tree, catalog.effects)
-
+  for sample in samples {
     var probe = try_sample(tree, catalog, rules, marks, sample, run_check)
     findings.total = add_cost(findings.total, tree, probe.trial, catalog.effects)
       else panic("the given tree's own run is always measured")

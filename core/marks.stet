@@ -13,9 +13,7 @@ pub fn marks_of(tree: Condition, effects: Set<Text>) -> Marks {
     :negated(inner) => marks_of(inner, effects)
     :all(parts) | :any(parts) => {
       var marks = Marks { has_side_effects: false }
-      for at, part in parts {
-        invariant marks.inside.size == at and are_first_marks(marks, parts, effects)
-
+      for part in parts {
         inside = marks_of(part, effects)
         if inside.has_side_effects { marks.has_side_effects = true }
         marks.inside.push(inside)

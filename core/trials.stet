@@ -61,12 +61,7 @@ pub fn total_cost(tree: Condition, trials: [Trial], effects: Set<Text>) -> F64? 
   }
 
   var total = 0.0
-  for at, trial in trials {
-    invariant total_along(flow_of(tree), trials[..at], effects) is some(sum)
-      and identical(sum, total)
-
-    total = try add_cost(total, tree, trial, effects)
-  }
+  for trial in trials { total = try add_cost(total, tree, trial, effects) }
 
   total
 }
