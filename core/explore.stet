@@ -20,6 +20,15 @@ import ./waits { Roster }
 // The caller's function could fail with a Problem of its own, so its failure is kept apart.
 pub type SamplingError<E> = refused(Problem) | check_failed(E)
 
+pub SamplingError<E: Shown> is Shown {
+  fn text(self) -> Text {
+    match self {
+      :refused(problem) => "{problem}"
+      :check_failed(failure) => "a check failed: {failure}"
+    }
+  }
+}
+
 // `total` is what the given tree costs on all of the samples together.
 pub data Findings { trials: List<Trial> = [], total: F64 = 0.0 }
 

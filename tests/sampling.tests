@@ -1,7 +1,8 @@
 // The plans and the refusals that come from samples.
 
 import checkorder {
-  Check, Condition, Guarding, Note, Plan, Problem, Reading, flatten, reorder, reorder_by_samples,
+  Check, Condition, Guarding, Note, Plan, Problem, Reading, SamplingError, flatten, reorder,
+  reorder_by_samples,
 }
 import random
 import ./bench {
@@ -176,7 +177,8 @@ test "no samples, a name that's listed twice and a skipped guard are refused bef
   ) fails :refused(:unguarded_by_any(Note { guards: ["g", "h"], check: "check" }))
 }
 
-expect "{Problem.no_samples}" == "there are no samples to try the tree on"
+expect "{SamplingError<Int>.check_failed(7)}" == "a check failed: 7"
+expect "{SamplingError<Int>.refused(:no_samples)}" == "there are no samples to try the tree on"
 
 test "a bad cost is refused by its check's name, and no call follows it" {
   bad = each(-1.0, F64.infinity(), 0.0 / 0.0)
