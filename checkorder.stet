@@ -9,10 +9,10 @@ import ./core/catalog {
 import ./core/checks as described
 import ./core/condition
 import ./core/cost { mean_cost }
-import ./core/explore { Findings, try_samples }
+import ./core/explore { Route }
 import ./core/flatten as flattening
 import ./core/flow { flow_of }
-import ./core/guards { first_unguarded }
+import ./core/guards { refuse_unguarded }
 import ./core/layout { names_in }
 import ./core/meaning { History, World, run }
 import ./core/promises { can_be_skipped, keeps_promises, promises_are_kept }
@@ -70,7 +70,7 @@ pub fn reorder(tree: Condition, checks: [Check]) -> Plan fails Problem {
   cost_before = cost.expected_cost(tree, catalog)
   flat = flatten(tree)
   proof paths_are_reaches(flat)
-  refuse_unguarded(flat, catalog)
+  refuse_unguarded(flat, catalog.notes)
 
   arranged = arrange(flat, catalog)
   proof promises_are_kept(arranged, flat, tree, checks, catalog)
@@ -121,37 +121,32 @@ pub fn reorder_by_samples<Sample, E>(
 
   if samples.is_empty() { fail :refused(:no_samples) }
 
-  var catalog = Catalog(tree, checks, :samples) catch problem { fail :refused(problem) }
-  flat = flatten(tree)
-  proof paths_are_reaches(flat)
-  refuse_unguarded(flat, catalog) catch problem { fail :refused(problem) }
-
-  proof paths_are_reaches(tree)
-  findings = try_samples(flat, catalog, samples, run_check)
-  catalog.set_estimates(estimates_from(findings.trials, flat.names()))
-  plan = plan_from(findings, flat, catalog)
-  proof promises_are_kept(plan.tree, flat, tree, checks, catalog)
+  route = Route(tree, checks) catch problem { fail :refused(problem) }
+  plan = plan_from(route.try_samples(samples, run_check), route.tree, route.catalog)
+  proof promises_are_kept(plan.tree, route.tree, tree, checks, route.catalog)
   plan
 }
 
 // Single moves can get stuck, and estimates can mislead. So siblings are moved both from the given
 // order and from the one that the estimates suggest, and the samples judge between the two.
-fn plan_from(findings: Findings, flat: Condition, catalog: Catalog) -> Plan {
-  proved require findings.are_totaled(flat, catalog.effects), findings.trials.size > 0
-  claim catalog.allows(result.tree, flat)
-  claim is_mean_of(result.cost_before, flat, findings.trials, catalog.effects)
-  claim is_mean_of(result.cost_after, result.tree, findings.trials, catalog.effects)
-  claim result.is_exact and is_worth_changing(result, flat)
+fn plan_from(tried: [Trial], flat: Condition, noted: Catalog) -> Plan {
+  claim noted.allows(result.tree, flat) and result.is_exact
+  claim is_mean_of(result.cost_before, flat, tried, noted.effects)
+  claim is_mean_of(result.cost_after, result.tree, tried, noted.effects)
+  claim result.cost_before.is_nan() or is_worth_changing(result, flat)
 
-  count = F64(findings.trials.size)
-  cost_before = findings.total / count
+  catalog = noted.with_estimates(estimates_from(tried, flat.names()))
+  count = F64(tried.size)
+  given_total = total_cost(flat, tried, catalog.effects) else panic("the given tree is measured")
+  cost_before = given_total / count
   var plan = Plan { tree: flat, cost_before, cost_after: cost_before, is_exact: true }
   for start in [flat, arrange(flat, catalog)] {
-    invariant catalog.allows(plan.tree, flat) and is_worth_changing(plan, flat)
-    invariant is_mean_of(plan.cost_after, plan.tree, findings.trials, catalog.effects)
+    invariant catalog.allows(plan.tree, flat)
+      and (cost_before.is_nan() or is_worth_changing(plan, flat))
+    invariant is_mean_of(plan.cost_after, plan.tree, tried, catalog.effects)
 
-    tuned = tune(start, catalog, findings.trials)
-    total = total_cost(tuned, findings.trials, catalog.effects) else continue
+    tuned = tune(start, catalog, tried)
+    total = total_cost(tuned, tried, catalog.effects) else continue
     cost_after = total / count
     if cost_after < plan.cost_after and cost_after < cost_before * (1.0 - least_gain) {
       plan = Plan { ..plan, tree: tuned, cost_after }
@@ -159,12 +154,6 @@ fn plan_from(findings: Findings, flat: Condition, catalog: Catalog) -> Plan {
   }
 
   plan
-}
-
-fn refuse_unguarded(flat: Condition, catalog: Catalog) fails Problem {
-  note = first_unguarded(flat, catalog.notes) else return
-  if note.guards is [guard] { fail :unguarded(Guarding { guard, check: note.check }) }
-  fail :unguarded_by_any(note)
 }
 
 // Returns the mean cost of running the tree once, as it's written. Different checks are

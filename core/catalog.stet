@@ -162,8 +162,8 @@ fn repeats_among(names: [Text]) -> Set<Text> {
   repeated
 }
 
-pub fn Catalog.set_estimates(edit self, take estimates: Map<Text, Estimate>) {
-  @estimates = estimates
+pub fn Catalog.with_estimates(self, take estimates: Map<Text, Estimate>) -> Catalog {
+  Catalog { ..self, estimates }
 }
 
 pub fn Catalog.estimate(self, name: Str) -> Estimate {

@@ -7,13 +7,17 @@ import ./catalog { Catalog }
 import ./checks { Check, Note, Problem }
 import ./condition { Condition }
 import ./contested { watched }
+import ./flatten { flatten }
 import ./flow { flow_of }
+import ./guards { refuse_unguarded }
 import ./inputs { Input, runs_on_one_like }
 import ./marks { Marks, are_marks, marks_of }
 import ./meaning { Call, History, Outcome, World, history_after, run, run_first, stays_stopped }
 import ./precedence { Rules, rules_for }
 import ./protection { protects }
-import ./reach { Scenario, can_get_past, can_give, can_stop, one_part_further, reaches }
+import ./reach {
+  Scenario, can_get_past, can_give, can_stop, one_part_further, paths_are_reaches, reaches,
+}
 import ./trials { Reading, Trial, add_cost, total_along }
 import ./waits { Roster }
 
@@ -29,58 +33,66 @@ pub SamplingError<E: Shown> is Shown {
   }
 }
 
-// `total` is what the given tree costs on all of the samples together.
-pub data Findings { trials: List<Trial> = [], total: F64 = 0.0 }
+// A flat tree that skips no guard, with what it takes to measure it safely. This is a type's claim
+// and not a `proved require`, which each program that calls a generic function would prove again.
+pub type Route {
+  pub readonly tree: Condition,
+  pub readonly catalog: Catalog,
+  rules: List<Rules>,
+  marks: Marks,
+}
+  claim is_ready(@tree, @catalog, @rules, @marks)
 
-pub spec fn Findings.are_totaled(self, tree: Condition, effects: Set<Text>) -> Bool {
-  total_along(flow_of(tree), @trials, effects) is some(total)
-    and identical(total, @total)
-    and total.is_finite()
+pub fn Route.new(given: Condition, checks: [Check]) -> Route fails Problem {
+  catalog = Catalog(given, checks, :samples)
+  tree = flatten(given)
+  proof paths_are_reaches(given)
+  proof paths_are_reaches(tree)
+  refuse_unguarded(tree, catalog.notes)
+
+  rules = rules_for(tree, catalog)
+  marks = marks_of(tree, catalog.effects)
+  Route { tree, catalog, rules, marks }
 }
 
-// The tree has to be flat.
-pub fn try_samples<Sample, E>(
-  tree: Condition,
-  catalog: Catalog,
+pub fn Route.try_samples<Sample, E>(
+  self,
   samples: [Sample],
   run_check: fn(Str, Sample) -> Reading fails E,
-) -> Findings fails SamplingError<E> {
-  proved require catalog.notes.are_met_by(tree), catalog.settles_paths(tree)
+) -> List<Trial> fails SamplingError<E> {
+  claim if succeeds { result.size == samples.size }
   claim if succeeds {
-    result.trials.size == samples.size and result.are_totaled(tree, catalog.effects)
+    total_along(flow_of(@tree), result, @catalog.effects) is some(total) and total.is_finite()
   }
 
   claim if fails :refused(problem) { problem is :bad_cost(_) | :cost_overflow }
 
-  rules = rules_for(tree, catalog)
-  marks = marks_of(tree, catalog.effects)
-  var findings = Findings {}
-  for sample in samples {
-    var probe = try_sample(tree, catalog, rules, marks, sample, run_check)
-    findings.total = add_cost(findings.total, tree, probe.trial, catalog.effects)
+  var trials = List<Trial>(), total = 0.0
+  for at, sample in samples {
+    invariant trials.size == at and total.is_finite()
+    invariant total_along(flow_of(@tree), trials, @catalog.effects) is some(sum)
+      and identical(sum, total)
+
+    var probe = @try_sample(sample, run_check)
+    total = add_cost(total, @tree, probe.trial, @catalog.effects)
       else panic("the given tree's own run is always measured")
-    if not findings.total.is_finite() { fail :refused(:cost_overflow) }
-    findings.trials.push(take probe.trial)
+    if not total.is_finite() { fail :refused(:cost_overflow) }
+    trials.push(take probe.trial)
   }
 
-  findings
+  trials
 }
 
-fn try_sample<Sample, E>(
-  tree: Condition,
-  catalog: Catalog,
-  rules: [Rules],
-  marks: Marks,
+fn Route.try_sample<Sample, E>(
+  self,
   sample: Sample,
   run_check: fn(Str, Sample) -> Reading fails E,
 ) -> Probe fails SamplingError<E> {
-  proved require is_ready(tree, catalog, rules, marks)
-
   // The side effects are those of running the tree, whatever they do to later checks.
   claim if succeeds {
     every world: World {
-      if result.history_in(world, catalog.effects) is some(history) {
-        history == run(tree, world, History { names: [] }).history
+      if result.history_in(world, @catalog.effects) is some(history) {
+        history == run(@tree, world, History { names: [] }).history
       }
     }
   }
@@ -88,7 +100,7 @@ fn try_sample<Sample, E>(
   // A guard is called before its check, and so is one from each list.
   claim if succeeds {
     every check: Check, note: Note, at, call in result.calls {
-      if catalog.has_guards_of(check) and check.has_note(note) and call.name == check.name {
+      if @catalog.has_guards_of(check) and check.has_note(note) and call.name == check.name {
         any sooner, earlier in result.calls { sooner < at and note.guards.has(earlier.name) }
       }
     }
@@ -98,27 +110,27 @@ fn try_sample<Sample, E>(
   // guards.
   claim if succeeds {
     every check: Check, input: Input {
-      if catalog.has_guards_of(check)
+      if @catalog.has_guards_of(check)
           and check.is_guarded()
           and (every call in result.calls { input.passing.has(call.name) == call.answer })
           and (any call in result.calls { call.name == check.name }) {
-        runs_on_one_like(check.name, flow_of(tree), input, check.every_guard())
+        runs_on_one_like(check.name, flow_of(@tree), input, check.every_guard())
       }
     }
   }
 
   var probe = Probe {}
-  _ = probe.explore(tree, rules, marks, sample, run_check)
+  _ = probe.explore(@tree, @rules, @marks, sample, run_check)
   prove every check: Check, note: Note {
-    if catalog.has_guards_of(check) and check.has_note(note) {
-      catalog.covers(check.name, :without(note)) and probe.keeps_out(check.name, :without(note))
+    if @catalog.has_guards_of(check) and check.has_note(note) {
+      @catalog.covers(check.name, :without(note)) and probe.keeps_out(check.name, :without(note))
     }
   }
 
-  prove every check, guards in catalog.guards, input: Input {
-    scenario: Scenario = :given(watched(guards, catalog.contested), input)
-    catalog.covers(check, scenario)
-      and (reaches(tree, check, scenario) or probe.keeps_out(check, scenario))
+  prove every check, guards in @catalog.guards, input: Input {
+    scenario: Scenario = :given(watched(guards, @catalog.contested), input)
+    @catalog.covers(check, scenario)
+      and (reaches(@tree, check, scenario) or probe.keeps_out(check, scenario))
   }
 
   probe
@@ -131,7 +143,6 @@ type Probe {
   effect_count: Int = 0,
   calls: ProofOnly<List<Call>> = proof_only([]),
 }
-  claim @remembers_calls()
 
 // Returns a branch's answer. Once a group has stopped, the rest of that stretch between side
 // effects is still tried. But a part that stays behind a sibling is only tried if that sibling let
@@ -159,14 +170,14 @@ fn Probe.explore<Sample, E>(
 
   // Within a scenario, the answer is one that the branch can give, and no check is called that the
   // branch couldn't reach.
-  claim if succeeds {
-    every scenario: Scenario {
+  claim if succeeds and (old self).remembers_calls() {
+    @remembers_calls() and every scenario: Scenario {
       @has_left(scenario)
         or (not (old self).has_left(scenario) and can_give(tree, result, scenario))
     }
   }
 
-  claim if succeeds { @keeps_to(rules, tree, old self) }
+  claim if succeeds and (old self).remembers_calls() { @keeps_to(rules, tree, old self) }
 
   match tree {
     :check(name) => @ask(name, marks.has_side_effects, sample, run_check)
@@ -176,7 +187,10 @@ fn Probe.explore<Sample, E>(
       var has_stopped = false, blocked = Set<Roster>()
       for at, part in parts {
         invariant has_stopped or blocked.is_empty()
-        invariant @keeps_to(rules, tree, old self)
+        invariant if (old self).remembers_calls() {
+          @remembers_calls() and @keeps_to(rules, tree, old self)
+        }
+
         invariant every effects: Set<Text> {
           count = if has_stopped { parts.size } else { at }
           if are_marks(marks, tree, effects) and (old self).is_up_to_date(effects) {
@@ -187,7 +201,8 @@ fn Probe.explore<Sample, E>(
         }
 
         invariant every scenario: Scenario {
-          @has_left(scenario)
+          not (old self).remembers_calls()
+            or @has_left(scenario)
             or (not (old self).has_left(scenario)
               and is_possible(has_stopped, blocked, parts, rules, at, is_all, scenario))
         }
@@ -229,8 +244,8 @@ fn Probe.ask<Sample, E>(
     }
   }
 
-  claim if succeeds {
-    every scenario: Scenario {
+  claim if succeeds and (old self).remembers_calls() {
+    @remembers_calls() and every scenario: Scenario {
       @has_left(scenario) or (not (old self).has_left(scenario) and scenario.allows(name, result))
     }
   }

@@ -1,7 +1,7 @@
 // Decides whether every guard is sure to run before the check that it protects. It shares nothing
 // with the code that reorders, so it can judge that code's result as well as the caller's tree.
 
-import ./checks { Note }
+import ./checks { Guarding, Note, Problem }
 import ./condition { Condition }
 import ./notes { Entry, Notes }
 import ./reach {
@@ -17,6 +17,12 @@ type Coverage {
   on_pass: Set<Size>,
   on_fail: Set<Size>,
   unmet: Set<Entry>,
+}
+
+pub fn refuse_unguarded(tree: Condition, notes: Notes) fails Problem {
+  note = first_unguarded(tree, notes) else return
+  if note.guards is [guard] { fail :unguarded(Guarding { guard, check: note.check }) }
+  fail :unguarded_by_any(note)
 }
 
 // Returns a note whose check could run without any of its guards, if there is one. It goes by the
