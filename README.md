@@ -1,6 +1,6 @@
 # checkorder
 
-A Stet package that reorders a tree of and-or conditions so that cheap, decisive checks run first. You give it the tree, a cost and a pass rate for each check, and notes on guards and side effects. It returns the new tree and the expected saving.
+A Stet package that reorders a tree of and-or conditions so that cheap, decisive checks run first. You give it the tree, a cost and a pass rate for each check, or else some sample inputs to try it on, and notes on guards and side effects. It returns the new tree and the expected saving.
 
 Add it to your program with `stet add PATH/TO/checkorder local/checkorder`.
 
@@ -27,6 +27,56 @@ fn main() {
 
 demo/main.stet runs a mail filter, counts what its checks do, reorders it and measures it again. Build it with `stet build demo/main.stet -o tmp/demo`.
 
+## Reordering from samples
+
+Counts can mislead, since a check behind a short circuit may never run, and real checks go together. `reorder_by_samples` tries the checks itself. You give it inputs of your own type, and a function that runs one check on one of them. Only checks with notes need to be listed.
+
+```stet
+import local/checkorder { Check, Condition, Reading, reorder_by_samples }
+
+data Mail { body: Text, file: Text? }
+
+// A real filter would time its checks.
+fn run_check(name: Str, mail: Mail) -> Reading {
+  match name {
+    "spam_words" => Reading { passed: mail.body.contains("prize"), cost: 50.0 }
+    "has_file" => Reading { passed: mail.file is not none, cost: 2.0 }
+    "bad_file" => {
+      file = mail.file else panic("its guard was skipped")
+      Reading { passed: file.ends_with(".exe"), cost: 1.0 }
+    }
+    else => panic("there's no such check")
+  }
+}
+
+fn main() {
+  filter: Condition = :all([:check("spam_words"), :check("has_file"), :check("bad_file")])
+  notes = [Check.named("bad_file").guarded_by("has_file")]
+  samples = [
+    Mail { body: "a prize", file: none },
+    Mail { body: "lunch?", file: none },
+    Mail { body: "your prize", file: "prize.exe" },
+    Mail { body: "the photo", file: "photo.jpg" },
+  ]
+
+  plan = reorder_by_samples(filter, notes, samples, run_check)
+  Console.print("{plan.tree}")  // has_file and bad_file and spam_words
+  Console.print("{plan.cost_before} to {plan.cost_after}")  // 51.25 to 15
+}
+```
+
+**The saving is only known for the samples.** On other inputs the new tree gives the same answers and keeps your notes, but it may save less, or cost more. The plan's costs are the two trees' means over the samples, and are exact however many checks repeat. Each appearance that runs is paid for, at what that check cost on that sample.
+
+**Your function really is called,** on each sample in turn:
+- Checks that are marked as having side effects are called just as your tree would call them, so those side effects happen.
+- Any other check is called once at most, until a marked one runs. So mark every check that has side effects.
+- A check that your tree skips may get an extra call, if your tree reached its *stretch*: its row of neighboring siblings with no marked check in them.
+- A guarded check is only called after its guards, and on no answers that they ruled out. So note every guard, or a check will be called on inputs that your tree kept from it.
+
+**The order** comes from moving one sibling at a time, starting both from your order and from the one that the measured means suggest. It may not be the cheapest. But with no notes, and no group of over 100 siblings, no single move would save over a billionth of the cost. A longer group is sorted by its means, or left as it is, and its siblings then move within each hundred. Unless the new order saves over a billionth, you get your own back, flattened. 100 checks with 10,000 samples take about a second and 200 MB, besides your function's own time.
+
+**It fails** with `:check_failed(failure)` if your function does, and otherwise with `:refused(problem)`. Before any call, it refuses `:no_samples`, a name that's `:described_twice` and a tree that skips a guard. After that it refuses a `:bad_cost`, which is negative or not finite, and `:cost_overflow` if your tree's total over the samples overflows. No call follows a failure or a refusal.
+
 ## The interface
 
 | Name | What it is |
@@ -35,22 +85,24 @@ demo/main.stet runs a mail filter, counts what its checks do, reorders it and me
 | `tree.evaluate(name => …)` | Runs a tree with your own checks. `tree.names()` lists them, and `"{tree}"` prints it. |
 | `Check.estimated(name, cost, pass_rate)` | A check's mean cost, in any one unit, and the share of its runs that pass. |
 | `Check.recorded(name, counts)` | The same from `Counts`, which `counts.record(passed, cost)` adds to. |
+| `Check.named(name)` | A check with no numbers, to put notes on for `reorder_by_samples`. |
 | `check.guarded_by(name)` | Notes a check that has to run first. Call it once for each guard. |
 | `check.guarded_by_any(names)` | Notes a list of checks, at least one of which has to run first. Call it once for each list. A listed check needn't be in the tree. |
 | `check.with_side_effects()` | Notes that nothing may move across this check. |
 | `reorder(tree, checks)` | Returns a `Plan`, with `tree`, `cost_before`, `cost_after`, `is_exact` and `saving()`. |
+| `reorder_by_samples(tree, checks, samples, (name, sample) => …)` | Returns a `Plan` from samples. Your function returns a `Reading { passed, cost }`. It fails with a `SamplingError`. |
 | `expected_cost(tree, checks)` | The mean cost of one run of a tree, as it's written. |
 | `flatten(tree)` | Merges nested groups and moves negations onto checks, without reordering. |
 
 `reorder` and `expected_cost` fail with a `Problem` if a check is described twice or not at all, has an impossible cost or pass rate, or has counts with no runs, or if the cost overflows a float. `reorder` also refuses a tree that already lets a check run without its guard, such as `(a or guard) and check`, as `:unguarded`. If a path skips a whole list of guards, that's `:unguarded_by_any`, which names them all. A list of one is a plain guard, and an empty list can never be met.
 
-## How it costs
+## How `reorder` costs
 
 An expected cost is the mean over inputs. Different checks are taken to be independent, so the real saving differs if they aren't. All appearances of one check agree, even across a side effect, and each one that runs is paid for. A check that's marked as having side effects is a fresh draw each time.
 
 That's exact if **at most 12** different unmarked checks are repeated. With more, every appearance is costed as a fresh draw, by `expected_cost` too, and the plan's `is_exact` is false. The new order can then really cost more than yours.
 
-## How it orders
+## How `reorder` orders
 
 Siblings are sorted by cost divided by the chance of deciding their group, from the bottom of the tree up. A dull guard moves forward if the checks behind it are worth it. The sorting takes each appearance as a fresh draw, so with a repeated check the order may not be the cheapest. If the whole tree isn't cheaper for it, you get your own order back, flattened.
 
@@ -62,15 +114,21 @@ A group of 100,000 checks takes about a second, or a few if it's made of small t
 
 ## What's proved
 
-For every tree and list of checks that `reorder` accepts, and every input:
+For every tree and list of checks that `reorder` or `reorder_by_samples` accepts, and every input:
 - **The answer is the same.** The same checks with side effects run, in the same order. That holds even if each side effect changes what any later check says, provided that they're all marked.
 - **No check is lost, added or repeated,** and each stays on its own side of every check that's marked as having side effects.
 - **A guard runs before each check that it protects,** and so does at least one from each of the check's lists.
 - **A check runs on no new answers from its guards.** Each check in a list counts, with the answer that it would give. Take an input on which each check has one answer throughout. If the new tree runs a guarded check on it, yours ran that check on some such input with the same answers from its guards. Also, if some answers from its guards left no path to it in your tree, they leave none in the new one. So if every path to a check has its guard pass, that stays true, however often either appears.
-- **The costs are the trees' own.** `cost_before` and `cost_after` are the expected costs of your tree and of the new one, the second is no higher, and `saving()` is their difference. `expected_cost` returns that same cost for any tree. `is_exact` is true just when the tree is within the limit of 12.
+- **The costs are the trees' own.** For `reorder`, `cost_before` and `cost_after` are the expected costs of your tree and of the new one, the second is no higher, and `saving()` is their difference. `expected_cost` returns that same cost for any tree. `is_exact` is true just when the tree is within the limit of 12.
+
+For `reorder_by_samples`, when it returns a plan:
+- **Measuring has your tree's side effects.** On each sample, the same marked checks are called in the same order, even if each changes what later checks say.
+- **Every call comes after its guards,** and after one from each of its lists. If each check has one answer throughout a sample, a guarded check is only called if your tree runs it on some input with the same answers from its guards.
+- **The costs are the two trees' means over the readings that were kept,** and neither tree needs one that's missing. The new tree saves over a billionth, or else it runs just as yours does. That the readings kept are your function's is only tested.
 
 Also:
 - `reorder` and `expected_cost` only fail if the `Problem`'s check really is described wrongly, or has a path to it that skips its guard or a whole list of them, or if the cost overflows. `reorder` accepts no tree with such a path. They accept no name that's described twice, and no check in the tree that's undescribed or has an impossible cost or pass rate.
+- `reorder_by_samples` refuses an empty list of samples, a name that's listed twice and a path that skips a guard, and only gives those reasons when they're true.
 - `flatten` changes neither the answer, nor which checks run, nor their order.
 - `evaluate` gives the answer, and makes the calls, that these proofs take a tree to mean (core/meaning.stet).
 
@@ -79,16 +137,19 @@ Also:
 - A path lets each appearance of any other check give either answer. So a tree is refused if its guard only runs first because they agree, as in `(a or guard) and not a and check`. If a guard's answer changes during a run, what's proved is that some earlier run of it gave the answer that's needed, and not that the latest did.
 - An expected cost is the formula `mean_cost` in core/cost.stet, worked out in floats. A gain or a loss that's smaller than its rounding can't be seen.
 - If your function for `evaluate` changes anything, the proof is about a record of its calls, which `walk` in core/condition.stet writes beside the one line that makes them.
+- The proofs about measuring are about such a record too, which `Probe.ask` in core/explore.stet writes. `reorder_by_samples` is generic, so its proofs are checked for stand-in types and functions, and for those that the scripts in test/ pass it.
 
 **Checked on every call,** which the proofs above rely on:
 - The search for a cheap order isn't proved. Each group's new order is checked against the guards, and the group keeps your order if it would break one.
 - An order in which listed guards were free to move is checked for a path that skips a note. If it has one, the tree is ordered again with them held in place.
-- The new tree's cost is compared with yours. If it isn't lower, you get your own order back.
+- The new tree's cost is compared with yours. If it isn't lower, you get your own order back. With samples, it's run on the readings, and is dropped if it needs one that's missing.
 
 **Only tested,** mostly on random trees against plain models:
 - The order is the cheapest. That's tried against every order of up to five checks or seven siblings, and against every swap of neighbors in trees of up to 49 checks. The guess is tried against the best order of up to 16 linked siblings. Returning your own order every time would meet all of the proofs.
 - The formula for the cost gives the mean over all inputs, with repeated checks and side effects too.
 - `Counts.record` adds up its runs, a `Problem` names the right kind of fault in a check's numbers, and `evaluate` passes your function's failure on.
+- With samples, extra calls keep to the stretches that your tree reached, no check is called twice between side effects, and the samples are taken in order. Bad costs and overflows are refused, your function's failure is passed on, and no call follows either.
+- With samples and no guards, no move of one sibling saves over a billionth. That's tried against every move in trees of up to 24 checks. The time for 100 checks and 10,000 samples is tried in 30 combinations of shape and data.
 - Flattened trees are flat, and trees print as shown.
 - Trees of 100,000 checks, or 10,000 levels, are reordered without a panic, and with plain guards a group's time grows about as its size does.
 - A list of one gets the same plan as a plain guard.
