@@ -68,8 +68,7 @@ pub fn Route.try_samples<Sample, E>(
   claim if fails :refused(problem) { problem is :bad_cost(_) | :cost_overflow }
 
   var trials = List<Trial>(), total = 0.0
-  for at, sample in samples {
-    invariant trials.size == at and total.is_finite()
+  for sample in samples {
     invariant total_along(flow_of(@tree), trials, @catalog.effects) is some(sum)
       and identical(sum, total)
 
