@@ -14,8 +14,8 @@ None.
 8. A plan from samples has what the two trees really cost on them, and the new one is never dearer there. No answer or cost is guessed. Rules 1, 3, 4 and 5 hold for it on every input, sampled or not.
 
 ## Other rules
-- Siblings keep their order unless a new one saves more than a billionth of their cost, so ties and rounding move nothing. Where exact costs allow for a repeated check, the whole tree has to save a billionth of its cost too.
-- A cost overflows if the cost from any one check onward does, even one that's never reached, for any answers from the repeated checks. If that only happens in the new order, the given order is kept.
+- With estimates or counts, siblings keep their order unless a new one saves more than a billionth of their cost, so ties and rounding move nothing. Where exact costs allow for a repeated check, the whole tree has to save a billionth of its cost too.
+- With estimates or counts, a cost overflows if the cost from any one check onward does, even one that's never reached, for any answers from the repeated checks. If that only happens in the new order, the given order is kept.
 - A branch with a side effect anywhere inside it stays in place, at every level.
 - A guard inside a branch keeps its place in that branch, if a check outside relies on it. One that's only in lists of two or more can move, unless freeing all such guards would leave some note unmet.
 - A note about a guard applies to every appearance of its check. If the guard is repeated, a check stays behind the nearest appearance that's a sibling of it or of a group around it, and behind any that lie between.
@@ -33,4 +33,4 @@ None.
 - An empty list of samples is refused first, then a name that's listed twice, and then a skipped guard.
 - A bad cost is refused even if it comes from an extra call.
 - The total that mustn't overflow is what my own tree costs on all of the samples together, even if their mean would fit. It's refused after the sample on which it overflows. Any other order whose total overflows just isn't chosen.
-- A sibling is only moved by itself if that saves over a billionth of the whole tree's cost.
+- A sibling is only moved by itself if that saves over a billionth of the whole tree's cost. But if the order that the measured means suggest wins, siblings whose order makes no difference on the samples may change places too.
