@@ -30,6 +30,7 @@ pub type Note = described.Note
 pub type Problem = described.Problem
 pub type Reading = trials.Reading
 pub type SamplingError<E> = explore.SamplingError<E>
+pub type BadSample<E> = explore.BadSample<E>
 
 // The new tree, and the expected cost of one run of the given tree and of the new one. Costs from
 // samples are exact. So are the others, unless more than 12 different checks without side effects
@@ -38,6 +39,9 @@ pub data Plan { tree: Condition, cost_before: F64, cost_after: F64, is_exact: Bo
 
 // Returns the expected saving on each run, in the unit of the checks' costs.
 pub fn Plan.saving(self) -> F64 { @cost_before - @cost_after }
+
+// A plan from the good samples, and the samples that were left out of it, in order.
+pub data Report<E> { plan: Plan, left_out: List<BadSample<E>> }
 
 // Flattens the tree, and reorders each group so that cheap, decisive checks run first. The list may
 // describe more checks than the tree uses.
@@ -119,12 +123,36 @@ pub fn reorder_by_samples<Sample, E>(
 
   claim if succeeds { not samples.is_empty() and describes_each(checks, []) }
 
+  measure_and_plan(tree, checks, samples, can_leave_out: false, run_check).plan
+}
+
+// Like `reorder_by_samples`, but a sample on which `run_check` fails is left out, and the plan
+// comes from the rest alone. If none remains, this fails with the first of those failures.
+pub fn reorder_by_good_samples<Sample, E>(
+  tree: Condition,
+  checks: [Check],
+  samples: [Sample],
+  run_check: fn(Str, Sample) -> Reading fails E,
+) -> Report<E> fails SamplingError<E> {
+  measure_and_plan(tree, checks, samples, can_leave_out: true, run_check)
+}
+
+fn measure_and_plan<Sample, E>(
+  tree: Condition,
+  checks: [Check],
+  samples: [Sample],
+  can_leave_out: Bool,
+  run_check: fn(Str, Sample) -> Reading fails E,
+) -> Report<E> fails SamplingError<E> {
   if samples.is_empty() { fail :refused(:no_samples) }
 
   route = Route(tree, checks) catch problem { fail :refused(problem) }
-  plan = plan_from(route.try_samples(samples, run_check), route.tree, route.catalog)
+  var found = route.try_samples(samples, can_leave_out, run_check)
+  if found.trials.is_empty() { fail :check_failed(found.left_out.remove(0).failure) }
+
+  plan = plan_from(found.trials, route.tree, route.catalog)
   proof promises_are_kept(plan.tree, route.tree, tree, checks, route.catalog)
-  plan
+  Report { plan, left_out: take found.left_out }
 }
 
 // Single moves can get stuck, and estimates can mislead. So siblings are moved both from the given

@@ -33,6 +33,12 @@ pub SamplingError<E: Shown> is Shown {
   }
 }
 
+// A sample on which the caller's function failed, by its position in their list.
+pub data BadSample<E> { position: Int, failure: E }
+
+// Each sample either has a trial or was left out. Both lists are in the samples' order.
+pub data Findings<E> { trials: List<Trial>, left_out: List<BadSample<E>> }
+
 // A flat tree that skips no guard, with what it takes to measure it safely. This is a type's claim
 // and not a `proved require`, which each program that calls a generic function would prove again.
 pub type Route {
@@ -58,28 +64,36 @@ pub fn Route.new(given: Condition, checks: [Check]) -> Route fails Problem {
 pub fn Route.try_samples<Sample, E>(
   self,
   samples: [Sample],
+  can_leave_out: Bool,
   run_check: fn(Str, Sample) -> Reading fails E,
-) -> List<Trial> fails SamplingError<E> {
-  claim if succeeds { result.size == samples.size }
+) -> Findings<E> fails SamplingError<E> {
+  claim if succeeds { result.trials.size + result.left_out.size == samples.size }
+  claim if succeeds { can_leave_out or result.left_out.is_empty() }
   claim if succeeds {
-    total_along(flow_of(@tree), result, @catalog.effects) is some(total) and total.is_finite()
+    total_along(flow_of(@tree), result.trials, @catalog.effects) is some(total)
+      and total.is_finite()
   }
 
   claim if fails :refused(problem) { problem is :bad_cost(_) | :cost_overflow }
 
-  var trials = List<Trial>(), total = 0.0
-  for sample in samples {
+  var trials = List<Trial>(), left_out = List<BadSample<E>>(), total = 0.0
+  for position, sample in samples {
     invariant total_along(flow_of(@tree), trials, @catalog.effects) is some(sum)
       and identical(sum, total)
 
-    var probe = @try_sample(sample, run_check)
+    var probe = @try_sample(sample, run_check) catch :check_failed(failure) {
+      if not can_leave_out { fail :check_failed(failure) }
+      left_out.push(BadSample { position, failure })
+      continue
+    }
+
     total = add_cost(total, @tree, probe.trial, @catalog.effects)
       else panic("the given tree's own run is always measured")
     if not total.is_finite() { fail :refused(:cost_overflow) }
     trials.push(take probe.trial)
   }
 
-  trials
+  Findings { trials, left_out }
 }
 
 fn Route.try_sample<Sample, E>(

@@ -1,0 +1,189 @@
+// Samples on which my function fails are left out, if I ask for that.
+
+import checkorder {
+  BadSample, Check, Plan, Problem, Reading, Report, reorder_by_good_samples, reorder_by_samples,
+}
+import ./notation { tree }
+
+type Broken { why: Text }
+
+// What my function does for each check on one sample.
+type Script = Map<Text, Step>
+type Step = passes(F64) | says_no(F64) | breaks(Text)
+
+fn script(steps: [(Text, Step)]) -> Script { Map.of_pairs(steps) }
+
+// Notes the call as its check's name and its sample's position, such as "a0".
+fn follow(scripts: [Script], name: Str, at: Int, edit calls: List<Text>) -> Reading {
+  calls.push("{name}{at}")
+  match scripts[at][name] {
+    :passes(cost) => Reading { passed: true, cost }
+    :says_no(cost) => Reading { passed: false, cost }
+    :breaks(why) => fail Broken { why }
+  }
+}
+
+fn positions(count: Size) -> List<Int> { List.filled_by(count, at => at) }
+
+fn asked(text: Str, checks: [Check], scripts: [Script], edit calls: List<Text>) -> Report<Broken> {
+  reorder_by_good_samples(tree(text), checks, positions(scripts.size), (name, at) => {
+    follow(scripts, name, at, edit calls)
+  })
+}
+
+fn plan_of(text: Str, cost_before: F64, cost_after: F64) -> Plan {
+  Plan { tree: tree(text), cost_before, cost_after, is_exact: true }
+}
+
+fn bad(position: Int, why: Str) -> BadSample<Broken> {
+  BadSample { position, failure: Broken { why } }
+}
+
+fn slow_or_quick() -> List<Script> {
+  usual = script([("slow", :passes(100.0)), ("quick", :passes(1.0))])
+  corrupt = script([("slow", :breaks("corrupt")), ("quick", :passes(1.0))])
+  rare = script([("slow", :passes(100.0)), ("quick", :says_no(1.0))])
+  [usual, usual, corrupt, usual, rare]
+}
+
+test "a bad sample gets no more calls, and measuring goes on with the next" {
+  var calls = List<Text>()
+  report = asked("slow or quick", [], slow_or_quick(), edit calls)
+  expect report.plan == plan_of("quick or slow", 100.0, 26.0)
+  expect report.left_out == [bad(2, "corrupt")]
+  expect calls.join(" ") == "slow0 quick0 slow1 quick1 slow2 slow3 quick3 slow4 quick4"
+}
+
+test "if I don't ask, a bad sample ends the measuring" {
+  var calls = List<Text>()
+  expect reorder_by_samples(tree("slow or quick"), [], positions(5), (name, at) => {
+    follow(slow_or_quick(), name, at, edit calls)
+  }) fails :check_failed(Broken { why: "corrupt" })
+
+  expect calls.join(" ") == "slow0 quick0 slow1 quick1 slow2"
+}
+
+test "removing the bad sample myself gives the same plan" {
+  var calls = List<Text>(), scripts = slow_or_quick()
+  _ = scripts.remove(2)
+  report = asked("slow or quick", [], scripts, edit calls)
+  expect report.plan == plan_of("quick or slow", 100.0, 26.0)
+  expect report.left_out.is_empty() and calls.size == 8
+}
+
+test "I'm told of each bad sample in order, and what it cost counts for nothing" {
+  scripts = [script([("a", :breaks("bad header"))])]
+    + List.filled(3, script([("a", :passes(10.0)), ("b", :says_no(1.0))]))
+    + [script([("a", :passes(10.0)), ("b", :passes(1.0))])]
+    + [script([("a", :passes(1000.0)), ("b", :breaks("no body"))])]
+  var calls = List<Text>()
+  report = asked("a and b", [], scripts, edit calls)
+  expect report.plan == plan_of("b and a", 11.0, 3.5)
+  expect report.left_out == [bad(0, "bad header"), bad(5, "no body")]
+}
+
+test "a check isn't called on a sample that broke its guard" {
+  scripts = [
+    script([("spam_words", :passes(50.0)), ("has_file", :says_no(2.0))]),
+    script([("spam_words", :says_no(50.0)), ("has_file", :says_no(2.0))]),
+    script([("spam_words", :passes(50.0)), ("has_file", :passes(2.0)), ("bad_file", :passes(1.0))]),
+    script([
+      ("spam_words", :says_no(50.0)),
+      ("has_file", :passes(2.0)),
+      ("bad_file", :says_no(1.0)),
+    ]),
+    script([("spam_words", :passes(50.0)), ("has_file", :breaks("corrupt"))]),
+  ]
+
+  checks = [Check.named("bad_file").guarded_by("has_file")]
+  var calls = List<Text>()
+  report = asked("spam_words and has_file and bad_file", checks, scripts, edit calls)
+  expect report.plan == plan_of("has_file and bad_file and spam_words", 51.25, 15.0)
+  expect report.left_out == [bad(4, "corrupt")]
+  expect not calls.has("bad_file4")
+}
+
+test "a bad sample's costs can't overflow the total" {
+  scripts = [
+    script([("a", :passes(1e308)), ("b", :passes(1e308)), ("c", :breaks("corrupt"))]),
+    script([("a", :passes(1.0)), ("b", :passes(1.0)), ("c", :passes(1.0))]),
+  ]
+
+  var calls = List<Text>()
+  report = asked("a and b and c", [], scripts, edit calls)
+  expect report.plan == plan_of("a and b and c", 3.0, 3.0)
+  expect report.left_out == [bad(0, "corrupt")]
+}
+
+test "if every sample is bad I get the first failure, and having no samples is still refused" {
+  scripts = [script([("a", :breaks("first"))]), script([("a", :breaks("second"))])]
+  var calls = List<Text>()
+  expect asked("a or b", [], scripts, edit calls) fails :check_failed(Broken { why: "first" })
+  expect asked("a or b", [], [], edit calls) fails :refused(:no_samples)
+  expect calls == ["a0", "a1"]
+}
+
+test "a bad cost isn't a bad sample, and is refused at once" {
+  cost = each(-1.0, F64.infinity(), 0.0 / 0.0)
+  scripts = [
+    script([("a", :breaks("corrupt"))]),
+    script([("a", :passes(cost)), ("b", :breaks("corrupt"))]),
+    script([("a", :passes(1.0)), ("b", :passes(1.0))]),
+  ]
+
+  var calls = List<Text>()
+  expect asked("a or b", [], scripts, edit calls) fails :refused(:bad_cost("a"))
+  expect calls == ["a0", "a1"]
+}
+
+test "the good samples' total still mustn't overflow" {
+  huge = script([("a", :passes(1e308))])
+  var calls = List<Text>()
+  expect asked(
+    "a",
+    [],
+    [huge, script([("a", :breaks("corrupt"))]), huge, huge],
+    edit calls,
+  ) fails :refused(:cost_overflow)
+  expect calls == ["a0", "a1", "a2"]
+}
+
+test "bad notes are still refused before any call" {
+  scripts = [script([("a", :breaks("corrupt"))])]
+  var calls = List<Text>()
+  twice = [Check.named("a"), Check.named("a")]
+  expect asked("a or b", twice, scripts, edit calls) fails :refused(:described_twice("a"))
+
+  guarded = [Check.named("a").guarded_by("b")]
+  expect asked("a or b", guarded, scripts, edit calls) fails :refused(:unguarded(_))
+  expect calls.is_empty()
+}
+
+test "a sample is left out even if only an extra call fails, and no side effect follows on it" {
+  scripts = [
+    script([("a", :passes(1.0)), ("b", :breaks("corrupt")), ("log", :passes(5.0))]),
+    script([("a", :passes(1.0)), ("b", :passes(1.0)), ("log", :passes(5.0))]),
+  ]
+
+  var calls = List<Text>()
+  report = asked("(a or b) and log", [Check.named("log").with_side_effects()], scripts, edit calls)
+  expect report.left_out == [bad(0, "corrupt")]
+  expect calls == ["a0", "b0", "a1", "b1", "log1"]
+}
+
+test "my function's failure leaves a sample out, even if it looks like a refusal" {
+  report = reorder_by_good_samples(tree("a"), [], [1, 2], (_, number) => {
+    if number == 1 { fail Problem.bad_cost("mine") }
+    Reading { passed: true, cost: 1.0 }
+  })
+
+  expect report.left_out == [BadSample { position: 0, failure: :bad_cost("mine") }]
+}
+
+test "a function that can't fail will do, if I name a type for the failures" {
+  report = reorder_by_good_samples<Int, Broken>(tree("a"), [], [1], (_, _) => {
+    Reading { passed: true, cost: 2.0 }
+  })
+
+  expect report.plan == plan_of("a", 2.0, 2.0) and report.left_out.is_empty()
+}
