@@ -1,6 +1,6 @@
 // Reorders large filters from many samples, through the public interface.
 
-import checkorder { Check, Condition, Reading, reorder_by_samples }
+import checkorder { Check, Condition, Reading, reorder_by_good_samples, reorder_by_samples }
 import random
 
 // How the checks' answers and costs go together.
@@ -89,6 +89,39 @@ fn expect_saving(shape: Str, tree: Condition, checks: [Check], samples: [List<Re
   Console.print("{shape}: {time.ms()} ms")
 }
 
+type Corrupt {}
+
+// One sample in every `period` is cut short, so that its last check fails.
+fn expect_left_out(tree: Condition, take samples: List<List<Reading>>, period: Size) {
+  var good = List<List<Reading>>(), bad = List<Int>()
+  for at, edit sample in samples {
+    if at % period == 0 {
+      _ = sample.pop()
+      bad.push(at)
+    } else {
+      good.push(sample)
+    }
+  }
+
+  start = Clock.monotonic()
+  report = reorder_by_good_samples(tree, [], samples, (name, sample) => {
+    if name.to_int() == sample.size { fail Corrupt {} }
+    reading_of(name, sample)
+  }) catch _ {
+    panic("there's no plan")
+  }
+
+  time = Clock.monotonic() - start
+  plan = report.plan
+  if time > 10s { panic("it took too long") }
+  if report.left_out.map(sample => sample.position) != bad { panic("the wrong ones were left out") }
+  if not (plan.saving() > 0.0) { panic("nothing was saved") }
+  if plan.cost_before != real_cost(tree, good) { panic("the old cost is wrong") }
+  if plan.cost_after != real_cost(plan.tree, good) { panic("the new cost is wrong") }
+
+  Console.print("{bad.size} of {samples.size} left out: {time.ms()} ms")
+}
+
 fn main() {
   var rng = random.new(1)
   guarded = List.filled_by(50, at => {
@@ -107,4 +140,10 @@ fn main() {
   few = List.filled_by(10, _ => random_sample(edit rng, :nearly_always_pass, 100_000))
   expect_saving("100,000 checks", :all(leaves(100_000)), [], few)
   expect_saving("10,000 levels", nested(10_000), [], few)
+
+  traffic = List.filled_by(10_000, _ => random_sample(edit rng, :independent, 100))
+  expect_left_out(:all(leaves(100)), traffic, period: 3_000)
+
+  flood = List.filled_by(500_000, _ => random_sample(edit rng, :independent, 3))
+  expect_left_out(:any(leaves(3)), flood, period: 2)
 }
