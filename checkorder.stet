@@ -9,7 +9,7 @@ import ./core/catalog {
 import ./core/checks as described
 import ./core/condition
 import ./core/cost { mean_cost }
-import ./core/explore { Route }
+import ./core/explore { Route, are_in_order }
 import ./core/flatten as flattening
 import ./core/flow { flow_of }
 import ./core/guards { refuse_unguarded }
@@ -112,15 +112,7 @@ pub fn reorder_by_samples<Sample, E>(
   claim if succeeds { result.is_exact and is_worth_changing(result, tree) }
 
   // It only refuses for a reason that's true, and it accepts no name that's listed twice.
-  claim if fails :refused(problem) {
-    match problem {
-      :no_samples => samples.is_empty()
-      :described_twice(_) | :unguarded(_) | :unguarded_by_any(_) =>
-        is_true_reason(problem, tree, checks)
-      else => problem is :bad_cost(_) | :cost_overflow
-    }
-  }
-
+  claim if fails :refused(problem) { is_true_refusal(problem, tree, checks, samples.size) }
   claim if succeeds { not samples.is_empty() and describes_each(checks, []) }
 
   measure_and_plan(tree, checks, samples, can_leave_out: false, run_check).plan
@@ -134,6 +126,20 @@ pub fn reorder_by_good_samples<Sample, E>(
   samples: [Sample],
   run_check: fn(Str, Sample) -> Reading fails E,
 ) -> Report<E> fails SamplingError<E> {
+  claim if succeeds { keeps_promises(result.plan.tree, tree, checks) }
+  claim if succeeds {
+    result.plan.is_exact and is_worth_changing(result.plan, tree)
+  }
+
+  claim if fails :refused(problem) { is_true_refusal(problem, tree, checks, samples.size) }
+
+  // A plan comes from at least one sample, and the others are listed once each, in order.
+  claim if succeeds {
+    result.left_out.size < samples.size and describes_each(checks, [])
+  }
+
+  claim if succeeds { are_in_order(result.left_out, samples.size) }
+
   measure_and_plan(tree, checks, samples, can_leave_out: true, run_check)
 }
 
@@ -147,9 +153,7 @@ fn measure_and_plan<Sample, E>(
   if samples.is_empty() { fail :refused(:no_samples) }
 
   route = Route(tree, checks) catch problem { fail :refused(problem) }
-  var found = route.try_samples(samples, can_leave_out, run_check)
-  if found.trials.is_empty() { fail :check_failed(found.left_out.remove(0).failure) }
-
+  found = route.try_samples(samples, can_leave_out, run_check)
   plan = plan_from(found.trials, route.tree, route.catalog)
   proof promises_are_kept(plan.tree, route.tree, tree, checks, route.catalog)
   Report { plan, left_out: take found.left_out }
@@ -217,6 +221,15 @@ spec fn is_mean_of(cost: F64, tree: Condition, tried: [Trial], effects: Set<Text
 spec fn is_worth_changing(plan: Plan, given: Condition) -> Bool {
   plan.cost_after <= plan.cost_before
     and (plan.cost_after < plan.cost_before * (1.0 - 1e-9) or flow_of(plan.tree) == flow_of(given))
+}
+
+spec fn is_true_refusal(problem: Problem, tree: Condition, checks: [Check], count: Int) -> Bool {
+  match problem {
+    :no_samples => count == 0
+    :described_twice(_) | :unguarded(_) | :unguarded_by_any(_) =>
+      is_true_reason(problem, tree, checks)
+    else => problem is :bad_cost(_) | :cost_overflow
+  }
 }
 
 spec fn is_true_reason(problem: Problem, tree: Condition, checks: [Check]) -> Bool {

@@ -61,6 +61,7 @@ pub fn Route.new(given: Condition, checks: [Check]) -> Route fails Problem {
   Route { tree, catalog, rules, marks }
 }
 
+// If every sample is left out, this fails with the first one's failure.
 pub fn Route.try_samples<Sample, E>(
   self,
   samples: [Sample],
@@ -68,11 +69,28 @@ pub fn Route.try_samples<Sample, E>(
   run_check: fn(Str, Sample) -> Reading fails E,
 ) -> Findings<E> fails SamplingError<E> {
   claim if succeeds { result.trials.size + result.left_out.size == samples.size }
+  claim if succeeds { samples.is_empty() or not result.trials.is_empty() }
   claim if succeeds { can_leave_out or result.left_out.is_empty() }
+  claim if succeeds { are_in_order(result.left_out, samples.size) }
   claim if succeeds {
     total_along(flow_of(@tree), result.trials, @catalog.effects) is some(total)
       and total.is_finite()
   }
+
+  // Each sample is tried once. Just those that failed are listed, and just the others are kept.
+  claim before Route.try_sample<Sample>(_, one, _) {
+    samples.get(Route.try_sample.calls.size) is some(next) and identical(one, next)
+  } except [run_check]
+
+  claim if succeeds {
+    Route.try_sample.calls.size == samples.size and every at, call in Route.try_sample.calls {
+      (call.result is none) == (any bad in result.left_out { bad.position == at })
+    }
+  } except [run_check]
+
+  claim if succeeds {
+    identical(result.trials, Route.try_sample.calls.filter_map(call => call.result?.trial))
+  } except [run_check]
 
   claim if fails :refused(problem) { problem is :bad_cost(_) | :cost_overflow }
 
@@ -80,6 +98,7 @@ pub fn Route.try_samples<Sample, E>(
   for position, sample in samples {
     invariant total_along(flow_of(@tree), trials, @catalog.effects) is some(sum)
       and identical(sum, total)
+    invariant are_in_order(left_out, position)
 
     var probe = @try_sample(sample, run_check) catch :check_failed(failure) {
       if not can_leave_out { fail :check_failed(failure) }
@@ -91,6 +110,10 @@ pub fn Route.try_samples<Sample, E>(
       else panic("the given tree's own run is always measured")
     if not total.is_finite() { fail :refused(:cost_overflow) }
     trials.push(take probe.trial)
+  }
+
+  if trials.is_empty() and not left_out.is_empty() {
+    fail :check_failed(left_out.remove(0).failure)
   }
 
   Findings { trials, left_out }

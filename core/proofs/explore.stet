@@ -2,6 +2,12 @@
 
 part of explore
 
+// Each is one of the first `count` samples, and comes after those that are listed before it.
+pub spec fn are_in_order<E>(left_out: [BadSample<E>], count: Int) -> Bool {
+  (every bad in left_out { 0 <= bad.position < count })
+    and every at in 1..left_out.size { left_out[at - 1].position < left_out[at].position }
+}
+
 // One of the first `count` calls gave an answer that the scenario doesn't allow.
 spec fn has_strayed(calls: [Call], count: Int, scenario: Scenario) -> Bool {
   any at, call in calls { at < count and not scenario.allows(call.name, call.answer) }
