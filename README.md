@@ -77,6 +77,24 @@ fn main() {
 
 **It fails** with `:check_failed(failure)` if your function does, and otherwise with `:refused(problem)`. Before any call, it refuses `:no_samples`, a name that's `:described_twice` and a tree that skips a guard. After that it refuses a `:bad_cost`, which is negative or not finite, and `:cost_overflow` if your tree's total over the samples overflows. No call follows a failure or a refusal.
 
+### Leaving out bad samples
+
+To carry on past samples that your function fails on, call `reorder_by_good_samples`, with the same arguments. If the `run_check` above failed with your own `Corrupt { reason }` on a mail that it couldn't read, you could write:
+
+```stet
+report = reorder_by_good_samples(filter, notes, samples, run_check)
+Console.print("{report.plan.tree}")
+for bad in report.left_out { Console.print("sample {bad.position}: {bad.failure.reason}") }
+```
+
+- A sample on which any call fails is left out, and gets no more calls. Side effects that have already happened on it stay done, and later ones don't happen. That holds even if the call was an extra one, which your tree wouldn't have made.
+- The plan is the one that the remaining samples alone would give. What was measured on a bad sample counts for nothing, even toward an overflow.
+- `left_out` is in order, and has each sample's position in your list, from 0, with your function's own failure.
+- If every sample is left out, it fails with `:check_failed` and the first failure.
+- The refusals are the same. A `:bad_cost` isn't a bad sample, and is refused at once.
+
+If your function can't fail at all, Stet asks you to name a type for its failures, as in `reorder_by_good_samples<Mail, Corrupt>(…)`.
+
 ## The interface
 
 | Name | What it is |
@@ -91,6 +109,7 @@ fn main() {
 | `check.with_side_effects()` | Notes that nothing may move across this check. |
 | `reorder(tree, checks)` | Returns a `Plan`, with `tree`, `cost_before`, `cost_after`, `is_exact` and `saving()`. |
 | `reorder_by_samples(tree, checks, samples, (name, sample) => …)` | Returns a `Plan` from samples. Your function returns a `Reading { passed, cost }`. It fails with a `SamplingError`. |
+| `reorder_by_good_samples(tree, checks, samples, (name, sample) => …)` | The same, but leaves out the samples that your function fails on. Returns a `Report`, with the `plan`, and a `BadSample { position, failure }` for each in `left_out`. |
 | `expected_cost(tree, checks)` | The mean cost of one run of a tree, as it's written. |
 | `flatten(tree)` | Merges nested groups and moves negations onto checks, without reordering. |
 
@@ -114,21 +133,25 @@ A group of 100,000 checks takes about a second, or a few if it's made of small t
 
 ## What's proved
 
-For every tree and list of checks that `reorder` or `reorder_by_samples` accepts, and every input:
+For every tree and list of checks that `reorder`, `reorder_by_samples` or `reorder_by_good_samples` accepts, and every input:
 - **The answer is the same.** The same checks with side effects run, in the same order. That holds even if each side effect changes what any later check says, provided that they're all marked.
 - **No check is lost, added or repeated,** and each stays on its own side of every check that's marked as having side effects.
 - **A guard runs before each check that it protects,** and so does at least one from each of the check's lists.
 - **A check runs on no new answers from its guards.** Each check in a list counts, with the answer that it would give. Take an input on which each check has one answer throughout. If the new tree runs a guarded check on it, yours ran that check on some such input with the same answers from its guards. Also, if some answers from its guards left no path to it in your tree, they leave none in the new one. So if every path to a check has its guard pass, that stays true, however often either appears.
 - **The costs are the trees' own.** For `reorder`, `cost_before` and `cost_after` are the expected costs of your tree and of the new one, the second is no higher, and `saving()` is their difference. `expected_cost` returns that same cost for any tree. `is_exact` is true just when the tree is within the limit of 12.
 
-For `reorder_by_samples`, when it returns a plan:
+For a plan from samples, on each sample that wasn't left out:
 - **Measuring has your tree's side effects.** On each sample, the same marked checks are called in the same order, even if each changes what later checks say.
 - **Every call comes after its guards,** and after one from each of its lists. If each check has one answer throughout a sample, a guarded check is only called if your tree runs it on some input with the same answers from its guards.
 - **The costs are the two trees' means over the readings that were kept,** and neither tree needs one that's missing. The new tree saves over a billionth, or else it runs just as yours does. That the readings kept are your function's is only tested.
 
+For `reorder_by_good_samples`, when it returns a plan:
+- **You're told of every sample that's left out,** once each and in order. Each sample is measured once, and is listed just if that failed. At least one isn't.
+- **A sample that's left out adds no readings.** Those that are kept are just the other samples'.
+
 Also:
 - `reorder` and `expected_cost` only fail if the `Problem`'s check really is described wrongly, or has a path to it that skips its guard or a whole list of them, or if the cost overflows. `reorder` accepts no tree with such a path. They accept no name that's described twice, and no check in the tree that's undescribed or has an impossible cost or pass rate.
-- `reorder_by_samples` refuses an empty list of samples, a name that's listed twice and a path that skips a guard, and only gives those reasons when they're true.
+- Both ways of using samples refuse an empty list of them, a name that's listed twice and a path that skips a guard, and only give those reasons when they're true.
 - `flatten` changes neither the answer, nor which checks run, nor their order.
 - `evaluate` gives the answer, and makes the calls, that these proofs take a tree to mean (core/meaning.stet).
 
@@ -137,7 +160,8 @@ Also:
 - A path lets each appearance of any other check give either answer. So a tree is refused if its guard only runs first because they agree, as in `(a or guard) and not a and check`. If a guard's answer changes during a run, what's proved is that some earlier run of it gave the answer that's needed, and not that the latest did.
 - An expected cost is the formula `mean_cost` in core/cost.stet, worked out in floats. A gain or a loss that's smaller than its rounding can't be seen.
 - If your function for `evaluate` changes anything, the proof is about a record of its calls, which `walk` in core/condition.stet writes beside the one line that makes them.
-- The proofs about measuring are about such a record too, which `Probe.ask` in core/explore.stet writes. `reorder_by_samples` is generic, so its proofs are checked for stand-in types and functions, and for those that the scripts in test/ pass it.
+- The proofs about measuring are about such a record too, which `Probe.ask` in core/explore.stet writes. The functions that take samples are generic, so their proofs are checked for stand-in types and functions, and for those that the scripts in test/ pass them.
+- The claims about readings are on the two steps that measure and that plan. The few lines of `measure_and_plan` in checkorder.stet that hand on their results are only tested.
 
 **Checked on every call,** which the proofs above rely on:
 - The search for a cheap order isn't proved. Each group's new order is checked against the guards, and the group keeps your order if it would break one.
@@ -148,7 +172,8 @@ Also:
 - The order is the cheapest. That's tried against every order of up to five checks or seven siblings, and against every swap of neighbors in trees of up to 49 checks. The guess is tried against the best order of up to 16 linked siblings. Returning your own order every time would meet all of the proofs.
 - The formula for the cost gives the mean over all inputs, with repeated checks and side effects too.
 - `Counts.record` adds up its runs, a `Problem` names the right kind of fault in a check's numbers, and `evaluate` passes your function's failure on.
-- With samples, extra calls keep to the stretches that your tree reached, no check is called twice between side effects, and the samples are taken in order. Bad costs and overflows are refused, your function's failure is passed on, and no call follows either.
+- With samples, extra calls keep to the stretches that your tree reached, no check is called twice between side effects, and the samples are taken in order. Bad costs and overflows are refused, your function's failure is passed on, and no call follows either, unless you asked for bad samples to be left out.
+- A sample that's left out gets just the calls that it otherwise would, up to the one that fails, so those keep to the guards too. It's listed with your function's own failure, and if every sample is bad you get the first. The plan equals that of the remaining samples alone. Where nothing fails, asking changes neither the plan nor the calls.
 - With samples and no guards, no move of one sibling saves over a billionth. That's tried against every move in trees of up to 24 checks. The time for 100 checks and 10,000 samples is tried in 30 combinations of shape and data.
 - Flattened trees are flat, and trees print as shown.
 - Trees of 100,000 checks, or 10,000 levels, are reordered without a panic, and with plain guards a group's time grows about as its size does.
