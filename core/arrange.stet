@@ -109,8 +109,10 @@ fn arranged_group(
     invariant are_inert(trees_of(movable), catalog.effects)
     invariant has_side_effects or has_none_of(names_in_each(given[..position]), catalog.effects)
 
-    // What's placed keeps to the rules, and what's movable comes straight after it.
+    // What's movable comes straight after what's placed.
     invariant placed.size + movable.size == position and can_follow(movable, placed.size, rules)
+
+    // What's placed keeps to the rules.
     invariant is_allowed(positions_of(placed), 0, rules)
     invariant are_safe(placed, given, rules) and are_safe(movable, given, rules)
 
