@@ -137,31 +137,35 @@ For every tree and list of checks that `reorder`, `reorder_by_samples` or `reord
 - **The answer is the same.** The same checks with side effects run, in the same order. That holds even if each side effect changes what any later check says, provided that they're all marked.
 - **No check is lost, added or repeated,** and each stays on its own side of every check that's marked as having side effects.
 - **A guard runs before each check that it protects,** and so does at least one from each of the check's lists.
-- **A check runs on no new answers from its guards.** Each check in a list counts, with the answer that it would give. Take an input on which each check has one answer throughout. If the new tree runs a guarded check on it, yours ran that check on some such input with the same answers from its guards. Also, if some answers from its guards left no path to it in your tree, they leave none in the new one. So if every path to a check has its guard pass, that stays true, however often either appears.
-- **The costs are the trees' own.** For `reorder`, `cost_before` and `cost_after` are the expected costs of your tree and of the new one, the second is no higher, and `saving()` is their difference. `expected_cost` returns that same cost for any tree. `is_exact` is true just when the tree is within the limit of 12.
+- **A check runs on no new answers from its guards.** If your tree only reaches a check after its guard has passed, so does the new one, however often either appears. The same goes for any combination of answers from its guards, counting every check in its lists.
+
+For `reorder` and `expected_cost`:
+- **The costs are the trees' own.** `cost_before` and `cost_after` are the expected costs of your tree and of the new one, and `saving()` is their difference. `expected_cost` gives that same cost for any tree.
+- **The new tree costs no more than yours, if the plan `is_exact`.** That's true just when at most 12 different unmarked checks are repeated. With more, all of these costs are approximate, and it's only the approximate cost that's no higher.
 
 For a plan from samples, on each sample that wasn't left out:
 - **Measuring has your tree's side effects.** On each sample, the same marked checks are called in the same order, even if each changes what later checks say.
-- **Every call comes after its guards,** and after one from each of its lists. If each check has one answer throughout a sample, a guarded check is only called if your tree runs it on some input with the same answers from its guards.
-- **The costs are the two trees' means over the readings that were kept,** and neither tree needs one that's missing. The new tree saves over a billionth, or else it runs just as yours does. That the readings kept are your function's is only tested.
+- **Every call comes after its guards,** and after one from each of its lists. A check isn't called on answers from its guards that your tree never runs it on.
+- **The costs are the two trees' means over the readings that were kept,** with none guessed. The new tree saves over a billionth, or else it runs just as yours does.
 
 For `reorder_by_good_samples`, when it returns a plan:
-- **You're told of every sample that's left out,** once each and in order. Each sample is measured once, and is listed just if that failed. At least one isn't.
+- **You're told of every sample that's left out,** once each and in order. Each sample is measured once, and is listed just if its measuring failed. At least one sample remains.
 - **A sample that's left out adds no readings.** Those that are kept are just the other samples'.
 
 Also:
-- `reorder` and `expected_cost` only fail if the `Problem`'s check really is described wrongly, or has a path to it that skips its guard or a whole list of them, or if the cost overflows. `reorder` accepts no tree with such a path. They accept no name that's described twice, and no check in the tree that's undescribed or has an impossible cost or pass rate.
-- Both ways of using samples refuse an empty list of them, a name that's listed twice and a path that skips a guard, and only give those reasons when they're true.
+- `reorder` and `expected_cost` refuse a name that's described twice, and a check in the tree that's undescribed or has an impossible cost or pass rate. `reorder` also refuses a tree with a path that skips a guard, or a whole list of them. They only fail for one of those reasons, or because the cost overflows.
+- Both ways of using samples refuse an empty list of them, a name that's listed twice and a path that skips a guard, and only give those reasons when they're true. That `:bad_cost` and `:cost_overflow` are never false alarms is only tested.
 - `flatten` changes neither the answer, nor which checks run, nor their order.
 - `evaluate` gives the answer, and makes the calls, that these proofs take a tree to mean (core/meaning.stet).
 
 **Where the proofs stop:**
 - They're about calls that return, so they don't rule out a panic, such as running out of stack.
-- A path lets each appearance of any other check give either answer. So a tree is refused if its guard only runs first because they agree, as in `(a or guard) and not a and check`. If a guard's answer changes during a run, what's proved is that some earlier run of it gave the answer that's needed, and not that the latest did.
+- Whether a guard is skipped is judged as if each appearance of a repeated check could give either answer. So a tree is refused if its guard only runs first because they agree, as in `(a or guard) and not a and check`.
+- The rules about guards' answers take each check to have one answer throughout an input. If a guard's answer changes during a run, what's proved of the new tree is that some earlier run of the guard gave the answer that's needed, and not that the latest did. Of measuring, it's just that the guard was called first.
 - An expected cost is the formula `mean_cost` in core/cost.stet, worked out in floats. A gain or a loss that's smaller than its rounding can't be seen.
 - If your function for `evaluate` changes anything, the proof is about a record of its calls, which `walk` in core/condition.stet writes beside the one line that makes them.
 - The proofs about measuring are about such a record too, which `Probe.ask` in core/explore.stet writes. The functions that take samples are generic, so their proofs are checked for stand-in types and functions, and for those that the scripts in test/ pass them.
-- The claims about readings are on the two steps that measure and that plan. The few lines of `measure_and_plan` in checkorder.stet that hand on their results are only tested.
+- With samples, the calls, the costs and the list of samples left out are proved of two steps, one that measures and one that plans. It's only tested that your samples and those steps' results are handed on whole (`measure_and_plan` in checkorder.stet), that the readings kept are your function's, and that a sample is left out just when your function fails on it.
 
 **Checked on every call,** which the proofs above rely on:
 - The search for a cheap order isn't proved. Each group's new order is checked against the guards, and the group keeps your order if it would break one.
