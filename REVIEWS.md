@@ -36,3 +36,39 @@ README.md or NOTES.md allows each of these, but each could hurt a user. Numbers 
 5. **Past 60 linked siblings, the order can be far from the best,** with no sign in the plan. Take `a and b and c and d and e`, with a and b (1000, 0.99), c (10, 0.9), d (1, 0.01) guarded by a and b, and e (10, 0.01) guarded by b. It goes from 2,001 to 928. With 60 more checks that are free, always pass and are guarded by a, it only got to 1,802.
 6. **A side effect can undo a guard.** `g and fx and (c or g)`, with `fx` marked and `c` guarded by `g`, is accepted, and became `g and fx and (g or c)`. If `fx` makes `g` fail, both trees still run `c`, and the new one does so right after `g` has said no.
 7. **Very deep trees panic.** `and` and `or` nested by turns worked at 30,000 levels, and ran out of stack at 100,000.
+
+## 2027-01-07, a second review, at 6b6a892
+
+### What was tried
+It looked where the review above didn't, again through the public interface and against new models. The code is the same, so that review's bug still stands.
+- **Measuring while answers change.** 88,000 filters in which each side effect redraws every answer, with repeats, lists, empty groups and guards that have side effects: the calls, both costs and the new tree. A guard's last answer can go stale as in item 6 above, for an extra call too, but no check ran on a current answer that its guards ruled out.
+- **Plans from samples.** 3,000 guarded filters, a third with costs from 5e-324 to 1.7e308. About 1,700 were compared with every allowed order, and 200 groups of up to 250 checks with `reorder`'s plan.
+- **Importing.** README.md's examples, the demo, and a release of the package and of an importer. Borrowed and `unique` samples, a `unique` failure, a function that calls this package itself, a deadline that passes while measuring, and 10,000 levels in a task and in an unoptimized build. JavaScript and Wasm builds.
+- **Time, mostly with samples.** Over 30 more shapes, and 600 random mixes of shape and related answers.
+
+No wrong tree, cost or call was found. There's one new bug, and it's about time.
+
+### Bug: with samples, long lists of guards take time with the square of their length
+**Input.** `reorder_by_samples` with 10 samples, on `(g0_0 or g0_1 or …) and c0 and (g1_0 or g1_1 or …) and c1 and …`, with 50 such pairs. Each `ci` is `.guarded_by_any` of all the checks in the branch before it, as with "one of these patterns has been tried". No check is repeated, and no guard is in two lists. Costs are from 1 to 100. Each `ci` passes 99% of the time, and about five of a branch's checks pass on a sample.
+
+**Right answer.** A plan in a second or two. That's what the same tree and samples take if each `ci` is just `.guarded_by` its branch's first check, and `reorder` takes under a second with the lists themselves. README.md gives no warning that fits.
+
+**What it did.** It took 33 seconds with 100,000 checks, and over three minutes with 200,000. `reorder_by_good_samples` is as slow. This isn't the bug above, which needs many lists and slows `reorder` too.
+
+| Checks in each list | 500 | 1,000 | 2,000 | 4,000 |
+|-|-|-|-|-|
+| Samples, with the lists | 3.3 s | 11 s | 33 s | 188 s |
+| Samples, with plain guards | 0.3 s | 0.7 s | 1.3 s | 2.3 s |
+| `reorder`, with the lists | 0.1 s | 0.2 s | 0.5 s | 0.9 s |
+
+### For the owner to decide
+None of these is counted as a bug, but each could hurt a user. Numbers in brackets are a cost and a pass rate.
+1. **"100 checks with 10,000 samples take about a second and 200 MB" only holds if few are repeated.** An `or` of 1,000 rules, each an `and` of five of the same 100 checks, took 23 s and 650 MB. With 5,000 rules it took 93 s and 2.8 GB, for the same million calls, though `evaluate` runs that tree on every sample in 0.4 s. Both grow in step with the appearances, which may be what README.md means by checks here.
+2. **A check that was never measured can move ahead of ones that were.** Take `a and b and g and c and scan`, with `c` guarded by `g` and `scan` by `c`. On the one sample, `a` and `c` say no, `a` and `b` cost 5, and `g` and `c` cost 1. The plan was `g and c and scan and a and b`, from 5 to 2. `scan` was never called, and moving it saved nothing, but however slow it is, it now runs on inputs that `a` and `b` turned away. The plan doesn't say which checks went unmeasured.
+3. **A list can give a far dearer plan than a stricter plain guard,** with no sign in the plan.
+   - `g and h and c`, with g (1, 0.99), h (100, 0.99) and c (1, 0.01), goes from 101 to 3 if `c` is guarded by `g`. If either `g` or `h` will do, it stays at 101.
+   - One list can hold back another. Take `(g or h) and c and (p or x) and d`, with g (100, 0.5), h (1, 0.99), p (5, 0.5), the rest (1, 0.5), and `c` guarded by either `g` or `h`. It goes from 105 to 6 if `d` is guarded by `p`, and only to 44 if `p` or an absent `token` will do.
+4. **`Counts.record` hides a negative cost,** as from a clock that was set back. Ten passes at 100 and one failure at -999 gave `slow` a mean of 0.09, and `reorder` put it ahead of quick (5, 0.5). With samples, that reading is refused.
+5. **A deadline makes good samples look bad.** Under `tasks.within`, with a function that reads a file, `reorder_by_good_samples` left out the last 96 of 100 samples as "stopped", and planned from the first four. They're listed, and `within` says that it was cut short, but there's no limit on how many may go.
+6. **In JavaScript or Wasm, a long plain `a or b or …` can panic** if it's nested in pairs, as a parser would build it. 1,000 checks worked, and 3,000 ran out of stack. README.md only gives the native limit.
+7. **A guard at each of 10,000 levels takes over three times as long with samples:** 72 s with 10 of them, against 21 s for `reorder`. README.md only gives the time for `reorder`.
