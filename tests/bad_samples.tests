@@ -161,16 +161,102 @@ test "bad notes are still refused before any call" {
   expect calls.is_empty()
 }
 
-test "a sample is left out even if only an extra call fails, and no side effect follows on it" {
+const marked_log: List<Check> = [Check.named("log").with_side_effects()]
+
+fn b_breaks_once() -> List<Script> {
+  usual = script([("a", :passes(100.0)), ("b", :passes(1.0)), ("log", :passes(1.0))])
+  odd = script([("a", :passes(100.0)), ("b", :breaks("odd")), ("log", :passes(1.0))])
+  [usual, odd, usual]
+}
+
+test "a sample stays if only an extra call fails, and its side effects still happen" {
+  var calls = List<Text>()
+  report = asked("(a or b) and log", marked_log, b_breaks_once(), edit calls)
+  expect report.plan == plan_of("(a or b) and log", 101.0, 101.0) and report.left_out.is_empty()
+  expect calls.join(" ") == "a0 b0 log0 a1 b1 log1 a2 b2 log2"
+}
+
+test "if I don't ask, even an extra call's failure ends the measuring" {
+  var calls = List<Text>()
+  expect reorder_by_samples(tree("(a or b) and log"), marked_log, positions(3), (name, at) => {
+    follow(b_breaks_once(), name, at, edit calls)
+  }) fails :check_failed(Broken { why: "odd" })
+
+  expect calls.join(" ") == "a0 b0 log0 a1 b1"
+}
+
+// On a mail with no file, `bad_file` breaks.
+fn mail(slow: Step, bad_file: Step?) -> Script {
+  script([
+    ("slow", slow),
+    ("has_file", if bad_file is none { :says_no(2.0) } else { :passes(2.0) }),
+    ("bad_file", bad_file else :breaks("no file")),
+  ])
+}
+
+test "a check isn't moved ahead of a guard that I forgot to note, if it breaks there" {
+  scripts = List.filled(8, mail(:passes(50.0), none))
+    + [mail(:passes(50.0), :passes(1.0)), mail(:passes(50.0), :says_no(1.0))]
+  var calls = List<Text>()
+  report = asked("has_file and bad_file", [], scripts, edit calls)
+  expect report.plan == plan_of("has_file and bad_file", 2.2, 2.2) and report.left_out.is_empty()
+}
+
+test "it can still move to wherever it isn't needed on those samples" {
   scripts = [
-    script([("a", :passes(1.0)), ("b", :breaks("corrupt")), ("log", :passes(5.0))]),
-    script([("a", :passes(1.0)), ("b", :passes(1.0)), ("log", :passes(5.0))]),
+    mail(:passes(50.0), none),
+    mail(:says_no(50.0), none),
+    mail(:passes(50.0), :passes(1.0)),
+    mail(:says_no(50.0), :says_no(1.0)),
   ]
 
   var calls = List<Text>()
-  report = asked("(a or b) and log", [Check.named("log").with_side_effects()], scripts, edit calls)
+  report = asked("slow and has_file and bad_file", [], scripts, edit calls)
+  expect report.plan == plan_of("has_file and bad_file and slow", 51.25, 15.0)
+  expect report.left_out.is_empty()
+}
+
+test "no extra call relies on a guard that failed to answer" {
+  scripts = [
+    script([("a", :says_no(100.0)), ("g", :breaks("odd"))]),
+    script([("a", :passes(100.0)), ("g", :says_no(1.0))]),
+  ]
+
+  var calls = List<Text>()
+  report = asked("a and g and c", [Check.named("c").guarded_by("g")], scripts, edit calls)
+  expect report.plan == plan_of("a and g and c", 100.5, 100.5) and report.left_out.is_empty()
+  expect calls.join(" ") == "a0 g0 a1 g1"
+}
+
+test "there's a plan even if an extra call fails on every sample" {
+  scripts = List.filled(3, script([("a", :passes(1.0)), ("b", :breaks("odd"))]))
+  var calls = List<Text>()
+  report = asked("a or b", [], scripts, edit calls)
+  expect report.plan == plan_of("a or b", 1.0, 1.0) and report.left_out.is_empty()
+}
+
+test "a sample is listed with the failure that my own tree meets" {
+  scripts = [
+    script([("a", :passes(10.0)), ("b", :breaks("extra")), ("c", :breaks("corrupt"))]),
+    script([("a", :passes(10.0)), ("b", :passes(1.0)), ("c", :passes(1.0))]),
+    script([("a", :passes(10.0)), ("b", :passes(1.0)), ("c", :says_no(1.0))]),
+  ]
+
+  var calls = List<Text>()
+  report = asked("(a or b) and c", [], scripts, edit calls)
+  expect report.plan == plan_of("c and (b or a)", 11.0, 1.5)
   expect report.left_out == [bad(0, "corrupt")]
-  expect calls == ["a0", "b0", "a1", "b1", "log1"]
+}
+
+test "an extra call's failure leaves a sample out if my tree then needs that answer" {
+  scripts = [
+    script([("a", :passes(1.0)), ("b", :breaks("odd"))]),
+    script([("a", :passes(1.0)), ("b", :passes(1.0))]),
+  ]
+
+  var calls = List<Text>()
+  expect asked("(a or b) and b", [], scripts, edit calls).left_out == [bad(0, "odd")]
+  expect calls.join(" ") == "a0 b0 a1 b1"
 }
 
 test "my function's failure leaves a sample out, even if it looks like a refusal" {
