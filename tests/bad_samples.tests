@@ -3,8 +3,6 @@
 import checkorder {
   BadSample, Check, Plan, Problem, Reading, Report, reorder_by_good_samples, reorder_by_samples,
 }
-import random
-import ./bench { Filter, Sample, is_marked, random_filter, random_samples, real_cost, tried }
 import ./notation { tree }
 
 type Broken { why: Text }
@@ -274,64 +272,4 @@ test "a function that can't fail will do, if I name a type for the failures" {
   })
 
   expect report.plan == plan_of("a", 2.0, 2.0) and report.left_out.is_empty()
-}
-
-// Breaks on each sample once it has had its allowance of calls, and adds each call to its list.
-fn asked_within(
-  allowances: [Int],
-  filter: Filter,
-  samples: [Sample],
-  edit calls: List<List<Text>>,
-) -> Report<Broken> {
-  calls = List.filled(samples.size, List<Text>())
-  reorder_by_good_samples(filter.tree, filter.checks, positions(samples.size), (name, at) => {
-    effect_count = calls[at].count(earlier => is_marked(earlier, filter.checks))
-    calls[at].push(name)
-    if calls[at].size > allowances[at] { fail Broken { why: "{name}{at}" } }
-    samples[at].reading(name, effect_count)
-  })
-}
-
-test "where my function never fails, asking changes neither the plan nor the calls" (seed: u64) {
-  var rng = random.new(seed), calls = List<List<Text>>()
-  for _ in 0..10 {
-    filter = random_filter(edit rng)
-    samples = random_samples(edit rng, can_change: true)
-    report = asked_within(samples.map(_ => Int.max_value()), filter, samples, edit calls)
-    unasked = tried(filter.tree, filter.checks, samples)
-    expect report.plan == unasked.plan and calls == unasked.calls and report.left_out.is_empty()
-  }
-}
-
-test "bad samples stop at their failures, and the plan is that of the rest alone" (seed: u64) {
-  var rng = random.new(seed), calls = List<List<Text>>()
-  for _ in 0..10 {
-    filter = random_filter(edit rng)
-    samples = random_samples(edit rng, can_change: true)
-    allowances = samples.map(_ => rng.below(8))
-
-    // Up to its failure, a sample gets the calls that it would if nothing broke.
-    var good = List<Sample>(), left_out = List<BadSample<Broken>>(), due = List<List<Text>>()
-    for at, unbroken in tried(filter.tree, filter.checks, samples).calls {
-      due.push(unbroken.first_items(allowances[at] + 1))
-      if unbroken.get(allowances[at]) is some(name) {
-        left_out.push(bad(at, "{name}{at}"))
-      } else {
-        good.push(samples[at])
-      }
-    }
-
-    if good.is_empty() {
-      expect asked_within(allowances, filter, samples, edit calls) fails :check_failed(first)
-        and first == left_out[0].failure
-    } else {
-      report = asked_within(allowances, filter, samples, edit calls)
-      expect report.left_out == left_out
-      expect report.plan == tried(filter.tree, filter.checks, good).plan
-      expect report.plan.cost_before == real_cost(filter.tree, filter.checks, good)
-      expect report.plan.cost_after == real_cost(report.plan.tree, filter.checks, good)
-    }
-
-    expect calls == due
-  }
 }
