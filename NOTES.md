@@ -1,7 +1,7 @@
 # Notes
 
 ## Open questions
-- Should a sample be left out if only an *extra* call fails on it, one that my tree wouldn't have made? It is, since my function failed on it, and it gets no more calls. So with `(a or b) and log`, if `a` passes and `b` breaks, `log` isn't called on that sample, though my filter would call it. A failure has always cut a sample's side effects short in that way, but now a plan can follow.
+None.
 
 ## Rules that must always hold
 1. The new tree gives the same answer as mine, for every input.
@@ -10,9 +10,9 @@
 4. Nothing moves across a check with side effects, and such a check runs for exactly the inputs that it did before.
 5. No check is lost, added or repeated.
 6. The saving that I'm told of is the real difference between the two trees' expected costs.
-7. Measuring on samples is as safe as running my filter: the same side effects happen, nothing crosses them, and no check is called without its guards or on answers that they ruled out. A sample gets no call after my function has failed on it.
-8. A plan from samples has what the two trees really cost on those that weren't left out, and the new one is never dearer there. No answer or cost is guessed. Rules 1, 3, 4 and 5 hold for it on every input, sampled or not.
-9. A sample is only left out if I ask for that, and my function fails on it. I'm told of each one, and the plan is the one that the remaining samples alone would give.
+7. Measuring on samples is as safe as running my filter, on every sample, left out or not: the same side effects happen, nothing crosses them, and no check is called without its guards or on answers that they ruled out. No extra call relies on a guard that failed to answer. A sample gets no call after my tree's own run on it has met a failure.
+8. A plan from samples has what the two trees really cost on those that weren't left out, and the new one is never dearer there. No answer or cost is guessed, and the new tree runs each of those samples without a failure. Rules 1, 3, 4 and 5 hold for it on every input, sampled or not.
+9. A sample is only left out if I ask for that, and then just when my own tree's run on it meets a failure. I'm told of each one, and the plan is the one that the remaining samples alone would give.
 10. Where my function never fails, asking for bad samples to be left out changes neither the plan nor the calls.
 
 ## Other rules
@@ -31,6 +31,7 @@
 
 ## Other rules for samples
 - A check gets an extra call wherever some order that keeps the rules above would run it on that sample, or would if no guard had to keep its place inside a branch. The calls on a sample go from left to right.
+- A branch in which an extra call failed still lets a guarded check get its extra call, if the branch's other checks settle its answer. It doesn't if the branch comes to one of that check's guards that failed, even where another in the same list answers later.
 - A check's estimate or counts are ignored, and aren't judged. A name that's listed twice is refused even if the tree doesn't use it.
 - An empty list of samples is refused first, then a name that's listed twice, and then a skipped guard.
 - A bad cost is refused even if it comes from an extra call, or from a sample that a later call would have had left out.

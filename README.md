@@ -75,7 +75,7 @@ fn main() {
 
 **The order** comes from moving one sibling at a time, starting both from your order and from the one that the measured means suggest. It may not be the cheapest. But with no notes, and no group of over 100 siblings, no single move would save over a billionth of the cost. A longer group is sorted by its means, or left as it is, and its siblings then move within each hundred. Unless the new order saves over a billionth, you get your own back, flattened. 100 checks with 10,000 samples take about a second and 200 MB, besides your function's own time.
 
-**It fails** with `:check_failed(failure)` if your function does, and otherwise with `:refused(problem)`. Before any call, it refuses `:no_samples`, a name that's `:described_twice` and a tree that skips a guard. After that it refuses a `:bad_cost`, which is negative or not finite, and `:cost_overflow` if your tree's total over the samples overflows. No call follows a failure or a refusal.
+**It fails** with `:check_failed(failure)` if your function does, and otherwise with `:refused(problem)`. Before any call, it refuses `:no_samples`, a name that's `:described_twice` and a tree that skips a guard. After that it refuses a `:bad_cost`, which is negative or not finite, and `:cost_overflow` if your tree's total over the samples overflows. No call follows a refusal or a failure, even an extra call's.
 
 ### Leaving out bad samples
 
@@ -87,9 +87,11 @@ Console.print("{report.plan.tree}")
 for bad in report.left_out { Console.print("sample {bad.position}: {bad.failure.reason}") }
 ```
 
-- A sample on which any call fails is left out, and gets no more calls. Side effects that have already happened on it stay done, and later ones don't happen. That holds even if the call was an extra one, which your tree wouldn't have made.
+- A sample is left out just when your own tree's run on it meets a failure, and then gets no more calls. Its side effects are those that your tree has up to that failure.
+- If only extra calls fail, the sample stays, and its measuring goes on, side effects included. The failed check has no answer or cost there, and isn't called again until a marked one runs. If your tree needs it before then, that failure leaves the sample out.
+- No order that needs a missing answer is chosen, so the new tree runs every sample that stayed without a failure. No extra call relies on a guard that failed to answer.
 - The plan is the one that the remaining samples alone would give. What was measured on a bad sample counts for nothing, even toward an overflow.
-- `left_out` is in order, and has each sample's position in your list, from 0, with your function's own failure.
+- `left_out` is in order, and has each sample's position in your list, from 0, with the failure that your tree's run met.
 - If every sample is left out, it fails with `:check_failed` and the first failure.
 - The refusals are the same. A `:bad_cost` isn't a bad sample, and is refused at once.
 

@@ -118,8 +118,9 @@ pub fn reorder_by_samples<Sample, E>(
   measure_and_plan(tree, checks, samples, can_leave_out: false, run_check).plan
 }
 
-// Like `reorder_by_samples`, but a sample on which `run_check` fails is left out, and the plan
-// comes from the rest alone. If none remains, this fails with the first of those failures.
+// Like `reorder_by_samples`, but a sample on which the tree's own run meets a failure is left out,
+// and the plan comes from the rest alone. If none remains, this fails with the first of those
+// failures. A sample stays if only extra calls fail on it.
 pub fn reorder_by_good_samples<Sample, E>(
   tree: Condition,
   checks: [Check],

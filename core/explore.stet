@@ -14,7 +14,7 @@ import ./inputs { Input, runs_on_one_like }
 import ./marks { Marks, are_marks, marks_of }
 import ./meaning { Call, History, Outcome, World, history_after, run, run_first, stays_stopped }
 import ./precedence { Rules, rules_for }
-import ./protection { protects }
+import ./protection { has_an_answer, is_steady, only_its_own_guards_need_holding, protects }
 import ./reach {
   Scenario, can_get_past, can_give, can_stop, one_part_further, paths_are_reaches, reaches,
 }
@@ -33,7 +33,7 @@ pub SamplingError<E: Shown> is Shown {
   }
 }
 
-// A sample on which the caller's function failed, by its position in their list.
+// A sample on which the tree's own run met a failure, by its position in the caller's list.
 pub data BadSample<E> { position: Int, failure: E }
 
 // Each sample either has a trial or was left out. Both lists are in the samples' order.
@@ -78,7 +78,7 @@ pub fn Route.try_samples<Sample, E>(
   }
 
   // Each sample is tried once. Just those that failed are listed, and just the others are kept.
-  claim before Route.try_sample<Sample>(_, one, _) {
+  claim before Route.try_sample<Sample>(_, one, _, _, _) {
     samples.get(Route.try_sample.calls.size) is some(next) and identical(one, next)
   } except [run_check]
 
@@ -100,7 +100,13 @@ pub fn Route.try_samples<Sample, E>(
       and identical(sum, total)
     invariant are_in_order(left_out, position)
 
-    var probe = @try_sample(sample, run_check) catch :check_failed(failure) {
+    var failures: Failures<E> = Map()
+    var probe = @try_sample(
+      sample,
+      can_leave_out,
+      edit failures,
+      run_check,
+    ) catch :check_failed(failure) {
       if not can_leave_out { fail :check_failed(failure) }
       left_out.push(BadSample { position, failure })
       continue
@@ -122,6 +128,8 @@ pub fn Route.try_samples<Sample, E>(
 fn Route.try_sample<Sample, E>(
   self,
   sample: Sample,
+  can_carry_on: Bool,
+  edit failures: Failures<E>,
   run_check: fn(Str, Sample) -> Reading fails E,
 ) -> Probe fails SamplingError<E> {
   // The side effects are those of running the tree, whatever they do to later checks.
@@ -133,30 +141,34 @@ fn Route.try_sample<Sample, E>(
     }
   }
 
-  // A guard is called before its check, and so is one from each list.
+  // A guard answers before its check is called, and so does one from each list.
   claim if succeeds {
     every check: Check, note: Note, at, call in result.calls {
       if @catalog.has_guards_of(check) and check.has_note(note) and call.name == check.name {
-        any sooner, earlier in result.calls { sooner < at and note.guards.has(earlier.name) }
+        any sooner, earlier in result.calls {
+          sooner < at and note.guards.has(earlier.name) and earlier.answer is not none
+        }
       }
     }
   }
 
   // If a check is called on an input, the tree runs it on one with the same answers from its
-  // guards.
+  // guards. That holds whatever a check that failed would have said.
   claim if succeeds {
     every check: Check, input: Input {
       if @catalog.has_guards_of(check)
           and check.is_guarded()
-          and (every call in result.calls { input.passing.has(call.name) == call.answer })
+          and (every call in result.calls {
+            call.answer is none or call.answer == input.passing.has(call.name)
+          })
           and (any call in result.calls { call.name == check.name }) {
         runs_on_one_like(check.name, flow_of(@tree), input, check.every_guard())
       }
     }
   }
 
-  var probe = Probe {}
-  _ = probe.explore(@tree, @rules, @marks, sample, run_check)
+  var probe = Probe { can_carry_on }
+  _ = probe.explore(@tree, @rules, @marks, is_extra: false, sample, edit failures, run_check)
   prove every check: Check, note: Note {
     if @catalog.has_guards_of(check) and check.has_note(note) {
       @catalog.covers(check.name, :without(note)) and probe.keeps_out(check.name, :without(note))
@@ -172,9 +184,13 @@ fn Route.try_sample<Sample, E>(
   probe
 }
 
-// The measuring of one sample, so far. `calls` lets claims speak of the calls of `run_check`. It
-// isn't compiled.
+// The extra calls that have failed on one sample, in order. They're known as a Trial's calls are.
+type Failures<E> = Map<(Text, Int), E>
+
+// The measuring of one sample, so far, and whether it can carry on past an extra call that fails.
+// `calls` lets claims speak of the calls of `run_check`. It isn't compiled.
 type Probe {
+  can_carry_on: Bool,
   trial: Trial = Map(),
   effect_count: Int = 0,
   calls: ProofOnly<List<Call>> = proof_only([]),
@@ -183,22 +199,27 @@ type Probe {
 // Returns a branch's answer. Once a group has stopped, the rest of that stretch between side
 // effects is still tried. But a part that stays behind a sibling is only tried if that sibling let
 // the group carry on, since no order would run it otherwise.
+//
+// A branch `is_extra` if the tree's own run skips it. Then a failure may leave it with no answer.
 fn Probe.explore<Sample, E>(
   edit self,
   tree: Condition,
   rules: [Rules],
   marks: Marks,
+  is_extra: Bool,
   sample: Sample,
+  edit failures: Failures<E>,
   run_check: fn(Str, Sample) -> Reading fails E,
-) -> Bool fails SamplingError<E> {
+) -> Bool? fails SamplingError<E> {
   claim if fails :refused(problem) { problem is :bad_cost(_) }
+  claim if succeeds { is_extra or result is not none }
 
   // Extra calls have no side effects, and an old reading is only used while it still holds.
   claim if succeeds {
     every effects: Set<Text> {
       if are_marks(marks, tree, effects) and (old self).is_up_to_date(effects) {
         @is_up_to_date(effects)
-          and @has_run(old self, tree, result, effects)
+          and (is_extra or @has_run(old self, tree, result == true, effects))
           and (marks.has_side_effects or @has_same_effects(old self, effects))
       }
     }
@@ -209,29 +230,32 @@ fn Probe.explore<Sample, E>(
   claim if succeeds and (old self).remembers_calls() {
     @remembers_calls() and every scenario: Scenario {
       @has_left(scenario)
-        or (not (old self).has_left(scenario) and can_give(tree, result, scenario))
+        or (not (old self).has_left(scenario) and could_be(result, tree, rules, scenario))
     }
   }
 
   claim if succeeds and (old self).remembers_calls() { @keeps_to(rules, tree, old self) }
 
   match tree {
-    :check(name) => @ask(name, marks.has_side_effects, sample, run_check)
-    :negated(inner) => not @explore(inner, rules, marks, sample, run_check)
+    :check(name) => @ask(name, marks.has_side_effects, is_extra, sample, edit failures, run_check)
+    :negated(inner) =>
+      not try @explore(inner, rules, marks, is_extra, sample, edit failures, run_check)
     :all(parts) | :any(parts) => {
       is_all = tree is :all(_)
-      var has_stopped = false, blocked = Set<Roster>()
+      var progress = Progress.going, blocked = Set<Roster>()
       for at, part in parts {
-        invariant has_stopped or blocked.is_empty()
+        invariant progress is not :going or blocked.is_empty()
+        invariant is_extra or progress is :going | :stopped
         invariant if (old self).remembers_calls() {
           @remembers_calls() and @keeps_to(rules, tree, old self)
         }
 
         invariant every effects: Set<Text> {
-          count = if has_stopped { parts.size } else { at }
+          count = if progress is :going { at } else { parts.size }
+          answer = is_all == (progress is :going)
           if are_marks(marks, tree, effects) and (old self).is_up_to_date(effects) {
             @is_up_to_date(effects)
-              and @has_run_first(old self, parts, count, is_all, is_all != has_stopped, effects)
+              and (is_extra or @has_run_first(old self, parts, count, is_all, answer, effects))
               and (marks.has_side_effects or @has_same_effects(old self, effects))
           }
         }
@@ -240,49 +264,82 @@ fn Probe.explore<Sample, E>(
           not (old self).remembers_calls()
             or @has_left(scenario)
             or (not (old self).has_left(scenario)
-              and is_possible(has_stopped, blocked, parts, rules, at, is_all, scenario))
+              and is_possible(progress, blocked, parts, rules, at, is_all, scenario))
         }
 
         proof one_part_further(parts, at, is_all)
         proof stays_stopped(parts, at + 1, parts.size, is_all)
+        proof can_pass_over(parts, rules, at)
         has_side_effects = marks.inside[at].has_side_effects
-        if has_stopped and has_side_effects { break }
+        if progress is not :going and has_side_effects { break }
 
-        ties = rules[at].ties
-        if ties.awaits.any(roster => blocked.has(roster))
-            or @explore(part, rules[at].inside, marks.inside[at], sample, run_check) != is_all {
-          has_stopped = true
-          if has_side_effects { break }
-          blocked.extend(ties.on)
+        own = rules[at]
+        is_skipped = is_extra or progress is not :going
+        answer = if own.ties.awaits.any(roster => blocked.has(roster)) {
+          none
+        } else {
+          @explore(part, own.inside, marks.inside[at], is_skipped, sample, edit failures, run_check)
         }
+
+        if answer == is_all { continue }
+
+        progress = progress.after(has_answered: answer is not none, own.is_held)
+        if has_side_effects { break }
+        blocked.extend(own.ties.on)
       }
 
-      is_all != has_stopped
+      match progress {
+        :going => is_all
+        :stopped => not is_all
+        :in_doubt | :stuck => none
+      }
     }
   }
 }
 
+// How far a group has got. A part with no answer leaves it in doubt, and a later part can still
+// stop it, as that one could go first. But no part can go ahead of one that's held for a guard's
+// sake, so the group is stuck if that has no answer.
+type Progress = going | stopped | in_doubt | stuck
+
+// Returns where a group stands after a part that didn't let it carry on.
+fn Progress.after(self, has_answered: Bool, is_held: Bool) -> Progress {
+  if self is :stopped | :stuck { return self }
+  if has_answered { return :stopped }
+  if is_held { :stuck } else { :in_doubt }
+}
+
 // Calls a check, unless it has been called since the last side effect. A check with side effects
-// never has.
+// never has. Returns none if an extra call fails, or did then.
 fn Probe.ask<Sample, E>(
   edit self,
   name: Str,
   has_side_effects: Bool,
+  is_extra: Bool,
   sample: Sample,
+  edit failures: Failures<E>,
   run_check: fn(Str, Sample) -> Reading fails E,
-) -> Bool fails SamplingError<E> {
+) -> Bool? fails SamplingError<E> {
   claim if fails :refused(problem) { problem == :bad_cost(name) }
+  claim if succeeds { is_extra or result is not none }
   claim if succeeds {
     every effects: Set<Text> {
       if has_side_effects == effects.has(name) and (old self).is_up_to_date(effects) {
-        @is_up_to_date(effects) and @has_run(old self, :check(name), result, effects)
+        @is_up_to_date(effects)
+          and if result is some(answer) {
+            @has_run(old self, :check(name), answer, effects)
+          } else {
+            @has_same_effects(old self, effects)
+          }
       }
     }
   }
 
   claim if succeeds and (old self).remembers_calls() {
     @remembers_calls() and every scenario: Scenario {
-      @has_left(scenario) or (not (old self).has_left(scenario) and scenario.allows(name, result))
+      @has_left(scenario)
+        or (not (old self).has_left(scenario)
+          and is_within(Call { name, answer: result }, scenario))
     }
   }
 
@@ -297,8 +354,16 @@ fn Probe.ask<Sample, E>(
 
   occasion: (Text, Int) = (name, @effect_count)
   if @trial.get(occasion) is some(known) { return known.passed }
+  if is_extra and failures.has(occasion) { return none }
+  if failures.swap_remove(occasion) is some(failure) { fail :check_failed(failure) }
 
-  reading = run_check(name, sample) catch failure { fail :check_failed(failure) }
+  reading = run_check(name, sample) catch failure {
+    if not (is_extra and @can_carry_on) { fail :check_failed(failure) }
+    @calls = proof_only(@calls + [Call { name, answer: none }])
+    failures[occasion] = failure
+    return none
+  }
+
   @calls = proof_only(@calls + [Call { name, answer: reading.passed }])
   if not (reading.cost.is_finite() and reading.cost >= 0.0) { fail :refused(:bad_cost(name)) }
 

@@ -55,16 +55,17 @@ pub spec fn negated_if(is_negated: Bool, outcome: Outcome) -> Outcome {
   Outcome { answer: outcome.answer != is_negated, history: outcome.history }
 }
 
-// One call that `evaluate` made, and what it returned.
-pub data Call { name: Text, answer: Bool }
+// One call of a check, and what it returned. A call that failed has no answer.
+pub data Call { name: Text, answer: Bool? }
 
 // Returns the history that some calls leave, or none if the world would have answered one
-// otherwise.
+// otherwise. A failure says nothing of the world.
 pub spec fn history_after(calls: [Call], world: World) -> History? {
   last = calls.last() else return History { names: [] }
   before = try history_after(calls[..calls.size - 1], world)
+  answer = last.answer else return before
   outcome = run_check(last.name, world, before)
-  if outcome.answer == last.answer { outcome.history } else { none }
+  if outcome.answer == answer { outcome.history } else { none }
 }
 
 // Each run of the check comes after a run of one of the guards.

@@ -91,12 +91,14 @@ fn expect_saving(shape: Str, tree: Condition, checks: [Check], samples: [List<Re
 
 type Corrupt {}
 
-// One sample in every `period` is cut short, so that its last check fails.
+// The tree is one group. One sample in every `period` is cut short, so that it gets as far as its
+// last check, and that fails.
 fn expect_left_out(tree: Condition, take samples: List<List<Reading>>, period: Size) {
   var good = List<List<Reading>>(), bad = List<Int>()
   for at, edit sample in samples {
     if at % period == 0 {
       _ = sample.pop()
+      for edit reading in sample { reading.passed = tree is :all(_) }
       bad.push(at)
     } else {
       good.push(sample)

@@ -226,6 +226,26 @@ test "no extra call relies on a guard that failed to answer" {
   expect calls.join(" ") == "a0 g0 a1 g1"
 }
 
+test "a branch can let a guarded check through without a check that failed, unless it's a guard" {
+  (text, g, due) = each(
+    ("a and (g or x or y) and c", Step.says_no(1.0), "a0 g0 x0 y0 c0"),
+    ("a and (g or x) and c", Step.says_no(1.0), "a0 g0 x0"),
+    ("a and (g or y) and c", Step.breaks("odd"), "a0 g0 y0"),
+  )
+
+  steps = script([
+    ("a", :says_no(100.0)),
+    ("g", g),
+    ("x", :breaks("odd")),
+    ("y", :passes(1.0)),
+    ("c", :says_no(1.0)),
+  ])
+
+  var calls = List<Text>()
+  _ = asked(text, [Check.named("c").guarded_by("g")], [steps], edit calls)
+  expect calls.join(" ") == due
+}
+
 test "there's a plan even if an extra call fails on every sample" {
   scripts = List.filled(3, script([("a", :passes(1.0)), ("b", :breaks("odd"))]))
   var calls = List<Text>()

@@ -8,9 +8,14 @@ pub spec fn are_in_order<E>(left_out: [BadSample<E>], count: Int) -> Bool {
     and every at in 1..left_out.size { left_out[at - 1].position < left_out[at].position }
 }
 
+// The call failed, or gave an answer that the scenario allows.
+spec fn is_within(call: Call, scenario: Scenario) -> Bool {
+  if call.answer is some(answer) { scenario.allows(call.name, answer) } else { true }
+}
+
 // One of the first `count` calls gave an answer that the scenario doesn't allow.
 spec fn has_strayed(calls: [Call], count: Int, scenario: Scenario) -> Bool {
-  any at, call in calls { at < count and not scenario.allows(call.name, call.answer) }
+  any at, call in calls { at < count and not is_within(call, scenario) }
 }
 
 spec fn Probe.has_left(self, scenario: Scenario) -> Bool {
@@ -35,10 +40,17 @@ spec fn Probe.keeps_to(self, rules: [Rules], tree: Condition, before: Probe) -> 
   }
 }
 
-// The scenario lets the first `count` parts stop a group or not, as they did. Each of them that
-// can't let the group carry on has blocked its rosters.
+// If the branch has an answer, it's one that the scenario lets it give. That's only known if the
+// scenario's guards are held, since a part with no answer is otherwise passed over.
+spec fn could_be(answer: Bool?, tree: Condition, rules: [Rules], scenario: Scenario) -> Bool {
+  given = answer else return true
+  can_give(tree, given, scenario) or not is_steady(rules, tree, scenario)
+}
+
+// The scenario lets the first `count` parts get as far as they did. Each of them that can't let the
+// group carry on has blocked its rosters.
 spec fn is_possible(
-  has_stopped: Bool,
+  progress: Progress,
   blocked: Set<Roster>,
   parts: [Condition],
   rules: [Rules],
@@ -46,15 +58,35 @@ spec fn is_possible(
   is_all: Bool,
   scenario: Scenario,
 ) -> Bool {
-  is_allowed = if has_stopped {
-    can_stop(parts, count, is_all, scenario)
-  } else {
-    can_get_past(parts, count, is_all, scenario)
+  is_allowed = match progress {
+    :going => can_get_past(parts, count, is_all, scenario)
+    :stopped => can_stop(parts, count, is_all, scenario)
+    :in_doubt =>
+      can_get_past(parts, count, is_all, scenario) or can_stop(parts, count, is_all, scenario)
+    :stuck => true
   }
 
-  is_allowed and every at in 0..min(count, parts.size) {
-    can_give(parts[at], is_all, scenario)
-      or (at < rules.size and every roster in rules[at].ties.on { blocked.has(roster) })
+  (is_allowed or not is_steady(rules, :all(parts), scenario))
+    and every at in 0..min(count, parts.size) {
+      at < rules.size
+        and (could_be(is_all, parts[at], rules[at].inside, scenario)
+          or every roster in rules[at].ties.on { blocked.has(roster) })
+    }
+}
+
+// A part that isn't held has none of a steady group's guards, so it has some answer without them.
+proof fn can_pass_over(parts: [Condition], rules: [Rules], at: Int) {
+  require 0 <= at < parts.size
+  claim every scenario: Scenario {
+    if at < rules.size and is_steady(rules, :all(parts), scenario) {
+      is_steady(rules[at].inside, parts[at], scenario)
+        and (rules[at].is_held
+          or can_give(parts[at], true, scenario)
+          or can_give(parts[at], false, scenario))
+    }
+  } by {
+    has_an_answer(parts[at], scenario)
+    only_its_own_guards_need_holding(rules[at].inside, parts[at], scenario)
   }
 }
 
