@@ -12,7 +12,7 @@ None.
 6. The saving that I'm told of is the real difference between the two trees' expected costs.
 7. Measuring on samples is as safe as running my filter, on every sample, left out or not: the same side effects happen, nothing crosses them, and no check is called without its guards or on answers that they ruled out. No extra call relies on a guard that failed to answer. A sample gets no call after my tree's own run on it has met a failure.
 8. A plan from samples has what the two trees really cost on those that weren't left out, and the new one is never dearer there. No answer or cost is guessed, and the new tree runs each of those samples without a failure. Rules 1, 3, 4 and 5 hold for it on every input, sampled or not.
-9. A sample is only left out if I ask for that, and then just when my own tree's run on it meets a failure. I'm told of each one, and the plan is the one that the remaining samples alone would give.
+9. A sample is only left out if I ask for that, and then just when my own tree's run on it meets a failure. I'm told of each one, and of each extra call that failed on the others. The plan is the one that the remaining samples alone would give.
 10. Where my function never fails, asking for bad samples to be left out changes neither the plan nor the calls.
 
 ## Other rules

@@ -85,6 +85,9 @@ To carry on past samples that your function fails on, call `reorder_by_good_samp
 report = reorder_by_good_samples(filter, notes, samples, run_check)
 Console.print("{report.plan.tree}")
 for bad in report.left_out { Console.print("sample {bad.position}: {bad.failure.reason}") }
+for call in report.failed_calls {
+  Console.print("sample {call.position}, extra call of {call.check}: {call.failure.reason}")
+}
 ```
 
 - A sample is left out just when your own tree's run on it meets a failure, and then gets no more calls. Its side effects are those that your tree has up to that failure.
@@ -92,6 +95,7 @@ for bad in report.left_out { Console.print("sample {bad.position}: {bad.failure.
 - No order that needs a missing answer is chosen, so the new tree runs every sample that stayed without a failure. No extra call relies on a guard that failed to answer.
 - The plan is the one that the remaining samples alone would give. What was measured on a bad sample counts for nothing, even toward an overflow.
 - `left_out` is in order, and has each sample's position in your list, from 0, with the failure that your tree's run met.
+- `failed_calls` has each extra call that failed on a sample that stayed, in order. Look at them, since they often mean that a check has a guard that you haven't noted, and the plan only keeps to notes on other inputs.
 - If every sample is left out, it fails with `:check_failed` and the first failure.
 - The refusals are the same. A `:bad_cost` isn't a bad sample, and is refused at once.
 
@@ -111,7 +115,7 @@ If your function can't fail at all, Stet asks you to name a type for its failure
 | `check.with_side_effects()` | Notes that nothing may move across this check. |
 | `reorder(tree, checks)` | Returns a `Plan`, with `tree`, `cost_before`, `cost_after`, `is_exact` and `saving()`. |
 | `reorder_by_samples(tree, checks, samples, (name, sample) => …)` | Returns a `Plan` from samples. Your function returns a `Reading { passed, cost }`. It fails with a `SamplingError`. |
-| `reorder_by_good_samples(tree, checks, samples, (name, sample) => …)` | The same, but leaves out the samples that your function fails on. Returns a `Report`, with the `plan`, and a `BadSample { position, failure }` for each in `left_out`. |
+| `reorder_by_good_samples(tree, checks, samples, (name, sample) => …)` | The same, but leaves out the samples that your tree's run fails on. Returns a `Report`, with the `plan`, a `BadSample { position, failure }` for each in `left_out`, and a `FailedCall { position, check, failure }` for each in `failed_calls`. |
 | `expected_cost(tree, checks)` | The mean cost of one run of a tree, as it's written. |
 | `flatten(tree)` | Merges nested groups and moves negations onto checks, without reordering. |
 

@@ -31,6 +31,7 @@ pub type Problem = described.Problem
 pub type Reading = trials.Reading
 pub type SamplingError<E> = explore.SamplingError<E>
 pub type BadSample<E> = explore.BadSample<E>
+pub type FailedCall<E> = explore.FailedCall<E>
 
 // The new tree, and the expected cost of one run of the given tree and of the new one. Costs from
 // samples are exact. So are the others, unless more than 12 different checks without side effects
@@ -40,8 +41,13 @@ pub data Plan { tree: Condition, cost_before: F64, cost_after: F64, is_exact: Bo
 // Returns the expected saving on each run, in the unit of the checks' costs.
 pub fn Plan.saving(self) -> F64 { @cost_before - @cost_after }
 
-// A plan from the good samples, and the samples that were left out of it, in order.
-pub data Report<E> { plan: Plan, left_out: List<BadSample<E>> }
+// A plan from the good samples, the samples that were left out of it, and the extra calls that
+// failed on the others. Both lists are in order.
+pub data Report<E> {
+  plan: Plan,
+  left_out: List<BadSample<E>>,
+  failed_calls: List<FailedCall<E>> = [],
+}
 
 // Flattens the tree, and reorders each group so that cheap, decisive checks run first. The list may
 // describe more checks than the tree uses.
@@ -157,7 +163,7 @@ fn measure_and_plan<Sample, E>(
   found = route.try_samples(samples, can_leave_out, run_check)
   plan = plan_from(found.trials, route.tree, route.catalog)
   proof promises_are_kept(plan.tree, route.tree, tree, checks, route.catalog)
-  Report { plan, left_out: take found.left_out }
+  Report { plan, left_out: take found.left_out, failed_calls: take found.failed_calls }
 }
 
 // Single moves can get stuck, and estimates can mislead. So siblings are moved both from the given

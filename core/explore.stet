@@ -36,8 +36,15 @@ pub SamplingError<E: Shown> is Shown {
 // A sample on which the tree's own run met a failure, by its position in the caller's list.
 pub data BadSample<E> { position: Int, failure: E }
 
-// Each sample either has a trial or was left out. Both lists are in the samples' order.
-pub data Findings<E> { trials: List<Trial>, left_out: List<BadSample<E>> }
+// An extra call that failed, on a sample that stayed.
+pub data FailedCall<E> { position: Int, check: Text, failure: E }
+
+// Each sample either has a trial or was left out. The lists are in the samples' order.
+pub data Findings<E> {
+  trials: List<Trial>,
+  left_out: List<BadSample<E>>,
+  failed_calls: List<FailedCall<E>>,
+}
 
 // A flat tree that skips no guard, with what it takes to measure it safely. This is a type's claim
 // and not a `proved require`, which each program that calls a generic function would prove again.
@@ -94,7 +101,8 @@ pub fn Route.try_samples<Sample, E>(
 
   claim if fails :refused(problem) { problem is :bad_cost(_) | :cost_overflow }
 
-  var trials = List<Trial>(), left_out = List<BadSample<E>>(), total = 0.0
+  var trials = List<Trial>(), total = 0.0
+  var left_out = List<BadSample<E>>(), failed_calls = List<FailedCall<E>>()
   for position, sample in samples {
     invariant total_along(flow_of(@tree), trials, @catalog.effects) is some(sum)
       and identical(sum, total)
@@ -116,13 +124,16 @@ pub fn Route.try_samples<Sample, E>(
       else panic("the given tree's own run is always measured")
     if not total.is_finite() { fail :refused(:cost_overflow) }
     trials.push(take probe.trial)
+    for ((check, _), failure) in take failures.into_list() {
+      failed_calls.push(FailedCall { position, check, failure })
+    }
   }
 
   if trials.is_empty() and not left_out.is_empty() {
     fail :check_failed(left_out.remove(0).failure)
   }
 
-  Findings { trials, left_out }
+  Findings { trials, left_out, failed_calls }
 }
 
 fn Route.try_sample<Sample, E>(

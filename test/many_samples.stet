@@ -124,6 +124,25 @@ fn expect_left_out(tree: Condition, take samples: List<List<Reading>>, period: S
   Console.print("{bad.size} of {samples.size} left out: {time.ms()} ms")
 }
 
+// The first check always passes, so each other call is an extra one, and all of those fail.
+fn expect_failed_calls(check_count: Size, sample_count: Size) {
+  tree: Condition = :any(leaves(check_count))
+  start = Clock.monotonic()
+  report = reorder_by_good_samples(tree, [], List.filled(sample_count, 0), (name, _) => {
+    if name != "0" { fail Corrupt {} }
+    Reading { passed: true, cost: 1.0 }
+  }) catch _ {
+    panic("there's no plan")
+  }
+
+  time = Clock.monotonic() - start
+  if time > 10s { panic("it took too long") }
+  if report.plan.tree != tree or not report.left_out.is_empty() { panic("the plan is wrong") }
+  if report.failed_calls.size != (check_count - 1) * sample_count { panic("a failure was lost") }
+
+  Console.print("{report.failed_calls.size} failed calls: {time.ms()} ms")
+}
+
 fn main() {
   var rng = random.new(1)
   guarded = List.filled_by(50, at => {
@@ -148,4 +167,7 @@ fn main() {
 
   flood = List.filled_by(500_000, _ => random_sample(edit rng, :independent, 3))
   expect_left_out(:any(leaves(3)), flood, period: 2)
+
+  expect_failed_calls(100, 10_000)
+  expect_failed_calls(100_000, 10)
 }

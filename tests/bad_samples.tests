@@ -1,7 +1,8 @@
 // Samples on which my function fails are left out, if I ask for that.
 
 import checkorder {
-  BadSample, Check, Plan, Problem, Reading, Report, reorder_by_good_samples, reorder_by_samples,
+  BadSample, Check, FailedCall, Plan, Problem, Reading, Report, reorder_by_good_samples,
+  reorder_by_samples,
 }
 import ./notation { tree }
 
@@ -37,6 +38,10 @@ fn plan_of(text: Str, cost_before: F64, cost_after: F64) -> Plan {
 
 fn bad(position: Int, why: Str) -> BadSample<Broken> {
   BadSample { position, failure: Broken { why } }
+}
+
+fn failed(position: Int, check: Str, why: Str) -> FailedCall<Broken> {
+  FailedCall { position, check, failure: Broken { why } }
 }
 
 fn slow_or_quick() -> List<Script> {
@@ -171,6 +176,7 @@ test "a sample stays if only an extra call fails, and its side effects still hap
   var calls = List<Text>()
   report = asked("(a or b) and log", marked_log, b_breaks_once(), edit calls)
   expect report.plan == plan_of("(a or b) and log", 101.0, 101.0) and report.left_out.is_empty()
+  expect report.failed_calls == [failed(1, "b", "odd")]
   expect calls.join(" ") == "a0 b0 log0 a1 b1 log1 a2 b2 log2"
 }
 
@@ -198,6 +204,7 @@ test "a check isn't moved ahead of a guard that I forgot to note, if it breaks t
   var calls = List<Text>()
   report = asked("has_file and bad_file", [], scripts, edit calls)
   expect report.plan == plan_of("has_file and bad_file", 2.2, 2.2) and report.left_out.is_empty()
+  expect report.failed_calls == List.filled_by(8, at => failed(at, "bad_file", "no file"))
 }
 
 test "it can still move to wherever it isn't needed on those samples" {
@@ -212,6 +219,7 @@ test "it can still move to wherever it isn't needed on those samples" {
   report = asked("slow and has_file and bad_file", [], scripts, edit calls)
   expect report.plan == plan_of("has_file and bad_file and slow", 51.25, 15.0)
   expect report.left_out.is_empty()
+  expect report.failed_calls == [0, 1].map(at => failed(at, "bad_file", "no file"))
 }
 
 test "no extra call relies on a guard that failed to answer" {
@@ -223,6 +231,7 @@ test "no extra call relies on a guard that failed to answer" {
   var calls = List<Text>()
   report = asked("a and g and c", [Check.named("c").guarded_by("g")], scripts, edit calls)
   expect report.plan == plan_of("a and g and c", 100.5, 100.5) and report.left_out.is_empty()
+  expect report.failed_calls == [failed(0, "g", "odd")]
   expect calls.join(" ") == "a0 g0 a1 g1"
 }
 
@@ -251,6 +260,7 @@ test "there's a plan even if an extra call fails on every sample" {
   var calls = List<Text>()
   report = asked("a or b", [], scripts, edit calls)
   expect report.plan == plan_of("a or b", 1.0, 1.0) and report.left_out.is_empty()
+  expect report.failed_calls == [0, 1, 2].map(at => failed(at, "b", "odd"))
 }
 
 test "a sample is listed with the failure that my own tree meets" {
@@ -263,7 +273,7 @@ test "a sample is listed with the failure that my own tree meets" {
   var calls = List<Text>()
   report = asked("(a or b) and c", [], scripts, edit calls)
   expect report.plan == plan_of("c and (b or a)", 11.0, 1.5)
-  expect report.left_out == [bad(0, "corrupt")]
+  expect report.left_out == [bad(0, "corrupt")] and report.failed_calls.is_empty()
 }
 
 test "an extra call's failure leaves a sample out if my tree then needs that answer" {
@@ -292,4 +302,16 @@ test "a function that can't fail will do, if I name a type for the failures" {
   })
 
   expect report.plan == plan_of("a", 2.0, 2.0) and report.left_out.is_empty()
+}
+
+unique type Receipt { number: Int }
+
+test "my function's failures needn't be copyable" {
+  report = reorder_by_good_samples(tree("a or b"), [], [1, 2], (name, number) => {
+    if name == "b" { fail Receipt { number } }
+    Reading { passed: number == 1, cost: 1.0 }
+  })
+
+  expect report.failed_calls.map(call => call.failure.number) == [1]
+  expect report.left_out.map(sample => sample.failure.number) == [2]
 }

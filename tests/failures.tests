@@ -1,7 +1,9 @@
 // Tries random filters with a function that breaks at random, and asks for bad samples to be left
 // out. What's right is worked out by really running the filter.
 
-import checkorder { BadSample, Check, Condition, Report, flatten, reorder_by_good_samples }
+import checkorder {
+  BadSample, Check, Condition, FailedCall, Report, flatten, reorder_by_good_samples,
+}
 import random
 import ./bench {
   Filter, Sample, is_marked, random_filter, random_samples, real_cost, real_run, tried,
@@ -107,6 +109,27 @@ test "just the samples that break my tree are left out, and the rest all count a
     expect plan.cost_after == real_cost(plan.tree, filter.checks, samples)
     expect good.all(fragile => fragile.failure(Filter { ..filter, tree: plan.tree }) is none)
     expect plan == asked(filter, good, edit calls).plan
+  }
+}
+
+test "I'm told of each failed call on the samples that stayed, in order" (seed: u64) {
+  var rng = random.new(seed), calls = List<List<Occasion>>()
+  for _ in 0..10 {
+    filter = random_filter(edit rng)
+    fragiles = random_fragiles(edit rng, can_change: true)
+    if fragiles.all(fragile => fragile.failure(filter) is not none) { continue }
+
+    report = asked(filter, fragiles, edit calls)
+    var due = List<FailedCall<Broken>>()
+    for position, fragile in fragiles {
+      if fragile.failure(filter) is not none { continue }
+
+      for occasion in calls[position].filter(call => fragile.breaks.has(call)) {
+        due.push(FailedCall { position, check: occasion.0, failure: Broken { position, occasion } })
+      }
+    }
+
+    expect report.failed_calls == due
   }
 }
 
