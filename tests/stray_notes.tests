@@ -1,0 +1,32 @@
+// With samples, a note on a name that isn't in the tree could be a misspelling.
+
+import checkorder { Check, Plan, Reading, reorder_by_good_samples, reorder_by_samples }
+import ./bench { sample, tried }
+import ./notation { tree }
+
+type Broken {}
+
+fn uncalled(name: Str, _sample: Int) -> Reading { panic("{name} was called") }
+
+fn marked(name: Str) -> Check { Check.named(name).with_side_effects() }
+
+test "a misspelled note is refused before any call, in both ways of using samples" {
+  given = tree("ok and charge")
+  slip = Check.named("chrage")
+  note = each(marked("chrage"), slip.guarded_by("ok"), slip.guarded_by_any(["ok", "paid"]))
+  expect reorder_by_samples(given, [note], [1, 2], uncalled) fails :refused(_)
+  expect reorder_by_good_samples<Int, Broken>(given, [note], [1, 2], uncalled) fails :refused(_)
+}
+
+test "filters can share a list that has all of their checks, or no other notes" {
+  checks: List<Check> = each(
+    [Check.named("ok"), marked("charge"), marked("refund")],
+    [marked("charge"), Check.named("refund")],
+  )
+
+  costs: List<(Text, F64)> = [("ok", 10.0), ("charge", 1.0)]
+  given = tree("ok and charge")
+  session = tried(given, checks, [sample(costs, ""), sample(costs, "ok")])
+  expect session.plan == Plan { tree: given, cost_before: 10.5, cost_after: 10.5, is_exact: true }
+  expect session.calls.map(calls => calls.join(" ")) == ["ok", "ok charge"]
+}
