@@ -4,7 +4,7 @@ pub module
 
 import ./core/arrange { arrange, tune }
 import ./core/catalog {
-  Catalog, agreeing_among, describes_each, is_badly_described, the_same_checks_agree,
+  Catalog, agreeing_among, describes_each, is_badly_described, loses_no_note, the_same_checks_agree,
 }
 import ./core/checks as described
 import ./core/condition
@@ -120,6 +120,7 @@ pub fn reorder_by_samples<Sample, E>(
   // It only refuses for a reason that's true, and it accepts no name that's listed twice.
   claim if fails :refused(problem) { is_true_refusal(problem, tree, checks, samples.size) }
   claim if succeeds { not samples.is_empty() and describes_each(checks, []) }
+  claim if succeeds { loses_no_note(checks, names_in(tree)) }
 
   measure_and_plan(tree, checks, samples, can_leave_out: false, run_check).plan
 }
@@ -139,6 +140,7 @@ pub fn reorder_by_good_samples<Sample, E>(
   }
 
   claim if fails :refused(problem) { is_true_refusal(problem, tree, checks, samples.size) }
+  claim if succeeds { loses_no_note(checks, names_in(tree)) }
 
   // A plan comes from at least one sample, and the others are listed once each, in order.
   claim if succeeds {

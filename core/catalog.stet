@@ -255,6 +255,17 @@ pub spec fn describes_each(checks: [Check], names: [Text]) -> Bool {
     }
 }
 
+// No note can have been meant for a check that goes without it. Either the tree's checks all have
+// entries of their own, or each entry for another name has no notes.
+pub spec fn loses_no_note(checks: [Check], names: [Text]) -> Bool {
+  (every name in names {
+    any check in checks { check.name == name }
+  })
+    or every check in checks {
+      names.has(check.name) or not (check.is_guarded() or check.has_side_effects)
+    }
+}
+
 // The problem names a check that really is described wrongly.
 pub spec fn is_badly_described(problem: Problem, names: [Text], checks: [Check]) -> Bool {
   match problem {
