@@ -14,6 +14,7 @@ None.
 8. A plan from samples has what the two trees really cost on those that weren't left out, and the new one is never dearer there. No answer or cost is guessed, and the new tree runs each of those samples without a failure. Rules 1, 3, 4 and 5 hold for it on every input, sampled or not.
 9. A sample is only left out if I ask for that, and then just when my own tree's run on it meets a failure. I'm told of each one, and of each extra call that failed on the others. The plan is the one that the remaining samples alone would give.
 10. Where my function never fails, asking for bad samples to be left out changes neither the plan nor the calls.
+11. With samples, a note on a name that isn't in the tree is refused before any call, unless every check in the tree is listed too.
 
 ## Other rules
 - With estimates or counts, siblings keep their order unless a new one saves more than a billionth of their cost, so ties and rounding move nothing. Where exact costs allow for a repeated check, the whole tree has to save a billionth of its cost too.
@@ -26,14 +27,14 @@ None.
 - Whether a guard runs first is judged by the tree's shape, as if each appearance of a check could give either answer. If a check is only safe because of how two others combine, note both as its guards, or list them if either will do.
 - In the rules about answers and about staying behind, every check in a list of guards counts as a guard, even if another in the list has already run.
 - A list of one guard is refused just as a plain guard is. An empty list is refused unless an empty group leaves no path to its check.
-- The list of checks may describe checks that the tree doesn't use. Their costs, counts and guards aren't judged and change nothing, but no name may be described twice.
+- The list of checks may describe checks that the tree doesn't use. Their costs, counts and guards aren't judged and change nothing, but no name may be described twice, and with samples see rule 11.
 - An empty `all` passes and prints as `true`, and an empty `any` fails and prints as `false`. Checks that one makes unreachable are kept, and need no guard to run first.
 
 ## Other rules for samples
 - A check gets an extra call wherever some order that keeps the rules above would run it on that sample, or would if no guard had to keep its place inside a branch. The calls on a sample go from left to right.
 - A branch in which an extra call failed still lets a guarded check get its extra call, if the branch's other checks settle its answer. It doesn't if the branch comes to one of that check's guards that failed, even where another in the same list answers later.
 - A check's estimate or counts are ignored, and aren't judged. A name that's listed twice is refused even if the tree doesn't use it.
-- An empty list of samples is refused first, then a name that's listed twice, and then a skipped guard.
+- An empty list of samples is refused first, then a name that's listed twice, then a skipped guard, and then a note on a name that isn't in the tree. An empty list of guards counts as a note there.
 - A bad cost is refused even if it comes from an extra call, or from a sample that a later call would have had left out.
 - A refusal doesn't say which samples had been left out before it.
 - The total that mustn't overflow is what my own tree costs on all of the samples that aren't left out, together, even if their mean would fit. It's refused after the sample on which it overflows. Any other order whose total overflows just isn't chosen.

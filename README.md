@@ -73,9 +73,11 @@ fn main() {
 - A check that your tree skips may get an extra call, if your tree reached its *stretch*: its row of neighboring siblings with no marked check in them.
 - A guarded check is only called after its guards, and on no answers that they ruled out. So note every guard, or a check will be called on inputs that your tree kept from it.
 
+**A note on a name that isn't in the tree is refused,** since it could be misspelled, and the real check would then go without it. For several filters to share one list, list every check that they use, with `Check.named(name)` for those that have no notes. Once all of a tree's checks are listed, notes on other names are ignored.
+
 **The order** comes from moving one sibling at a time, starting both from your order and from the one that the measured means suggest. It may not be the cheapest. But with no notes, and no group of over 100 siblings, no single move would save over a billionth of the cost. A longer group is sorted by its means, or left as it is, and its siblings then move within each hundred. Unless the new order saves over a billionth, you get your own back, flattened. 100 checks with 10,000 samples take about a second and 200 MB, besides your function's own time.
 
-**It fails** with `:check_failed(failure)` if your function does, and otherwise with `:refused(problem)`. Before any call, it refuses `:no_samples`, a name that's `:described_twice` and a tree that skips a guard. After that it refuses a `:bad_cost`, which is negative or not finite, and `:cost_overflow` if your tree's total over the samples overflows. No call follows a refusal or a failure, even an extra call's.
+**It fails** with `:check_failed(failure)` if your function does, and otherwise with `:refused(problem)`. Before any call, it refuses `:no_samples`, a name that's `:described_twice`, a tree that skips a guard, and a note on a name that's `:not_in_tree`. After that it refuses a `:bad_cost`, which is negative or not finite, and `:cost_overflow` if your tree's total over the samples overflows. No call follows a refusal or a failure, even an extra call's.
 
 ### Leaving out bad samples
 
@@ -160,7 +162,7 @@ For `reorder_by_good_samples`, when it returns a plan:
 
 Also:
 - `reorder` and `expected_cost` refuse a name that's described twice, and a check in the tree that's undescribed or has an impossible cost or pass rate. `reorder` also refuses a tree with a path that skips a guard, or a whole list of them. They only fail for one of those reasons, or because the cost overflows.
-- Both ways of using samples refuse an empty list of them, a name that's listed twice and a path that skips a guard, and only give those reasons when they're true. That `:bad_cost` and `:cost_overflow` are never false alarms is only tested.
+- Both ways of using samples refuse an empty list of them, a name that's listed twice, a path that skips a guard, and a note on a name that isn't in the tree, unless all of the tree's checks are listed. They only give those reasons when they're true, and name the first such note. That `:bad_cost` and `:cost_overflow` are never false alarms is only tested.
 - `flatten` changes neither the answer, nor which checks run, nor their order.
 - `evaluate` gives the answer, and makes the calls, that these proofs take a tree to mean (core/meaning.stet).
 

@@ -4,7 +4,8 @@ pub module
 
 import ./core/arrange { arrange, tune }
 import ./core/catalog {
-  Catalog, agreeing_among, describes_each, is_badly_described, loses_no_note, the_same_checks_agree,
+  Catalog, agreeing_among, describes_each, is_badly_described, is_first_stray, loses_no_note,
+  the_same_checks_agree,
 }
 import ./core/checks as described
 import ./core/condition
@@ -104,8 +105,9 @@ pub fn reorder(tree: Condition, checks: [Check]) -> Plan fails Problem {
 }
 
 // Reorders the tree by what its checks do on some samples, and not by estimates. `run_check` runs
-// one named check on one sample. Only checks with notes need to be listed. The plan's costs are
-// means over the samples, and say nothing sure about other inputs.
+// one named check on one sample. Only checks with notes need to be listed, unless the list has
+// notes for other trees too. The plan's costs are means over the samples, and say nothing sure
+// about other inputs.
 pub fn reorder_by_samples<Sample, E>(
   tree: Condition,
   checks: [Check],
@@ -237,6 +239,7 @@ spec fn is_true_refusal(problem: Problem, tree: Condition, checks: [Check], coun
     :no_samples => count == 0
     :described_twice(_) | :unguarded(_) | :unguarded_by_any(_) =>
       is_true_reason(problem, tree, checks)
+    :not_in_tree(name) => is_first_stray(name, checks, names_in(tree))
     else => problem is :bad_cost(_) | :cost_overflow
   }
 }

@@ -146,6 +146,25 @@ fn Catalog.add_guards(edit self, check: Check) {
   @guards[check.name] = guards
 }
 
+// Where checks needn't be listed, a note on a name that isn't in the tree could be a misspelling.
+// It can't be if each of the tree's checks has an entry of its own.
+pub fn refuse_stray_notes(tree: Condition, checks: [Check]) fails Problem {
+  claim succeeds == loses_no_note(checks, names_in(tree))
+  claim if fails problem {
+    problem is :not_in_tree(name) and is_first_stray(name, checks, names_in(tree))
+  }
+
+  used = Set.of(tree.names())
+  if Set.of(checks.map(check => check.name)).has_all(used) { return }
+
+  for at, check in checks {
+    invariant loses_no_note(checks[..at], names_in(tree))
+
+    has_notes = check.has_side_effects or check.guards.size > 0 or check.guard_lists.size > 0
+    if has_notes and not used.has(check.name) { fail :not_in_tree(check.name) }
+  }
+}
+
 fn repeats_among(names: [Text]) -> Set<Text> {
   claim every name: Text { result.has(name) == (names.count_of(name) > 1) }
 
@@ -266,6 +285,15 @@ pub spec fn loses_no_note(checks: [Check], names: [Text]) -> Bool {
     }
 }
 
+// A note could be lost, and this is the first name in the list that has one and isn't in the tree.
+pub spec fn is_first_stray(name: Str, checks: [Check], names: [Text]) -> Bool {
+  not loses_no_note(checks, names) and any at, check in checks {
+    check.name == name
+      and loses_no_note(checks[..at], names)
+      and not loses_no_note(checks[..=at], names)
+  }
+}
+
 // The problem names a check that really is described wrongly.
 pub spec fn is_badly_described(problem: Problem, names: [Text], checks: [Check]) -> Bool {
   match problem {
@@ -275,6 +303,6 @@ pub spec fn is_badly_described(problem: Problem, names: [Text], checks: [Check])
     }
     :bad_cost(name) | :bad_pass_rate(name) | :never_ran(name) => names.has(name)
       and any check in checks { check.name == name and not check.evidence.is_usable() }
-    :unguarded(_) | :unguarded_by_any(_) | :cost_overflow | :no_samples => false
+    :unguarded(_) | :unguarded_by_any(_) | :cost_overflow | :no_samples | :not_in_tree(_) => false
   }
 }

@@ -88,6 +88,7 @@ pub type Problem =
   | unguarded_by_any(Note)
   | cost_overflow
   | no_samples
+  | not_in_tree(Text)
 
 pub Problem is Shown {
   fn text(self) -> Text {
@@ -104,6 +105,8 @@ pub Problem is Shown {
         "{note.check} can run without any of its guards {note.guards.join(", ")} having run first"
       :cost_overflow => "the expected cost is too large for a float"
       :no_samples => "there are no samples to try the tree on"
+      :not_in_tree(name) =>
+        "{name} has a note, but isn't in the tree: mend its name, or list all of the tree's checks"
     }
   }
 }

@@ -3,7 +3,7 @@
 
 part proofs/explore
 
-import ./catalog { Catalog }
+import ./catalog { Catalog, refuse_stray_notes }
 import ./checks { Check, Note, Problem }
 import ./condition { Condition }
 import ./contested { watched }
@@ -62,6 +62,7 @@ pub fn Route.new(given: Condition, checks: [Check]) -> Route fails Problem {
   proof paths_are_reaches(given)
   proof paths_are_reaches(tree)
   refuse_unguarded(tree, catalog.notes)
+  refuse_stray_notes(given, checks)
 
   rules = rules_for(tree, catalog)
   marks = marks_of(tree, catalog.effects)

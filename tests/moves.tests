@@ -41,8 +41,7 @@ fn expect_no_better_move(given: Condition, checks: [Check], samples: [Sample]) {
 test "no move saves over a billionth, with repeats, empty groups and side effects" (seed: u64) {
   var rng = random.new(seed)
   for _ in 0..5 {
-    checks =
-      names.filter(_ => rng.below(10) == 0).map(name => Check.named(name).with_side_effects())
+    checks = names.map(name => Check { ..Check.named(name), has_side_effects: rng.below(10) == 0 })
     expect_no_better_move(untidy_tree(edit rng), checks, random_samples(edit rng, can_change: true))
   }
 }
