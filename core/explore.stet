@@ -125,8 +125,11 @@ pub fn Route.try_samples<Sample, E>(
       else panic("the given tree's own run is always measured")
     if not total.is_finite() { fail :refused(:cost_overflow) }
     trials.push(take probe.trial)
-    for ((check, _), failure) in take failures.into_list() {
-      failed_calls.push(FailedCall { position, check, failure })
+
+    // A release would reject `for … in take failures`, where the caller's function can't fail.
+    for occasion in failures.keys() {
+      failure = failures.swap_remove(occasion) else panic("each key is removed once")
+      failed_calls.push(FailedCall { position, check: occasion.0, failure })
     }
   }
 
