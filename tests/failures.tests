@@ -11,14 +11,14 @@ import ./bench {
 import ./samples { guards_seen, names }
 
 // A check's name, and how many side effects have happened on the sample.
-type Occasion = (Text, Int)
+pub type Occasion = (Text, Int)
 
-type Broken { position: Int, occasion: Occasion }
+pub data Broken { position: Int, occasion: Occasion }
 
 // A sample, and the occasions on which my function breaks on it.
-type Fragile { sample: Sample, breaks: Set<Occasion> }
+pub data Fragile { sample: Sample, breaks: Set<Occasion> }
 
-fn random_fragiles(edit rng: random.Rng, can_change: Bool) -> List<Fragile> {
+pub fn random_fragiles(edit rng: random.Rng, can_change: Bool) -> List<Fragile> {
   odds = [2, 5, 15][rng.below(3)]
   random_samples(edit rng, can_change).map(sample => {
     var breaks = Set<Occasion>()
@@ -33,7 +33,7 @@ fn random_fragiles(edit rng: random.Rng, can_change: Bool) -> List<Fragile> {
 }
 
 // Fills `calls` with a list for each sample.
-fn asked(filter: Filter, fragiles: [Fragile], edit calls: List<List<Occasion>>) -> Report<Broken> {
+pub fn asked(filter: Filter, fragiles: [Fragile], edit calls: List<List<Occasion>>) -> Report<Broken> {
   calls = List.filled(fragiles.size, List<Occasion>())
   positions: List<Int> = List.filled_by(fragiles.size, at => at)
   reorder_by_good_samples(filter.tree, filter.checks, positions, (name, position) => {
@@ -62,7 +62,7 @@ fn Fragile.run(self, filter: Filter) -> List<Occasion> {
   whole[..=last]
 }
 
-fn Fragile.failure(self, filter: Filter) -> Occasion? {
+pub fn Fragile.failure(self, filter: Filter) -> Occasion? {
   @run(filter).first_where(call => @breaks.has(call))
 }
 

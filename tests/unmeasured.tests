@@ -1,7 +1,9 @@
 // A check that no sample measured could be as slow as anything, so it doesn't move ahead.
 
-import checkorder { Check, Plan }
-import ./bench { sample, tried }
+import checkorder { Check, Condition, Plan, flatten }
+import random
+import ./bench { random_filter, sample, tried }
+import ./failures { Occasion, asked, random_fragiles }
 import ./notation { tree }
 
 test "a check that was never called stays behind the siblings that came before it" {
@@ -16,4 +18,59 @@ test "a check that was never called stays behind the siblings that came before i
   }
 
   expect session.calls[0].join(" ") == "a b g c"
+}
+
+test "so does a branch of such checks, though one that's partly measured or empty can move" {
+  (text, moved) = each(
+    ("a and b and c and (scan or not deep)", "c and a and b and (scan or not deep)"),
+    ("a and ((c and scan) or (c and deep))", "((c and scan) or (c and deep)) and a"),
+    ("a and c and scan and deep and false", "false and c and a and scan and deep"),
+  )
+
+  checks = ["scan", "deep"].map(name => Check.named(name).guarded_by("c"))
+  samples = [sample([("a", 5.0), ("b", 5.0), ("c", 1.0)], "b")]
+  expect tried(tree(text), checks, samples).plan.tree == tree(moved)
+}
+
+// Says whether one flat tree can be reordered into another, with no unmeasured part getting ahead
+// of a sibling that came before it.
+fn can_become(given: Condition, moved: Condition, measured: Set<Text>) -> Bool {
+  match (given, moved) {
+    (:all(parts), :all(others)) | (:any(parts), :any(others)) =>
+      parts.size == others.size and can_line_up(parts, others, measured)
+    else => given == moved
+  }
+}
+
+fn can_line_up(parts: [Condition], moved: [Condition], measured: Set<Text>) -> Bool {
+  for at, part in parts {
+    names = part.names()
+    if (at == 0 or names.is_empty() or names.any(name => measured.has(name)))
+        and can_become(part, moved[0], measured)
+        and can_line_up(parts[..at] + parts[at + 1..], moved[1..], measured) {
+      return true
+    }
+  }
+
+  parts.is_empty()
+}
+
+test "whatever kept a part from being measured, it stays behind its earlier siblings" (seed: u64) {
+  var rng = random.new(seed), calls = List<List<Occasion>>()
+  for _ in 0..20 {
+    filter = random_filter(edit rng)
+
+    // With few samples, more checks go unmeasured.
+    fragiles = random_fragiles(edit rng, can_change: true).first_items(1 + rng.below(3))
+    if fragiles.all(fragile => fragile.failure(filter) is not none) { continue }
+
+    plan = asked(filter, fragiles, edit calls).plan
+    var measured = Set<Text>()
+    for at, fragile in fragiles {
+      if fragile.failure(filter) is not none { continue }
+      measured.extend(calls[at].filter(call => not fragile.breaks.has(call)).map(call => call.0))
+    }
+
+    expect can_become(flatten(filter.tree), plan.tree, measured)
+  }
 }
