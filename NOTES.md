@@ -15,6 +15,7 @@ None.
 9. A sample is only left out if I ask for that, and then just when my own tree's run on it meets a failure. I'm told of each one, and of each extra call that failed on the others. The plan is the one that the remaining samples alone would give.
 10. Where my function never fails, asking for bad samples to be left out changes neither the plan nor the calls.
 11. With samples, a note on a name that isn't in the tree is refused before any call, unless every check in the tree is listed too.
+12. A check that was measured on no kept sample, or a branch made of such checks, stays behind every sibling that came before it.
 
 ## Other rules
 - With estimates or counts, siblings keep their order unless a new one saves more than a billionth of their cost, so ties and rounding move nothing. Where exact costs allow for a repeated check, the whole tree has to save a billionth of its cost too.
@@ -33,6 +34,7 @@ None.
 ## Other rules for samples
 - A check gets an extra call wherever some order that keeps the rules above would run it on that sample, or would if no guard had to keep its place inside a branch. The calls on a sample go from left to right.
 - A branch in which an extra call failed still lets a guarded check get its extra call, if the branch's other checks settle its answer. It doesn't if the branch comes to one of that check's guards that failed, even where another in the same list answers later.
+- A check counts as measured if any of its appearances gave an answer on a kept sample. A branch with no checks in it is free to move.
 - A check's estimate or counts are ignored, and aren't judged. A name that's listed twice is refused even if the tree doesn't use it.
 - An empty list of samples is refused first, then a name that's listed twice, then a skipped guard, and then a note on a name that isn't in the tree. An empty list of guards counts as a note there.
 - A bad cost is refused even if it comes from an extra call, or from a sample that a later call would have had left out.

@@ -77,6 +77,8 @@ fn main() {
 
 **The order** comes from moving one sibling at a time, starting both from your order and from the one that the measured means suggest. It may not be the cheapest. But with no notes, and no group of over 100 siblings, no single move would save over a billionth of the cost. A longer group is sorted by its means, or left as it is, and its siblings then move within each hundred. Unless the new order saves over a billionth, you get your own back, flattened. 100 checks with 10,000 samples take about a second and 200 MB, besides your function's own time.
 
+**A check that no sample measured stays behind** every sibling that came before it, since it could be slow. So does a branch made of such checks. A partly measured branch may still move ahead, and its unmeasured checks can then run on inputs that your tree turned away first.
+
 **It fails** with `:check_failed(failure)` if your function does, and otherwise with `:refused(problem)`. Before any call, it refuses `:no_samples`, a name that's `:described_twice`, a tree that skips a guard, and a note on a name that's `:not_in_tree`. After that it refuses a `:bad_cost`, which is negative or not finite, and `:cost_overflow` if your tree's total over the samples overflows. No call follows a refusal or a failure, even an extra call's.
 
 ### Leaving out bad samples

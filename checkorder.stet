@@ -19,7 +19,7 @@ import ./core/meaning { History, World, run }
 import ./core/promises { can_be_skipped, keeps_promises, promises_are_kept }
 import ./core/reach { paths_are_reaches }
 import ./core/schedule { least_gain }
-import ./core/trials { Trial, estimates_from, total_along, total_cost }
+import ./core/trials { Trial, counts_from, total_along, total_cost }
 
 pub type Condition = condition.Condition
 pub type Check = described.Check
@@ -178,7 +178,7 @@ fn plan_from(tried: [Trial], flat: Condition, noted: Catalog) -> Plan {
   claim is_mean_of(result.cost_after, result.tree, tried, noted.effects)
   claim result.cost_before.is_nan() or is_worth_changing(result, flat)
 
-  catalog = noted.with_estimates(estimates_from(tried, flat.names()))
+  catalog = noted.with_counts(counts_from(tried, flat.names()))
   count = F64(tried.size)
   given_total = total_cost(flat, tried, catalog.effects) else panic("the given tree is measured")
   cost_before = given_total / count

@@ -20,7 +20,7 @@ import ./protection {
   comes_before, is_allowed, is_as_safe, orders_join, reordering_is_safe, ties_of,
 }
 import ./trials { Trial }
-import ./turns { Turn, choose_turns, keeps_waits }
+import ./turns { Turn, choose_turns, keeps_waits, put_back }
 import ./waits { waits_for }
 
 // A branch whose insides have been reordered.
@@ -193,7 +193,8 @@ fn in_best_order(
   // Any sibling from before `start` has been placed already.
   ties = parts.map(part => rules[part.position].ties)
   turns = if chosen.is_empty() {
-    choose_turns(parts.map(part => part.measure), ties)
+    stay_behind = parts.map(part => rules[part.position].stays_behind)
+    put_back(choose_turns(parts.map(part => part.measure), ties), ties, stay_behind)
   } else {
     parts.map(part => chosen[part.position].number)
   }

@@ -1,6 +1,6 @@
 // The checks that one tree uses, by name.
 
-import ./checks { Check, Estimate, Note, Problem, estimate_for }
+import ./checks { Check, Counts, Estimate, Note, Problem, estimate_for }
 import ./condition { Condition }
 import ./contested { Roles, contested_in, watched }
 import ./flow { flow_of }
@@ -14,6 +14,8 @@ import ./reach { Scenario, reaches }
 //
 // `agreeing` has the checks that are repeated and have no side effects. They're in the order of the
 // caller's list, so that a cost is rounded in the same way whichever order of the tree it's for.
+//
+// `unmeasured` has the checks that got no reading on any sample.
 pub type Catalog {
   pub readonly estimates: Map<Text, Estimate> = Map(),
   pub readonly guards: Map<Text, List<Text>> = Map(),
@@ -22,6 +24,7 @@ pub type Catalog {
   pub readonly effects: Set<Text> = Set(),
   pub readonly contested: Set<Text> = Set(),
   pub readonly agreeing: List<Text> = [],
+  pub readonly unmeasured: Set<Text> = Set(),
 }
   claim every _, guards in @guards {
     every guard in guards { @guard_names.has(guard) }
@@ -181,8 +184,18 @@ fn repeats_among(names: [Text]) -> Set<Text> {
   repeated
 }
 
-pub fn Catalog.with_estimates(self, take estimates: Map<Text, Estimate>) -> Catalog {
-  Catalog { ..self, estimates }
+// Returns the catalog with each check's mean cost and pass rate on some samples.
+pub fn Catalog.with_counts(self, counts: Map<Text, Counts>) -> Catalog {
+  var estimates = Map<Text, Estimate>(), unmeasured = Set<Text>()
+  for name, seen in counts {
+    if seen.runs == 0 { unmeasured.add(name) }
+
+    // A check that has no reading adds nothing to what a chosen order costs on these samples.
+    runs = F64(max(seen.runs, 1))
+    estimates[name] = Estimate { cost: seen.total_cost / runs, pass_rate: F64(seen.passes) / runs }
+  }
+
+  Catalog { ..self, estimates, unmeasured }
 }
 
 pub fn Catalog.estimate(self, name: Str) -> Estimate {

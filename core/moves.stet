@@ -43,6 +43,7 @@ pub fn turns_by_trials(
 type Node {
   position: Size = 0,
   ties: Ties = Ties {},
+  stays_behind: Bool = false,
   is_held: Bool = false,
   has_side_effects: Bool,
   is_all: Bool,
@@ -59,9 +60,9 @@ fn Node.new(tree: Condition, rules: [Rules], marks: Marks, sample_count: Size) -
 
   if tree is :all(parts) | :any(parts) {
     for position, part in parts {
-      own = rules[position]
-      inner = Node(part, own.inside, marks.inside[position], sample_count)
-      node.parts.push(Node { ..inner, position, ties: own.ties, is_held: own.is_held })
+      Rules { ties, stays_behind, is_held, inside } = rules[position]
+      inner = Node(part, inside, marks.inside[position], sample_count)
+      node.parts.push(Node { ..inner, position, ties, stays_behind, is_held })
     }
   }
 
@@ -142,7 +143,8 @@ fn Node.improve(edit self, samples: [Size], least_saving: F64) {
 fn Node.stays(self) -> Bool { @has_side_effects or @is_held }
 
 fn Node.waits_for(self, other: Node) -> Bool {
-  other.position < @position and @ties.awaits.any(roster => other.ties.on.has(roster))
+  other.position < @position
+    and (@stays_behind or @ties.awaits.any(roster => other.ties.on.has(roster)))
 }
 
 // Neighboring siblings that may change places, and the samples that reach the first of them.

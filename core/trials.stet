@@ -1,6 +1,6 @@
 // What the checks said on each sample, and what a tree costs on those samples.
 
-import ./checks { Counts, Estimate }
+import ./checks { Counts }
 import ./condition { Condition }
 import ./flow { Flow, flow_into, flow_of, flow_of_group }
 
@@ -11,21 +11,14 @@ pub data Reading { passed: Bool, cost: F64 }
 // with side effects had run before it.
 pub type Trial = Map<(Text, Int), Reading>
 
-// Returns each check's mean cost and pass rate, over the calls that it got.
-pub fn estimates_from(trials: [Trial], names: [Text]) -> Map<Text, Estimate> {
+// Adds up the readings that each check has.
+pub fn counts_from(trials: [Trial], names: [Text]) -> Map<Text, Counts> {
   var counts = Map.of(names, name => (name, Counts {}))
   for trial in trials {
     for (name, _), reading in trial { counts[name].record(reading.passed, reading.cost) }
   }
 
-  var estimates = Map<Text, Estimate>()
-  for name, seen in counts {
-    // A check that was never called adds nothing to what any order costs on these samples.
-    runs = F64(max(seen.runs, 1))
-    estimates[name] = Estimate { cost: seen.total_cost / runs, pass_rate: F64(seen.passes) / runs }
-  }
-
-  estimates
+  counts
 }
 
 // What the paths that the samples take through a tree cost together. It's none if one of them comes

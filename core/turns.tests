@@ -25,7 +25,9 @@ test "the chosen turns are trusted, however long the rosters are" (seed: u64) {
     ties.push(own)
   }
 
-  expect keeps_waits(choose_turns(measures, ties), ties)
+  turns = choose_turns(measures, ties)
+  expect keeps_waits(turns, ties)
+  expect keeps_waits(put_back(turns, ties, ties.map(_ => rng.below(10) == 0)), ties)
 }
 
 test "parts that await one long roster are still ordered among themselves" {

@@ -33,7 +33,11 @@ pub fn random_fragiles(edit rng: random.Rng, can_change: Bool) -> List<Fragile> 
 }
 
 // Fills `calls` with a list for each sample.
-pub fn asked(filter: Filter, fragiles: [Fragile], edit calls: List<List<Occasion>>) -> Report<Broken> {
+pub fn asked(
+  filter: Filter,
+  fragiles: [Fragile],
+  edit calls: List<List<Occasion>>,
+) -> Report<Broken> {
   calls = List.filled(fragiles.size, List<Occasion>())
   positions: List<Int> = List.filled_by(fragiles.size, at => at)
   reorder_by_good_samples(filter.tree, filter.checks, positions, (name, position) => {

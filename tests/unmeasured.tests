@@ -32,6 +32,16 @@ test "so does a branch of such checks, though one that's partly measured or empt
   expect tried(tree(text), checks, samples).plan.tree == tree(moved)
 }
 
+test "the siblings in a long group are still sorted around it" {
+  dull = List.filled_by(300, at => "c{at}")
+  given = tree((dull[..150] + ["g", "scan"] + dull[150..] + ["quick"]).join(" and "))
+  costs = dull.map(name => (name, 1.0)) + [("g", 50.0), ("quick", 1.0)]
+  samples = [sample(costs, dull.join(" "))]
+  plan = tried(given, [Check.named("scan").guarded_by("g")], samples).plan
+  expect plan.cost_before == 200.0 and plan.cost_after == 1.0
+  expect can_become(given, plan.tree, Set.of(costs.map(cost => cost.0)))
+}
+
 // Says whether one flat tree can be reordered into another, with no unmeasured part getting ahead
 // of a sibling that came before it.
 fn can_become(given: Condition, moved: Condition, measured: Set<Text>) -> Bool {
