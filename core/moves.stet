@@ -33,7 +33,9 @@ pub fn turns_by_trials(
   samples: List<Size> = List.filled_by(trials.size, sample => sample)
   loop {
     total = root.total()
-    root.improve(samples, least_saving: total * least_gain)
+
+    // An order that needs a missing answer gets a chance to move away from it.
+    root.improve(samples, least_saving: if total.is_finite() { total * least_gain } else { 0.0 })
     if not (root.total() < total) { return root.turns() }
   }
 }

@@ -222,6 +222,35 @@ test "it can still move to wherever it isn't needed on those samples" {
   expect report.failed_calls == [0, 1].map(at => failed(at, "bad_file", "no file"))
 }
 
+test "a long group is still sorted, though its means alone would put such checks first" {
+  dull = List.filled_by(300, at => "c{at}")
+  var scripts = [mail(:passes(50.0), none), mail(:passes(50.0), :passes(1.0))]
+    + List.filled(2, mail(:passes(50.0), :says_no(1.0)))
+  for edit steps in scripts {
+    steps["big_file"] = copy steps["bad_file"]
+    for name in dull { steps[name] = :passes(1.0) }
+  }
+
+  var calls = List<Text>()
+  text = (dull + ["has_file", "bad_file", "big_file"]).join(" and ")
+  expect asked(text, [], scripts, edit calls).plan.tree.names()[..2] == ["has_file", "bad_file"]
+}
+
+test "a missing answer in one branch doesn't keep guards elsewhere from moving with their checks" {
+  var scripts = b_breaks_once()
+  for at, edit steps in scripts {
+    steps["g"] = :passes(10.0)
+    steps["h"] = :passes(4.0)
+    steps["c"] = if at == 0 { :says_no(1.0) } else { :passes(1.0) }
+    steps["d"] = if at == 0 { :passes(1.0) } else { :says_no(1.0) }
+  }
+
+  checks = marked_log + [Check.named("c").guarded_by("g"), Check.named("d").guarded_by("h")]
+  var calls = List<Text>()
+  report = asked("(a or b) and log and g and c and h and d", checks, scripts, edit calls)
+  expect report.plan.tree == tree("(a or b) and log and h and d and g and c")
+}
+
 test "no extra call relies on a guard that failed to answer" {
   scripts = [
     script([("a", :says_no(100.0)), ("g", :breaks("odd"))]),

@@ -70,6 +70,17 @@ pub fn Fragile.failure(self, filter: Filter) -> Occasion? {
   @run(filter).first_where(call => @breaks.has(call))
 }
 
+// Returns the checks that answered on some sample that stayed.
+pub fn measured_by(calls: [List<Occasion>], filter: Filter, fragiles: [Fragile]) -> Set<Text> {
+  var measured = Set<Text>()
+  for at, fragile in fragiles {
+    if fragile.failure(filter) is not none { continue }
+    measured.extend(calls[at].filter(call => not fragile.breaks.has(call)).map(call => call.0))
+  }
+
+  measured
+}
+
 test "where my function never fails, asking changes neither the plan nor the calls" (seed: u64) {
   var rng = random.new(seed), calls = List<List<Occasion>>()
   for _ in 0..10 {

@@ -2,9 +2,11 @@
 
 import checkorder { Check, Condition, Plan, Reading }
 import random
-import ./bench { Sample, is_marked, random_samples, real_cost, sample, tried }
+import ./bench { Filter, Sample, is_marked, random_samples, real_cost, sample, tried }
+import ./failures { Occasion, asked, measured_by, random_fragiles }
 import ./notation { tree }
 import ./samples { names, random_tree, untidy_tree }
+import ./unmeasured { can_become }
 
 test "a check's cost can go with its answer" {
   samples = [sample([("a", 30.0), ("b", 10.0)], ""), sample([("a", 2.0), ("b", 10.0)], "a b")]
@@ -60,6 +62,27 @@ test "nor in a larger tree, with costs of very different sizes" (seed: u64) {
   })
 
   expect_no_better_move(random_tree(edit rng, leaves), [], samples)
+}
+
+test "nor where calls fail, unless it needs a missing answer or moves an unmeasured part" (
+  seed: u64,
+) {
+  var rng = random.new(seed), calls = List<List<Occasion>>()
+  for _ in 0..10 {
+    checks = names.map(name => Check { ..Check.named(name), has_side_effects: rng.below(10) == 0 })
+    filter = Filter { tree: untidy_tree(edit rng), checks }
+    good = random_fragiles(edit rng, can_change: true).filter(one => one.failure(filter) is none)
+    if good.is_empty() { continue }
+
+    plan = asked(filter, good, edit calls).plan
+    samples = good.map(one => one.sample)
+    for other in every_move(plan.tree, checks) {
+      if good.all(one => one.failure(Filter { tree: other, checks }) is none)
+          and can_become(plan.tree, other, measured_by(calls, filter, good)) {
+        expect real_cost(other, checks, samples) >= plan.cost_after * (1.0 - 1e-9)
+      }
+    }
+  }
 }
 
 // `quick` is dear on the sample that never reaches it, so its mean cost says to put it last.

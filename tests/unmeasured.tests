@@ -3,7 +3,7 @@
 import checkorder { Check, Condition, Plan, flatten }
 import random
 import ./bench { random_filter, sample, tried }
-import ./failures { Occasion, asked, random_fragiles }
+import ./failures { Occasion, asked, measured_by, random_fragiles }
 import ./notation { tree }
 
 test "a check that was never called stays behind the siblings that came before it" {
@@ -44,7 +44,7 @@ test "the siblings in a long group are still sorted around it" {
 
 // Says whether one flat tree can be reordered into another, with no unmeasured part getting ahead
 // of a sibling that came before it.
-fn can_become(given: Condition, moved: Condition, measured: Set<Text>) -> Bool {
+pub fn can_become(given: Condition, moved: Condition, measured: Set<Text>) -> Bool {
   match (given, moved) {
     (:all(parts), :all(others)) | (:any(parts), :any(others)) =>
       parts.size == others.size and can_line_up(parts, others, measured)
@@ -75,12 +75,6 @@ test "whatever kept a part from being measured, it stays behind its earlier sibl
     if fragiles.all(fragile => fragile.failure(filter) is not none) { continue }
 
     plan = asked(filter, fragiles, edit calls).plan
-    var measured = Set<Text>()
-    for at, fragile in fragiles {
-      if fragile.failure(filter) is not none { continue }
-      measured.extend(calls[at].filter(call => not fragile.breaks.has(call)).map(call => call.0))
-    }
-
-    expect can_become(flatten(filter.tree), plan.tree, measured)
+    expect can_become(flatten(filter.tree), plan.tree, measured_by(calls, filter, fragiles))
   }
 }
