@@ -1,0 +1,74 @@
+// Times large groups with many notes, or long ones, through the public interface.
+
+import checkorder { Check, Condition, Plan, Reading, reorder, reorder_by_samples }
+
+fn timed(shape: Str, make_plan: fn() -> Plan) -> Plan {
+  start = Clock.monotonic()
+  plan = make_plan()
+  time = Clock.monotonic() - start
+
+  // This leaves room for a slow machine.
+  if time > 8s { panic("it took too long") }
+  Console.print("{shape}: {time.ms()} ms")
+  plan
+}
+
+fn from_estimates(shape: Str, tree: Condition, checks: [Check]) -> Plan {
+  timed(shape, () => reorder(tree, checks) catch _ { panic("there's no plan") })
+}
+
+// A sample has a reading for each check.
+fn from_samples(
+  shape: Str,
+  tree: Condition,
+  checks: [Check],
+  samples: [Map<Text, Reading>],
+) -> Plan {
+  timed(shape, () => {
+    reorder_by_samples(tree, checks, samples, (name, sample) => sample[name]) catch _ {
+      panic("there's no plan")
+    }
+  })
+}
+
+fn cost_of(number: Int) -> F64 { F64(1 + 37 * number % 100) }
+
+fn numbered(letter: Str, number: Int) -> Check {
+  Check.estimated("{letter}{number}", cost_of(number), 0.99999)
+}
+
+fn try_guards_that_always_pass() {
+  guards = List.filled_by(50_000, at => numbered("g", at + 1))
+  guarded = List.filled_by(50_000, at => numbered("c", at + 1).guarded_by(guards[at].name))
+  parts = guards.map(guard => Condition.any([:check(guard.name), :all([])]))
+    + guarded.map(check => Condition.check(check.name))
+  plan = from_estimates("guards written as (g or true)", :all(parts), guards + guarded)
+  if not (plan.saving() > 0.0) { panic("nothing was saved") }
+}
+
+fn try_a_list_each() {
+  var plain = List.filled_by(100_000, at => numbered("c", at)), listed = copy plain
+  for at in 1..plain.size {
+    plain[at].guards = ["c0"]
+    listed[at].guard_lists = [["c0", "token{at}"]]
+  }
+
+  tree: Condition = :all(plain.map(check => Condition.check(check.name)))
+  plan = from_estimates("a list each", tree, listed)
+  if plan.cost_before.to_fixed(1) != "3192207.2" { panic("the old cost is wrong") }
+  if plan.cost_after.to_fixed(1) != "2674075.2" { panic("the new cost is wrong") }
+  if plan != from_estimates("one plain guard", tree, plain) { panic("the plans differ") }
+
+  var sample = Map<Text, Reading>()
+  for at, check in plain {
+    sample[check.name] = Reading { passed: true, cost: cost_of(at) }
+  }
+
+  sampled = from_samples("a list each, with samples", tree, listed, List.filled(10, sample))
+  if sampled.tree != tree or sampled.cost_after != 5_050_000.0 { panic("the plan is wrong") }
+}
+
+fn main() {
+  try_guards_that_always_pass()
+  try_a_list_each()
+}
