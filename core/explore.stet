@@ -125,11 +125,9 @@ pub fn Route.try_samples<Sample, E>(
       else panic("the given tree's own run is always measured")
     if not total.is_finite() { fail :refused(:cost_overflow) }
     trials.push(take probe.trial)
-
-    // A release would reject `for … in take failures`, where the caller's function can't fail.
-    for occasion in failures.keys() {
-      failure = failures.swap_remove(occasion) else panic("each key is removed once")
-      failed_calls.push(FailedCall { position, check: occasion.0, failure })
+    for (check, _), kept in take failures {
+      failure = take kept else panic("a failure is only taken when its sample is left out")
+      failed_calls.push(FailedCall { position, check, failure })
     }
   }
 
@@ -200,7 +198,9 @@ fn Route.try_sample<Sample, E>(
 }
 
 // The extra calls that have failed on one sample, in order. They're known as a Trial's calls are.
-type Failures<E> = Map<(Text, Int), E>
+// A failure is taken out by leaving none, since a release rejects removing an entry where the
+// caller's function can't fail, and so E has no values.
+type Failures<E> = Map<(Text, Int), E?>
 
 // The measuring of one sample, so far, and whether it can carry on past an extra call that fails.
 // `calls` lets claims speak of the calls of `run_check`. It isn't compiled.
@@ -369,8 +369,10 @@ fn Probe.ask<Sample, E>(
 
   occasion: (Text, Int) = (name, @effect_count)
   if @trial.get(occasion) is some(known) { return known.passed }
-  if is_extra and failures.has(occasion) { return none }
-  if failures.swap_remove(occasion) is some(failure) { fail :check_failed(failure) }
+  if edit failures.get(occasion) is some(kept) {
+    if is_extra { return none }
+    fail :check_failed(kept.take() else panic("a sample gets no call once it's left out"))
+  }
 
   reading = run_check(name, sample) catch failure {
     if not (is_extra and @can_carry_on) { fail :check_failed(failure) }
