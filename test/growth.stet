@@ -1,10 +1,11 @@
-// Checks that a group's time grows about as its size does, however its guards are arranged. Each
-// group is made of two kinds of part, which come in two halves or take turns.
+// Checks that a group's time grows about as its size does, however its guards are arranged, both
+// with estimates and with samples.
 
-import checkorder { Check, Condition, reorder }
+import checkorder { Check, Condition, Reading, reorder, reorder_by_samples }
 import random
 
-// The hub is the group's first check. A part's `previous` is the last that's a plain check.
+// The hub is the group's first check. A part's `previous` is the last one that's sure to run its
+// check, and its `own` guard is a name that's in no other note, nor in the tree.
 type Kind =
   | unguarded
   | behind_hub
@@ -12,12 +13,18 @@ type Kind =
   | behind_previous_and_distant
   | branch_with_hub
   | branch_of_guards
+  | behind_hub_or_own
+  | behind_distant_or_own
+  | always_passing
 
 data Sample { parts: List<Condition>, checks: List<Check> }
 
+// The group is made of two kinds of part, which come in two halves or take turns.
 fn sample_of(size: Size, first: Kind, second: Kind, take_turns: Bool) -> Sample {
   var rng = random.new(1), plain: List<Text> = ["hub"]
   var sample = Sample { parts: [:check("hub")], checks: [Check.estimated("hub", 1.0, 1.0)] }
+  if first is :always_passing { sample.parts = [:any([:check("hub"), :all([])])] }
+
   for at in 0..size {
     name = "c{at}"
     var check = Check.estimated(name, 1.0 + 99.0 * rng.float(), 1.0 - rng.float() / F64(size))
@@ -31,9 +38,12 @@ fn sample_of(size: Size, first: Kind, second: Kind, take_turns: Bool) -> Sample 
       :behind_previous_and_distant => check.guards = [previous, plain[rng.below(plain.size)]]
       :branch_with_hub => part = :any([:negated(:check("hub")), :check(name)])
       :branch_of_guards => part = :any([:negated(:check("hub")), :check(previous), :check(name)])
+      :behind_hub_or_own => check.guard_lists = [["hub", "own{at}"]]
+      :behind_distant_or_own => check.guard_lists = [[plain[rng.below(plain.size)], "own{at}"]]
+      :always_passing => part = :any([:check(name), :all([])])
     }
 
-    if part is :check(_) { plain.push(name) }
+    if part is :check(_) | :any([:check(_), _]) { plain.push(name) }
     sample.parts.push(part)
     sample.checks.push(check)
   }
@@ -44,35 +54,55 @@ fn sample_of(size: Size, first: Kind, second: Kind, take_turns: Bool) -> Sample 
   sample
 }
 
-fn time_of(sample: Sample) -> Duration {
+// On each sample, about one check in the whole tree says no.
+fn time_of(sample: Sample, uses_samples: Bool) -> Duration {
   tree: Condition = :all(sample.parts)
+  var rng = random.new(2)
   start = Clock.monotonic()
-  _ = reorder(tree, sample.checks)
+  if uses_samples {
+    _ = reorder_by_samples(tree, sample.checks, [1, 2], (_, _) => {
+      Reading { passed: rng.below(sample.checks.size) > 0, cost: 1.0 + 99.0 * rng.float() }
+    })
+  } else {
+    _ = reorder(tree, sample.checks)
+  }
+
   Clock.monotonic() - start
 }
 
 // Sixteen times the size would take 256 times as long, if time grew with its square. A busy machine
 // can spoil a measurement, so there are a few tries.
-fn grows_gently(first: Kind, second: Kind, take_turns: Bool) -> Bool {
-  small = sample_of(500, first, second, take_turns)
-  large = sample_of(8_000, first, second, take_turns)
-  for _ in 0..5 {
-    if time_of(large) < time_of(small) * 64 { return true }
+fn grows_gently(shape: Str, make: fn(Size) -> Sample) -> Bool {
+  small = make(500)
+  large = make(8_000)
+  for uses_samples in [false, true] {
+    if [1, 2, 3, 4, 5].all(_ => time_of(large, uses_samples) >= time_of(small, uses_samples) * 64) {
+      source = if uses_samples { "samples" } else { "estimates" }
+      Console.print("with {source}, time grows too fast for {shape}")
+      return false
+    }
   }
 
-  false
+  true
+}
+
+// As README.md says, a guard that's both repeated and in many lists takes time for each pair.
+fn has_repeats_in_many_lists(kinds: [Kind]) -> Bool {
+  kinds.has(:behind_hub_or_own) and (kinds.has(:branch_with_hub) or kinds.has(:branch_of_guards))
 }
 
 fn main() -> u8 {
   var exit_code: u8 = 0
   for first in Kind.all {
     for second in Kind.all {
-      for take_turns in [false, true] {
-        if grows_gently(first, second, take_turns) { continue }
+      if has_repeats_in_many_lists([first, second]) { continue }
 
+      for take_turns in [false, true] {
         joiner = if take_turns { "by turns with" } else { "and then" }
-        Console.print("time grows too fast for {first.name} {joiner} {second.name}")
-        exit_code = 1
+        shape = "{first.name} {joiner} {second.name}"
+        if not grows_gently(shape, size => sample_of(size, first, second, take_turns)) {
+          exit_code = 1
+        }
       }
     }
   }
