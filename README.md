@@ -139,7 +139,7 @@ Where no check is repeated, no group is empty and there are no lists of guards, 
 
 A check stays behind each guard in its lists that came before it, though one would do. Those guards can change places, so `(g or h) and check` can become `(h or g) and check`. But if that order would skip any list, they all keep their places inside their branches.
 
-A group of 100,000 checks takes about a second, or a few if it's made of small tangles that have to be searched. Each repeated check, up to the limit, doubles the work of costing: with 12, a tree of 10,000 checks takes about half a second, and one of 100,000 about six seconds. A guard that's both repeated and in many different lists takes time for each pair of those: 3,000 of each take under a second, and 10,000 of each take seven. Guards that are nested deeply take time for each level above them, so with a guard at every level, 1,000 levels take 0.2 seconds and 10,000 take half a minute. Nesting also uses the stack: 10,000 levels work in a native program, and 100,000 can panic.
+A group of 100,000 checks takes about a second, even if each has a note of its own, or a few if it's made of small tangles that have to be searched. Each repeated check, up to the limit, doubles the work of costing: with 12, a tree of 10,000 checks takes about half a second, and one of 100,000 about six seconds. A guard that's both repeated and in many different lists takes time for each pair of those: 3,000 of each take under a second, and 10,000 of each take seven. Guards that are nested deeply take time for each level above them, so with a guard at every level, 1,000 levels take 0.2 seconds and 10,000 take half a minute. Nesting also uses the stack: 10,000 levels work in a native program, and 100,000 can panic.
 
 ## What's proved
 

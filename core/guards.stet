@@ -75,7 +75,11 @@ fn coverage_of_all(parts: [Condition], are_negated: Bool, notes: Notes) -> Cover
 
   var can_pass = true, can_fail = false
   var on_pass = Set<Size>(), on_fail = Set<Size>(), unmet = Set<Entry>()
+
+  // A list that's in `on_pass` stays in `on_fail` for good, so only the others are looked at again.
+  var unsettled = List<Size>()
   for at, part in parts {
+    invariant every list in on_fail { on_pass.has(list) or unsettled.has(list) }
     invariant describes_first(
       Coverage { can_pass, can_fail, on_pass, on_fail, unmet },
       parts,
@@ -98,9 +102,12 @@ fn coverage_of_all(parts: [Condition], are_negated: Bool, notes: Notes) -> Cover
 
     // The group can fail at any part, so a guard has to have run whichever one that is.
     if next.can_fail and can_fail {
-      on_fail.retain(list => on_pass.has(list) or next.on_fail.has(list))
+      unsettled.retain(list => not on_pass.has(list))
+      remove_each(edit on_fail, unsettled.filter(list => not next.on_fail.has(list)))
+      unsettled.retain(list => next.on_fail.has(list))
     } else if next.can_fail {
       can_fail = true
+      unsettled = next.on_fail.keys()
       on_fail = next.on_fail
       on_fail.add_all(on_pass)
     }
@@ -110,6 +117,15 @@ fn coverage_of_all(parts: [Condition], are_negated: Bool, notes: Notes) -> Cover
   }
 
   Coverage { can_pass, can_fail, on_pass, on_fail, unmet }
+}
+
+// Unlike `Set.remove_all`, this takes no time for the lists that stay.
+fn remove_each(edit lists: Set<Size>, removed: [Size]) {
+  claim every list: Size {
+    lists.has(list) == ((old lists).has(list) and not removed.has(list))
+  }
+
+  for list in removed { lists.swap_remove(list) }
 }
 
 // A branch's coverage says just what's true.
