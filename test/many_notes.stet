@@ -1,6 +1,7 @@
 // Times large groups with many notes, or long ones, through the public interface.
 
 import checkorder { Check, Condition, Plan, Reading, reorder, reorder_by_samples }
+import random
 
 fn timed(shape: Str, make_plan: fn() -> Plan) -> Plan {
   start = Clock.monotonic()
@@ -68,7 +69,29 @@ fn try_a_list_each() {
   if sampled.tree != tree or sampled.cost_after != 5_050_000.0 { panic("the plan is wrong") }
 }
 
+// Each of 50 checks is guarded by any of the checks in the branch before it.
+fn try_long_lists(length: Size) {
+  var rng = random.new(1), parts = List<Condition>(), checks = List<Check>()
+  var samples = List.filled(10, Map<Text, Reading>())
+  for pair in 0..50 {
+    guards = List.filled_by(length, at => "g{pair}_{at}")
+    parts.push(:any(guards.map(guard => Condition.check(guard))))
+    parts.push(:check("c{pair}"))
+    checks.push(Check.named("c{pair}").guarded_by_any(guards))
+    for edit sample in samples {
+      sample["c{pair}"] = Reading { passed: rng.below(100) > 0, cost: cost_of(rng.below(100)) }
+      for guard in guards {
+        sample[guard] = Reading { passed: rng.below(length) < 5, cost: cost_of(rng.below(100)) }
+      }
+    }
+  }
+
+  plan = from_samples("lists of {length}, with samples", :all(parts), checks, samples)
+  if not (plan.saving() > 0.0) { panic("nothing was saved") }
+}
+
 fn main() {
   try_guards_that_always_pass()
   try_a_list_each()
+  try_long_lists(2_000)
 }
