@@ -54,6 +54,41 @@ fn sample_of(size: Size, first: Kind, second: Kind, take_turns: Bool) -> Sample 
   sample
 }
 
+// How a branch with many guards in it protects a later part.
+type Bond = one_list | plain_guards | a_guard_each | a_list_each
+
+// The group has ten pairs of parts whatever its size, so it's the parts and their notes that grow.
+// The guards all come first, which puts the other pairs between each part and its own.
+fn wide_pairs(width: Size, bond: Bond) -> Sample {
+  var sample = Sample { parts: [], checks: [Check.estimated("off", 1.0, 0.5)] }
+  for pair in 0..10 {
+    guards = List.filled_by(width, at => "g{pair}_{at}")
+    one = Check.estimated("c{pair}", 1.0, 0.99)
+    guarded: List<Check> = match bond {
+      :one_list => [one.guarded_by_any(guards)]
+      :plain_guards => [Check { ..one, guards }]
+      :a_guard_each => guards.map(guard => Check { ..one, name: "c{guard}" }.guarded_by(guard))
+      :a_list_each =>
+        guards.map(guard => Check { ..one, name: "c{guard}" }.guarded_by_any([guard, guards[0]]))
+    }
+
+    // Plain guards all have to run, so they're joined by `and`, in a branch that won't flatten.
+    checks = guards.map(guard => Condition.check(guard))
+    sample.parts.insert(
+      pair,
+      if bond is :one_list {
+        :any(checks)
+      } else {
+        :any([:all(checks), :all([:check("off"), :any([])])])
+      },
+    )
+    sample.parts.push(:any(guarded.map(check => Condition.check(check.name))))
+    sample.checks.append(guards.map(guard => Check { ..one, name: guard }) + guarded)
+  }
+
+  sample
+}
+
 // On each sample, about one check in the whole tree says no.
 fn time_of(sample: Sample, uses_samples: Bool) -> Duration {
   tree: Condition = :all(sample.parts)
@@ -104,6 +139,12 @@ fn main() -> u8 {
           exit_code = 1
         }
       }
+    }
+  }
+
+  for bond in Bond.all {
+    if not grows_gently("wide parts with {bond.name}", size => wide_pairs(size / 2, bond)) {
+      exit_code = 1
     }
   }
 
