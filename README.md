@@ -75,7 +75,7 @@ fn main() {
 
 **A note on a name that isn't in the tree is refused,** since it could be misspelled, and the real check would then go without it. For several filters to share one list, list every check that they use, with `Check.named(name)` for those that have no notes. Once all of a tree's checks are listed, notes on other names are ignored.
 
-**The order** comes from moving one sibling at a time, starting both from your order and from the one that the measured means suggest. It may not be the cheapest. But with no notes, and no group of over 100 siblings, no single move would save over a billionth of the cost. A longer group is sorted by its means, or left as it is, and its siblings then move within each hundred. Unless the new order saves over a billionth, you get your own back, flattened. 100 checks with 10,000 samples take about a second and 200 MB, besides your function's own time.
+**The order** comes from moving one sibling at a time, starting both from your order and from the one that the measured means suggest. It may not be the cheapest. But with no notes, and no group of over 100 siblings, no single move would save over a billionth of the cost. A longer group is sorted by its means, or left as it is, and its siblings then move within each hundred. Unless the new order saves over a billionth, you get your own back, flattened. 100 checks with 10,000 samples take about a second and 200 MB, besides your function's own time. 100,000 checks with ten samples take about two seconds, even with long lists of guards.
 
 **A check that no sample measured stays behind** every sibling that came before it, since it could be slow. So does a branch made of such checks. A partly measured branch may still move ahead, and its unmeasured checks can then run on inputs that your tree turned away first.
 

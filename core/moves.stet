@@ -7,10 +7,13 @@ import ./precedence { Rules }
 import ./schedule { least_gain }
 import ./trials { Reading, Trial }
 import ./turns { Turn }
-import ./waits { Ties }
+import ./waits { Roster, Ties }
 
 // Trying every move takes time for each pair of siblings, so a longer row is taken in pieces.
 const longest_row = 100
+
+// Some of the parts in one row, with a bit for each.
+type Members = i128
 
 // An order that needs this is never the cheaper one, so it doesn't matter what its answer is.
 const unmeasured = Reading { passed: false, cost: F64.infinity() }
@@ -41,10 +44,12 @@ pub fn turns_by_trials(
 }
 
 // A branch, with what it gives on each sample when its parts are in their present order. A check
-// has no parts. `position` is where it stood in its group at first.
+// has no parts. `position` is where it stood in its group at first, and `awaited` has the parts of
+// its row that are on any roster that it awaits.
 type Node {
   position: Size = 0,
   ties: Ties = Ties {},
+  awaited: Members = 0,
   stays_behind: Bool = false,
   is_held: Bool = false,
   has_side_effects: Bool,
@@ -144,9 +149,11 @@ fn Node.improve(edit self, samples: [Size], least_saving: F64) {
 
 fn Node.stays(self) -> Bool { @has_side_effects or @is_held }
 
+// The parts of a row were neighbors at first, so no two have the same bit.
+fn Node.bit(self) -> Members { Members(1) << (@position % longest_row) }
+
 fn Node.waits_for(self, other: Node) -> Bool {
-  other.position < @position
-    and (@stays_behind or @ties.awaits.any(roster => other.ties.on.has(roster)))
+  other.position < @position and (@stays_behind or (@awaited & other.bit()) != 0)
 }
 
 // Neighboring siblings that may change places, and the samples that reach the first of them.
@@ -165,6 +172,7 @@ fn Row.add(edit self, take part: Node, edit reaching: List<Size>) {
 
 // Moves each part in turn to its best place, if that saves enough. Then it hands them all over.
 fn Row.finish(edit self, least_saving: F64) -> List<Node> {
+  @find_awaited()
   for position in @parts.map(part => part.position) {
     from = @parts.find_where(part => part.position == position) else panic("no part is lost")
     part = @remove(from)
@@ -174,6 +182,19 @@ fn Row.finish(edit self, least_saving: F64) -> List<Node> {
   }
 
   replace(edit @parts, [])
+}
+
+// A part can be on thousands of rosters, so they're read once for the row, and not for each pair of
+// its parts.
+fn Row.find_awaited(edit self) {
+  var members = Map<Roster, Members>()
+  for part in @parts {
+    for roster in part.ties.on { members.get_or_insert(roster, 0) |= part.bit() }
+  }
+
+  for edit part in @parts {
+    for roster in part.ties.awaits { part.awaited |= members.get(roster) else 0 }
+  }
 }
 
 fn Row.insert(edit self, place: Size, take part: Node) {

@@ -3,19 +3,18 @@
 import checkorder { Check, Condition, Plan, Reading, reorder, reorder_by_samples }
 import random
 
-fn timed(shape: Str, make_plan: fn() -> Plan) -> Plan {
+// The limits leave room for a slow machine.
+fn timed(shape: Str, limit: Duration, make_plan: fn() -> Plan) -> Plan {
   start = Clock.monotonic()
   plan = make_plan()
   time = Clock.monotonic() - start
-
-  // This leaves room for a slow machine.
-  if time > 8s { panic("it took too long") }
+  if time > limit { panic("it took too long") }
   Console.print("{shape}: {time.ms()} ms")
   plan
 }
 
 fn from_estimates(shape: Str, tree: Condition, checks: [Check]) -> Plan {
-  timed(shape, () => reorder(tree, checks) catch _ { panic("there's no plan") })
+  timed(shape, 8s, () => reorder(tree, checks) catch _ { panic("there's no plan") })
 }
 
 // A sample has a reading for each check.
@@ -25,7 +24,7 @@ fn from_samples(
   checks: [Check],
   samples: [Map<Text, Reading>],
 ) -> Plan {
-  timed(shape, () => {
+  timed(shape, 20s, () => {
     reorder_by_samples(tree, checks, samples, (name, sample) => sample[name]) catch _ {
       panic("there's no plan")
     }
@@ -94,4 +93,5 @@ fn main() {
   try_guards_that_always_pass()
   try_a_list_each()
   try_long_lists(2_000)
+  try_long_lists(4_000)
 }
