@@ -230,7 +230,8 @@ fn Probe.explore<Sample, E>(
   claim if succeeds { is_extra or result is not none }
 
   // Extra calls have no side effects, and an old reading is only used while it still holds.
-  claim if succeeds {
+  spec is_harmful = is_extra and marks.has_side_effects
+  claim if succeeds and not is_harmful {
     every effects: Set<Text> {
       if are_marks(marks, tree, effects) and (old self).is_up_to_date(effects) {
         @is_up_to_date(effects)
@@ -268,7 +269,9 @@ fn Probe.explore<Sample, E>(
         invariant every effects: Set<Text> {
           count = if progress is :going { at } else { parts.size }
           answer = is_all == (progress is :going)
-          if are_marks(marks, tree, effects) and (old self).is_up_to_date(effects) {
+          if are_marks(marks, tree, effects)
+              and (old self).is_up_to_date(effects)
+              and not is_harmful {
             @is_up_to_date(effects)
               and (is_extra or @has_run_first(old self, parts, count, is_all, answer, effects))
               and (marks.has_side_effects or @has_same_effects(old self, effects))
@@ -337,7 +340,7 @@ fn Probe.ask<Sample, E>(
 ) -> Bool? fails SamplingError<E> {
   claim if fails :refused(problem) { problem == :bad_cost(name) }
   claim if succeeds { is_extra or result is not none }
-  claim if succeeds {
+  claim if succeeds and not (is_extra and has_side_effects) {
     every effects: Set<Text> {
       if has_side_effects == effects.has(name) and (old self).is_up_to_date(effects) {
         @is_up_to_date(effects)

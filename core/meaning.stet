@@ -59,13 +59,12 @@ pub spec fn negated_if(is_negated: Bool, outcome: Outcome) -> Outcome {
 pub data Call { name: Text, answer: Bool? }
 
 // Returns the history that some calls leave, or none if the world would have answered one
-// otherwise. A failure says nothing of the world.
+// otherwise. A call that failed could have had either answer, and its side effect counts.
 pub spec fn history_after(calls: [Call], world: World) -> History? {
   last = calls.last() else return History { names: [] }
   before = try history_after(calls[..calls.size - 1], world)
-  answer = last.answer else return before
   outcome = run_check(last.name, world, before)
-  if outcome.answer == answer { outcome.history } else { none }
+  if last.answer is none or last.answer == outcome.answer { outcome.history } else { none }
 }
 
 // Each run of the check comes after a run of one of the guards.
