@@ -32,8 +32,8 @@ None.
 - An empty `all` passes and prints as `true`, and an empty `any` fails and prints as `false`. Checks that one makes unreachable are kept, and need no guard to run first.
 
 ## Other rules for samples
-- A check gets an extra call wherever some order that keeps the rules above would run it on that sample, or would if no guard had to keep its place inside a branch. The calls on a sample go from left to right.
-- A branch in which an extra call failed still lets a guarded check get its extra call, if the branch's other checks settle its answer. It doesn't if the branch comes to one of that check's guards that failed, even where another in the same list answers later.
+- A check gets an extra call wherever some order that keeps the rules above would run it on that sample without a failure, or would if no guard had to keep its place inside a branch. The calls on a sample go from left to right.
+- A branch in which an extra call failed still lets a guarded check get its extra call, if the branch's other parts settle its answer. It doesn't if it first comes to a part that has no answer and keeps its place for a guard's sake. So with `a and (g or h) and c`, where `a` says no and `g` breaks, `c` isn't called, even if either guard will do and `h` passes.
 - A check counts as measured if any of its appearances gave an answer on a kept sample. A branch with no checks in it is free to move.
 - A check's estimate or counts are ignored, and aren't judged. A name that's listed twice is refused even if the tree doesn't use it.
 - An empty list of samples is refused first, then a name that's listed twice, then a skipped guard, and then a note on a name that isn't in the tree. An empty list of guards counts as a note there.

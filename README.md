@@ -96,7 +96,7 @@ for call in report.failed_calls {
 
 - A sample is left out just when your own tree's run on it meets a failure, and then gets no more calls. Its side effects are those that your tree has up to that failure.
 - If only extra calls fail, the sample stays, and its measuring goes on, side effects included. The failed check has no answer or cost there, and isn't called again until a marked one runs. If your tree needs it before then, that failure leaves the sample out.
-- No order that needs a missing answer is chosen, so the new tree runs every sample that stayed without a failure. No extra call relies on a guard that failed to answer.
+- No order that needs a missing answer is chosen, even if one of those single moves would lead to it. So the new tree runs every sample that stayed without a failure. No extra call relies on a guard that failed to answer.
 - The plan is the one that the remaining samples alone would give. What was measured on a bad sample counts for nothing, even toward an overflow.
 - `left_out` is in order, and has each sample's position in your list, from 0, with the failure that your tree's run met.
 - `failed_calls` has each extra call that failed on a sample that stayed, in order. Look at them, since they often mean that a check has a guard that you haven't noted, and the plan only keeps to notes on other inputs.
@@ -155,8 +155,8 @@ For `reorder` and `expected_cost`:
 
 For a plan from samples, on each sample that wasn't left out:
 - **Measuring has your tree's side effects.** On each sample, the same marked checks are called in the same order, even if each changes what later checks say.
-- **Every call comes after its guards,** and after one from each of its lists. A check isn't called on answers from its guards that your tree never runs it on.
-- **The costs are the two trees' means over the readings that were kept,** with none guessed. The new tree saves over a billionth, or else it runs just as yours does.
+- **Every call comes after its guards have answered,** and after one from each of its lists has. A check isn't called on answers from its guards that your tree never runs it on, whatever a guard that failed would have said. This covers the extra calls that fail too.
+- **The costs are the two trees' means over the readings that were kept,** with none guessed, so neither tree needs a reading that's missing. The new tree saves over a billionth, or else it runs just as yours does.
 
 For `reorder_by_good_samples`, when it returns a plan:
 - **You're told of every sample that's left out,** once each and in order. Each sample is measured once, and is listed just if its measuring failed. At least one sample remains.
@@ -175,7 +175,7 @@ Also:
 - An expected cost is the formula `mean_cost` in core/cost.stet, worked out in floats. A gain or a loss that's smaller than its rounding can't be seen.
 - If your function for `evaluate` changes anything, the proof is about a record of its calls, which `walk` in core/condition.stet writes beside the one line that makes them.
 - The proofs about measuring are about such a record too, which `Probe.ask` in core/explore.stet writes. The functions that take samples are generic, so their proofs are checked for stand-in types and functions, and for those that the scripts in test/ pass them.
-- With samples, the calls, the costs and the list of samples left out are proved of two steps, one that measures and one that plans. It's only tested that your samples and those steps' results are handed on whole (`measure_and_plan` in checkorder.stet), that the readings kept are your function's, and that a sample is left out just when your function fails on it.
+- With samples, the calls, the costs and the list of samples left out are proved of two steps, one that measures and one that plans. It's only tested that your samples and those steps' results are handed on whole (`measure_and_plan` in checkorder.stet), that the readings kept are your function's, and that a sample is left out just when your tree's own run on it meets a failure.
 
 **Checked on every call,** which the proofs above rely on:
 - The search for a cheap order isn't proved. Each group's new order is checked against the guards, and the group keeps your order if it would break one.
@@ -187,9 +187,11 @@ Also:
 - The formula for the cost gives the mean over all inputs, with repeated checks and side effects too.
 - `Counts.record` adds up its runs, a `Problem` names the right kind of fault in a check's numbers, and `evaluate` passes your function's failure on.
 - With samples, extra calls keep to the stretches that your tree reached, no check is called twice between side effects, and the samples are taken in order. Bad costs and overflows are refused, your function's failure is passed on, and no call follows either, unless you asked for bad samples to be left out.
-- A sample that's left out gets just the calls that it otherwise would, up to the one that fails, so those keep to the guards too. It's listed with your function's own failure, and if every sample is bad you get the first. The plan equals that of the remaining samples alone. Where nothing fails, asking changes neither the plan nor the calls.
+- A sample that's left out has your tree's side effects up to its failure, and its calls keep to the guards too. It gets no call after that, it's listed with that failure, and if every sample is bad you get the first. The plan equals that of the remaining samples alone. Where nothing fails, asking changes neither the plan nor the calls.
+- Measuring goes on past a failed extra call, that check isn't called again before a side effect, and `failed_calls` has each one, in order.
+- A check or a branch that no sample measured stays behind the siblings that came before it.
 - With samples and no guards, no move of one sibling saves over a billionth. That's tried against every move in trees of up to 24 checks. The time for 100 checks and 10,000 samples is tried in 30 combinations of shape and data.
 - Flattened trees are flat, and trees print as shown.
-- Trees of 100,000 checks, or 10,000 levels, are reordered without a panic, and with plain guards a group's time grows about as its size does.
+- Trees of 100,000 checks, or 10,000 levels, are reordered without a panic, and a group's time grows about as its size does, with estimates or samples. That's tried with plain guards, with a different list for each check, and with long lists.
 - A list of one gets the same plan as a plain guard.
 - Describing checks that the tree doesn't use changes nothing.
