@@ -186,6 +186,8 @@ fn plan_from(tried: [Trial], flat: Condition, noted: Catalog) -> Plan {
   for start in [flat, arrange(flat, catalog)] {
     invariant catalog.allows(plan.tree, flat)
       and (cost_before.is_nan() or is_worth_changing(plan, flat))
+
+    // The best order so far was costed on every sample, so it needs no missing answer.
     invariant is_mean_of(plan.cost_after, plan.tree, tried, catalog.effects)
 
     tuned = tune(start, catalog, tried)
