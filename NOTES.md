@@ -4,18 +4,14 @@
 None.
 
 ## Rules that must always hold
-1. The new tree gives the same answer as mine, for every input.
-2. Under my estimates, the new tree never costs more than mine. Where a plan says that its costs are exact, they're the true means over inputs. Past 12 repeated checks a tree is still reordered, by approximate costs, and its plan says so.
+1. The new tree gives the same answer as mine for every input, sampled or not. No check is lost, added or repeated.
+2. The new tree never costs more than mine, under my estimates or on the samples that stayed, and the saving that I'm told of is the real difference between their costs. Where a plan says that its costs are exact, they're the true means over inputs, or over those samples. Past 12 repeated checks, estimates still get a plan, by approximate costs, and it says so.
 3. A guard always runs before the check that it protects, and so does at least one from each of its lists of guards. If some answers from its guards kept a check from running, they still do, however checks repeat. A tree that already skips a guard is refused.
 4. Nothing moves across a check with side effects, and such a check runs for exactly the inputs that it did before.
-5. No check is lost, added or repeated.
-6. The saving that I'm told of is the real difference between the two trees' expected costs.
-7. Measuring on samples is as safe as running my filter, on every sample, left out or not: the same side effects happen, nothing crosses them, and no check is called without its guards or on answers that they ruled out. No extra call relies on a guard that failed to answer. A sample gets no call after my tree's own run on it has met a failure.
-8. A plan from samples has what the two trees really cost on those that weren't left out, and the new one is never dearer there. No answer or cost is guessed, and the new tree runs each of those samples without a failure. Rules 1, 3, 4 and 5 hold for it on every input, sampled or not.
-9. A sample is only left out if I ask for that, and then just when my own tree's run on it meets a failure. I'm told of each one, and of each extra call that failed on the others. The plan is the one that the remaining samples alone would give.
-10. Where my function never fails, asking for bad samples to be left out changes neither the plan nor the calls.
-11. With samples, a note on a name that isn't in the tree is refused before any call, unless every check in the tree is listed too.
-12. A check that was measured on no kept sample, or a branch made of such checks, stays behind every sibling that came before it.
+5. Measuring on samples is as safe as running my filter, on every sample, left out or not: the same side effects happen, nothing crosses them, and no check is called without its guards or on answers that they ruled out. No extra call relies on a guard that failed to answer. A sample gets no call after my tree's own run on it has met a failure.
+6. With samples, no answer or cost is guessed. The new tree runs each sample that stayed without a failure. A check that was measured on none of them, or a branch made of such checks, stays behind every sibling that came before it.
+7. A sample is only left out if I ask for that, and then just when my own tree's run on it meets a failure. I'm told of each one, and of each extra call that failed on the others. The plan is the one that the remaining samples alone would give, so where my function never fails, asking changes neither the plan nor the calls.
+8. With samples, a note on a name that isn't in the tree is refused before any call, unless every check in the tree is listed too.
 
 ## Other rules
 - With estimates or counts, siblings keep their order unless a new one saves more than a billionth of their cost, so ties and rounding move nothing. Where exact costs allow for a repeated check, the whole tree has to save a billionth of its cost too.
@@ -28,7 +24,7 @@ None.
 - Whether a guard runs first is judged by the tree's shape, as if each appearance of a check could give either answer. If a check is only safe because of how two others combine, note both as its guards, or list them if either will do.
 - In the rules about answers and about staying behind, every check in a list of guards counts as a guard, even if another in the list has already run.
 - A list of one guard is refused just as a plain guard is. An empty list is refused unless an empty group leaves no path to its check.
-- The list of checks may describe checks that the tree doesn't use. Their costs, counts and guards aren't judged and change nothing, but no name may be described twice, and with samples see rule 11.
+- The list of checks may describe checks that the tree doesn't use. Their costs, counts and guards aren't judged and change nothing, but no name may be described twice, and with samples see rule 8.
 - An empty `all` passes and prints as `true`, and an empty `any` fails and prints as `false`. Checks that one makes unreachable are kept, and need no guard to run first.
 
 ## Other rules for samples
