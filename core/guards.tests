@@ -1,14 +1,15 @@
 import random
 import ./catalog { Catalog }
 import ./checks { Check }
-import /tests/notation { tree }
-import /tests/samples { names, random_tree, untidy_tree }
+import /tests/helpers/models
+import /tests/helpers/notation { tree }
+import /tests/helpers/random_trees { names, random_tree, untidy_tree }
 
 // Says whether "a" is found to be sure to run before "b".
-fn is_guarded(sample: Condition) -> Bool {
+fn is_guarded(given: Condition) -> Bool {
   var described = names.map(name => Check.estimated(name, 1.0, 0.5))
   described[1].guards = ["a"]
-  first_unguarded(sample, Catalog(sample, described).notes) is none
+  first_unguarded(given, Catalog(given, described).notes) is none
 }
 
 test "a guard that always runs first is accepted, whatever its answer" {
@@ -42,9 +43,9 @@ test "a guard that's late, missing or can be skipped is found" {
   )
 }
 
-fn is_guarded_on_every_input(sample: Condition) -> Bool {
+fn is_guarded_on_every_input(given: Condition) -> Bool {
   for input in 0..128 {
-    ran = samples.run(sample, input).ran
+    ran = models.run(given, input).ran
     if ran.find("b") is some(at) and not ran[..at].has("a") { return false }
   }
 
@@ -54,12 +55,12 @@ fn is_guarded_on_every_input(sample: Condition) -> Bool {
 test "where no check is repeated, the verdict is exact" (seed: u64) {
   var rng = random.new(seed), leaves = copy names[..2 + rng.below(6)]
   rng.shuffle(edit leaves)
-  sample = random_tree(edit rng, leaves)
-  expect is_guarded(sample) == is_guarded_on_every_input(sample)
+  given = random_tree(edit rng, leaves)
+  expect is_guarded(given) == is_guarded_on_every_input(given)
 }
 
 test "no tree is accepted in which a check can run unguarded" (seed: u64) {
   var rng = random.new(seed)
-  sample = untidy_tree(edit rng)
-  if is_guarded(sample) { expect is_guarded_on_every_input(sample) }
+  given = untidy_tree(edit rng)
+  if is_guarded(given) { expect is_guarded_on_every_input(given) }
 }

@@ -17,13 +17,13 @@ type Kind =
   | behind_distant_or_own
   | always_passing
 
-data Sample { parts: List<Condition>, checks: List<Check> }
+data Group { parts: List<Condition>, checks: List<Check> }
 
 // The group is made of two kinds of part, which come in two halves or take turns.
-fn sample_of(size: Size, first: Kind, second: Kind, take_turns: Bool) -> Sample {
+fn two_kinds(size: Size, first: Kind, second: Kind, take_turns: Bool) -> Group {
   var rng = random.new(1), plain: List<Text> = ["hub"]
-  var sample = Sample { parts: [:check("hub")], checks: [Check.estimated("hub", 1.0, 1.0)] }
-  if first is :always_passing { sample.parts = [:any([:check("hub"), :all([])])] }
+  var group = Group { parts: [:check("hub")], checks: [Check.estimated("hub", 1.0, 1.0)] }
+  if first is :always_passing { group.parts = [:any([:check("hub"), :all([])])] }
 
   for at in 0..size {
     name = "c{at}"
@@ -44,14 +44,14 @@ fn sample_of(size: Size, first: Kind, second: Kind, take_turns: Bool) -> Sample 
     }
 
     if part is :check(_) | :any([:check(_), _]) { plain.push(name) }
-    sample.parts.push(part)
-    sample.checks.push(check)
+    group.parts.push(part)
+    group.checks.push(check)
   }
 
   // The last check is worth pulling forward, with all that it waits for.
-  sample.parts.push(:check("last"))
-  sample.checks.push(Check.estimated("last", 0.01, 0.01).guarded_by(plain[plain.size - 1]))
-  sample
+  group.parts.push(:check("last"))
+  group.checks.push(Check.estimated("last", 0.01, 0.01).guarded_by(plain[plain.size - 1]))
+  group
 }
 
 // How a branch with many guards in it protects a later part.
@@ -59,8 +59,8 @@ type Bond = one_list | plain_guards | a_guard_each | a_list_each
 
 // The group has ten pairs of parts whatever its size, so it's the parts and their notes that grow.
 // The guards all come first, which puts the other pairs between each part and its own.
-fn wide_pairs(width: Size, bond: Bond) -> Sample {
-  var sample = Sample { parts: [], checks: [Check.estimated("off", 1.0, 0.5)] }
+fn wide_pairs(width: Size, bond: Bond) -> Group {
+  var group = Group { parts: [], checks: [Check.estimated("off", 1.0, 0.5)] }
   for pair in 0..10 {
     guards = List.filled_by(width, at => "g{pair}_{at}")
     one = Check.estimated("c{pair}", 1.0, 0.99)
@@ -74,7 +74,7 @@ fn wide_pairs(width: Size, bond: Bond) -> Sample {
 
     // Plain guards all have to run, so they're joined by `and`, in a branch that won't flatten.
     checks = guards.map(guard => Condition.check(guard))
-    sample.parts.insert(
+    group.parts.insert(
       pair,
       if bond is :one_list {
         :any(checks)
@@ -82,24 +82,24 @@ fn wide_pairs(width: Size, bond: Bond) -> Sample {
         :any([:all(checks), :all([:check("off"), :any([])])])
       },
     )
-    sample.parts.push(:any(guarded.map(check => Condition.check(check.name))))
-    sample.checks.append(guards.map(guard => Check { ..one, name: guard }) + guarded)
+    group.parts.push(:any(guarded.map(check => Condition.check(check.name))))
+    group.checks.append(guards.map(guard => Check { ..one, name: guard }) + guarded)
   }
 
-  sample
+  group
 }
 
 // On each sample, about one check in the whole tree says no.
-fn time_of(sample: Sample, uses_samples: Bool) -> Duration {
-  tree: Condition = :all(sample.parts)
+fn time_of(group: Group, uses_samples: Bool) -> Duration {
+  tree: Condition = :all(group.parts)
   var rng = random.new(2)
   start = Clock.monotonic()
   if uses_samples {
-    _ = reorder_by_samples(tree, sample.checks, [1, 2], (_, _) => {
-      Reading { passed: rng.below(sample.checks.size) > 0, cost: 1.0 + 99.0 * rng.float() }
+    _ = reorder_by_samples(tree, group.checks, [1, 2], (_, _) => {
+      Reading { passed: rng.below(group.checks.size) > 0, cost: 1.0 + 99.0 * rng.float() }
     })
   } else {
-    _ = reorder(tree, sample.checks)
+    _ = reorder(tree, group.checks)
   }
 
   Clock.monotonic() - start
@@ -107,7 +107,7 @@ fn time_of(sample: Sample, uses_samples: Bool) -> Duration {
 
 // Sixteen times the size would take 256 times as long, if time grew with its square. A busy machine
 // can spoil a measurement, so there are a few tries.
-fn grows_gently(shape: Str, make: fn(Size) -> Sample) -> Bool {
+fn grows_gently(shape: Str, make: fn(Size) -> Group) -> Bool {
   small = make(500)
   large = make(8_000)
   for uses_samples in [false, true] {
@@ -135,7 +135,7 @@ fn main() -> u8 {
       for take_turns in [false, true] {
         joiner = if take_turns { "by turns with" } else { "and then" }
         shape = "{first.name} {joiner} {second.name}"
-        if not grows_gently(shape, size => sample_of(size, first, second, take_turns)) {
+        if not grows_gently(shape, size => two_kinds(size, first, second, take_turns)) {
           exit_code = 1
         }
       }

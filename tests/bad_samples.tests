@@ -4,7 +4,7 @@ import checkorder {
   BadSample, Check, FailedCall, Plan, Problem, Reading, Report, reorder_by_good_samples,
   reorder_by_samples,
 }
-import ./notation { tree }
+import ./helpers/notation { tree }
 
 type Broken { why: Text }
 

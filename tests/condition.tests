@@ -1,7 +1,8 @@
 import checkorder { Condition }
 import random
-import ./notation { tree }
-import ./samples { passes, run, untidy_tree }
+import ./helpers/models { Run, passes, run }
+import ./helpers/notation { tree }
+import ./helpers/random_trees { untidy_tree }
 
 type Offline {}
 
@@ -26,15 +27,15 @@ test "a group stops as soon as its answer is known" {
 
 test "the checks are called just as a plain model calls them" (seed: u64) {
   var rng = random.new(seed)
-  sample = untidy_tree(edit rng)
+  given = untidy_tree(edit rng)
   for input in 0..32 {
     var ran = List<Text>()
-    answer = sample.evaluate(name => {
+    answer = given.evaluate(name => {
       ran.push(name)
       passes(input, name)
     })
 
-    expect samples.Run { answer, ran } == run(sample, input)
+    expect Run { answer, ran } == run(given, input)
   }
 }
 

@@ -1,7 +1,8 @@
 import checkorder { Check, Counts, Problem, expected_cost, flatten }
 import random
-import ./notation { tree }
-import ./samples { mean_cost, names, random_checks, random_tree }
+import ./helpers/models { mean_cost }
+import ./helpers/notation { tree }
+import ./helpers/random_trees { names, random_checks, random_tree }
 
 fn cost_of(text: Str) -> F64 {
   expected_cost(tree(text), [Check.estimated("a", 2.0, 0.25), Check.estimated("b", 8.0, 0.5)])
@@ -18,9 +19,9 @@ expect cost_of("a and a and b") == 4.5
 test "the expected cost is the mean over all inputs" (seed: u64) {
   var rng = random.new(seed)
   checks = random_checks(edit rng)
-  sample = random_tree(edit rng, names[..1 + rng.below(names.size)])
-  expect expected_cost(sample, checks) == mean_cost(sample, checks)
-  expect expected_cost(flatten(sample), checks) == mean_cost(sample, checks)
+  given = random_tree(edit rng, names[..1 + rng.below(names.size)])
+  expect expected_cost(given, checks) == mean_cost(given, checks)
+  expect expected_cost(flatten(given), checks) == mean_cost(given, checks)
 }
 
 test "recorded counts give the mean cost and the pass rate" {

@@ -5,10 +5,9 @@ import checkorder {
   BadSample, Check, Condition, FailedCall, Report, flatten, reorder_by_good_samples,
 }
 import random
-import ./bench {
-  Filter, Sample, is_marked, random_filter, random_samples, real_cost, real_run, tried,
-}
-import ./samples { guards_seen, names }
+import ./helpers/fake_checks { Sample, random_samples, real_cost, real_run, tried }
+import ./helpers/models { guards_seen, is_marked }
+import ./helpers/random_trees { Filter, names, random_filter }
 
 // A check's name, and how many side effects have happened on the sample.
 pub type Occasion = (Text, Int)

@@ -1,7 +1,8 @@
 import checkorder { Condition, flatten }
 import random
-import ./notation { tree }
-import ./samples { passes, run, untidy_tree }
+import ./helpers/models { passes, run }
+import ./helpers/notation { tree }
+import ./helpers/random_trees { untidy_tree }
 
 fn flat(text: Str) -> Text { "{flatten(tree(text))}" }
 

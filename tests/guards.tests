@@ -1,5 +1,5 @@
 import checkorder { Check, Guarding, Problem, reorder }
-import ./notation { tree }
+import ./helpers/notation { tree }
 
 // Cost alone would put `guard` last, and `check` first.
 const checks: List<Check> = [

@@ -2,8 +2,9 @@
 
 import checkorder { Check, Condition, Guarding, Note, Problem, reorder }
 import random
-import ./notation { tree }
-import ./samples { guards_seen, names, random_checks, untidy_tree }
+import ./helpers/models { guards_seen }
+import ./helpers/notation { tree }
+import ./helpers/random_trees { names, random_checks, untidy_tree }
 
 fn even(name: Str, cost: F64 = 1.0) -> Check { Check.estimated(name, cost, 0.5) }
 
@@ -99,16 +100,16 @@ type Halt = reached | met | out_of_tosses
 
 // Says whether a path gets to the check and skips all of the guards. Each run of a check is the
 // toss of a coin, and `tosses` has those so far.
-fn can_skip(sample: Condition, check: Str, guards: [Text], tosses: [Bool] = []) -> Bool {
+fn can_skip(given: Condition, check: Str, guards: [Text], tosses: [Bool] = []) -> Bool {
   var used = 0
-  _ = sample.evaluate(name => {
+  _ = given.evaluate(name => {
     if name == check { fail Halt.reached }
     if guards.has(name) { fail Halt.met }
     used += 1
     tosses.get(used - 1) else fail Halt.out_of_tosses
   }) catch halt {
     if halt is not :out_of_tosses { return halt is :reached }
-    return [true, false].any(toss => can_skip(sample, check, guards, tosses + [toss]))
+    return [true, false].any(toss => can_skip(given, check, guards, tosses + [toss]))
   }
 
   false

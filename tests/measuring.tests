@@ -2,11 +2,10 @@
 
 import checkorder { Check, Condition, flatten }
 import random
-import ./bench {
-  Filter, Sample, every_sample, is_marked, random_filter, random_samples, real_run, sample, tried,
-}
-import ./notation { tree }
-import ./samples { guards_seen }
+import ./helpers/fake_checks { Sample, every_sample, random_samples, real_run, sample, tried }
+import ./helpers/models { guards_seen, is_marked }
+import ./helpers/notation { tree }
+import ./helpers/random_trees { Filter, random_filter }
 
 fn calls_on(text: Str, checks: [Check], passing: Str) -> Text {
   given = tree(text)

@@ -2,11 +2,11 @@
 
 import checkorder { Check, Condition, Plan, Reading }
 import random
-import ./bench { Filter, Sample, is_marked, random_samples, real_cost, sample, tried }
+import ./helpers/fake_checks { Sample, random_samples, real_cost, sample, tried }
+import ./helpers/models { can_become, is_marked }
+import ./helpers/notation { tree }
+import ./helpers/random_trees { Filter, names, random_tree, untidy_tree }
 import ./failures { Occasion, asked, measured_by, random_fragiles }
-import ./notation { tree }
-import ./samples { names, random_tree, untidy_tree }
-import ./unmeasured { can_become }
 
 test "a check's cost can go with its answer" {
   samples = [sample([("a", 30.0), ("b", 10.0)], ""), sample([("a", 2.0), ("b", 10.0)], "a b")]

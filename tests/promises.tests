@@ -2,7 +2,8 @@
 
 import checkorder { Check, Condition, expected_cost, flatten, reorder }
 import random
-import ./samples { mean_cost, names, passes, random_checks, random_tree, run, untidy_tree }
+import ./helpers/models { mean_cost, passes, run }
+import ./helpers/random_trees { names, random_checks, random_tree, untidy_tree }
 
 fn add_effects(edit rng: random.Rng, edit checks: List<Check>) {
   for edit check in checks { check.has_side_effects = rng.below(7) == 0 }

@@ -1,5 +1,5 @@
 import checkorder { Check, reorder }
-import ./notation { tree }
+import ./helpers/notation { tree }
 
 fn reordered(text: Str, known: [Check]) -> Text { "{reorder(tree(text), known).tree}" }
 

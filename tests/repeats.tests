@@ -2,8 +2,9 @@
 
 import checkorder { Check, Condition, Plan, expected_cost, flatten, reorder }
 import random
-import ./notation { tree }
-import ./samples { guards_seen, mean_cost, names, random_checks, untidy_tree }
+import ./helpers/models { guards_seen, mean_cost }
+import ./helpers/notation { tree }
+import ./helpers/random_trees { names, random_checks, untidy_tree }
 
 test "a check stays behind a repeat that passes on its guard's answer" {
   checks = [

@@ -1,16 +1,16 @@
 // The plans and the refusals that come from samples.
 
 import checkorder {
-  Check, Condition, Guarding, Note, Plan, Problem, Reading, SamplingError, flatten, reorder,
+  Check, Guarding, Note, Plan, Problem, Reading, SamplingError, flatten, reorder,
   reorder_by_samples,
 }
 import random
-import ./bench {
-  Filter, Sample, every_sample, is_marked, random_filter, random_samples, real_cost, real_run,
-  sample, tried,
+import ./helpers/fake_checks {
+  Sample, every_sample, random_samples, real_cost, real_run, sample, tried,
 }
-import ./notation { tree }
-import ./samples { guards_seen, run }
+import ./helpers/models { guards_seen, is_marked, run }
+import ./helpers/notation { tree }
+import ./helpers/random_trees { Filter, random_filter }
 
 fn plan_of(text: Str, cost_before: F64, cost_after: F64) -> Plan {
   Plan { tree: tree(text), cost_before, cost_after, is_exact: true }

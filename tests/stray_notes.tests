@@ -1,8 +1,8 @@
 // With samples, a note on a name that isn't in the tree could be a misspelling.
 
 import checkorder { Check, Plan, Problem, Reading, reorder_by_good_samples, reorder_by_samples }
-import ./bench { sample, tried }
-import ./notation { tree }
+import ./helpers/fake_checks { sample, tried }
+import ./helpers/notation { tree }
 
 type Broken {}
 

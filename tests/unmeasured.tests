@@ -1,10 +1,12 @@
 // A check that no sample measured could be as slow as anything, so it doesn't move ahead.
 
-import checkorder { Check, Condition, Plan, flatten }
+import checkorder { Check, Plan, flatten }
 import random
-import ./bench { random_filter, sample, tried }
+import ./helpers/fake_checks { sample, tried }
+import ./helpers/models { can_become }
+import ./helpers/notation { tree }
+import ./helpers/random_trees { random_filter }
 import ./failures { Occasion, asked, measured_by, random_fragiles }
-import ./notation { tree }
 
 test "a check that was never called stays behind the siblings that came before it" {
   checks = [Check.named("c").guarded_by("g"), Check.named("scan").guarded_by("c")]
@@ -40,29 +42,6 @@ test "the siblings in a long group are still sorted around it" {
   plan = tried(given, [Check.named("scan").guarded_by("g")], samples).plan
   expect plan.cost_before == 200.0 and plan.cost_after == 1.0
   expect can_become(given, plan.tree, Set.of(costs.map(cost => cost.0)))
-}
-
-// Says whether one flat tree can be reordered into another, with no unmeasured part getting ahead
-// of a sibling that came before it.
-pub fn can_become(given: Condition, moved: Condition, measured: Set<Text>) -> Bool {
-  match (given, moved) {
-    (:all(parts), :all(others)) | (:any(parts), :any(others)) =>
-      parts.size == others.size and can_line_up(parts, others, measured)
-    else => given == moved
-  }
-}
-
-fn can_line_up(parts: [Condition], moved: [Condition], measured: Set<Text>) -> Bool {
-  for at, part in parts {
-    names = part.names()
-    if (at == 0 or names.is_empty() or names.any(name => measured.has(name)))
-        and can_become(part, moved[0], measured)
-        and can_line_up(parts[..at] + parts[at + 1..], moved[1..], measured) {
-      return true
-    }
-  }
-
-  parts.is_empty()
 }
 
 test "whatever kept a part from being measured, it stays behind its earlier siblings" (seed: u64) {

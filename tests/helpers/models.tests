@@ -1,48 +1,6 @@
-// Random trees, and a plain way to run them that uses none of the package's code.
+// Slow, plain ways to work out what a tree does. They share nothing with the code that reorders.
 
 import checkorder { Check, Condition, Estimate }
-import random
-
-pub const names: List<Text> = ["a", "b", "c", "d", "e", "f", "g"]
-
-// Returns a tree of any shape that has these checks, in this order.
-pub fn random_tree(edit rng: random.Rng, leaves: [Text]) -> Condition {
-  if rng.below(6) == 0 { return :negated(random_tree(edit rng, leaves)) }
-  if leaves.size == 1 and rng.below(8) > 0 { return :check(leaves[0]) }
-
-  var parts = List<Condition>(), start = 0
-  while start < leaves.size {
-    size = if rng.below(2) == 0 { 1 } else { 1 + rng.below(leaves.size - start) }
-    parts.push(random_tree(edit rng, leaves[start..start + size]))
-    start += size
-  }
-
-  if rng.below(2) == 0 { :all(parts) } else { :any(parts) }
-}
-
-// Returns a tree in which checks may be repeated, and groups may be empty.
-pub fn untidy_tree(edit rng: random.Rng) -> Condition {
-  var leaves = List<Text>()
-  for _ in 0..1 + rng.below(9) { leaves.push(names[rng.below(5)]) }
-
-  var tree = random_tree(edit rng, leaves)
-  add_empty_groups(edit rng, edit tree)
-  tree
-}
-
-fn add_empty_groups(edit rng: random.Rng, edit tree: Condition) {
-  match edit tree {
-    :check(_) => {}
-    :negated(inner) => add_empty_groups(edit rng, edit inner)
-    :all(parts) | :any(parts) => {
-      for edit part in parts { add_empty_groups(edit rng, edit part) }
-      if rng.below(12) == 0 {
-        empty: Condition = if rng.below(2) == 0 { :all([]) } else { :any([]) }
-        parts.insert(rng.below(parts.size + 1), empty)
-      }
-    }
-  }
-}
 
 pub data Run { answer: Bool, ran: List<Text> }
 
@@ -80,18 +38,6 @@ pub fn guards_seen(tree: Condition, check: Check) -> Set<List<Bool>> {
   }
 
   seen
-}
-
-// Describes each of `names`. Ties, free checks and certain answers are all common, and the numbers
-// are so short that floats hold a small tree's costs exactly.
-pub fn random_checks(edit rng: random.Rng) -> List<Check> {
-  var checks = List<Check>()
-  for name in names {
-    cost = if rng.below(2) == 0 { rng.below(4) } else { rng.below(100) }
-    checks.push(Check.estimated(name, F64(cost), F64(rng.below(9)) / 8.0))
-  }
-
-  checks
 }
 
 // Adds up what each input costs, weighted by its chance. `checks` has estimates for the first few
@@ -140,4 +86,31 @@ fn run_on_average(tree: Condition, checks: [Check], input: Int) -> Estimate {
       Estimate { cost, pass_rate: if is_all { chance } else { 1.0 - chance } }
     }
   }
+}
+
+pub fn is_marked(name: Str, checks: [Check]) -> Bool {
+  checks.any(check => check.name == name and check.has_side_effects)
+}
+
+// Says whether one flat tree can be reordered into another, with no unmeasured part getting ahead
+// of a sibling that came before it.
+pub fn can_become(given: Condition, moved: Condition, measured: Set<Text>) -> Bool {
+  match (given, moved) {
+    (:all(parts), :all(others)) | (:any(parts), :any(others)) =>
+      parts.size == others.size and can_line_up(parts, others, measured)
+    else => given == moved
+  }
+}
+
+fn can_line_up(parts: [Condition], moved: [Condition], measured: Set<Text>) -> Bool {
+  for at, part in parts {
+    inside = part.names()
+    if (at == 0 or inside.is_empty() or inside.any(name => measured.has(name)))
+        and can_become(part, moved[0], measured)
+        and can_line_up(parts[..at] + parts[at + 1..], moved[1..], measured) {
+      return true
+    }
+  }
+
+  parts.is_empty()
 }

@@ -1,8 +1,9 @@
 // Runs `reorder_by_samples` on made-up samples, and keeps a list of the calls that it makes.
 
-import checkorder { Check, Condition, Plan, Reading, reorder, reorder_by_samples }
+import checkorder { Check, Condition, Plan, Reading, reorder_by_samples }
 import random
-import ./samples { names, passes, untidy_tree }
+import ./models { is_marked, passes }
+import ./random_trees { names }
 
 // What each check gives on one sample, at first and after each side effect. The last table stays.
 pub data Sample { tables: List<Map<Text, Reading>> }
@@ -30,34 +31,6 @@ pub fn every_sample(costs: [(Text, F64)]) -> List<Sample> {
   })
 }
 
-pub data Filter { tree: Condition, checks: List<Check> }
-
-// Returns a tree with repeats and empty groups, and notes of each kind that it keeps to.
-pub fn random_filter(edit rng: random.Rng) -> Filter {
-  parts = List.filled_by(1 + rng.below(2), _ => untidy_tree(edit rng))
-  given: Condition = if rng.below(2) == 0 { :all(parts) } else { :any(parts) }
-  var checks = names.map(name => Check.estimated(name, 1.0, 0.5))
-  if rng.below(2) == 0 {
-    for edit check in checks { check.has_side_effects = rng.below(5) == 0 }
-  }
-
-  for _ in 0..rng.below(16) {
-    at = rng.below(5)
-    guards = List.filled_by(1 + rng.below(3), _ => names[rng.below(6)])
-    var noted = copy checks
-    if guards is [guard] {
-      noted[at].guards.push(guard)
-    } else {
-      noted[at].guard_lists.push(guards)
-    }
-
-    _ = reorder(given, noted) catch :unguarded(_) | :unguarded_by_any(_) { continue }
-    checks = noted
-  }
-
-  Filter { tree: given, checks }
-}
-
 // Some inputs come up again and again, so the checks go together. Costs are whole numbers, so their
 // sums are exact. Each side effect changes every answer and cost, if `can_change` is set.
 pub fn random_samples(edit rng: random.Rng, can_change: Bool) -> List<Sample> {
@@ -79,10 +52,6 @@ pub fn random_samples(edit rng: random.Rng, can_change: Bool) -> List<Sample> {
 
     Sample { tables }
   })
-}
-
-pub fn is_marked(name: Str, checks: [Check]) -> Bool {
-  checks.any(check => check.name == name and check.has_side_effects)
 }
 
 // `calls` has a list for each sample.
