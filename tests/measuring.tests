@@ -2,64 +2,68 @@
 
 import checkorder { Check, Condition, flatten }
 import random
-import ./helpers/fake_checks { Sample, every_sample, random_samples, real_run, sample, tried }
 import ./helpers/models { guards_seen, is_marked }
 import ./helpers/notation { tree }
 import ./helpers/random_trees { Filter, random_filter }
+import ./helpers/samples {
+  Occasion, Sample, every_sample, random_breaking_samples, random_samples, real_run, sample,
+  side_effects,
+}
+import ./helpers/session { Session, calls_on }
 
-fn calls_on(text: Str, checks: [Check], passing: Str) -> Text {
+fn called(text: Str, checks: [Check], passing: Str) -> Text {
   given = tree(text)
   one = sample(given.names().map(name => (name, 1.0)), passing)
-  tried(given, checks, [one]).calls[0].join(" ")
+  calls_on(given, checks, [one])[0].map(call => call.0).join(" ")
 }
 
 test "a check that the tree skips gets an extra call" {
-  expect calls_on("slow or quick", [], passing: "slow") == "slow quick"
-  expect calls_on("a and (b or (c and d))", [], passing: "") == "a b c d"
+  expect called("slow or quick", [], passing: "slow") == "slow quick"
+  expect called("a and (b or (c and d))", [], passing: "") == "a b c d"
 }
 
 test "extra calls keep to the stretches that the tree reaches" {
   log = [Check.named("log").with_side_effects()]
-  expect calls_on("a and b and log and c and d", log, passing: "") == "a b"
-  expect calls_on("a and b and log and c and d", log, passing: "a b") == "a b log"
-  expect calls_on("a and b and log and c and d", log, passing: "a b log") == "a b log c d"
-  expect calls_on("a and (b or c or log) and d", log, passing: "") == "a"
-  expect calls_on("a and (b or c or log or e) and d", log, passing: "a b") == "a b c d"
+  expect called("a and b and log and c and d", log, passing: "") == "a b"
+  expect called("a and b and log and c and d", log, passing: "a b") == "a b log"
+  expect called("a and b and log and c and d", log, passing: "a b log") == "a b log c d"
+  expect called("a and (b or c or log) and d", log, passing: "") == "a"
+  expect called("a and (b or c or log or e) and d", log, passing: "a b") == "a b c d"
 }
 
 test "a check is called anew after a side effect, and one with side effects every time" {
   log = [Check.named("log").with_side_effects()]
-  expect calls_on("a and a and log and log and a and a", log, passing: "a log") == "a log log a"
+  expect called("a and a and log and log and a and a", log, passing: "a log") == "a log log a"
 }
 
 test "a guarded check gets an extra call only on an answer that its guard lets through" {
   checks = [Check.named("bad").guarded_by("has"), Check.named("worse").guarded_by("bad")]
-  expect calls_on("slow and has and bad and worse", checks, passing: "bad") == "slow has"
-  expect calls_on("slow and has and bad and worse", checks, passing: "has") == "slow has bad"
+  expect called("slow and has and bad and worse", checks, passing: "bad") == "slow has"
+  expect called("slow and has and bad and worse", checks, passing: "has") == "slow has bad"
 }
 
 test "a check isn't called where a repeat passes its guard's answer on" {
   samples = every_sample([("empty", 1.0), ("urgent", 20.0), ("parse", 2.0), ("vip", 1.0)])
   given = tree("(empty and urgent) or (urgent and parse) or vip")
-  for at, calls in tried(given, [Check.named("parse").guarded_by("empty")], samples).calls {
-    expect not (calls.has("parse") and samples[at].reading("empty", 0).passed)
-    expect calls.count(name => name == "urgent") <= 1
+  for at, calls in calls_on(given, [Check.named("parse").guarded_by("empty")], samples) {
+    expect not (calls.has(("parse", 0)) and samples[at].reading("empty", 0).passed)
+    expect calls.count(call => call.0 == "urgent") <= 1
   }
 }
 
 test "a check isn't called on answers that its list of guards rules out" {
   samples = every_sample([("g", 1.0), ("h", 100.0), ("check", 2.0), ("z", 1.0)])
   checks = [Check.named("check").guarded_by_any(["g", "h"])]
-  for at, calls in tried(tree("(g or h) and (g or check) and z"), checks, samples).calls {
+  for at, calls in calls_on(tree("(g or h) and (g or check) and z"), checks, samples) {
     is_let_through = not samples[at].reading("g", 0).passed and samples[at].reading("h", 0).passed
-    expect calls.has("check") == is_let_through
+    expect calls.has(("check", 0)) == is_let_through
   }
 }
 
 // Runs a flat tree, and notes each check of each stretch that it reaches, with the number of side
 // effects so far.
 fn add_reached(
-  edit reached: Set<(Text, Int)>,
+  edit reached: Set<Occasion>,
   edit effect_count: Int,
   flat: Condition,
   checks: [Check],
@@ -96,54 +100,68 @@ test "the same side effects happen, and other calls keep to their stretches" (se
   for _ in 0..10 {
     Filter { tree: given, checks } = random_filter(edit rng)
     samples = random_samples(edit rng, can_change: true)
-    for at, calls in tried(given, checks, samples).calls {
-      var reached = Set<(Text, Int)>(), effect_count = 0
+    for at, calls in calls_on(given, checks, samples) {
+      var reached = Set<Occasion>(), effect_count = 0
       _ = add_reached(edit reached, edit effect_count, flatten(given), checks, samples[at])
 
-      var made = Set<(Text, Int)>(), so_far = 0
-      for name in calls {
-        expect made.add((name, so_far))
-        if is_marked(name, checks) { so_far += 1 }
-      }
+      made = Set.of(calls)
+      expect made.size == calls.size
 
       real = real_run(given, checks, samples[at])
       expect reached.has_all(made) and made.has_all(Set.of(real))
-      expect calls.filter(name => is_marked(name, checks))
-        == real.map(call => call.0).filter(name => is_marked(name, checks))
+      expect side_effects(calls, checks) == side_effects(real, checks)
     }
   }
 }
 
-test "every call comes after its guards, even if side effects change the answers" (seed: u64) {
+// If my function can break, I ask for bad samples to be left out.
+fn random_session(edit rng: random.Rng, can_change: Bool, can_break: Bool) -> Session {
+  Filter { tree: given, checks } = random_filter(edit rng)
+  if can_break {
+    var session = Session(given, checks, random_breaking_samples(edit rng, can_change))
+    _ = session.report() catch :check_failed(_) {}
+    return session
+  }
+
+  var session = Session(given, checks, random_samples(edit rng, can_change))
+  _ = session.plan()
+  session
+}
+
+test "a check is only called once its guards have answered, even if answers change" (seed: u64) {
   var rng = random.new(seed)
-  for _ in 0..10 {
-    Filter { tree: given, checks } = random_filter(edit rng)
-    for calls in tried(given, checks, random_samples(edit rng, can_change: true)).calls {
-      for check in checks {
-        earlier = calls[..calls.find(check.name) else continue]
-        expect check.guards.all(guard => earlier.has(guard))
-        expect check.guard_lists.all(guards => guards.any(guard => earlier.has(guard)))
+  for can_break in [false, true] {
+    for _ in 0..10 {
+      session = random_session(edit rng, can_change: true, can_break)
+      for at, calls in session.calls {
+        breaks = session.samples[at].breaks
+        for check in session.checks {
+          earlier = calls[..calls.find_where(call => call.0 == check.name) else continue]
+          answered = earlier.filter(call => not breaks.has(call)).map(call => call.0)
+          expect check.guards.all(guard => answered.has(guard))
+          expect check.guard_lists.all(guards => guards.any(guard => answered.has(guard)))
+        }
       }
     }
   }
 }
 
-test "no call is made on answers from its guards that the tree never runs it on" (seed: u64) {
+test "no check is called on answers that its guards rule out, or would have" (seed: u64) {
   var rng = random.new(seed)
-  for _ in 0..10 {
-    Filter { tree: given, checks } = random_filter(edit rng)
-    samples = random_samples(edit rng, can_change: false)
-    session = tried(given, checks, samples)
-    for check in checks {
-      if check.guards.is_empty() and check.guard_lists.is_empty() { continue }
+  for can_break in [false, true] {
+    for _ in 0..10 {
+      session = random_session(edit rng, can_change: false, can_break)
+      for check in session.checks {
+        if check.guards.is_empty() and check.guard_lists.is_empty() { continue }
 
-      guards = check.guards + check.guard_lists.flat_map(list => list)
-      seen = guards_seen(given, check)
-      for at, calls in session.calls {
-        if not calls.has(check.name) { continue }
+        guards = check.guards + check.guard_lists.flat_map(list => list)
+        seen = guards_seen(session.tree, check)
+        for at, one in session.samples {
+          if not session.calls[at].any(call => call.0 == check.name) { continue }
 
-        // The sixth name isn't in any tree, and `guards_seen` has it fail.
-        expect seen.has(guards.map(guard => guard != "f" and samples[at].reading(guard, 0).passed))
+          // The sixth name isn't in any tree, and `guards_seen` has it fail.
+          expect seen.has(guards.map(guard => guard != "f" and one.reading(guard, 0).passed))
+        }
       }
     }
   }

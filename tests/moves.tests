@@ -1,17 +1,18 @@
 // An order from samples can't be improved by moving one sibling.
 
-import checkorder { Check, Condition, Plan, Reading }
+import checkorder { Check, Condition, Reading }
 import random
-import ./helpers/fake_checks { Sample, random_samples, real_cost, sample, tried }
 import ./helpers/models { can_become, is_marked }
-import ./helpers/notation { tree }
-import ./helpers/random_trees { Filter, names, random_tree, untidy_tree }
-import ./failures { Occasion, asked, measured_by, random_fragiles }
+import ./helpers/notation { plan_of, tree }
+import ./helpers/random_trees { names, random_tree, untidy_tree }
+import ./helpers/samples {
+  Sample, random_breaking_samples, random_samples, real_cost, real_failure, sample,
+}
+import ./helpers/session { Session }
 
 test "a check's cost can go with its answer" {
   samples = [sample([("a", 30.0), ("b", 10.0)], ""), sample([("a", 2.0), ("b", 10.0)], "a b")]
-  expect tried(tree("b or a"), [], samples).plan
-    == Plan { tree: tree("a or b"), cost_before: 25.0, cost_after: 21.0, is_exact: true }
+  expect Session(tree("b or a"), [], samples).plan() == plan_of("a or b", 25.0, 21.0)
 }
 
 // Returns each tree that can be made by moving one sibling elsewhere in its group, and across no
@@ -33,7 +34,7 @@ fn every_move(given: Condition, checks: [Check]) -> List<Condition> {
 }
 
 fn expect_no_better_move(given: Condition, checks: [Check], samples: [Sample]) {
-  plan = tried(given, checks, samples).plan
+  plan = Session(given, checks, samples).plan()
   expect plan.cost_after == real_cost(plan.tree, checks, samples)
   for other in every_move(plan.tree, checks) {
     expect real_cost(other, checks, samples) >= plan.cost_after * (1.0 - 1e-9)
@@ -67,19 +68,20 @@ test "nor in a larger tree, with costs of very different sizes" (seed: u64) {
 test "nor where calls fail, unless it needs a missing answer or moves an unmeasured part" (
   seed: u64,
 ) {
-  var rng = random.new(seed), calls = List<List<Occasion>>()
+  var rng = random.new(seed)
   for _ in 0..10 {
     checks = names.map(name => Check { ..Check.named(name), has_side_effects: rng.below(10) == 0 })
-    filter = Filter { tree: untidy_tree(edit rng), checks }
-    good = random_fragiles(edit rng, can_change: true).filter(one => one.failure(filter) is none)
+    given = untidy_tree(edit rng)
+    good = random_breaking_samples(edit rng, can_change: true)
+      .filter(one => real_failure(given, checks, one) is none)
     if good.is_empty() { continue }
 
-    plan = asked(filter, good, edit calls).plan
-    samples = good.map(one => one.sample)
+    var session = Session(given, checks, good)
+    plan = session.report().plan
     for other in every_move(plan.tree, checks) {
-      if good.all(one => one.failure(Filter { tree: other, checks }) is none)
-          and can_become(plan.tree, other, measured_by(calls, filter, good)) {
-        expect real_cost(other, checks, samples) >= plan.cost_after * (1.0 - 1e-9)
+      if good.all(one => real_failure(other, checks, one) is none)
+          and can_become(plan.tree, other, session.measured()) {
+        expect real_cost(other, checks, good) >= plan.cost_after * (1.0 - 1e-9)
       }
     }
   }
@@ -97,12 +99,13 @@ fn misleading(fillers: [Text]) -> List<Sample> {
 test "a sibling can move the whole length of a group of 100" {
   fillers = List.filled_by(98, at => "c{at}")
   given = tree((fillers + ["quick", "gate"]).join(" and "))
-  expect tried(given, [], misleading(fillers)).plan.tree.names()[..2] == ["gate", "quick"]
+  expect Session(given, [], misleading(fillers)).plan().tree.names()[..2] == ["gate", "quick"]
 }
 
 test "a move stops at a guard, and the other siblings still move" {
   checks = [Check.named("quick").guarded_by("a")]
-  plan = tried(tree("gate and a and b and c and quick"), checks, misleading(["a", "b", "c"])).plan
+  plan =
+    Session(tree("gate and a and b and c and quick"), checks, misleading(["a", "b", "c"])).plan()
   expect plan.tree.names()[..3] == ["gate", "a", "quick"] and plan.cost_after == 1.0
 }
 
@@ -110,12 +113,12 @@ test "guards move forward with their checks, where no single move would help" {
   costs: List<(Text, F64)> = [("g", 10.0), ("c", 1.0), ("h", 4.0), ("d", 1.0)]
   checks = [Check.named("c").guarded_by("g"), Check.named("d").guarded_by("h")]
   samples = [sample(costs, "g h c"), sample(costs, "g h d")]
-  expect tried(tree("g and c and h and d"), checks, samples).plan.tree
+  expect Session(tree("g and c and h and d"), checks, samples).plan().tree
     == tree("h and d and g and c")
 }
 
 test "my tree isn't refused because another order's total overflows" {
   samples = List.filled(2, sample([("a", 1.0), ("b", 5.0), ("huge", 1e308)], "b"))
-  plan = tried(tree("b and a and huge"), [], samples).plan
+  plan = Session(tree("b and a and huge"), [], samples).plan()
   expect plan.tree.names()[0] == "a" and plan.cost_before == 6.0 and plan.cost_after == 1.0
 }

@@ -5,29 +5,26 @@ import checkorder {
   reorder_by_samples,
 }
 import random
-import ./helpers/fake_checks {
-  Sample, every_sample, random_samples, real_cost, real_run, sample, tried,
-}
-import ./helpers/models { guards_seen, is_marked, run }
-import ./helpers/notation { tree }
+import ./helpers/models { guards_seen, run }
+import ./helpers/notation { plan_of, tree }
 import ./helpers/random_trees { Filter, random_filter }
-
-fn plan_of(text: Str, cost_before: F64, cost_after: F64) -> Plan {
-  Plan { tree: tree(text), cost_before, cost_after, is_exact: true }
+import ./helpers/samples {
+  Sample, every_sample, random_samples, real_cost, real_run, sample, side_effects,
 }
+import ./helpers/session { Session, uncalled }
 
 test "checks that go together are costed as they really are" {
   costs: List<(Text, F64)> = [("a", 10.0), ("b", 15.0), ("c", 12.0)]
   samples = List.filled(4, sample(costs, "c"))
     + List.filled(4, sample(costs, "a b"))
     + List.filled(2, sample(costs, "a b c"))
-  expect tried(tree("a and b and c"), [], samples).plan == plan_of("a and c and b", 26.2, 20.2)
+  expect Session(tree("a and b and c"), [], samples).plan() == plan_of("a and c and b", 26.2, 20.2)
 }
 
 test "a check that my tree never runs can go first" {
   costs: List<(Text, F64)> = [("slow", 100.0), ("quick", 1.0)]
   samples = List.filled(3, sample(costs, "slow quick")) + [sample(costs, "slow")]
-  expect tried(tree("slow or quick"), [], samples).plan == plan_of("quick or slow", 100.0, 26.0)
+  expect Session(tree("slow or quick"), [], samples).plan() == plan_of("quick or slow", 100.0, 26.0)
 }
 
 test "a guard moves forward with its check, which is never asked about a missing file" {
@@ -40,23 +37,24 @@ test "a guard moves forward with its check, which is never asked about a missing
   ]
 
   checks = [Check.named("bad_file").guarded_by("has_file")]
-  expect tried(tree("slow and has_file and bad_file"), checks, samples).plan
+  expect Session(tree("slow and has_file and bad_file"), checks, samples).plan()
     == plan_of("has_file and bad_file and slow", 51.25, 15.0)
 }
 
 test "a check stays behind the repeat that protects it" {
   samples = every_sample([("empty", 1.0), ("urgent", 20.0), ("parse", 2.0), ("vip", 1.0)])
   given = tree("(empty and urgent) or (urgent and parse) or vip")
-  expect tried(given, [Check.named("parse").guarded_by("empty")], samples).plan
+  expect Session(given, [Check.named("parse").guarded_by("empty")], samples).plan()
     == plan_of("vip or (empty and urgent) or (urgent and parse)", 27.125, 14.25)
 }
 
 test "a check stays behind its list of guards, which can change places" {
   samples = every_sample([("g", 1.0), ("h", 100.0), ("check", 2.0), ("z", 1.0)])
   checks = [Check.named("check").guarded_by_any(["g", "h"])]
-  expect tried(tree("(g or h) and (g or check) and z"), checks, samples).plan
+  expect Session(tree("(g or h) and (g or check) and z"), checks, samples).plan()
     == plan_of("z and (g or h) and (g or check)", 52.875, 27.125)
-  expect tried(tree("(h or g) and check"), checks, samples).plan.tree == tree("(g or h) and check")
+  expect Session(tree("(h or g) and check"), checks, samples).plan().tree
+    == tree("(g or h) and check")
 }
 
 test "each side of a side effect is measured and reordered by itself" {
@@ -71,9 +69,9 @@ test "each side of a side effect is measured and reordered by itself" {
   samples =
     ["slow", "quick", "small", "none"].map(failing => sample(costs, all.replace(failing, "")))
   given = tree("slow and quick and log and big and small")
-  session = tried(given, [Check.named("log").with_side_effects()], samples)
-  expect session.plan == plan_of("quick and slow and log and small and big", 24.25, 17.0)
-  expect session.calls.map(calls => calls.join(" ")) == ["slow quick", "slow quick", all, all]
+  var session = Session(given, [Check.named("log").with_side_effects()], samples)
+  expect session.plan() == plan_of("quick and slow and log and small and big", 24.25, 17.0)
+  expect session.called().map(calls => calls.join(" ")) == ["slow quick", "slow quick", all, all]
 }
 
 test "a side effect can change a check's answer" {
@@ -82,24 +80,23 @@ test "a side effect can change a check's answer" {
   miss = sample(costs, "fetch big")
   samples = [hit, Sample { tables: miss.tables + hit.tables }, miss, miss]
   given = tree("(cached or fetch) and big and cached")
-  session = tried(given, [Check.named("fetch").with_side_effects()], samples)
-  expect session.plan == plan_of("(cached or fetch) and cached and big", 44.5, 34.5)
-  expect session.calls.map(calls => calls.count(name => name == "cached")) == [1, 2, 2, 2]
+  var session = Session(given, [Check.named("fetch").with_side_effects()], samples)
+  expect session.plan() == plan_of("(cached or fetch) and cached and big", 44.5, 34.5)
+  expect session.called().map(calls => calls.count(name => name == "cached")) == [1, 2, 2, 2]
 }
 
 test "an order has to save over a billionth of the cost" {
   (gap, text) = each((0.0, "a and b and c"), (0.9e-9, "a and b and c"), (1.1e-9, "b and a and c"))
   samples = [sample([("a", 1.0), ("b", 1.0 - gap), ("c", 1.0)], "c")]
-  expect tried(tree("a and (b and c)"), [], samples).plan.tree == tree(text)
+  expect Session(tree("a and (b and c)"), [], samples).plan().tree == tree(text)
 }
 
 test "however many checks repeat, each is called once and each appearance is paid for" {
   repeated = List.filled_by(13, at => "c{at + 1}")
   given = tree(repeated.map(name => "{name} and {name}").join(" and "))
-  session = tried(given, [], [sample(repeated.map(name => (name, 1.0)), repeated.join(" "))])
-  expect session.plan.tree == given and session.plan.is_exact
-  expect session.plan.cost_before == 26.0 and session.plan.cost_after == 26.0
-  expect session.calls == [repeated]
+  var session = Session(given, [], [sample(repeated.map(name => (name, 1.0)), repeated.join(" "))])
+  expect session.plan() == Plan { tree: given, cost_before: 26.0, cost_after: 26.0, is_exact: true }
+  expect session.called() == [repeated]
 }
 
 test "the costs are what the two trees really cost on the samples" (seed: u64) {
@@ -107,7 +104,7 @@ test "the costs are what the two trees really cost on the samples" (seed: u64) {
   for _ in 0..10 {
     Filter { tree: given, checks } = random_filter(edit rng)
     samples = random_samples(edit rng, can_change: true)
-    plan = tried(given, checks, samples).plan
+    plan = Session(given, checks, samples).plan()
     expect plan.cost_before == real_cost(given, checks, samples)
     expect plan.cost_after == real_cost(plan.tree, checks, samples)
     expect plan.saving() >= 0.0 and plan.is_exact
@@ -119,7 +116,7 @@ test "the new tree keeps the rules on every input, sampled or not" (seed: u64) {
   var rng = random.new(seed)
   for _ in 0..5 {
     Filter { tree: given, checks } = random_filter(edit rng)
-    moved = tried(given, checks, random_samples(edit rng, can_change: true)).plan.tree
+    moved = Session(given, checks, random_samples(edit rng, can_change: true)).plan().tree
     expect moved.names().sorted() == given.names().sorted()
     for input in 0..32 { expect run(moved, input).answer == run(given, input).answer }
 
@@ -131,8 +128,8 @@ test "the new tree keeps the rules on every input, sampled or not" (seed: u64) {
     }
 
     for other in random_samples(edit rng, can_change: true) {
-      expect real_run(moved, checks, other).filter(call => is_marked(call.0, checks))
-        == real_run(given, checks, other).filter(call => is_marked(call.0, checks))
+      expect side_effects(real_run(moved, checks, other), checks)
+        == side_effects(real_run(given, checks, other), checks)
     }
   }
 }
@@ -145,12 +142,10 @@ test "a tree with no checks costs nothing" {
 
 test "samples need no evidence and ignore any, though `reorder` needs it" {
   checks = [Check.named("a"), Check.estimated("b", -1.0, 2.0)]
-  expect tried(tree("a or b"), checks, [sample([("a", 1.0), ("b", 2.0)], "")]).plan.cost_after
+  expect Session(tree("a or b"), checks, [sample([("a", 1.0), ("b", 2.0)], "")]).plan().cost_after
     == 3.0
   expect reorder(tree("a"), checks) fails :never_ran("a")
 }
-
-fn uncalled(name: Str, _sample: Int) -> Reading { panic("{name} was called") }
 
 test "no samples, a name that's listed twice and a skipped guard are refused before any call" {
   expect reorder_by_samples(tree("a or b"), [], List<Int>(), uncalled) fails :refused(:no_samples)
@@ -181,14 +176,11 @@ expect "{SamplingError<Int>.check_failed(7)}" == "a check failed: 7"
 expect "{SamplingError<Int>.refused(:no_samples)}" == "there are no samples to try the tree on"
 
 test "a bad cost is refused by its check's name, and no call follows it" {
-  bad = each(-1.0, F64.infinity(), 0.0 / 0.0)
-  var calls = List<Text>()
-  expect reorder_by_samples(tree("a or b"), [], [1, 2, 3], (name, number) => {
-    calls.push("{name}{number}")
-    Reading { passed: false, cost: if name == "a" and number == 2 { bad } else { 1.0 } }
-  }) fails :refused(:bad_cost("a"))
-
-  expect calls == ["a1", "b1", "a2"]
+  bad_cost = each(-1.0, F64.infinity(), 0.0 / 0.0)
+  samples = [1.0, bad_cost, 1.0].map(cost => sample([("a", cost), ("b", 1.0)], ""))
+  var session = Session(tree("a or b"), [], samples)
+  expect session.plan() fails :refused(:bad_cost("a"))
+  expect session.log() == "a0 b0 a1"
 }
 
 test "my function's failure isn't a refusal, even if it looks like one, and no call follows it" {
@@ -205,5 +197,5 @@ test "my function's failure isn't a refusal, even if it looks like one, and no c
 test "a total that overflows is refused, within one sample or over several" {
   (text, count) = each(("a and b", 1), ("a and a", 1), ("a", 2))
   samples = List.filled(count, sample([("a", 1e308), ("b", 1e308)], "a b"))
-  expect tried(tree(text), [], samples) fails :refused(:cost_overflow)
+  expect Session(tree(text), [], samples).plan() fails :refused(:cost_overflow)
 }

@@ -1,12 +1,9 @@
 // With samples, a note on a name that isn't in the tree could be a misspelling.
 
-import checkorder { Check, Plan, Problem, Reading, reorder_by_good_samples, reorder_by_samples }
-import ./helpers/fake_checks { sample, tried }
-import ./helpers/notation { tree }
-
-type Broken {}
-
-fn uncalled(name: Str, _sample: Int) -> Reading { panic("{name} was called") }
+import checkorder { Check, Problem, reorder_by_good_samples, reorder_by_samples }
+import ./helpers/notation { plan_of, tree }
+import ./helpers/samples { sample }
+import ./helpers/session { Broken, Session, uncalled }
 
 fn marked(name: Str) -> Check { Check.named(name).with_side_effects() }
 
@@ -54,7 +51,7 @@ test "filters can share a list that has all of their checks, or no other notes" 
 
   costs: List<(Text, F64)> = [("ok", 10.0), ("charge", 1.0)]
   given = tree("ok and charge")
-  session = tried(given, checks, [sample(costs, ""), sample(costs, "ok")])
-  expect session.plan == Plan { tree: given, cost_before: 10.5, cost_after: 10.5, is_exact: true }
-  expect session.calls.map(calls => calls.join(" ")) == ["ok", "ok charge"]
+  var session = Session(given, checks, [sample(costs, ""), sample(costs, "ok")])
+  expect session.plan() == plan_of("ok and charge", 10.5, 10.5)
+  expect session.log() == "ok0 ok1 charge1"
 }

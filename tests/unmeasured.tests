@@ -1,25 +1,19 @@
 // A check that no sample measured could be as slow as anything, so it doesn't move ahead.
 
-import checkorder { Check, Plan, flatten }
+import checkorder { Check, flatten }
 import random
-import ./helpers/fake_checks { sample, tried }
 import ./helpers/models { can_become }
-import ./helpers/notation { tree }
-import ./helpers/random_trees { random_filter }
-import ./failures { Occasion, asked, measured_by, random_fragiles }
+import ./helpers/notation { plan_of, tree }
+import ./helpers/random_trees { Filter, random_filter }
+import ./helpers/samples { random_breaking_samples, real_failure, sample }
+import ./helpers/session { Session }
 
 test "a check that was never called stays behind the siblings that came before it" {
   checks = [Check.named("c").guarded_by("g"), Check.named("scan").guarded_by("c")]
   samples = [sample([("a", 5.0), ("b", 5.0), ("g", 1.0), ("c", 1.0)], "b g")]
-  session = tried(tree("a and b and g and c and scan"), checks, samples)
-  expect session.plan == Plan {
-    tree: tree("g and c and a and b and scan"),
-    cost_before: 5.0,
-    cost_after: 2.0,
-    is_exact: true,
-  }
-
-  expect session.calls[0].join(" ") == "a b g c"
+  var session = Session(tree("a and b and g and c and scan"), checks, samples)
+  expect session.plan() == plan_of("g and c and a and b and scan", 5.0, 2.0)
+  expect session.log() == "a0 b0 g0 c0"
 }
 
 test "so does a branch of such checks, though one that's partly measured or empty can move" {
@@ -31,7 +25,7 @@ test "so does a branch of such checks, though one that's partly measured or empt
 
   checks = ["scan", "deep"].map(name => Check.named(name).guarded_by("c"))
   samples = [sample([("a", 5.0), ("b", 5.0), ("c", 1.0)], "b")]
-  expect tried(tree(text), checks, samples).plan.tree == tree(moved)
+  expect Session(tree(text), checks, samples).plan().tree == tree(moved)
 }
 
 test "the siblings in a long group are still sorted around it" {
@@ -39,21 +33,22 @@ test "the siblings in a long group are still sorted around it" {
   given = tree((dull[..150] + ["g", "scan"] + dull[150..] + ["quick"]).join(" and "))
   costs = dull.map(name => (name, 1.0)) + [("g", 50.0), ("quick", 1.0)]
   samples = [sample(costs, dull.join(" "))]
-  plan = tried(given, [Check.named("scan").guarded_by("g")], samples).plan
+  plan = Session(given, [Check.named("scan").guarded_by("g")], samples).plan()
   expect plan.cost_before == 200.0 and plan.cost_after == 1.0
   expect can_become(given, plan.tree, Set.of(costs.map(cost => cost.0)))
 }
 
 test "whatever kept a part from being measured, it stays behind its earlier siblings" (seed: u64) {
-  var rng = random.new(seed), calls = List<List<Occasion>>()
+  var rng = random.new(seed)
   for _ in 0..20 {
-    filter = random_filter(edit rng)
+    Filter { tree: given, checks } = random_filter(edit rng)
 
     // With few samples, more checks go unmeasured.
-    fragiles = random_fragiles(edit rng, can_change: true).first_items(1 + rng.below(3))
-    if fragiles.all(fragile => fragile.failure(filter) is not none) { continue }
+    samples = random_breaking_samples(edit rng, can_change: true).first_items(1 + rng.below(3))
+    if samples.all(one => real_failure(given, checks, one) is not none) { continue }
 
-    plan = asked(filter, fragiles, edit calls).plan
-    expect can_become(flatten(filter.tree), plan.tree, measured_by(calls, filter, fragiles))
+    var session = Session(given, checks, samples)
+    plan = session.report().plan
+    expect can_become(flatten(given), plan.tree, session.measured())
   }
 }

@@ -1,6 +1,6 @@
 // Lets a test write a tree the way that it's printed.
 
-import checkorder { Condition }
+import checkorder { Condition, Plan }
 
 // Reads text such as "a and not (b or c)". A group can't mix `and` with `or`.
 pub fn tree(text: Str) -> Condition {
@@ -34,4 +34,9 @@ fn read_part(edit words: List<Text>) -> Condition {
     "false" => :any([])
     else => :check(word)
   }
+}
+
+// A plan whose costs are exact.
+pub fn plan_of(text: Str, cost_before: F64, cost_after: F64) -> Plan {
+  Plan { tree: tree(text), cost_before, cost_after, is_exact: true }
 }

@@ -1,22 +1,30 @@
-// Runs `reorder_by_samples` on made-up samples, and keeps a list of the calls that it makes.
+// Made-up samples, which say what each check does on them, and a tree's own run on one.
 
-import checkorder { Check, Condition, Plan, Reading, reorder_by_samples }
+import checkorder { Check, Condition, Reading }
 import random
 import ./models { is_marked, passes }
 import ./random_trees { names }
 
+// A check's name, and how many side effects have happened on the sample.
+pub type Occasion = (Text, Int)
+
 // What each check gives on one sample, at first and after each side effect. The last table stays.
-pub data Sample { tables: List<Map<Text, Reading>> }
+// My function fails on the occasions in `breaks`.
+pub data Sample { tables: List<Map<Text, Reading>>, breaks: Set<Occasion> = Set() }
 
 pub fn Sample.reading(self, name: Str, effect_count: Int) -> Reading {
   @tables[min(effect_count, @tables.size - 1)][name]
 }
 
-// A sample on which just the checks in `passing` pass. Its words are their names.
-pub fn sample(costs: [(Text, F64)], passing: Str) -> Sample {
+// A sample on which just the checks in `passing` pass, and those in `breaking` break until the
+// first side effect. Their words are the checks' names. Calling any other check that has no cost
+// is a panic.
+pub fn sample(costs: [(Text, F64)], passing: Str, breaking: Str = "") -> Sample {
   readings =
     costs.map(((name, cost)) => (name, Reading { passed: passing.words().has(name), cost }))
-  Sample { tables: [Map.of_pairs(readings)] }
+  var breaks = Set<Occasion>()
+  for name in breaking.words() { breaks.add((name, 0)) }
+  Sample { tables: [Map.of_pairs(readings)], breaks }
 }
 
 // Returns a sample for each set of answers.
@@ -54,26 +62,24 @@ pub fn random_samples(edit rng: random.Rng, can_change: Bool) -> List<Sample> {
   })
 }
 
-// `calls` has a list for each sample.
-pub data Session { plan: Plan, calls: List<List<Text>> }
+// The same, but my function breaks at random. The tables still say what it would have given.
+pub fn random_breaking_samples(edit rng: random.Rng, can_change: Bool) -> List<Sample> {
+  odds = [2, 5, 15][rng.below(3)]
+  var samples = random_samples(edit rng, can_change)
+  for edit one in samples {
+    for name in names {
+      for effect_count in 0..4 {
+        if rng.below(odds) == 0 { one.breaks.add((name, effect_count)) }
+      }
+    }
+  }
 
-pub fn tried(given: Condition, checks: [Check], samples: [Sample]) -> Session {
-  var calls = List.filled(samples.size, List<Text>()), latest = 0
-  positions: List<Int> = List.filled_by(samples.size, at => at)
-  plan = reorder_by_samples(given, checks, positions, (name, at) => {
-    if at < latest { panic("the samples are out of order") }
-    latest = at
-    effect_count = calls[at].count(earlier => is_marked(earlier, checks))
-    calls[at].push(name)
-    samples[at].reading(name, effect_count)
-  })
-
-  Session { plan, calls }
+  samples
 }
 
-// Returns each check that a real run of the tree calls, after how many side effects.
-pub fn real_run(given: Condition, checks: [Check], one: Sample) -> List<(Text, Int)> {
-  var ran = List<(Text, Int)>(), effect_count = 0
+// Returns each call that a real run of the tree makes. It ends at the first one that breaks.
+pub fn real_run(given: Condition, checks: [Check], one: Sample) -> List<Occasion> {
+  var ran = List<Occasion>(), effect_count = 0
   _ = given.evaluate(name => {
     ran.push((name, effect_count))
     passed = one.reading(name, effect_count).passed
@@ -81,7 +87,12 @@ pub fn real_run(given: Condition, checks: [Check], one: Sample) -> List<(Text, I
     passed
   })
 
-  ran
+  last = ran.find_where(call => one.breaks.has(call)) else return ran
+  ran[..=last]
+}
+
+pub fn real_failure(given: Condition, checks: [Check], one: Sample) -> Occasion? {
+  real_run(given, checks, one).first_where(call => one.breaks.has(call))
 }
 
 pub fn real_cost(given: Condition, checks: [Check], samples: [Sample]) -> F64 {
@@ -91,4 +102,8 @@ pub fn real_cost(given: Condition, checks: [Check], samples: [Sample]) -> F64 {
   }
 
   total / F64(samples.size)
+}
+
+pub fn side_effects(calls: [Occasion], checks: [Check]) -> List<Occasion> {
+  calls.filter(call => is_marked(call.0, checks))
 }
