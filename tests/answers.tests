@@ -2,27 +2,15 @@
 
 import checkorder { Check, Condition, reorder }
 import random
-import ./helpers/models { passes }
+import ./helpers/models { has_path, passes }
 import ./helpers/notation { tree }
 import ./helpers/random_trees { names, random_checks, untidy_tree }
 
-type Halt = reached | out_of_tosses
-
-// Says whether a check can run when its guards always answer as `input` says. Each run of any other
-// check is the toss of a coin, and `tosses` has those so far.
-fn can_run(given: Condition, check: Check, input: Int, tosses: [Bool] = []) -> Bool {
-  var used = 0
-  _ = given.evaluate(name => {
-    if name == check.name { fail Halt.reached }
-    if check.guards.has(name) { return passes(input, name) }
-    used += 1
-    tosses.get(used - 1) else fail Halt.out_of_tosses
-  }) catch halt {
-    return halt is :reached
-      or [true, false].any(toss => can_run(given, check, input, tosses + [toss]))
-  }
-
-  false
+// Says whether a check can run when its guards always answer as `input` says.
+fn can_run(given: Condition, check: Check, input: Int) -> Bool {
+  has_path(given, check.name, (name, answer) => {
+    not check.guards.has(name) or answer == passes(input, name)
+  })
 }
 
 // The guards have to be among the first three of `names`.

@@ -2,7 +2,7 @@
 
 import checkorder { Check, Condition, Guarding, Note, Problem, reorder }
 import random
-import ./helpers/models { guards_seen }
+import ./helpers/models { guards_seen, has_path }
 import ./helpers/notation { tree }
 import ./helpers/random_trees { names, random_checks, untidy_tree }
 
@@ -96,23 +96,8 @@ expect "{Problem.unguarded_by_any(Note { guards: ["g", "h"], check: "check" })}"
 expect "{Problem.unguarded_by_any(Note { guards: [], check: "check" })}"
   == "check has an empty list of guards, which can never be met"
 
-type Halt = reached | met | out_of_tosses
-
-// Says whether a path gets to the check and skips all of the guards. Each run of a check is the
-// toss of a coin, and `tosses` has those so far.
-fn can_skip(given: Condition, check: Str, guards: [Text], tosses: [Bool] = []) -> Bool {
-  var used = 0
-  _ = given.evaluate(name => {
-    if name == check { fail Halt.reached }
-    if guards.has(name) { fail Halt.met }
-    used += 1
-    tosses.get(used - 1) else fail Halt.out_of_tosses
-  }) catch halt {
-    if halt is not :out_of_tosses { return halt is :reached }
-    return [true, false].any(toss => can_skip(given, check, guards, tosses + [toss]))
-  }
-
-  false
+fn can_skip(given: Condition, check: Str, guards: [Text]) -> Bool {
+  has_path(given, check, (name, _) => not guards.has(name))
 }
 
 test "a list is refused just if a path skips it, and otherwise it keeps its protection" (

@@ -2,15 +2,11 @@
 
 import checkorder { Check, Condition, expected_cost, flatten, reorder }
 import random
-import ./helpers/models { mean_cost, passes, run }
+import ./helpers/models { is_marked, mean_cost, passes, run }
 import ./helpers/random_trees { names, random_checks, random_tree, untidy_tree }
 
 fn add_effects(edit rng: random.Rng, edit checks: List<Check>) {
   for edit check in checks { check.has_side_effects = rng.below(7) == 0 }
-}
-
-fn has_effects(checks: [Check], name: Str) -> Bool {
-  checks.any(check => check.name == name and check.has_side_effects)
 }
 
 test "the answer and the checks stay the same, and the costs are the trees' own" (seed: u64) {
@@ -49,7 +45,7 @@ test "estimates at the edges of a float's range still give honest costs" (seed: 
 fn run_with_effects(tree: Condition, checks: [Check], first_input: Int) -> (Bool, List<Text>) {
   var input = first_input, effects = List<Text>()
   answer = tree.evaluate(name => {
-    if has_effects(checks, name) {
+    if is_marked(name, checks) {
       effects.push(name)
       input = (input * 13 + name[0]) % 32
     }
@@ -65,7 +61,7 @@ fn stretches(tree: Condition, checks: [Check]) -> List<(Int, Text)> {
   var pairs = List<(Int, Text)>(), effect_count = 0
   for name in tree.names() {
     pairs.push((effect_count, name))
-    if has_effects(checks, name) { effect_count += 1 }
+    if is_marked(name, checks) { effect_count += 1 }
   }
 
   pairs.sorted()

@@ -114,3 +114,28 @@ fn can_line_up(parts: [Condition], moved: [Condition], measured: Set<Text>) -> B
 
   parts.is_empty()
 }
+
+type Halt = reached | ruled_out | out_of_tosses
+
+// Says whether some path gets to the check, by answers that are all allowed. Each run of a check is
+// the toss of a coin, even if it's a repeat, and `tosses` has those so far.
+pub fn has_path(
+  tree: Condition,
+  check: Str,
+  allows: fn(Str, Bool) -> Bool,
+  tosses: [Bool] = [],
+) -> Bool {
+  var used = 0
+  _ = tree.evaluate(name => {
+    if name == check { fail Halt.reached }
+    answer = tosses.get(used) else fail Halt.out_of_tosses
+    if not allows(name, answer) { fail Halt.ruled_out }
+    used += 1
+    answer
+  }) catch halt {
+    if halt is not :out_of_tosses { return halt is :reached }
+    return [true, false].any(toss => has_path(tree, check, allows, tosses + [toss]))
+  }
+
+  false
+}
