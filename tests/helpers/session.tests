@@ -96,6 +96,3 @@ pub fn bad(position: Int, check: Str) -> BadSample<Broken> {
 pub fn failed(position: Int, check: Str) -> FailedCall<Broken> {
   FailedCall { position, check, failure: Broken { position, occasion: (check, 0) } }
 }
-
-// My function, for a test in which it mustn't be called.
-pub fn uncalled(name: Str, _sample: Int) -> Reading { panic("{name} was called") }

@@ -2,13 +2,13 @@
 
 import checkorder { Check, Condition, Reading }
 import random
-import ./helpers/models { can_become, is_marked }
-import ./helpers/notation { plan_of, tree }
-import ./helpers/random_trees { names, random_tree, untidy_tree }
-import ./helpers/samples {
+import ../helpers/models { can_become, is_marked }
+import ../helpers/notation { plan_of, tree }
+import ../helpers/random_trees { names, random_tree, untidy_tree }
+import ../helpers/samples {
   Sample, random_breaking_samples, random_samples, real_cost, real_failure, sample,
 }
-import ./helpers/session { Session }
+import ../helpers/session { Session }
 
 test "a check's cost can go with its answer" {
   samples = [sample([("a", 30.0), ("b", 10.0)], ""), sample([("a", 2.0), ("b", 10.0)], "a b")]

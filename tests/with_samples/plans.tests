@@ -1,17 +1,14 @@
-// The plans and the refusals that come from samples.
+// The trees and the costs in the plans that come from samples.
 
-import checkorder {
-  Check, Guarding, Note, Plan, Problem, Reading, SamplingError, flatten, reorder,
-  reorder_by_samples,
-}
+import checkorder { Check, Plan, flatten, reorder }
 import random
-import ./helpers/models { guards_seen, run }
-import ./helpers/notation { plan_of, tree }
-import ./helpers/random_trees { Filter, random_filter }
-import ./helpers/samples {
+import ../helpers/models { guards_seen, run }
+import ../helpers/notation { plan_of, tree }
+import ../helpers/random_trees { Filter, random_filter }
+import ../helpers/samples {
   Sample, every_sample, random_samples, real_cost, real_run, sample, side_effects,
 }
-import ./helpers/session { Session, uncalled }
+import ../helpers/session { Session }
 
 test "checks that go together are costed as they really are" {
   costs: List<(Text, F64)> = [("a", 10.0), ("b", 15.0), ("c", 12.0)]
@@ -136,7 +133,7 @@ test "the new tree keeps the rules on every input, sampled or not" (seed: u64) {
 
 test "a tree with no checks costs nothing" {
   text = each("true", "false")
-  plan = reorder_by_samples(tree(text), [], [1], uncalled)
+  plan = Session(tree(text), [], [sample([], "")]).plan()
   expect plan.tree == tree(text) and plan.cost_before == 0.0 and plan.cost_after == 0.0
 }
 
@@ -145,57 +142,4 @@ test "samples need no evidence and ignore any, though `reorder` needs it" {
   expect Session(tree("a or b"), checks, [sample([("a", 1.0), ("b", 2.0)], "")]).plan().cost_after
     == 3.0
   expect reorder(tree("a"), checks) fails :never_ran("a")
-}
-
-test "no samples, a name that's listed twice and a skipped guard are refused before any call" {
-  expect reorder_by_samples(tree("a or b"), [], List<Int>(), uncalled) fails :refused(:no_samples)
-
-  twice = each("a", "unused")
-  expect reorder_by_samples(
-    tree("a or b"),
-    [Check.named(twice), Check.named(twice)],
-    [1],
-    uncalled,
-  ) fails :refused(:described_twice(_))
-
-  guarded = Check.named("bad_file").guarded_by("has_file")
-  expect reorder_by_samples(tree("bad_file and has_file"), [guarded], [1], uncalled) fails :refused(
-    :unguarded(Guarding { guard: "has_file", check: "bad_file" })
-  )
-
-  listed = Check.named("check").guarded_by_any(["g", "h"])
-  expect reorder_by_samples(
-    tree("(x or g or h) and check"),
-    [listed],
-    [1],
-    uncalled,
-  ) fails :refused(:unguarded_by_any(Note { guards: ["g", "h"], check: "check" }))
-}
-
-expect "{SamplingError<Int>.check_failed(7)}" == "a check failed: 7"
-expect "{SamplingError<Int>.refused(:no_samples)}" == "there are no samples to try the tree on"
-
-test "a bad cost is refused by its check's name, and no call follows it" {
-  bad_cost = each(-1.0, F64.infinity(), 0.0 / 0.0)
-  samples = [1.0, bad_cost, 1.0].map(cost => sample([("a", cost), ("b", 1.0)], ""))
-  var session = Session(tree("a or b"), [], samples)
-  expect session.plan() fails :refused(:bad_cost("a"))
-  expect session.log() == "a0 b0 a1"
-}
-
-test "my function's failure isn't a refusal, even if it looks like one, and no call follows it" {
-  var calls = List<Text>()
-  expect reorder_by_samples(tree("a or b"), [], [1, 2, 3], (name, number) => {
-    calls.push("{name}{number}")
-    if name == "a" and number == 2 { fail Problem.bad_cost("mine") }
-    Reading { passed: false, cost: 1.0 }
-  }) fails :check_failed(:bad_cost("mine"))
-
-  expect calls == ["a1", "b1", "a2"]
-}
-
-test "a total that overflows is refused, within one sample or over several" {
-  (text, count) = each(("a and b", 1), ("a and a", 1), ("a", 2))
-  samples = List.filled(count, sample([("a", 1e308), ("b", 1e308)], "a b"))
-  expect Session(tree(text), [], samples).plan() fails :refused(:cost_overflow)
 }

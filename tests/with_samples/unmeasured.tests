@@ -2,11 +2,11 @@
 
 import checkorder { Check, flatten }
 import random
-import ./helpers/models { can_become }
-import ./helpers/notation { plan_of, tree }
-import ./helpers/random_trees { Filter, random_filter }
-import ./helpers/samples { random_breaking_samples, real_failure, sample }
-import ./helpers/session { Session }
+import ../helpers/models { can_become }
+import ../helpers/notation { plan_of, tree }
+import ../helpers/random_trees { Filter, random_filter }
+import ../helpers/samples { random_breaking_samples, real_failure, sample }
+import ../helpers/session { Session }
 
 test "a check that was never called stays behind the siblings that came before it" {
   checks = [Check.named("c").guarded_by("g"), Check.named("scan").guarded_by("c")]

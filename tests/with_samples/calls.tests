@@ -1,15 +1,15 @@
-// Measuring on samples is as safe as running the filter.
+// Which calls my function gets. Measuring on samples is as safe as running the filter.
 
 import checkorder { Check, Condition, flatten }
 import random
-import ./helpers/models { guards_seen, is_marked }
-import ./helpers/notation { tree }
-import ./helpers/random_trees { Filter, random_filter }
-import ./helpers/samples {
+import ../helpers/models { guards_seen, is_marked }
+import ../helpers/notation { tree }
+import ../helpers/random_trees { Filter, random_filter }
+import ../helpers/samples {
   Occasion, Sample, every_sample, random_breaking_samples, random_samples, real_run, sample,
   side_effects,
 }
-import ./helpers/session { Session, calls_on }
+import ../helpers/session { Session, calls_leaving_out, calls_on }
 
 fn called(text: Str, checks: [Check], passing: Str) -> Text {
   given = tree(text)
@@ -163,6 +163,27 @@ test "no check is called on answers that its guards rule out, or would have" (se
           expect seen.has(guards.map(guard => guard != "f" and one.reading(guard, 0).passed))
         }
       }
+    }
+  }
+}
+
+test "every sample has just my filter's side effects, and no call is made twice" (seed: u64) {
+  var rng = random.new(seed)
+  for _ in 0..10 {
+    Filter { tree: given, checks } = random_filter(edit rng)
+    samples = random_breaking_samples(edit rng, can_change: true)
+    unbroken = calls_leaving_out(given, checks, samples.map(one => Sample { ..one, breaks: Set() }))
+    for at, calls in calls_leaving_out(given, checks, samples) {
+      real = real_run(given, checks, samples[at])
+      expect side_effects(calls, checks) == side_effects(real, checks)
+
+      made = Set.of(calls)
+      expect made.size == calls.size
+      expect made.has_all(Set.of(real)) and Set.of(unbroken[at]).has_all(made)
+
+      // Up to its first failure, a sample gets the calls that it would if nothing broke.
+      first = unbroken[at].find_where(call => samples[at].breaks.has(call)) else calls.size
+      expect calls.first_items(first + 1) == unbroken[at].first_items(first + 1)
     }
   }
 }
