@@ -3,7 +3,7 @@
 import checkorder { Check, Condition, Guarding, Note, Problem, reorder }
 import random
 import ./helpers/models { guards_seen, has_path }
-import ./helpers/notation { tree }
+import ./helpers/notation { plan_of, tree }
 import ./helpers/random_trees { names, random_checks, untidy_tree }
 
 fn even(name: Str, cost: F64 = 1.0) -> Check { Check.estimated(name, cost, 0.5) }
@@ -66,6 +66,18 @@ test "a tree with a path that skips a whole list is refused" {
 test "a listed guard needn't be in the tree, or be described" {
   given = tree("g and check")
   expect reorder(given, [even("g", 9.0), even("check").guarded_by_any(["g", "h"])]).tree == given
+}
+
+test "noting a guard again, alone or in a list, changes nothing" {
+  c = each(
+    even("c").guarded_by("g"),
+    even("c").guarded_by("g").guarded_by("g"),
+    even("c").guarded_by_any(["g", "g"]),
+    even("c").guarded_by("g").guarded_by_any(["g", "h"]),
+  )
+
+  expect reorder(tree("slow and g and c"), [even("slow", 19.0), even("g", 20.0), c])
+    == plan_of("g and c and slow", 29.25, 25.25)
 }
 
 test "an empty list can never be met" {

@@ -56,6 +56,18 @@ test "a tree with nothing to reorder comes back flat" {
   expect reordered(text, checks) == text
 }
 
+test "a name can be any text" {
+  odd = [
+    Check.estimated("a or b", 8.0, 0.5),
+    Check.estimated("", 4.0, 0.5),
+    Check.estimated("é", 2.0, 0.5),
+  ]
+
+  plan = reorder(:all([:check("a or b"), :check(""), :check("é")]), odd)
+  expect plan.tree == :all([:check("é"), :check(""), :check("a or b")])
+  expect plan.cost_before == 10.5 and plan.cost_after == 6.0
+}
+
 test "rare outcomes aren't rounded away" {
   // 1 - 1e-20 rounds to 1, which would make `a` look as if it never decided anything.
   tiny = [

@@ -26,6 +26,15 @@ test "a sample stays if only an extra call fails, and its side effects still hap
   expect session.log() == "a0 b0 log0 a1 b1 log1 a2 b2 log2"
 }
 
+test "a check that failed is called anew after a side effect" {
+  one = sample([("a", 10.0), ("b", 3.0), ("log", 1.0)], "a log b", breaking: "b")
+  var session = Session(tree("(a or b) and log and b"), marked_log, [one])
+  report = session.report()
+  expect session.log() == "a0 b0 log0 b0"
+  expect report.left_out.is_empty() and report.failed_calls == [failed(0, "b")]
+  expect report.plan == plan_of("(a or b) and log and b", 14.0, 14.0)
+}
+
 test "if I don't ask, even an extra call's failure ends the measuring" {
   var session = Session(tree("(a or b) and log"), marked_log, b_breaks_once())
   expect session.plan() fails :check_failed(Broken { position: 1, occasion: ("b", 0) })
@@ -104,6 +113,30 @@ test "a branch can let a guarded check through without a check that failed, unle
   var session = Session(tree(text), [Check.named("c").guarded_by("g")], [one])
   _ = session.report()
   expect session.log() == due
+}
+
+test "a listed guard that breaks keeps its check from an extra call, though another passes" {
+  given = tree("a and (g or h) and c")
+  checks = [Check.named("c").guarded_by_any(["g", "h"])]
+  costs: List<(Text, F64)> = [("a", 100.0), ("g", 1.0), ("h", 1.0), ("c", 1.0)]
+  var broken = Session(given, checks, [sample(costs, "h", breaking: "g")])
+  expect broken.report().plan == plan_of("a and (g or h) and c", 100.0, 100.0)
+  expect broken.log() == "a0 g0 h0"
+
+  var answered = Session(given, checks, [sample(costs, "h")])
+  expect answered.report().plan == plan_of("(h or g) and c and a", 100.0, 2.0)
+  expect answered.log() == "a0 g0 h0 c0"
+}
+
+test "a negated check that breaks isn't taken to have said no" {
+  costs: List<(Text, F64)> = [("a", 10.0), ("b", 1.0)]
+  usual = sample(costs, "a")
+  given = tree("a or not b")
+  expect Session(given, [], [usual, usual]).report().plan == plan_of("not b or a", 10.0, 1.0)
+
+  report = Session(given, [], [sample(costs, "a", breaking: "b"), usual]).report()
+  expect report.plan == plan_of("a or not b", 10.0, 10.0)
+  expect report.left_out.is_empty() and report.failed_calls == [failed(0, "b")]
 }
 
 test "there's a plan even if an extra call fails on every sample" {

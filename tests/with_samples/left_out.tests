@@ -66,6 +66,16 @@ test "a check isn't called on a sample that broke its guard" {
   expect not session.called()[4].has("bad_file")
 }
 
+test "a side effect that breaks leaves its sample out, and nothing after it is called" {
+  costs: List<(Text, F64)> = [("a", 10.0), ("b", 3.0), ("log", 1.0)]
+  samples = [sample(costs, "a b", breaking: "log"), sample(costs, "a log b")]
+  var session = Session(tree("a and log and b"), [Check.named("log").with_side_effects()], samples)
+  report = session.report()
+  expect report.left_out == [bad(0, "log")] and report.failed_calls.is_empty()
+  expect report.plan == plan_of("a and log and b", 14.0, 14.0)
+  expect session.log() == "a0 log0 a1 log1 b1"
+}
+
 test "a bad sample's costs can't overflow the total" {
   samples = [
     sample([("a", 1e308), ("b", 1e308)], "a b", breaking: "c"),

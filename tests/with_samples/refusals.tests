@@ -134,6 +134,14 @@ test "a bad cost isn't a bad sample, and is refused at once" {
   expect session.log() == "a0 a1"
 }
 
+test "a bad cost from an extra call is refused too, whether or not I ask to leave samples out" {
+  samples = [-1.0, 1.0].map(cost => sample([("a", 10.0), ("b", cost)], "a b"))
+  var asked = Session(tree("a or b"), [], samples), unasked = Session(tree("a or b"), [], samples)
+  expect asked.report() fails :refused(:bad_cost("b"))
+  expect unasked.plan() fails :refused(:bad_cost("b"))
+  expect asked.log() == "a0 b0" and unasked.log() == "a0 b0"
+}
+
 test "the good samples' total still mustn't overflow" {
   huge = sample([("a", 1e308)], "a")
   var session = Session(tree("a"), [], [huge, sample([], "", breaking: "a"), huge, huge])

@@ -6,7 +6,7 @@ import ../helpers/models { can_become }
 import ../helpers/notation { plan_of, tree }
 import ../helpers/random_trees { Filter, random_filter }
 import ../helpers/samples { random_breaking_samples, real_failure, sample }
-import ../helpers/session { Session }
+import ../helpers/session { Session, bad }
 
 test "a check that was never called stays behind the siblings that came before it" {
   checks = [Check.named("c").guarded_by("g"), Check.named("scan").guarded_by("c")]
@@ -26,6 +26,18 @@ test "so does a branch of such checks, though one that's partly measured or empt
   checks = ["scan", "deep"].map(name => Check.named(name).guarded_by("c"))
   samples = [sample([("a", 5.0), ("b", 5.0), ("c", 1.0)], "b")]
   expect Session(tree(text), checks, samples).plan().tree == tree(moved)
+}
+
+test "a check that only answered on a sample that was left out is unmeasured" {
+  given = tree("(a and g and scan) or z")
+  checks = [Check.named("scan").guarded_by("g")]
+  costs: List<(Text, F64)> = [("a", 5.0), ("g", 1.0), ("scan", 1.0), ("z", 2.0)]
+  report = Session(given, checks, [sample(costs, ""), sample(costs, "a g", breaking: "z")]).report()
+  expect report.left_out == [bad(1, "z")]
+  expect report.plan == plan_of("(g and a and scan) or z", 7.0, 3.0)
+
+  expect Session(given, checks, [sample(costs, ""), sample(costs, "a g")]).report().plan
+    == plan_of("(g and scan and a) or z", 8.0, 3.5)
 }
 
 test "the siblings in a long group are still sorted around it" {
