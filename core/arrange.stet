@@ -1,4 +1,5 @@
-// Reorders the parts of each group, from the bottom of the tree up.
+// Puts the parts of each group in the order that a search has chosen, if that keeps to the rules.
+// The searches, in sorting.stet and moves.stet, only propose turns, so they needn't be proved.
 
 part proofs/arrange
 
@@ -13,24 +14,23 @@ import ./meaning {
   History, World, are_equivalent, groups_join, has_no_effects, is_harmless, run_first, run_group,
   tail_can_be_shuffled,
 }
-import ./measure { Measure, free_pass }
 import ./moves { turns_by_trials }
 import ./precedence { Rules, release, rules_for }
 import ./protection {
   comes_before, is_allowed, is_as_safe, orders_join, reordering_is_safe, ties_of,
 }
+import ./sorting { turns_by_estimates }
 import ./trials { Trial }
-import ./turns { Turn, choose_turns, keeps_waits, put_back }
+import ./turns { Turn, keeps_waits }
 import ./waits { waits_for }
 
 // A branch whose insides have been reordered.
-type Branch { tree: Condition, measure: Measure, has_side_effects: Bool }
+type Branch { tree: Condition, has_side_effects: Bool }
 
-// A branch, and where it stood in its group. The measure is of its role in that group: a part of an
-// `any` is negated, so that passing always means that the group carries on.
-type Part { position: Size, tree: Condition, measure: Measure }
+// A branch, and where it stood in its group.
+type Part { position: Size, tree: Condition }
 
-// The tree has to be flat.
+// Sorts the siblings of a flat tree by their estimates.
 pub fn arrange(tree: Condition, catalog: Catalog) -> Condition {
   claim are_equivalent(result, tree, catalog.effects)
   claim nothing_crosses(names_in(result), names_in(tree), catalog.effects)
@@ -43,11 +43,12 @@ pub fn arrange(tree: Condition, catalog: Catalog) -> Condition {
   if catalog.notes.has_choices() {
     var looser = copy rules
     _ = release(edit looser, tree, catalog.notes)
-    proposed = arranged(tree, looser, catalog, chosen: []).tree
+    turns = turns_by_estimates(tree, looser, catalog)
+    proposed = arranged(tree, looser, catalog.effects, turns).tree
     if first_unguarded(proposed, catalog.notes) is none { return proposed }
   }
 
-  arranged(tree, rules, catalog, chosen: []).tree
+  arranged(tree, rules, catalog.effects, turns_by_estimates(tree, rules, catalog)).tree
 }
 
 // Moves siblings of a flat tree wherever that makes it cheaper on the samples.
@@ -55,28 +56,24 @@ pub fn tune(tree: Condition, catalog: Catalog, trials: [Trial]) -> Condition {
   claim catalog.allows(result, tree)
 
   rules = rules_for(tree, catalog)
-  arranged(tree, rules, catalog, turns_by_trials(tree, rules, catalog.effects, trials)).tree
+  arranged(tree, rules, catalog.effects, turns_by_trials(tree, rules, catalog.effects, trials)).tree
 }
 
-// If no turns have been `chosen`, each group's are chosen from the estimates.
-fn arranged(tree: Condition, rules: [Rules], catalog: Catalog, chosen: [Turn]) -> Branch {
-  claim are_equivalent(result.tree, tree, catalog.effects)
-  claim result.has_side_effects or has_no_effects(result.tree, catalog.effects)
-  claim nothing_crosses(names_in(result.tree), names_in(tree), catalog.effects)
-  claim result.has_side_effects or has_none_of(names_in(result.tree), catalog.effects)
+fn arranged(tree: Condition, rules: [Rules], effects: Set<Text>, turns: [Turn]) -> Branch {
+  claim are_equivalent(result.tree, tree, effects)
+  claim result.has_side_effects or has_no_effects(result.tree, effects)
+  claim nothing_crosses(names_in(result.tree), names_in(tree), effects)
+  claim result.has_side_effects or has_none_of(names_in(result.tree), effects)
   claim is_as_safe(result.tree, tree, rules)
 
   match tree {
-    :check(name) => {
-      measure = Measure.of_check(catalog.estimate(name))
-      Branch { tree, measure, has_side_effects: catalog.effects.has(name) }
-    }
+    :check(name) => Branch { tree, has_side_effects: effects.has(name) }
     :negated(inner) => {
-      branch = arranged(inner, rules, catalog, chosen)
-      Branch { ..branch, tree: :negated(branch.tree), measure: branch.measure.negated() }
+      branch = arranged(inner, rules, effects, turns)
+      Branch { ..branch, tree: :negated(branch.tree) }
     }
-    :all(parts) => arranged_group(is_all: true, parts, rules, catalog, chosen)
-    :any(parts) => arranged_group(is_all: false, parts, rules, catalog, chosen)
+    :all(parts) => arranged_group(is_all: true, parts, rules, effects, turns)
+    :any(parts) => arranged_group(is_all: false, parts, rules, effects, turns)
   }
 }
 
@@ -86,28 +83,21 @@ fn arranged_group(
   is_all: Bool,
   given: [Condition],
   rules: [Rules],
-  catalog: Catalog,
-  chosen: [Turn],
+  effects: Set<Text>,
+  turns: [Turn],
 ) -> Branch {
   claim is_group(result.tree, is_all)
-    and stands_for(parts_of(result.tree), given, given.size, is_all, catalog.effects)
-  claim result.has_side_effects
-    or starts_without_effects(given, given.size, is_all, catalog.effects)
-  claim nothing_crosses(names_in(result.tree), names_in_each(given), catalog.effects)
-  claim result.has_side_effects or has_none_of(names_in_each(given), catalog.effects)
+    and stands_for(parts_of(result.tree), given, given.size, is_all, effects)
+  claim result.has_side_effects or starts_without_effects(given, given.size, is_all, effects)
+  claim nothing_crosses(names_in(result.tree), names_in_each(given), effects)
+  claim result.has_side_effects or has_none_of(names_in_each(given), effects)
   claim is_as_safe(result.tree, if is_all { :all(given) } else { :any(given) }, rules)
 
   var placed = List<Part>(), movable = List<Part>(), has_side_effects = false
   for position, child in given {
-    invariant lines_up_with(
-      trees_of(placed) + trees_of(movable),
-      given,
-      position,
-      is_all,
-      catalog.effects,
-    )
-    invariant are_inert(trees_of(movable), catalog.effects)
-    invariant has_side_effects or has_none_of(names_in_each(given[..position]), catalog.effects)
+    invariant lines_up_with(trees_of(placed) + trees_of(movable), given, position, is_all, effects)
+    invariant are_inert(trees_of(movable), effects)
+    invariant has_side_effects or has_none_of(names_in_each(given[..position]), effects)
 
     // What's movable comes straight after what's placed.
     invariant placed.size + movable.size == position and can_follow(movable, placed.size, rules)
@@ -116,14 +106,12 @@ fn arranged_group(
     invariant is_allowed(positions_of(placed), 0, rules)
     invariant are_safe(placed, given, rules) and are_safe(movable, given, rules)
 
-    chosen_inside: [Turn] = if chosen.is_empty() { [] } else { chosen[position].inside }
-    branch = arranged(child, rules[position].inside, catalog, chosen_inside)
-    measure = if is_all { branch.measure } else { branch.measure.negated() }
-    part = Part { position, tree: branch.tree, measure }
+    branch = arranged(child, rules[position].inside, effects, turns[position].inside)
+    part = Part { position, tree: branch.tree }
     if branch.has_side_effects { has_side_effects = true }
     if branch.has_side_effects or rules[position].is_held {
-      place(edit placed, replace(edit movable, []), rules, chosen)
-      proof one_more(trees_of(placed), part.tree, given, position, is_all, catalog.effects)
+      place(edit placed, replace(edit movable, []), rules, turns)
+      proof one_more(trees_of(placed), part.tree, given, position, is_all, effects)
       proof orders_join(positions_of(placed), [part.position], rules)
       placed.push(part)
     } else {
@@ -133,13 +121,13 @@ fn arranged_group(
         given,
         position,
         is_all,
-        catalog.effects,
+        effects,
       )
       movable.push(part)
     }
   }
 
-  place(edit placed, movable, rules, chosen)
+  place(edit placed, movable, rules, turns)
   spec order = positions_of(placed)
   branch = joined(is_all, placed, has_side_effects)
   proof reordering_is_safe(
@@ -152,7 +140,7 @@ fn arranged_group(
   branch
 }
 
-fn place(edit placed: List<Part>, take movable: List<Part>, rules: [Rules], chosen: [Turn]) {
+fn place(edit placed: List<Part>, take movable: List<Part>, rules: [Rules], turns: [Turn]) {
   proved require is_allowed(positions_of(placed), 0, rules), can_follow(movable, placed.size, rules)
   claim is_allowed(positions_of(placed), 0, rules)
   claim placed.size == (old placed).size + (old movable).size
@@ -170,18 +158,13 @@ fn place(edit placed: List<Part>, take movable: List<Part>, rules: [Rules], chos
     }
   }
 
-  ordered = in_best_order(movable, placed.size, rules, chosen)
+  ordered = in_turn(movable, placed.size, rules, turns)
   proof tail_still_lines_up(trees_of(placed), trees_of(ordered), trees_of(old movable))
   proof orders_join(positions_of(placed), positions_of(ordered), rules)
   placed.append(ordered)
 }
 
-fn in_best_order(
-  take parts: List<Part>,
-  start: Size,
-  rules: [Rules],
-  chosen: [Turn],
-) -> List<Part> {
+fn in_turn(take parts: List<Part>, start: Size, rules: [Rules], turns: [Turn]) -> List<Part> {
   proved require can_follow(parts, start, rules)
   claim is_permutation(result, old parts)
   claim is_permutation(trees_of(result), trees_of(old parts))
@@ -192,19 +175,14 @@ fn in_best_order(
 
   // Any sibling from before `start` has been placed already.
   ties = parts.map(part => rules[part.position].ties)
-  turns = if chosen.is_empty() {
-    stay_behind = parts.map(part => rules[part.position].stays_behind)
-    put_back(choose_turns(parts.map(part => part.measure), ties), ties, stay_behind)
-  } else {
-    parts.map(part => chosen[part.position].number)
-  }
+  numbers = parts.map(part => turns[part.position].number)
 
   // Neither search is proved, so an order is only used if it keeps every part behind those that
   // it waits for. The given order always does.
-  if not keeps_waits(turns, ties) { return parts }
+  if not keeps_waits(numbers, ties) { return parts }
 
-  parts.sort_by(part => turns[part.position - start])
-  proof sorted_order_is_allowed(parts, old parts, turns, start, rules)
+  parts.sort_by(part => numbers[part.position - start])
+  proof sorted_order_is_allowed(parts, old parts, numbers, start, rules)
   parts
 }
 
@@ -212,15 +190,7 @@ fn joined(is_all: Bool, take parts: List<Part>, has_side_effects: Bool) -> Branc
   claim is_group(result.tree, is_all) and parts_of(result.tree) == trees_of(old parts)
   claim result.has_side_effects == has_side_effects
 
-  var trees = List<Condition>(), measure = free_pass
-  for part in take parts {
-    measure = measure.then(part.measure)
-    trees.push(part.tree)
-  }
-
-  if is_all {
-    return Branch { tree: :all(trees), measure, has_side_effects }
-  }
-
-  Branch { tree: :any(trees), measure: measure.negated(), has_side_effects }
+  var trees = List<Condition>()
+  for part in take parts { trees.push(part.tree) }
+  Branch { tree: if is_all { :all(trees) } else { :any(trees) }, has_side_effects }
 }
