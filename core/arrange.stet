@@ -22,6 +22,7 @@ import ./protection {
 import ./sorting { turns_by_estimates }
 import ./trials { Trial }
 import ./turns { Turn, keeps_waits }
+import ./unmeasured { gaps_in }
 import ./waits { waits_for }
 
 // A branch whose insides have been reordered.
@@ -37,18 +38,20 @@ pub fn arrange(tree: Condition, catalog: Catalog) -> Condition {
   claim catalog.keeps_protection(result, tree)
 
   rules = rules_for(tree, catalog)
+  gaps = gaps_in(tree, catalog.unmeasured)
 
   // In `(g or h) and check`, either guard can go first if either will do. That's hard to tell from
   // inside the branch, so the tree is first tried with such guards free to move.
   if catalog.notes.has_choices() {
     var looser = copy rules
     _ = release(edit looser, tree, catalog.notes)
-    turns = turns_by_estimates(tree, looser, catalog)
+    turns = turns_by_estimates(tree, looser, gaps, catalog)
     proposed = arranged(tree, looser, catalog.effects, turns).tree
     if first_unguarded(proposed, catalog.notes) is none { return proposed }
   }
 
-  arranged(tree, rules, catalog.effects, turns_by_estimates(tree, rules, catalog)).tree
+  turns = turns_by_estimates(tree, rules, gaps, catalog)
+  arranged(tree, rules, catalog.effects, turns).tree
 }
 
 // Moves siblings of a flat tree wherever that makes it cheaper on the samples.
@@ -56,7 +59,9 @@ pub fn tune(tree: Condition, catalog: Catalog, trials: [Trial]) -> Condition {
   claim catalog.allows(result, tree)
 
   rules = rules_for(tree, catalog)
-  arranged(tree, rules, catalog.effects, turns_by_trials(tree, rules, catalog.effects, trials)).tree
+  gaps = gaps_in(tree, catalog.unmeasured)
+  turns = turns_by_trials(tree, rules, gaps, catalog.effects, trials)
+  arranged(tree, rules, catalog.effects, turns).tree
 }
 
 fn arranged(tree: Condition, rules: [Rules], effects: Set<Text>, turns: [Turn]) -> Branch {
@@ -77,7 +82,7 @@ fn arranged(tree: Condition, rules: [Rules], effects: Set<Text>, turns: [Turn]) 
   }
 }
 
-// A part that's held, or has a side effect anywhere inside it, stays where it is. The parts on each
+// A part that's held, or has a side effect anywhere inside it, keeps its place. The parts on each
 // side of it are reordered among themselves.
 fn arranged_group(
   is_all: Bool,

@@ -212,7 +212,7 @@ type Probe {
 }
 
 // Returns a branch's answer. Once a group has stopped, the rest of that stretch between side
-// effects is still tried. But a part that stays behind a sibling is only tried if that sibling let
+// effects is still tried. But a part that waits for a sibling is only tried if that sibling let
 // the group carry on, since no order would run it otherwise.
 //
 // A branch `is_extra` if the tree's own run skips it. Then a failure may leave it with no answer.

@@ -7,6 +7,7 @@ import ./precedence { Rules }
 import ./schedule { least_gain }
 import ./trials { Reading, Trial }
 import ./turns { Turn }
+import ./unmeasured { Gaps }
 import ./waits { Roster, Ties }
 
 // Trying every move takes time for each pair of siblings, so a longer row is taken in pieces.
@@ -15,18 +16,21 @@ const longest_row = 100
 // Some of the parts in one row, with a bit for each.
 type Members = i128
 
+const every_member: Members = ~0
+
 // An order that needs this is never the cheaper one, so it doesn't matter what its answer is.
-const unmeasured = Reading { passed: false, cost: F64.infinity() }
+const missing_reading = Reading { passed: false, cost: F64.infinity() }
 
 // Returns the turns of the parts of a flat tree's top group. Once they're taken, no move within a
 // row saves over a billionth of the tree's cost.
 pub fn turns_by_trials(
   tree: Condition,
   rules: [Rules],
+  gaps: Gaps,
   effects: Set<Text>,
   trials: [Trial],
 ) -> List<Turn> {
-  var root = Node(tree, rules, marks_of(tree, effects), trials.size)
+  var root = Node(tree, rules, gaps, marks_of(tree, effects), trials.size)
   for sample, trial in trials {
     var effect_count = 0
     root.look_up(tree, sample, trial, edit effect_count)
@@ -45,12 +49,11 @@ pub fn turns_by_trials(
 
 // A branch, with what it gives on each sample when its parts are in their present order. A check
 // has no parts. `position` is where it stood in its group at first, and `awaited` has the parts of
-// its row that are on any roster that it awaits.
+// its row that it has to follow, if they came before it.
 type Node {
   position: Size = 0,
   ties: Ties = Ties {},
   awaited: Members = 0,
-  stays_behind: Bool = false,
   is_held: Bool = false,
   has_side_effects: Bool,
   is_all: Bool,
@@ -58,18 +61,19 @@ type Node {
   readings: List<Reading>,
 }
 
-fn Node.new(tree: Condition, rules: [Rules], marks: Marks, sample_count: Size) -> Node {
+fn Node.new(tree: Condition, rules: [Rules], gaps: Gaps, marks: Marks, sample_count: Size) -> Node {
   var node = Node {
     has_side_effects: marks.has_side_effects,
     is_all: tree is :all(_),
-    readings: List.filled(sample_count, unmeasured),
+    readings: List.filled(sample_count, missing_reading),
   }
 
   if tree is :all(parts) | :any(parts) {
     for position, part in parts {
-      Rules { ties, stays_behind, is_held, inside } = rules[position]
-      inner = Node(part, inside, marks.inside[position], sample_count)
-      node.parts.push(Node { ..inner, position, ties, stays_behind, is_held })
+      Rules { ties, is_held, inside } = rules[position]
+      inner = Node(part, inside, gaps.inside[position], marks.inside[position], sample_count)
+      awaited: Members = if gaps.inside[position].is_unmeasured() { every_member } else { 0 }
+      node.parts.push(Node { ..inner, position, ties, awaited, is_held })
     }
   }
 
@@ -136,7 +140,9 @@ fn Node.improve(edit self, samples: [Size], least_saving: F64) {
     improved.improve(reaching, least_saving)
 
     // A part that can't move has a row to itself.
-    if row.parts.size == longest_row or improved.stays() or row.parts.last()?.stays() == true {
+    if row.parts.size == longest_row
+        or improved.is_fixed()
+        or row.parts.last()?.is_fixed() == true {
       @parts.append(row.finish(least_saving))
     }
 
@@ -147,13 +153,13 @@ fn Node.improve(edit self, samples: [Size], least_saving: F64) {
   for sample in 0..@readings.size { @add_up(sample) }
 }
 
-fn Node.stays(self) -> Bool { @has_side_effects or @is_held }
+fn Node.is_fixed(self) -> Bool { @has_side_effects or @is_held }
 
 // The parts of a row were neighbors at first, so no two have the same bit.
 fn Node.bit(self) -> Members { Members(1) << (@position % longest_row) }
 
 fn Node.waits_for(self, other: Node) -> Bool {
-  other.position < @position and (@stays_behind or (@awaited & other.bit()) != 0)
+  other.position < @position and (@awaited & other.bit()) != 0
 }
 
 // Neighboring siblings that may change places, and the samples that reach the first of them.

@@ -5,7 +5,7 @@
 // held in its place inside that branch.
 //
 // Nor is it enough that the guard has run. In `not guard and guard and check`, it's the first
-// appearance that keeps the check from running when the guard passes. So a check also stays behind
+// appearance that keeps the check from running when the guard passes. So a check also waits for
 // whatever could be ruling out an answer. That includes a contested check, which isn't its guard
 // but could be passing a guard's answer on (see contested.stet).
 
@@ -27,15 +27,9 @@ import ./waits {
   waits_for,
 }
 
-// The rules for one part of a group. It stays behind the siblings that its `ties` say, or behind
-// every earlier one if it `stays_behind`. If it's held, nothing moves across it. `inside` has the
-// rules for its own parts.
-pub data Rules {
-  ties: Ties = Ties {},
-  stays_behind: Bool = false,
-  is_held: Bool = false,
-  inside: List<Rules> = [],
-}
+// The rules for one part of a group. It waits for the siblings that its `ties` say. If it's held,
+// nothing moves across it. `inside` has the rules for its own parts.
+pub data Rules { ties: Ties = Ties {}, is_held: Bool = false, inside: List<Rules> = [] }
 
 // Returns the rules for the parts of a flat tree's top group.
 pub fn rules_for(tree: Condition, catalog: Catalog) -> List<Rules> {
@@ -65,8 +59,6 @@ type Survey {
   guards: Set<Text> = Set(),
   needs: Set<Clue> = Set(),
   has_contested: Bool,
-  has_measured: Bool,
-  has_unmeasured: Bool,
   to_pass: Leeway,
   to_fail: Leeway,
 }
@@ -111,16 +103,7 @@ fn survey_check(name: Str, catalog: Catalog) -> Survey {
 
   has_contested = catalog.is_contested(name)
   leeway: Leeway = if guards.is_empty() and not has_contested { :free } else { :up_to_guards }
-  has_unmeasured = catalog.unmeasured.has(name)
-  Survey {
-    guards,
-    needs,
-    has_contested,
-    has_measured: not has_unmeasured,
-    has_unmeasured,
-    to_pass: leeway,
-    to_fail: leeway,
-  }
+  Survey { guards, needs, has_contested, to_pass: leeway, to_fail: leeway }
 }
 
 fn survey_group(is_all: Bool, parts: [Condition], catalog: Catalog) -> Survey {
@@ -128,7 +111,6 @@ fn survey_group(is_all: Bool, parts: [Condition], catalog: Catalog) -> Survey {
 
   var rules = List<Rules>(), siblings = List<Sibling>(), guards = Set<Text>()
   var to_finish = Leeway.free, to_stop = Leeway.impossible, has_contested = false
-  var has_measured = false, has_unmeasured = false
   for at, part in parts {
     invariant rules.size == at and are_surveyed(siblings, rules, parts, is_all, catalog)
     invariant lists_guards(guards, names_in_each(parts[..at]), catalog)
@@ -141,16 +123,11 @@ fn survey_group(is_all: Bool, parts: [Condition], catalog: Catalog) -> Survey {
     to_stop = most(to_stop, found.leeway(not is_all))
     guards.add_all(found.guards)
     if found.has_contested { has_contested = true }
-    if found.has_measured { has_measured = true }
-    if found.has_unmeasured { has_unmeasured = true }
     leeway = found.leeway(is_all)
     siblings.push(
       sibling_for(part, is_all, leeway, found.guards, found.has_contested, take found.needs)
     )
-
-    // Nothing is known of what such a part would cost on the inputs that its siblings turn away.
-    stays_behind = found.has_unmeasured and not found.has_measured
-    rules.push(Rules { stays_behind, inside: take found.rules })
+    rules.push(Rules { inside: take found.rules })
   }
 
   waits = waits_among(siblings)
@@ -159,16 +136,7 @@ fn survey_group(is_all: Bool, parts: [Condition], catalog: Catalog) -> Survey {
   proof waits_protect(rules, surveyed, waits, siblings, parts, is_all, catalog)
 
   (to_pass, to_fail) = if is_all { (to_finish, to_stop) } else { (to_stop, to_finish) }
-  Survey {
-    rules,
-    guards,
-    needs: take waits.unmet,
-    has_contested,
-    has_measured,
-    has_unmeasured,
-    to_pass,
-    to_fail,
-  }
+  Survey { rules, guards, needs: take waits.unmet, has_contested, to_pass, to_fail }
 }
 
 fn impose(edit rules: List<Rules>, waits: Waits, parts: [Condition]) {

@@ -77,7 +77,7 @@ pub spec fn is_as_safe(moved: Condition, given: Condition, rules: [Rules]) -> Bo
 }
 
 // `order` has the positions of some neighbors in a group, from `start` on. Each comes after those
-// of them that it has to stay behind, and after any earlier one that's held.
+// of them that it waits for, and after any earlier one that's held.
 pub spec fn is_allowed(order: [Size], start: Int, rules: [Rules]) -> Bool {
   opaque
   end = start + order.size

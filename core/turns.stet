@@ -45,28 +45,6 @@ pub fn choose_turns(measures: [Measure], ties: [Ties]) -> List<Int> {
   job_of_part.map(job => turns[job])
 }
 
-// Delays each part that has to stay behind all of the earlier ones, along with those that wait for
-// it. The others keep their order. To have the scheduler do this would make the group one tangle.
-pub fn put_back(take turns: List<Int>, ties: [Ties], stay_behind: [Bool]) -> List<Int> {
-  if not stay_behind.has(true) { return turns }
-
-  var last_turns = Map<Roster, Int>(), latest = 0
-  for at, own in ties {
-    var turn = if stay_behind[at] { max(turns[at], latest) } else { turns[at] }
-    for roster in own.awaits { turn = max(last_turns.get(roster) else turn, turn) }
-    for roster in own.on {
-      last_turns[roster] = max(last_turns.get(roster) else turn, turn)
-    }
-
-    latest = max(latest, turn)
-
-    // Parts that now share a turn take it in their given order.
-    turns[at] = turn * ties.size + at
-  }
-
-  turns
-}
-
 // Says whether each part's turn comes after the turns of those that it waits for.
 pub fn keeps_waits(turns: [Int], ties: [Ties]) -> Bool {
   claim if result {

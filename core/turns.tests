@@ -1,4 +1,6 @@
 import random
+import ./condition { Condition }
+import ./unmeasured { delay_unmeasured, gaps_in }
 
 test "turns are only trusted if every part comes after those that it waits for" {
   ties = [Ties { on: [7] }, Ties { on: [7] }, Ties { awaits: [7] }]
@@ -27,7 +29,11 @@ test "the chosen turns are trusted, however long the rosters are" (seed: u64) {
 
   turns = choose_turns(measures, ties)
   expect keeps_waits(turns, ties)
-  expect keeps_waits(put_back(turns, ties, ties.map(_ => rng.below(10) == 0)), ties)
+
+  parts = ties.map(_ => Condition.check(if rng.below(10) == 0 { "missed" } else { "seen" }))
+  missed: List<Text> = ["missed"]
+  gaps = gaps_in(:all(parts), Set.of(missed))
+  expect keeps_waits(delay_unmeasured(turns, ties, gaps.inside), ties)
 }
 
 test "parts that await one long roster are still ordered among themselves" {

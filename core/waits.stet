@@ -15,7 +15,7 @@ pub data Sibling { needs: Set<Clue>, shows: List<Clue>, may_show: List<Clue> }
 // so they share a roster, where a list for each would grow with the square of the group's size.
 pub type Roster = Int
 
-// The rosters that a part is on. It stays behind each earlier sibling on those that it `awaits`.
+// The rosters that a part is on. It waits for each earlier sibling on those that it `awaits`.
 pub data Ties { on: List<Roster> = [], awaits: List<Roster> = [] }
 
 // For each part, its ties and the guards that a later part relies on it to run. `unmet` has the
@@ -121,8 +121,8 @@ fn note_sightings(
   }
 }
 
-// Each need of the first `count` parts is met or passed on. A part stays behind the nearest one
-// that's sure to show a clue that it needs, and behind any since then that may show it.
+// Each need of the first `count` parts is met or passed on. A part waits for the nearest one
+// that's sure to show a clue that it needs, and for any since then that may show it.
 pub spec fn serves_first(waits: Waits, siblings: [Sibling], count: Int) -> Bool {
   0 <= count <= siblings.size and waits.ties.size == count and every at in 0..count {
     every clue in siblings[at].needs {
@@ -154,7 +154,7 @@ pub spec fn relies_on(relied_on: Map<Size, Set<Text>>, position: Int, guard: Str
   Size.of(position) is some(at) and relied_on.get(at) is some(guards) and guards.has(guard)
 }
 
-// One part stays behind another.
+// The later part has to run after the earlier one.
 pub spec fn waits_for(ties: [Ties], later: Int, earlier: Int) -> Bool {
   0 <= earlier < later < ties.size
     and any roster in ties[later].awaits { ties[earlier].on.has(roster) }

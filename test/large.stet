@@ -70,7 +70,7 @@ fn main() {
   last = Check { ..Check.estimated("last", 0.01, 0.01), guards: checks.map(check => check.name) }
   expect_saving("one check behind all others", one_group(checks + [last]), checks + [last])
 
-  // Each check in the second half stays behind each branch in the first.
+  // Each check in the second half waits for each branch in the first.
   var parts: List<Condition> = [:check("c0")]
   for at in 1..checks.size {
     checks[at].guards = ["c0"]

@@ -227,7 +227,7 @@ spec fn last_block(parts: [Condition], count: Int, is_all: Bool, scenario: Scena
 }
 
 // The nearest part that's in the way is still in sight, or one after it would be in the way too.
-proof fn stays_behind_block(
+proof fn waits_for_block(
   waits: Waits,
   siblings: [Sibling],
   parts: [Condition],
@@ -278,7 +278,7 @@ proof fn waits_protect(
           and is_steady(rules[block].inside, parts[block], scenario)
       }
     } by {
-      stays_behind_block(waits, siblings, parts, is_all, catalog, scenario, at)
+      waits_for_block(waits, siblings, parts, is_all, catalog, scenario, at)
       nearest = last_block(parts, at, is_all, scenario)
       only_its_own_guards_need_holding(rules[nearest].inside, parts[nearest], scenario)
     }
