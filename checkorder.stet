@@ -124,7 +124,7 @@ pub fn reorder_by_samples<Sample, E>(
   claim if succeeds { not samples.is_empty() and describes_each(checks, []) }
   claim if succeeds { loses_no_note(checks, names_in(tree)) }
 
-  measure_and_plan(tree, checks, samples, can_leave_out: false, run_check).plan
+  measure_and_plan(tree, checks, samples, tolerates_failures: false, run_check).plan
 }
 
 // Like `reorder_by_samples`, but a sample on which the tree's own run meets a failure is left out,
@@ -151,20 +151,20 @@ pub fn reorder_by_good_samples<Sample, E>(
 
   claim if succeeds { are_in_order(result.left_out, samples.size) }
 
-  measure_and_plan(tree, checks, samples, can_leave_out: true, run_check)
+  measure_and_plan(tree, checks, samples, tolerates_failures: true, run_check)
 }
 
 fn measure_and_plan<Sample, E>(
   tree: Condition,
   checks: [Check],
   samples: [Sample],
-  can_leave_out: Bool,
+  tolerates_failures: Bool,
   run_check: fn(Str, Sample) -> Reading fails E,
 ) -> Report<E> fails SamplingError<E> {
   if samples.is_empty() { fail :refused(:no_samples) }
 
   route = Route(tree, checks) catch problem { fail :refused(problem) }
-  found = route.try_samples(samples, can_leave_out, run_check)
+  found = route.try_samples(samples, tolerates_failures, run_check)
   plan = plan_from(found.trials, route.tree, route.catalog)
   proof promises_are_kept(plan.tree, route.tree, tree, checks, route.catalog)
   Report { plan, left_out: take found.left_out, failed_calls: take found.failed_calls }

@@ -18,7 +18,7 @@ import ./protection { has_an_answer, is_steady, only_its_own_guards_need_holding
 import ./reach {
   Scenario, can_get_past, can_give, can_stop, one_part_further, paths_are_reaches, reaches,
 }
-import ./trials { Reading, Trial, add_cost, total_along }
+import ./trials { Occasion, Reading, Trial, add_cost, total_along }
 import ./waits { Roster }
 
 // The caller's function could fail with a Problem of its own, so its failure is kept apart.
@@ -69,16 +69,18 @@ pub fn Route.new(given: Condition, checks: [Check]) -> Route fails Problem {
   Route { tree, catalog, rules, marks }
 }
 
-// If every sample is left out, this fails with the first one's failure.
+// Unless it `tolerates_failures`, the first failure ends the measuring. If it does, a failure of
+// the tree's own run leaves that sample out, and one of an extra call is only listed. If every
+// sample is left out, this fails with the first one's failure.
 pub fn Route.try_samples<Sample, E>(
   self,
   samples: [Sample],
-  can_leave_out: Bool,
+  tolerates_failures: Bool,
   run_check: fn(Str, Sample) -> Reading fails E,
 ) -> Findings<E> fails SamplingError<E> {
   claim if succeeds { result.trials.size + result.left_out.size == samples.size }
   claim if succeeds { samples.is_empty() or not result.trials.is_empty() }
-  claim if succeeds { can_leave_out or result.left_out.is_empty() }
+  claim if succeeds { tolerates_failures or result.left_out.is_empty() }
   claim if succeeds { are_in_order(result.left_out, samples.size) }
   claim if succeeds {
     total_along(flow_of(@tree), result.trials, @catalog.effects) is some(total)
@@ -86,7 +88,7 @@ pub fn Route.try_samples<Sample, E>(
   }
 
   // Each sample is tried once. Just those that failed are listed, and just the others are kept.
-  claim before Route.try_sample<Sample>(_, one, _, _, _) {
+  claim before Route.try_sample<Sample>(_, _, one, _, _, _) {
     samples.get(Route.try_sample.calls.size) is some(next) and identical(one, next)
   } except [run_check]
 
@@ -109,26 +111,22 @@ pub fn Route.try_samples<Sample, E>(
       and identical(sum, total)
     invariant are_in_order(left_out, position)
 
-    var failures: Failures<E> = Map()
-    var probe = @try_sample(
+    var measured = @try_sample(
+      position,
       sample,
-      can_leave_out,
-      edit failures,
+      tolerates_failures,
+      edit failed_calls,
       run_check,
     ) catch :check_failed(failure) {
-      if not can_leave_out { fail :check_failed(failure) }
+      if not tolerates_failures { fail :check_failed(failure) }
       left_out.push(BadSample { position, failure })
       continue
     }
 
-    total = add_cost(total, @tree, probe.trial, @catalog.effects)
+    total = add_cost(total, @tree, measured.trial, @catalog.effects)
       else panic("the given tree's own run is always measured")
     if not total.is_finite() { fail :refused(:cost_overflow) }
-    trials.push(take probe.trial)
-    for (check, _), kept in take failures {
-      failure = take kept else panic("a failure is only taken when its sample is left out")
-      failed_calls.push(FailedCall { position, check, failure })
-    }
+    trials.push(take measured.trial)
   }
 
   if trials.is_empty() and not left_out.is_empty() {
@@ -138,17 +136,22 @@ pub fn Route.try_samples<Sample, E>(
   Findings { trials, left_out, failed_calls }
 }
 
+// The readings from one sample, and all of its calls, which are only there for claims to speak of.
+data Measured { trial: Trial, calls: ProofOnly<List<Call>> }
+
+// Adds the extra calls that fail to `failed_calls`, unless the tree's own run fails too.
 fn Route.try_sample<Sample, E>(
   self,
+  position: Int,
   sample: Sample,
-  can_carry_on: Bool,
-  edit failures: Failures<E>,
+  tolerates_failures: Bool,
+  edit failed_calls: List<FailedCall<E>>,
   run_check: fn(Str, Sample) -> Reading fails E,
-) -> Probe fails SamplingError<E> {
+) -> Measured fails SamplingError<E> {
   // The side effects are those of running the tree, whatever they do to later checks.
   claim if succeeds {
     every world: World {
-      if result.history_in(world, @catalog.effects) is some(history) {
+      if world.effects == @catalog.effects and history_after(result.calls, world) is some(history) {
         history == run(@tree, world, History { names: [] }).history
       }
     }
@@ -180,8 +183,8 @@ fn Route.try_sample<Sample, E>(
     }
   }
 
-  var probe = Probe { can_carry_on }
-  _ = probe.explore(@tree, @rules, @marks, is_extra: false, sample, edit failures, run_check)
+  var probe: Probe<E> = Probe { tolerates_failures }
+  _ = probe.explore(@tree, @rules, @marks, is_extra: false, name => run_check(name, sample))
   prove every check: Check, note: Note {
     if @catalog.has_guards_of(check) and check.has_note(note) {
       @catalog.covers(check.name, :without(note)) and probe.keeps_out(check.name, :without(note))
@@ -194,19 +197,26 @@ fn Route.try_sample<Sample, E>(
       and (reaches(@tree, check, scenario) or probe.keeps_out(check, scenario))
   }
 
-  probe
+  Probe { trial, failures, calls, .. } = take probe
+  for (check, _), kept in take failures {
+    failure = take kept else panic("a failure is only taken when its sample is left out")
+    failed_calls.push(FailedCall { position, check, failure })
+  }
+
+  Measured { trial, calls }
 }
 
-// The extra calls that have failed on one sample, in order. They're known as a Trial's calls are.
-// A failure is taken out by leaving none, since a release rejects removing an entry where the
-// caller's function can't fail, and so E has no values.
-type Failures<E> = Map<(Text, Int), E?>
-
-// The measuring of one sample, so far, and whether it can carry on past an extra call that fails.
+// The measuring of one sample, so far.
+//
+// `failures` has the extra calls that have failed, in order. One is taken out by leaving none,
+// since a release rejects removing an entry where the caller's function can't fail, and so E has no
+// values.
+//
 // `calls` lets claims speak of the calls of `run_check`. It isn't compiled.
-type Probe {
-  can_carry_on: Bool,
+type Probe<E> {
+  tolerates_failures: Bool,
   trial: Trial = Map(),
+  failures: Map<Occasion, E?> = Map(),
   effect_count: Int = 0,
   calls: ProofOnly<List<Call>> = proof_only([]),
 }
@@ -216,15 +226,13 @@ type Probe {
 // the group carry on, since no order would run it otherwise.
 //
 // A branch `is_extra` if the tree's own run skips it. Then a failure may leave it with no answer.
-fn Probe.explore<Sample, E>(
+fn Probe.explore(
   edit self,
   tree: Condition,
   rules: [Rules],
   marks: Marks,
   is_extra: Bool,
-  sample: Sample,
-  edit failures: Failures<E>,
-  run_check: fn(Str, Sample) -> Reading fails E,
+  run_check: fn(Str) -> Reading fails E,
 ) -> Bool? fails SamplingError<E> {
   claim if fails :refused(problem) { problem is :bad_cost(_) }
   claim if succeeds { is_extra or result is not none }
@@ -253,9 +261,8 @@ fn Probe.explore<Sample, E>(
   claim if succeeds and (old self).remembers_calls() { @keeps_to(rules, tree, old self) }
 
   match tree {
-    :check(name) => @ask(name, marks.has_side_effects, is_extra, sample, edit failures, run_check)
-    :negated(inner) =>
-      not try @explore(inner, rules, marks, is_extra, sample, edit failures, run_check)
+    :check(name) => @ask(name, marks.has_side_effects, is_extra, run_check)
+    :negated(inner) => not try @explore(inner, rules, marks, is_extra, run_check)
     :all(parts) | :any(parts) => {
       is_all = tree is :all(_)
       var progress = Progress.going, blocked = Set<Roster>()
@@ -296,7 +303,7 @@ fn Probe.explore<Sample, E>(
         answer = if own.ties.awaits.any(roster => blocked.has(roster)) {
           none
         } else {
-          @explore(part, own.inside, marks.inside[at], is_skipped, sample, edit failures, run_check)
+          @explore(part, own.inside, marks.inside[at], is_skipped, run_check)
         }
 
         if answer == is_all { continue }
@@ -329,14 +336,12 @@ fn Progress.after(self, has_answered: Bool, is_held: Bool) -> Progress {
 
 // Calls a check, unless it has been called since the last side effect. A check with side effects
 // never has. Returns none if an extra call fails, or did then.
-fn Probe.ask<Sample, E>(
+fn Probe.ask(
   edit self,
   name: Str,
   has_side_effects: Bool,
   is_extra: Bool,
-  sample: Sample,
-  edit failures: Failures<E>,
-  run_check: fn(Str, Sample) -> Reading fails E,
+  run_check: fn(Str) -> Reading fails E,
 ) -> Bool? fails SamplingError<E> {
   claim if fails :refused(problem) { problem == :bad_cost(name) }
   claim if succeeds { is_extra or result is not none }
@@ -370,17 +375,17 @@ fn Probe.ask<Sample, E>(
     }
   }
 
-  occasion: (Text, Int) = (name, @effect_count)
+  occasion: Occasion = (name, @effect_count)
   if @trial.get(occasion) is some(known) { return known.passed }
-  if edit failures.get(occasion) is some(kept) {
+  if edit @failures.get(occasion) is some(kept) {
     if is_extra { return none }
     fail :check_failed(kept.take() else panic("a sample gets no call once it's left out"))
   }
 
-  reading = run_check(name, sample) catch failure {
-    if not (is_extra and @can_carry_on) { fail :check_failed(failure) }
+  reading = run_check(name) catch failure {
+    if not (is_extra and @tolerates_failures) { fail :check_failed(failure) }
     @calls = proof_only(@calls + [Call { name, answer: none }])
-    failures[occasion] = failure
+    @failures[occasion] = failure
     return none
   }
 

@@ -7,9 +7,12 @@ import ./flow { Flow, flow_into, flow_of, flow_of_group }
 // What one run of a check gave.
 pub data Reading { passed: Bool, cost: F64 }
 
-// The calls that were made on one sample. Each is known by its check's name, and by how many checks
-// with side effects had run before it.
-pub type Trial = Map<(Text, Int), Reading>
+// A call on one sample is known by its check's name, and by how many checks with side effects had
+// run before it.
+pub type Occasion = (Text, Int)
+
+// The calls that answered on one sample.
+pub type Trial = Map<Occasion, Reading>
 
 // Adds up the readings that each check has.
 pub fn counts_from(trials: [Trial], names: [Text]) -> Map<Text, Counts> {

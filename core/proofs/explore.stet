@@ -30,7 +30,7 @@ spec fn Probe.keeps_out(self, check: Str, scenario: Scenario) -> Bool {
 }
 
 // Since `before`, no check has been called in a scenario in which the rules keep it out of reach.
-spec fn Probe.keeps_to(self, rules: [Rules], tree: Condition, before: Probe) -> Bool {
+spec fn Probe.keeps_to(self, rules: [Rules], tree: Condition, before: Probe<E>) -> Bool {
   every check: Text, scenario: Scenario {
     if before.keeps_out(check, scenario)
         and protects(rules, tree, check, scenario)
@@ -130,7 +130,7 @@ spec fn Probe.history_in(self, world: World, effects: Set<Text>) -> History? {
 // Since `before`, the calls have had the side effects of one run of a branch that gave this answer.
 spec fn Probe.has_run(
   self,
-  before: Probe,
+  before: Probe<E>,
   tree: Condition,
   answer: Bool,
   effects: Set<Text>,
@@ -146,7 +146,7 @@ spec fn Probe.has_run(
 // The same for the first `count` parts of a group.
 spec fn Probe.has_run_first(
   self,
-  before: Probe,
+  before: Probe<E>,
   parts: [Condition],
   count: Int,
   is_all: Bool,
@@ -161,7 +161,7 @@ spec fn Probe.has_run_first(
   }
 }
 
-spec fn Probe.has_same_effects(self, before: Probe, effects: Set<Text>) -> Bool {
+spec fn Probe.has_same_effects(self, before: Probe<E>, effects: Set<Text>) -> Bool {
   every world: World {
     if @history_in(world, effects) is some(history) { before.history_in(world, effects) == history }
   }

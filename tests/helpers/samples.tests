@@ -2,11 +2,9 @@
 
 import checkorder { Check, Condition, Reading }
 import random
+import /core/trials { Occasion }
 import ./models { is_marked, passes }
 import ./random_trees { names }
-
-// A check's name, and how many side effects have happened on the sample.
-pub type Occasion = (Text, Int)
 
 // What each check gives on one sample, at first and after each side effect. The last table stays.
 // My function fails on the occasions in `breaks`.

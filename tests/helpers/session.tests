@@ -4,7 +4,8 @@ import checkorder {
   BadSample, Check, Condition, FailedCall, Plan, Reading, Report, reorder_by_good_samples,
   reorder_by_samples,
 }
-import ./samples { Occasion, Sample, real_failure, side_effects }
+import /core/trials { Occasion }
+import ./samples { Sample, real_failure, side_effects }
 
 // My function's failure says which call it came from.
 pub data Broken { position: Int, occasion: Occasion }

@@ -2,12 +2,12 @@
 
 import checkorder { Check, Condition, flatten }
 import random
+import /core/trials { Occasion }
 import ../helpers/models { guards_seen, is_marked }
 import ../helpers/notation { tree }
 import ../helpers/random_trees { Filter, random_filter }
 import ../helpers/samples {
-  Occasion, Sample, every_sample, random_breaking_samples, random_samples, real_run, sample,
-  side_effects,
+  Sample, every_sample, random_breaking_samples, random_samples, real_run, sample, side_effects,
 }
 import ../helpers/session { Session, calls_leaving_out, calls_on }
 

@@ -2,12 +2,11 @@
 
 import checkorder { Check, Condition, FailedCall, flatten }
 import random
+import /core/trials { Occasion }
 import ../helpers/models { is_marked }
 import ../helpers/notation { plan_of, tree }
 import ../helpers/random_trees { Filter, random_filter }
-import ../helpers/samples {
-  Occasion, Sample, random_breaking_samples, real_failure, sample, side_effects,
-}
+import ../helpers/samples { Sample, random_breaking_samples, real_failure, sample, side_effects }
 import ../helpers/session { Broken, Session, calls_leaving_out, failed }
 
 const marked_log: List<Check> = [Check.named("log").with_side_effects()]
