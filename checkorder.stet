@@ -4,13 +4,12 @@ pub module
 
 import ./core/arrange { arrange, tune }
 import ./core/catalog {
-  Catalog, agreeing_among, describes_each, is_badly_described, is_first_stray, loses_no_note,
-  the_same_checks_agree,
+  Catalog, agreeing_among, describes_each, is_badly_described, the_same_checks_agree,
 }
 import ./core/checks as described
 import ./core/condition
 import ./core/cost { mean_cost }
-import ./core/explore { Route, are_in_order }
+import ./core/errors
 import ./core/flatten as flattening
 import ./core/flow { flow_of }
 import ./core/guards { refuse_unguarded }
@@ -18,6 +17,8 @@ import ./core/layout { names_in }
 import ./core/meaning { History, World, run }
 import ./core/promises { can_be_skipped, keeps_promises, promises_are_kept }
 import ./core/reach { paths_are_reaches }
+import ./core/route { Route, is_first_stray, loses_no_note }
+import ./core/sampling { are_in_order, try_samples }
 import ./core/schedule { least_gain }
 import ./core/trials { Trial, counts_from, total_along, total_cost }
 
@@ -30,9 +31,9 @@ pub type Guarding = described.Guarding
 pub type Note = described.Note
 pub type Problem = described.Problem
 pub type Reading = trials.Reading
-pub type SamplingError<E> = explore.SamplingError<E>
-pub type BadSample<E> = explore.BadSample<E>
-pub type FailedCall<E> = explore.FailedCall<E>
+pub type SamplingError<E> = errors.SamplingError<E>
+pub type BadSample<E> = errors.BadSample<E>
+pub type FailedCall<E> = errors.FailedCall<E>
 
 // The new tree, and the expected cost of one run of the given tree and of the new one. Costs from
 // samples are exact. So are the others, unless more than 12 different checks without side effects
@@ -164,7 +165,7 @@ fn measure_and_plan<Sample, E>(
   if samples.is_empty() { fail :refused(:no_samples) }
 
   route = Route(tree, checks) catch problem { fail :refused(problem) }
-  found = route.try_samples(samples, tolerates_failures, run_check)
+  found = try_samples(route, samples, tolerates_failures, run_check)
   plan = plan_from(found.trials, route.tree, route.catalog)
   proof promises_are_kept(plan.tree, route.tree, tree, checks, route.catalog)
   Report { plan, left_out: take found.left_out, failed_calls: take found.failed_calls }

@@ -149,25 +149,6 @@ fn Catalog.add_guards(edit self, check: Check) {
   @guards[check.name] = guards
 }
 
-// Where checks needn't be listed, a note on a name that isn't in the tree could be a misspelling.
-// It can't be if each of the tree's checks has an entry of its own.
-pub fn refuse_stray_notes(tree: Condition, checks: [Check]) fails Problem {
-  claim succeeds == loses_no_note(checks, names_in(tree))
-  claim if fails problem {
-    problem is :not_in_tree(name) and is_first_stray(name, checks, names_in(tree))
-  }
-
-  used = Set.of(tree.names())
-  if Set.of(checks.map(check => check.name)).has_all(used) { return }
-
-  for at, check in checks {
-    invariant loses_no_note(checks[..at], names_in(tree))
-
-    has_notes = check.has_side_effects or check.guards.size > 0 or check.guard_lists.size > 0
-    if has_notes and not used.has(check.name) { fail :not_in_tree(check.name) }
-  }
-}
-
 fn repeats_among(names: [Text]) -> Set<Text> {
   claim every name: Text { result.has(name) == (names.count_of(name) > 1) }
 
@@ -285,26 +266,6 @@ pub spec fn describes_each(checks: [Check], names: [Text]) -> Bool {
     and every name in names {
       any check in checks { check.name == name and check.evidence.is_usable() }
     }
-}
-
-// No note can have been meant for a check that goes without it. Either the tree's checks all have
-// entries of their own, or each entry for another name has no notes.
-pub spec fn loses_no_note(checks: [Check], names: [Text]) -> Bool {
-  (every name in names {
-    any check in checks { check.name == name }
-  })
-    or every check in checks {
-      names.has(check.name) or not (check.is_guarded() or check.has_side_effects)
-    }
-}
-
-// A note could be lost, and this is the first name in the list that has one and isn't in the tree.
-pub spec fn is_first_stray(name: Str, checks: [Check], names: [Text]) -> Bool {
-  not loses_no_note(checks, names) and any at, check in checks {
-    check.name == name
-      and loses_no_note(checks[..at], names)
-      and not loses_no_note(checks[..=at], names)
-  }
 }
 
 // The problem names a check that really is described wrongly.

@@ -1,147 +1,29 @@
-// Runs the caller's checks on each sample: those that the tree would run, and those that another
+// Runs the caller's checks on one sample: those that the tree would run, and those that another
 // order could run without breaking its rules.
 
 part proofs/explore
 
-import ./catalog { Catalog, refuse_stray_notes }
-import ./checks { Check, Note, Problem }
+import ./checks { Check, Note }
 import ./condition { Condition }
 import ./contested { watched }
-import ./flatten { flatten }
+import ./errors { FailedCall, SamplingError }
 import ./flow { flow_of }
-import ./guards { refuse_unguarded }
 import ./inputs { Input, runs_on_one_like }
-import ./marks { Marks, are_marks, marks_of }
+import ./marks { Marks, are_marks }
 import ./meaning { Call, History, Outcome, World, history_after, run, run_first, stays_stopped }
-import ./precedence { Rules, rules_for }
+import ./precedence { Rules }
 import ./protection { has_an_answer, is_steady, only_its_own_guards_need_holding, protects }
-import ./reach {
-  Scenario, can_get_past, can_give, can_stop, one_part_further, paths_are_reaches, reaches,
-}
-import ./trials { Occasion, Reading, Trial, add_cost, total_along }
+import ./reach { Scenario, can_get_past, can_give, can_stop, one_part_further, reaches }
+import ./route { Route }
+import ./trials { Occasion, Reading, Trial }
 import ./waits { Roster }
 
-// The caller's function could fail with a Problem of its own, so its failure is kept apart.
-pub type SamplingError<E> = refused(Problem) | check_failed(E)
-
-pub SamplingError<E: Shown> is Shown {
-  fn text(self) -> Text {
-    match self {
-      :refused(problem) => "{problem}"
-      :check_failed(failure) => "a check failed: {failure}"
-    }
-  }
-}
-
-// A sample on which the tree's own run met a failure, by its position in the caller's list.
-pub data BadSample<E> { position: Int, failure: E }
-
-// An extra call that failed, on a sample that stayed.
-pub data FailedCall<E> { position: Int, check: Text, failure: E }
-
-// Each sample either has a trial or was left out. The lists are in the samples' order.
-pub data Findings<E> {
-  trials: List<Trial>,
-  left_out: List<BadSample<E>>,
-  failed_calls: List<FailedCall<E>>,
-}
-
-// A flat tree that skips no guard, with what it takes to measure it safely. This is a type's claim
-// and not a `proved require`, which each program that calls a generic function would prove again.
-pub type Route {
-  pub readonly tree: Condition,
-  pub readonly catalog: Catalog,
-  rules: List<Rules>,
-  marks: Marks,
-}
-  claim is_ready(@tree, @catalog, @rules, @marks)
-
-pub fn Route.new(given: Condition, checks: [Check]) -> Route fails Problem {
-  catalog = Catalog(given, checks, :samples)
-  tree = flatten(given)
-  proof paths_are_reaches(given)
-  proof paths_are_reaches(tree)
-  refuse_unguarded(tree, catalog.notes)
-  refuse_stray_notes(given, checks)
-
-  rules = rules_for(tree, catalog)
-  marks = marks_of(tree, catalog.effects)
-  Route { tree, catalog, rules, marks }
-}
-
-// Unless it `tolerates_failures`, the first failure ends the measuring. If it does, a failure of
-// the tree's own run leaves that sample out, and one of an extra call is only listed. If every
-// sample is left out, this fails with the first one's failure.
-pub fn Route.try_samples<Sample, E>(
-  self,
-  samples: [Sample],
-  tolerates_failures: Bool,
-  run_check: fn(Str, Sample) -> Reading fails E,
-) -> Findings<E> fails SamplingError<E> {
-  claim if succeeds { result.trials.size + result.left_out.size == samples.size }
-  claim if succeeds { samples.is_empty() or not result.trials.is_empty() }
-  claim if succeeds { tolerates_failures or result.left_out.is_empty() }
-  claim if succeeds { are_in_order(result.left_out, samples.size) }
-  claim if succeeds {
-    total_along(flow_of(@tree), result.trials, @catalog.effects) is some(total)
-      and total.is_finite()
-  }
-
-  // Each sample is tried once. Just those that failed are listed, and just the others are kept.
-  claim before Route.try_sample<Sample>(_, _, one, _, _, _) {
-    samples.get(Route.try_sample.calls.size) is some(next) and identical(one, next)
-  } except [run_check]
-
-  claim if succeeds {
-    Route.try_sample.calls.size == samples.size and every at, call in Route.try_sample.calls {
-      (call.result is none) == (any bad in result.left_out { bad.position == at })
-    }
-  } except [run_check]
-
-  claim if succeeds {
-    identical(result.trials, Route.try_sample.calls.filter_map(call => call.result?.trial))
-  } except [run_check]
-
-  claim if fails :refused(problem) { problem is :bad_cost(_) | :cost_overflow }
-
-  var trials = List<Trial>(), total = 0.0
-  var left_out = List<BadSample<E>>(), failed_calls = List<FailedCall<E>>()
-  for position, sample in samples {
-    invariant total_along(flow_of(@tree), trials, @catalog.effects) is some(sum)
-      and identical(sum, total)
-    invariant are_in_order(left_out, position)
-
-    var measured = @try_sample(
-      position,
-      sample,
-      tolerates_failures,
-      edit failed_calls,
-      run_check,
-    ) catch :check_failed(failure) {
-      if not tolerates_failures { fail :check_failed(failure) }
-      left_out.push(BadSample { position, failure })
-      continue
-    }
-
-    total = add_cost(total, @tree, measured.trial, @catalog.effects)
-      else panic("the given tree's own run is always measured")
-    if not total.is_finite() { fail :refused(:cost_overflow) }
-    trials.push(take measured.trial)
-  }
-
-  if trials.is_empty() and not left_out.is_empty() {
-    fail :check_failed(left_out.remove(0).failure)
-  }
-
-  Findings { trials, left_out, failed_calls }
-}
-
 // The readings from one sample, and all of its calls, which are only there for claims to speak of.
-data Measured { trial: Trial, calls: ProofOnly<List<Call>> }
+pub data Measured { trial: Trial, calls: ProofOnly<List<Call>> }
 
 // Adds the extra calls that fail to `failed_calls`, unless the tree's own run fails too.
-fn Route.try_sample<Sample, E>(
-  self,
+pub fn try_sample<Sample, E>(
+  route: Route,
   position: Int,
   sample: Sample,
   tolerates_failures: Bool,
@@ -151,8 +33,9 @@ fn Route.try_sample<Sample, E>(
   // The side effects are those of running the tree, whatever they do to later checks.
   claim if succeeds {
     every world: World {
-      if world.effects == @catalog.effects and history_after(result.calls, world) is some(history) {
-        history == run(@tree, world, History { names: [] }).history
+      if world.effects == route.catalog.effects
+          and history_after(result.calls, world) is some(history) {
+        history == run(route.tree, world, History { names: [] }).history
       }
     }
   }
@@ -160,7 +43,7 @@ fn Route.try_sample<Sample, E>(
   // A guard answers before its check is called, and so does one from each list.
   claim if succeeds {
     every check: Check, note: Note, at, call in result.calls {
-      if @catalog.has_guards_of(check) and check.has_note(note) and call.name == check.name {
+      if route.catalog.has_guards_of(check) and check.has_note(note) and call.name == check.name {
         any sooner, earlier in result.calls {
           sooner < at and note.guards.has(earlier.name) and earlier.answer is not none
         }
@@ -172,29 +55,36 @@ fn Route.try_sample<Sample, E>(
   // guards. That holds whatever a check that failed would have said.
   claim if succeeds {
     every check: Check, input: Input {
-      if @catalog.has_guards_of(check)
+      if route.catalog.has_guards_of(check)
           and check.is_guarded()
           and (every call in result.calls {
             call.answer is none or call.answer == input.passing.has(call.name)
           })
           and (any call in result.calls { call.name == check.name }) {
-        runs_on_one_like(check.name, flow_of(@tree), input, check.every_guard())
+        runs_on_one_like(check.name, flow_of(route.tree), input, check.every_guard())
       }
     }
   }
 
   var probe: Probe<E> = Probe { tolerates_failures }
-  _ = probe.explore(@tree, @rules, @marks, is_extra: false, name => run_check(name, sample))
+  _ = probe.explore(
+    route.tree,
+    route.rules,
+    route.marks,
+    is_extra: false,
+    name => run_check(name, sample),
+  )
   prove every check: Check, note: Note {
-    if @catalog.has_guards_of(check) and check.has_note(note) {
-      @catalog.covers(check.name, :without(note)) and probe.keeps_out(check.name, :without(note))
+    if route.catalog.has_guards_of(check) and check.has_note(note) {
+      route.catalog.covers(check.name, :without(note))
+        and probe.keeps_out(check.name, :without(note))
     }
   }
 
-  prove every check, guards in @catalog.guards, input: Input {
-    scenario: Scenario = :given(watched(guards, @catalog.contested), input)
-    @catalog.covers(check, scenario)
-      and (reaches(@tree, check, scenario) or probe.keeps_out(check, scenario))
+  prove every check, guards in route.catalog.guards, input: Input {
+    scenario: Scenario = :given(watched(guards, route.catalog.contested), input)
+    route.catalog.covers(check, scenario)
+      and (reaches(route.tree, check, scenario) or probe.keeps_out(check, scenario))
   }
 
   Probe { trial, failures, calls, .. } = take probe

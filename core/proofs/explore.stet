@@ -2,12 +2,6 @@
 
 part of explore
 
-// Each is one of the first `count` samples, and comes after those that are listed before it.
-pub spec fn are_in_order<E>(left_out: [BadSample<E>], count: Int) -> Bool {
-  (every bad in left_out { 0 <= bad.position < count })
-    and every at in 1..left_out.size { left_out[at - 1].position < left_out[at].position }
-}
-
 // The call failed, or gave an answer that the scenario allows.
 spec fn is_within(call: Call, scenario: Scenario) -> Bool {
   if call.answer is some(answer) { scenario.allows(call.name, answer) } else { true }
@@ -95,16 +89,6 @@ spec fn Probe.remembers_calls(self) -> Bool {
   every occasion, reading in @trial {
     any call in @calls { call.name == occasion.0 and call.answer == reading.passed }
   }
-}
-
-// The rules and the marks are this tree's, and it skips no guard.
-spec fn is_ready(tree: Condition, catalog: Catalog, rules: [Rules], marks: Marks) -> Bool {
-  catalog.notes.are_met_by(tree)
-    and catalog.settles_paths(tree)
-    and are_marks(marks, tree, catalog.effects)
-    and every check: Text, scenario: Scenario {
-      if catalog.covers(check, scenario) { protects(rules, tree, check, scenario) }
-    }
 }
 
 // In any world that would have given the same answers to the calls, each reading still holds after
