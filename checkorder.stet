@@ -3,24 +3,25 @@
 pub module
 
 import ./core/arrange { arrange, tune }
-import ./core/catalog {
-  Catalog, agreeing_among, describes_each, is_badly_described, the_same_checks_agree,
-}
+import ./core/catalog { Catalog }
 import ./core/checks as described
 import ./core/condition
 import ./core/cost { mean_cost }
 import ./core/errors
+import ./core/estimates { Estimates, agreeing_among, the_same_checks_agree }
 import ./core/flatten as flattening
 import ./core/flow { flow_of }
 import ./core/guards { refuse_unguarded }
 import ./core/layout { names_in }
+import ./core/listing { describes_each, is_badly_described }
 import ./core/meaning { History, World, run }
 import ./core/promises { can_be_skipped, keeps_promises, promises_are_kept }
 import ./core/reach { paths_are_reaches }
 import ./core/route { Route, is_first_stray, loses_no_note }
 import ./core/sampling { are_in_order, try_samples }
 import ./core/schedule { least_gain }
-import ./core/trials { Trial, counts_from, total_along, total_cost }
+import ./core/trials { Trial, means_of, total_along, total_cost }
+import ./core/usage { Usage }
 
 pub type Condition = condition.Condition
 pub type Check = described.Check
@@ -78,25 +79,27 @@ pub fn reorder(tree: Condition, checks: [Check]) -> Plan fails Problem {
   claim if fails problem { is_true_reason(problem, tree, checks) }
   claim if succeeds { describes_each(checks, names_in(tree)) }
 
-  catalog = Catalog(tree, checks)
-  cost_before = cost.expected_cost(tree, catalog)
+  usage = Usage(tree)
+  estimates = Estimates(usage, checks)
+  cost_before = cost.expected_cost(tree, estimates)
+  catalog = Catalog(tree, usage, checks)
   flat = flatten(tree)
   proof paths_are_reaches(flat)
   refuse_unguarded(flat, catalog.notes)
 
-  arranged = arrange(flat, catalog)
+  arranged = arrange(flat, catalog, estimates.by_name, unmeasured: Set())
   proof promises_are_kept(arranged, flat, tree, checks, catalog)
   proof promises_are_kept(flat, flat, tree, checks, catalog)
   proof the_same_checks_agree(names_in(arranged), names_in(tree), checks)
 
   // It's no fault of the caller's if only the new order's cost overflows.
-  cost_after = cost.expected_cost(arranged, catalog) catch :cost_overflow { F64.infinity() }
+  cost_after = cost.expected_cost(arranged, estimates) catch :cost_overflow { F64.infinity() }
 
   // A gain in a branch that's hardly ever reached can be smaller than the rounding of the total.
   // And groups are ordered as if repeats were fresh draws, so with those there may be no gain at
   // all, and rounding mustn't pass for one.
-  is_exact = cost.is_exact(catalog)
-  is_doubtful = is_exact and not catalog.agreeing.is_empty()
+  is_exact = cost.is_exact(estimates)
+  is_doubtful = is_exact and not estimates.agreeing.is_empty()
   if cost_after < cost_before
       and (not is_doubtful or cost_after < cost_before * (1.0 - least_gain)) {
     return Plan { tree: arranged, cost_before, cost_after, is_exact }
@@ -173,25 +176,25 @@ fn measure_and_plan<Sample, E>(
 
 // Single moves can get stuck, and estimates can mislead. So siblings are moved both from the given
 // order and from the one that the estimates suggest, and the samples judge between the two.
-fn plan_from(tried: [Trial], flat: Condition, noted: Catalog) -> Plan {
-  claim noted.allows(result.tree, flat) and result.is_exact
-  claim is_mean_of(result.cost_before, flat, tried, noted.effects)
-  claim is_mean_of(result.cost_after, result.tree, tried, noted.effects)
+fn plan_from(tried: [Trial], flat: Condition, catalog: Catalog) -> Plan {
+  claim catalog.allows(result.tree, flat) and result.is_exact
+  claim is_mean_of(result.cost_before, flat, tried, catalog.effects)
+  claim is_mean_of(result.cost_after, result.tree, tried, catalog.effects)
   claim result.cost_before.is_nan() or is_worth_changing(result, flat)
 
-  catalog = noted.with_counts(counts_from(tried, flat.names()))
+  means = means_of(tried, flat.names())
   count = F64(tried.size)
   given_total = total_cost(flat, tried, catalog.effects) else panic("the given tree is measured")
   cost_before = given_total / count
   var plan = Plan { tree: flat, cost_before, cost_after: cost_before, is_exact: true }
-  for start in [flat, arrange(flat, catalog)] {
+  for start in [flat, arrange(flat, catalog, means.estimates, means.unmeasured)] {
     invariant catalog.allows(plan.tree, flat)
       and (cost_before.is_nan() or is_worth_changing(plan, flat))
 
     // The best order so far was costed on every sample, so it needs no missing answer.
     invariant is_mean_of(plan.cost_after, plan.tree, tried, catalog.effects)
 
-    tuned = tune(start, catalog, tried)
+    tuned = tune(start, catalog, tried, means.unmeasured)
     total = total_cost(tuned, tried, catalog.effects) else continue
     cost_after = total / count
     if cost_after < plan.cost_after and cost_after < cost_before * (1.0 - least_gain) {
@@ -212,7 +215,7 @@ pub fn expected_cost(tree: Condition, checks: [Check]) -> F64 fails Problem {
     is_true_reason(problem, tree, checks) and problem is not :unguarded(_) | :unguarded_by_any(_)
   }
 
-  cost.expected_cost(tree, Catalog(tree, checks))
+  cost.expected_cost(tree, Estimates(Usage(tree), checks))
 }
 
 // Merges nested groups of the same kind, and moves each negation down onto a check. The result

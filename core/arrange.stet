@@ -4,6 +4,7 @@
 part proofs/arrange
 
 import ./catalog { Catalog }
+import ./checks { Estimate }
 import ./condition { Condition }
 import ./guards { first_unguarded }
 import ./layout {
@@ -32,34 +33,44 @@ type Branch { tree: Condition, has_side_effects: Bool }
 type Part { position: Size, tree: Condition }
 
 // Sorts the siblings of a flat tree by their estimates.
-pub fn arrange(tree: Condition, catalog: Catalog) -> Condition {
+pub fn arrange(
+  tree: Condition,
+  catalog: Catalog,
+  estimates: Map<Text, Estimate>,
+  unmeasured: Set<Text>,
+) -> Condition {
   claim are_equivalent(result, tree, catalog.effects)
   claim nothing_crosses(names_in(result), names_in(tree), catalog.effects)
   claim catalog.keeps_protection(result, tree)
 
   rules = rules_for(tree, catalog)
-  gaps = gaps_in(tree, catalog.unmeasured)
+  gaps = gaps_in(tree, unmeasured)
 
   // In `(g or h) and check`, either guard can go first if either will do. That's hard to tell from
   // inside the branch, so the tree is first tried with such guards free to move.
   if catalog.notes.has_choices() {
     var looser = copy rules
     _ = release(edit looser, tree, catalog.notes)
-    turns = turns_by_estimates(tree, looser, gaps, catalog)
+    turns = turns_by_estimates(tree, looser, gaps, catalog.effects, estimates)
     proposed = arranged(tree, looser, catalog.effects, turns).tree
     if first_unguarded(proposed, catalog.notes) is none { return proposed }
   }
 
-  turns = turns_by_estimates(tree, rules, gaps, catalog)
+  turns = turns_by_estimates(tree, rules, gaps, catalog.effects, estimates)
   arranged(tree, rules, catalog.effects, turns).tree
 }
 
 // Moves siblings of a flat tree wherever that makes it cheaper on the samples.
-pub fn tune(tree: Condition, catalog: Catalog, trials: [Trial]) -> Condition {
+pub fn tune(
+  tree: Condition,
+  catalog: Catalog,
+  trials: [Trial],
+  unmeasured: Set<Text>,
+) -> Condition {
   claim catalog.allows(result, tree)
 
   rules = rules_for(tree, catalog)
-  gaps = gaps_in(tree, catalog.unmeasured)
+  gaps = gaps_in(tree, unmeasured)
   turns = turns_by_trials(tree, rules, gaps, catalog.effects, trials)
   arranged(tree, rules, catalog.effects, turns).tree
 }

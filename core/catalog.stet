@@ -1,6 +1,6 @@
-// The checks that one tree uses, by name.
+// What the caller's notes ask of any order of one tree.
 
-import ./checks { Check, Counts, Estimate, Note, Problem, estimate_for }
+import ./checks { Check, Note }
 import ./condition { Condition }
 import ./contested { Roles, contested_in, watched }
 import ./flow { flow_of }
@@ -9,105 +9,48 @@ import ./layout { names_in, nothing_crosses }
 import ./meaning { are_equivalent }
 import ./notes { Notes }
 import ./reach { Scenario, reaches }
+import ./usage { Usage }
 
 // `guards` has an entry for each check that has notes, with every guard that they name.
-//
-// `agreeing` has the checks that are repeated and have no side effects. They're in the order of the
-// caller's list, so that a cost is rounded in the same way whichever order of the tree it's for.
-//
-// `unmeasured` has the checks that got no reading on any sample.
 pub type Catalog {
-  pub readonly estimates: Map<Text, Estimate> = Map(),
   pub readonly guards: Map<Text, List<Text>> = Map(),
   pub readonly notes: Notes = Notes(),
   pub readonly guard_names: Set<Text> = Set(),
   pub readonly effects: Set<Text> = Set(),
   pub readonly contested: Set<Text> = Set(),
-  pub readonly agreeing: List<Text> = [],
-  pub readonly unmeasured: Set<Text> = Set(),
 }
   claim every _, guards in @guards {
     every guard in guards { @guard_names.has(guard) }
   }
 
-// Where costs come from. With samples, a check needn't be described, and its evidence is ignored.
-pub type Source = evidence | samples
-
-// A check that the tree doesn't use may have no runs yet, so its evidence isn't looked at. Nor
-// are its guards, which would hold back the checks that are used.
-pub fn Catalog.new(tree: Condition, checks: [Check], source: Source = :evidence) -> Catalog
-    fails Problem {
-  claim if succeeds {
-    every check in checks {
-      if check.has_side_effects { result.effects.has(check.name) }
-    }
+// The guards of a check that the tree doesn't use are left out, since they would hold back the
+// checks that it does use.
+pub fn Catalog.new(tree: Condition, usage: Usage, checks: [Check]) -> Catalog {
+  proved require usage.names == names_in(tree)
+  claim every check in checks {
+    if check.has_side_effects { result.effects.has(check.name) }
   }
 
-  claim if succeeds {
-    every name in result.effects {
-      any check in checks { check.name == name and check.has_side_effects }
-    }
+  claim every name in result.effects {
+    any check in checks { check.name == name and check.has_side_effects }
   }
 
-  claim if succeeds {
-    every check in checks {
-      if names_in(tree).has(check.name) { result.has_guards_of(check) }
-    }
+  claim every check in checks {
+    if names_in(tree).has(check.name) { result.has_guards_of(check) }
   }
 
-  claim if succeeds { result.has_only_notes_from(checks) }
+  claim result.has_only_notes_from(checks)
+  claim result.settles_paths(tree)
 
-  spec evidenced = if source is :evidence { names_in(tree) } else { [] }
-  claim if succeeds {
-    result.has_estimates_from(checks) and describes_each(checks, evidenced)
-  }
-
-  claim if succeeds { result.settles_paths(tree) }
-  claim if succeeds { result.agreeing == agreeing_among(names_in(tree), checks) }
-  claim if fails problem { is_badly_described(problem, evidenced, checks) }
-
-  var catalog = Catalog {}, positions = Map<Text, Size>()
-  for at, check in checks {
-    invariant every name, position in positions { position < at and checks[position].name == name }
-    invariant every i in 0..at { positions.get(checks[i].name) == i }
-
-    if positions.has(check.name) { fail :described_twice(check.name) }
-    positions[check.name] = at
+  var catalog = Catalog {}
+  for check in checks {
     if check.has_side_effects { catalog.effects.add(check.name) }
+    if usage.used.has(check.name) { catalog.add_guards(check) }
   }
 
-  names = tree.names()
-  used = Set.of(names)
-  for name in used {
-    invariant catalog.has_estimates_from(checks)
-    invariant every done in used {
-      source is :samples
-        or _rest.has(done)
-        or any check in checks { check.name == done and check.evidence.is_usable() }
-    }
-
-    invariant every check in checks {
-      if used.has(check.name) and not _rest.has(check.name) { catalog.has_guards_of(check) }
-    }
-
-    invariant catalog.has_only_notes_from(checks)
-
-    position = positions.get(name) else {
-      if source is :samples { continue }
-      fail :not_described(name)
-    }
-
-    check = checks[position]
-    if source is :evidence { catalog.estimates[name] = check.estimate() }
-    catalog.add_guards(check)
-  }
-
-  repeated = repeats_among(names)
-  catalog.agreeing = checks
-    .filter(check => repeated.has(check.name) and not check.has_side_effects)
-    .map(check => check.name)
   guarded = Set.of(catalog.guards.keys())
-  catalog.contested = contested_in(tree, Roles { repeated, guards: catalog.guard_names, guarded })
+  roles = Roles { repeated: usage.repeated, guards: catalog.guard_names, guarded }
+  catalog.contested = contested_in(tree, roles)
   catalog
 }
 
@@ -149,40 +92,6 @@ fn Catalog.add_guards(edit self, check: Check) {
   @guards[check.name] = guards
 }
 
-fn repeats_among(names: [Text]) -> Set<Text> {
-  claim every name: Text { result.has(name) == (names.count_of(name) > 1) }
-
-  var seen = Set<Text>(), repeated = Set<Text>()
-  for at, name in names {
-    invariant every other: Text {
-      seen.has(other) == (names[..at].count_of(other) > 0)
-        and repeated.has(other) == (names[..at].count_of(other) > 1)
-    }
-
-    if not seen.add(name) { repeated.add(name) }
-  }
-
-  repeated
-}
-
-// Returns the catalog with each check's mean cost and pass rate on some samples.
-pub fn Catalog.with_counts(self, counts: Map<Text, Counts>) -> Catalog {
-  var estimates = Map<Text, Estimate>(), unmeasured = Set<Text>()
-  for name, seen in counts {
-    if seen.runs == 0 { unmeasured.add(name) }
-
-    // A check that has no reading adds nothing to what a chosen order costs on these samples.
-    runs = F64(max(seen.runs, 1))
-    estimates[name] = Estimate { cost: seen.total_cost / runs, pass_rate: F64(seen.passes) / runs }
-  }
-
-  Catalog { ..self, estimates, unmeasured }
-}
-
-pub fn Catalog.estimate(self, name: Str) -> Estimate {
-  @estimates.get(name) else panic("a catalog has every check of its tree")
-}
-
 pub fn Catalog.is_guard(self, name: Str) -> Bool { @guard_names.has(name) }
 
 pub fn Catalog.is_contested(self, name: Str) -> Bool { @contested.has(name) }
@@ -201,10 +110,6 @@ pub spec fn Catalog.has_only_notes_from(self, checks: [Check]) -> Bool {
       any check in checks { check.has_note(note) }
     }
   }
-}
-
-pub spec fn Catalog.has_estimates_from(self, checks: [Check]) -> Bool {
-  every name, estimate in @estimates { identical(estimate, estimate_for(name, checks)) }
 }
 
 // The scenario is only about guards of this check, and perhaps the answers of contested checks.
@@ -244,39 +149,5 @@ pub spec fn Catalog.settles_paths(self, tree: Condition) -> Bool {
     if reaches(tree, check, :given(watched(guards, @contested), input)) {
       runs_on_one_like(check, flow_of(tree), input, guards)
     }
-  }
-}
-
-pub spec fn agreeing_among(names: [Text], checks: [Check]) -> [Text] {
-  checks
-    .filter(check => names.count_of(check.name) > 1 and not check.has_side_effects)
-    .map(check => check.name)
-}
-
-pub proof fn the_same_checks_agree(moved: [Text], given: [Text], checks: [Check]) {
-  require is_permutation(moved, given)
-  claim agreeing_among(moved, checks) == agreeing_among(given, checks)
-}
-
-// No name is described twice, and each of these has a cost and a pass rate that are possible.
-pub spec fn describes_each(checks: [Check], names: [Text]) -> Bool {
-  (every at, check in checks {
-    every other in checks[..at] { other.name != check.name }
-  })
-    and every name in names {
-      any check in checks { check.name == name and check.evidence.is_usable() }
-    }
-}
-
-// The problem names a check that really is described wrongly.
-pub spec fn is_badly_described(problem: Problem, names: [Text], checks: [Check]) -> Bool {
-  match problem {
-    :not_described(name) => names.has(name) and every check in checks { check.name != name }
-    :described_twice(name) => any at, check in checks {
-      check.name == name and any other in checks[..at] { other.name == name }
-    }
-    :bad_cost(name) | :bad_pass_rate(name) | :never_ran(name) => names.has(name)
-      and any check in checks { check.name == name and not check.evidence.is_usable() }
-    :unguarded(_) | :unguarded_by_any(_) | :cost_overflow | :no_samples | :not_in_tree(_) => false
   }
 }

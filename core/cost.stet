@@ -3,9 +3,9 @@
 
 part proofs/cost
 
-import ./catalog { Catalog, agreeing_among }
 import ./checks { Check, Estimate, Problem, estimate_for }
 import ./condition { Condition }
+import ./estimates { Estimates, agreeing_among }
 import ./flow { Flow, flow_into, flow_of, flow_of_group }
 import ./layout { names_in }
 
@@ -43,12 +43,12 @@ spec fn cost_given(flow: Flow, checks: [Check], agreeing: [Text], answers: [Bool
   estimate.cost + estimate.pass_rate * after_pass + (1.0 - estimate.pass_rate) * after_fail
 }
 
-pub fn is_exact(catalog: Catalog) -> Bool { catalog.agreeing.size <= most_agreeing }
+pub fn is_exact(estimates: Estimates) -> Bool { estimates.agreeing.size <= most_agreeing }
 
-pub fn expected_cost(tree: Condition, catalog: Catalog) -> F64 fails Problem {
+pub fn expected_cost(tree: Condition, estimates: Estimates) -> F64 fails Problem {
   claim every checks: List<Check> {
-    if catalog.has_estimates_from(checks)
-        and catalog.agreeing == agreeing_among(names_in(tree), checks) {
+    if estimates.come_from(checks)
+        and estimates.agreeing == agreeing_among(names_in(tree), checks) {
       mean = mean_cost(tree, checks)
       if succeeds { identical(result, mean) and mean.is_finite() } else { not mean.is_finite() }
     }
@@ -56,10 +56,10 @@ pub fn expected_cost(tree: Condition, catalog: Catalog) -> F64 fails Problem {
 
   claim if fails problem { problem is :cost_overflow }
 
-  agreeing: [Text] = if is_exact(catalog) { catalog.agreeing } else { [] }
+  agreeing: [Text] = if is_exact(estimates) { estimates.agreeing } else { [] }
   var steps = List<Step>()
-  start = add_steps(edit steps, tree, catalog, agreeing, on_pass: end, on_fail: end)
-  cost = mean_from(start, steps, catalog, agreeing, answers: [])
+  start = add_steps(edit steps, tree, estimates, agreeing, on_pass: end, on_fail: end)
+  cost = mean_from(start, steps, estimates, agreeing, answers: [])
   if not cost.is_finite() { fail :cost_overflow }
   cost
 }
@@ -78,14 +78,14 @@ const end: Place = 0
 fn add_steps(
   edit steps: List<Step>,
   tree: Condition,
-  catalog: Catalog,
+  estimates: Estimates,
   agreeing: [Text],
   on_pass: Place,
   on_fail: Place,
 ) -> Place {
   claim carries_on(steps, old steps)
   claim every checks: List<Check>, if_passed: Flow, if_failed: Flow {
-    if catalog.has_estimates_from(checks)
+    if estimates.come_from(checks)
         and leads_to(on_pass, old steps, if_passed, checks, agreeing)
         and leads_to(on_fail, old steps, if_failed, checks, agreeing) {
       leads_to(result, steps, flow_into(tree, if_passed, if_failed), checks, agreeing)
@@ -94,23 +94,18 @@ fn add_steps(
 
   match tree {
     :check(name) => {
-      steps.push(Step {
-        estimate: catalog.estimate(name),
-        slot: agreeing.find(name),
-        on_pass,
-        on_fail,
-      })
+      steps.push(Step { estimate: estimates.of(name), slot: agreeing.find(name), on_pass, on_fail })
 
       proof places_stay(steps, old steps, agreeing)
       steps.size
     }
     :negated(inner) =>
-      add_steps(edit steps, inner, catalog, agreeing, on_pass: on_fail, on_fail: on_pass)
+      add_steps(edit steps, inner, estimates, agreeing, on_pass: on_fail, on_fail: on_pass)
     :all(parts) => {
       var rest = on_pass
       for at, part in reverse parts {
         invariant every checks: List<Check>, if_passed: Flow, if_failed: Flow {
-          if catalog.has_estimates_from(checks)
+          if estimates.come_from(checks)
               and leads_to(on_pass, old steps, if_passed, checks, agreeing)
               and leads_to(on_fail, old steps, if_failed, checks, agreeing) {
             leads_to(
@@ -124,7 +119,7 @@ fn add_steps(
         }
 
         proof places_stay(steps, old steps, agreeing)
-        rest = add_steps(edit steps, part, catalog, agreeing, on_pass: rest, on_fail)
+        rest = add_steps(edit steps, part, estimates, agreeing, on_pass: rest, on_fail)
       }
 
       rest
@@ -133,7 +128,7 @@ fn add_steps(
       var rest = on_fail
       for at, part in reverse parts {
         invariant every checks: List<Check>, if_passed: Flow, if_failed: Flow {
-          if catalog.has_estimates_from(checks)
+          if estimates.come_from(checks)
               and leads_to(on_pass, old steps, if_passed, checks, agreeing)
               and leads_to(on_fail, old steps, if_failed, checks, agreeing) {
             leads_to(
@@ -147,7 +142,7 @@ fn add_steps(
         }
 
         proof places_stay(steps, old steps, agreeing)
-        rest = add_steps(edit steps, part, catalog, agreeing, on_pass, on_fail: rest)
+        rest = add_steps(edit steps, part, estimates, agreeing, on_pass, on_fail: rest)
       }
 
       rest
@@ -158,24 +153,24 @@ fn add_steps(
 fn mean_from(
   start: Place,
   steps: [Step],
-  catalog: Catalog,
+  estimates: Estimates,
   agreeing: [Text],
   answers: [Bool],
 ) -> F64 {
   decreases agreeing.size - answers.size
   claim every checks: List<Check>, flow: Flow {
-    if catalog.has_estimates_from(checks) and leads_to(start, steps, flow, checks, agreeing) {
+    if estimates.come_from(checks) and leads_to(start, steps, flow, checks, agreeing) {
       identical(result, mean_given(flow, checks, agreeing, answers))
     }
   }
 
   if answers.size >= agreeing.size { return cost_from(start, steps, answers) }
 
-  rate = catalog.estimate(agreeing[answers.size]).pass_rate
+  rate = estimates.of(agreeing[answers.size]).pass_rate
 
   // allow(deep-input): there are never more than `most_agreeing` answers.
-  rate * mean_from(start, steps, catalog, agreeing, answers + [true])
-    + (1.0 - rate) * mean_from(start, steps, catalog, agreeing, answers + [false])
+  rate * mean_from(start, steps, estimates, agreeing, answers + [true])
+    + (1.0 - rate) * mean_from(start, steps, estimates, agreeing, answers + [false])
 }
 
 fn cost_from(start: Place, steps: [Step], answers: [Bool]) -> F64 {

@@ -1,6 +1,7 @@
 import random
 import ./catalog { Catalog }
 import ./checks { Check }
+import ./usage { Usage }
 import /tests/helpers/models
 import /tests/helpers/notation { tree }
 import /tests/helpers/random_trees { names, random_tree, untidy_tree }
@@ -9,7 +10,7 @@ import /tests/helpers/random_trees { names, random_tree, untidy_tree }
 fn is_guarded(given: Condition) -> Bool {
   var described = names.map(name => Check.estimated(name, 1.0, 0.5))
   described[1].guards = ["a"]
-  first_unguarded(given, Catalog(given, described).notes) is none
+  first_unguarded(given, Catalog(given, Usage(given), described).notes) is none
 }
 
 test "a guard that always runs first is accepted, whatever its answer" {

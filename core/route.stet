@@ -5,11 +5,12 @@ import ./checks { Check, Problem }
 import ./condition { Condition }
 import ./flatten { flatten }
 import ./guards { refuse_unguarded }
-import ./layout { names_in }
+import ./listing { positions_in }
 import ./marks { Marks, are_marks, marks_of }
 import ./precedence { Rules, rules_for }
 import ./protection { protects }
 import ./reach { Scenario, paths_are_reaches }
+import ./usage { Usage }
 
 // A flat tree that skips no guard, with what it takes to measure it safely. This is a type's claim
 // and not a `proved require`, which each program that calls a generic function would prove again.
@@ -22,12 +23,14 @@ pub type Route {
   claim is_ready(@tree, @catalog, @rules, @marks)
 
 pub fn Route.new(given: Condition, checks: [Check]) -> Route fails Problem {
-  catalog = Catalog(given, checks, :samples)
+  _ = positions_in(checks)  // This refuses a name that's listed twice.
+  usage = Usage(given)
+  catalog = Catalog(given, usage, checks)
   tree = flatten(given)
   proof paths_are_reaches(given)
   proof paths_are_reaches(tree)
   refuse_unguarded(tree, catalog.notes)
-  refuse_stray_notes(given, checks)
+  refuse_stray_notes(usage, checks)
 
   rules = rules_for(tree, catalog)
   marks = marks_of(tree, catalog.effects)
@@ -36,20 +39,19 @@ pub fn Route.new(given: Condition, checks: [Check]) -> Route fails Problem {
 
 // Where checks needn't be listed, a note on a name that isn't in the tree could be a misspelling.
 // It can't be if each of the tree's checks has an entry of its own.
-fn refuse_stray_notes(tree: Condition, checks: [Check]) fails Problem {
-  claim succeeds == loses_no_note(checks, names_in(tree))
+fn refuse_stray_notes(usage: Usage, checks: [Check]) fails Problem {
+  claim succeeds == loses_no_note(checks, usage.names)
   claim if fails problem {
-    problem is :not_in_tree(name) and is_first_stray(name, checks, names_in(tree))
+    problem is :not_in_tree(name) and is_first_stray(name, checks, usage.names)
   }
 
-  used = Set.of(tree.names())
-  if Set.of(checks.map(check => check.name)).has_all(used) { return }
+  if Set.of(checks.map(check => check.name)).has_all(usage.used) { return }
 
   for at, check in checks {
-    invariant loses_no_note(checks[..at], names_in(tree))
+    invariant loses_no_note(checks[..at], usage.names)
 
     has_notes = check.has_side_effects or check.guards.size > 0 or check.guard_lists.size > 0
-    if has_notes and not used.has(check.name) { fail :not_in_tree(check.name) }
+    if has_notes and not usage.used.has(check.name) { fail :not_in_tree(check.name) }
   }
 }
 

@@ -1,7 +1,7 @@
 // Chooses each group's order from its parts' mean costs and pass rates, from the bottom of the tree
 // up.
 
-import ./catalog { Catalog }
+import ./checks { Estimate }
 import ./condition { Condition }
 import ./measure { Measure, free_pass }
 import ./precedence { Rules }
@@ -13,23 +13,30 @@ pub fn turns_by_estimates(
   tree: Condition,
   rules: [Rules],
   gaps: Gaps,
-  catalog: Catalog,
+  effects: Set<Text>,
+  estimates: Map<Text, Estimate>,
 ) -> List<Turn> {
-  sorted(tree, rules, gaps, catalog).turns
+  sorted(tree, rules, gaps, effects, estimates).turns
 }
 
 // The turns of a branch's parts, and its measure once they're taken.
 type Branch { turns: List<Turn> = [], measure: Measure, has_side_effects: Bool }
 
-fn sorted(tree: Condition, rules: [Rules], gaps: Gaps, catalog: Catalog) -> Branch {
+fn sorted(
+  tree: Condition,
+  rules: [Rules],
+  gaps: Gaps,
+  effects: Set<Text>,
+  estimates: Map<Text, Estimate>,
+) -> Branch {
   match tree {
     :check(name) => {
-      measure = Measure.of_check(catalog.estimate(name))
-      Branch { measure, has_side_effects: catalog.effects.has(name) }
+      measure = Measure.of_check(estimates[name])
+      Branch { measure, has_side_effects: effects.has(name) }
     }
-    :negated(inner) => negated(sorted(inner, rules, gaps, catalog))
-    :all(parts) => sorted_all(parts, are_negated: false, rules, gaps, catalog)
-    :any(parts) => negated(sorted_all(parts, are_negated: true, rules, gaps, catalog))
+    :negated(inner) => negated(sorted(inner, rules, gaps, effects, estimates))
+    :all(parts) => sorted_all(parts, are_negated: false, rules, gaps, effects, estimates)
+    :any(parts) => negated(sorted_all(parts, are_negated: true, rules, gaps, effects, estimates))
   }
 }
 
@@ -45,11 +52,12 @@ fn sorted_all(
   are_negated: Bool,
   rules: [Rules],
   gaps: Gaps,
-  catalog: Catalog,
+  effects: Set<Text>,
+  estimates: Map<Text, Estimate>,
 ) -> Branch {
   var group = Branch { measure: free_pass, has_side_effects: false }, row = List<Measure>()
   for position, part in parts {
-    plain = sorted(part, rules[position].inside, gaps.inside[position], catalog)
+    plain = sorted(part, rules[position].inside, gaps.inside[position], effects, estimates)
     Branch { turns, measure, has_side_effects } = if are_negated { negated(plain) } else { plain }
     if has_side_effects { group.has_side_effects = true }
     if has_side_effects or rules[position].is_held {

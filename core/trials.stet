@@ -1,6 +1,6 @@
 // What the checks said on each sample, and what a tree costs on those samples.
 
-import ./checks { Counts }
+import ./checks { Counts, Estimate }
 import ./condition { Condition }
 import ./flow { Flow, flow_into, flow_of, flow_of_group }
 
@@ -14,14 +14,28 @@ pub type Occasion = (Text, Int)
 // The calls that answered on one sample.
 pub type Trial = Map<Occasion, Reading>
 
-// Adds up the readings that each check has.
-pub fn counts_from(trials: [Trial], names: [Text]) -> Map<Text, Counts> {
+// Each check's mean cost and pass rate on the samples, and the checks that have no reading.
+pub data Means { estimates: Map<Text, Estimate> = Map(), unmeasured: Set<Text> = Set() }
+
+pub fn means_of(trials: [Trial], names: [Text]) -> Means {
   var counts = Map.of(names, name => (name, Counts {}))
   for trial in trials {
     for (name, _), reading in trial { counts[name].record(reading.passed, reading.cost) }
   }
 
-  counts
+  var means = Means {}
+  for name, seen in counts {
+    if seen.runs == 0 { means.unmeasured.add(name) }
+
+    // A check that has no reading adds nothing to what a chosen order costs on these samples.
+    runs = F64(max(seen.runs, 1))
+    means.estimates[name] = Estimate {
+      cost: seen.total_cost / runs,
+      pass_rate: F64(seen.passes) / runs,
+    }
+  }
+
+  means
 }
 
 // What the paths that the samples take through a tree cost together. It's none if one of them comes
