@@ -11,6 +11,7 @@ import ./flow { flow_of }
 import ./inputs { Input, runs_on_one_like }
 import ./marks { Marks, are_marks }
 import ./meaning { Call, History, Outcome, World, history_after, run, run_first, stays_stopped }
+import ./notes { guards_are_known }
 import ./precedence { Rules }
 import ./protection { has_an_answer, is_steady, only_its_own_guards_need_holding, protects }
 import ./reach { Scenario, can_get_past, can_give, can_stop, one_part_further, reaches }
@@ -43,7 +44,9 @@ pub fn try_sample<Sample, E>(
   // A guard answers before its check is called, and so does one from each list.
   claim if succeeds {
     every check: Check, note: Note, at, call in result.calls {
-      if route.catalog.has_guards_of(check) and check.has_note(note) and call.name == check.name {
+      if route.catalog.notes.has_guards_of(check)
+          and check.has_note(note)
+          and call.name == check.name {
         any sooner, earlier in result.calls {
           sooner < at and note.guards.has(earlier.name) and earlier.answer is not none
         }
@@ -55,7 +58,7 @@ pub fn try_sample<Sample, E>(
   // guards. That holds whatever a check that failed would have said.
   claim if succeeds {
     every check: Check, input: Input {
-      if route.catalog.has_guards_of(check)
+      if route.catalog.notes.has_guards_of(check)
           and check.is_guarded()
           and (every call in result.calls {
             call.answer is none or call.answer == input.passing.has(call.name)
@@ -75,16 +78,23 @@ pub fn try_sample<Sample, E>(
     name => run_check(name, sample),
   )
   prove every check: Check, note: Note {
-    if route.catalog.has_guards_of(check) and check.has_note(note) {
+    if route.catalog.notes.has_guards_of(check) and check.has_note(note) {
       route.catalog.covers(check.name, :without(note))
         and probe.keeps_out(check.name, :without(note))
     }
   }
 
-  prove every check, guards in route.catalog.guards, input: Input {
-    scenario: Scenario = :given(watched(guards, route.catalog.contested), input)
-    route.catalog.covers(check, scenario)
-      and (reaches(route.tree, check, scenario) or probe.keeps_out(check, scenario))
+  prove every check: Check, input: Input {
+    scenario: Scenario = :given(watched(check.every_guard(), route.catalog.contested), input)
+    if route.catalog.notes.has_guards_of(check) and check.is_guarded() {
+      route.catalog.covers(check.name, scenario)
+        and (reaches(route.tree, check.name, scenario) or probe.keeps_out(check.name, scenario))
+        and every guard in check.every_guard() {
+          route.catalog.notes.is_guard_of(guard, check.name)
+        }
+    }
+  } by {
+    guards_are_known(route.catalog.notes, check)
   }
 
   Probe { trial, failures, calls, .. } = take probe

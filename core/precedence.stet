@@ -86,24 +86,28 @@ fn survey_check(name: Str, catalog: Catalog) -> Survey {
   claim describes(result, :check(name), catalog)
 
   var needs = Set<Clue>()
-  if catalog.guards.get(name) is some(own) {
+  if catalog.notes.by_check.get(name) is some(lists) {
     // A check whose only list is empty has no guards, and still has to stay out of reach.
     needs.add(:dead_end)
-    for guard in own {
-      needs.add(:ran(guard))
-      needs.add(:answered(guard, true))
-      needs.add(:answered(guard, false))
-    }
+    for list in lists { ask_about(edit needs, catalog.notes.lists[list]) }
   }
 
   proof asks_for_its_own(needs, name, catalog)
 
   var guards = Set<Text>()
-  if catalog.is_guard(name) { guards.add(name) }
+  if catalog.notes.is_guard(name) { guards.add(name) }
 
   has_contested = catalog.is_contested(name)
   leeway: Leeway = if guards.is_empty() and not has_contested { :free } else { :up_to_guards }
   Survey { guards, needs, has_contested, to_pass: leeway, to_fail: leeway }
+}
+
+fn ask_about(edit needs: Set<Clue>, guards: [Text]) {
+  for guard in guards {
+    needs.add(:ran(guard))
+    needs.add(:answered(guard, true))
+    needs.add(:answered(guard, false))
+  }
 }
 
 fn survey_group(is_all: Bool, parts: [Condition], catalog: Catalog) -> Survey {

@@ -8,6 +8,7 @@ import ./flow { flow_of }
 import ./inputs { Input, run_is_a_path, runs_on, runs_on_one_like }
 import ./layout { names_in }
 import ./meaning { History, World, run }
+import ./notes { guards_are_known }
 import ./reach {
   Scenario, has_path_to, is_recorded, no_path_means_guarded, only_reaches_its_own,
   paths_are_reaches, reaches,
@@ -106,7 +107,7 @@ pub proof fn promises_are_kept(
 
   require every check in checks {
     (not check.has_side_effects or catalog.effects.has(check.name))
-      and (not names_in(given).has(check.name) or catalog.has_guards_of(check))
+      and (not names_in(given).has(check.name) or catalog.notes.has_guards_of(check))
   }
 
   require catalog.settles_paths(given), catalog.notes.are_met_by(flat)
@@ -125,7 +126,7 @@ pub proof fn promises_are_kept(
 
 proof fn notes_stay_met(moved: Condition, flat: Condition, checks: [Check], catalog: Catalog) {
   require every check in checks {
-    if names_in(moved).has(check.name) { catalog.has_guards_of(check) }
+    if names_in(moved).has(check.name) { catalog.notes.has_guards_of(check) }
   }
 
   require catalog.notes.are_met_by(flat)
@@ -147,7 +148,7 @@ proof fn no_new_inputs(
 ) {
   require flow_of(flat) == flow_of(given), catalog.settles_paths(given)
   require every check in checks {
-    if names_in(moved).has(check.name) { catalog.has_guards_of(check) }
+    if names_in(moved).has(check.name) { catalog.notes.has_guards_of(check) }
   }
 
   require catalog.keeps_protection(moved, flat)
@@ -157,6 +158,7 @@ proof fn no_new_inputs(
       runs_on_one_like(check.name, flow_of(given), input, check.every_guard())
     }
   } by {
+    guards_are_known(catalog.notes, check)
     fixed = watched(check.every_guard(), catalog.contested)
     paths_are_reaches(moved)
     paths_are_reaches(flat)

@@ -12,7 +12,7 @@ spec fn describes(found: Survey, tree: Condition, catalog: Catalog) -> Bool {
 
 spec fn lists_guards(guards: Set<Text>, names: [Text], catalog: Catalog) -> Bool {
   every name in names {
-    if catalog.guard_names.has(name) { guards.has(name) }
+    if catalog.notes.is_guard(name) { guards.has(name) }
   }
 }
 
@@ -46,8 +46,9 @@ spec fn rules_out(clue: Clue, scenario: Scenario, catalog: Catalog) -> Bool {
 }
 
 proof fn asks_for_its_own(needs: Set<Clue>, check: Str, catalog: Catalog) {
-  require if catalog.guards.get(check) is some(own) {
-    needs.has(:dead_end) and every guard in own {
+  require if catalog.notes.is_guarded(check) { needs.has(:dead_end) }
+  require every guard: Text {
+    if catalog.notes.is_guard_of(guard, check) {
       needs.has(:ran(guard))
         and needs.has(:answered(guard, true))
         and needs.has(:answered(guard, false))
@@ -59,9 +60,9 @@ proof fn asks_for_its_own(needs: Set<Clue>, check: Str, catalog: Catalog) {
 
 spec fn only_restricts_watched(scenario: Scenario, catalog: Catalog) -> Bool {
   match scenario {
-    :without(note) => every guard in note.guards { catalog.guard_names.has(guard) }
+    :without(note) => every guard in note.guards { catalog.notes.is_guard(guard) }
     :given(fixed, _) => every name in fixed.keys() {
-      catalog.guard_names.has(name) or catalog.contested.has(name)
+      catalog.notes.is_guard(name) or catalog.contested.has(name)
     }
   }
 }
@@ -149,7 +150,7 @@ spec fn says_what_blocks(
       every clue in sibling.shows { not rules_out(clue, scenario, catalog) }
     } else if scenario is :without(note) and has_missing_guard(part, scenario) {
       every guard in note.guards {
-        if names_in(part).has(guard) and catalog.guard_names.has(guard) {
+        if names_in(part).has(guard) and catalog.notes.is_guard(guard) {
           lists(sibling, :ran(guard))
         }
       }
