@@ -112,7 +112,7 @@ pub Problem is Shown {
 }
 
 // What the evidence says, whether or not that's possible.
-pub spec fn Evidence.reading(self) -> Estimate {
+pub spec fn Evidence.as_estimate(self) -> Estimate {
   match self {
     :estimate(given) => given
     :counts(seen) => Estimate {
@@ -127,7 +127,7 @@ pub spec fn Evidence.is_usable(self) -> Bool {
     return false
   }
 
-  Estimate { cost, pass_rate } = @reading()
+  Estimate { cost, pass_rate } = @as_estimate()
   cost.is_finite() and cost >= 0.0 and 0.0 <= pass_rate <= 1.0
 }
 
@@ -137,7 +137,7 @@ pub fn Check.estimate(self) -> Estimate fails Problem {
     problem is :bad_cost(name) | :bad_pass_rate(name) | :never_ran(name) and name == @name
   }
 
-  claim if succeeds { identical(result, @evidence.reading()) }
+  claim if succeeds { identical(result, @evidence.as_estimate()) }
 
   estimate = match @evidence {
     :estimate(given) => given
@@ -157,5 +157,5 @@ pub fn Check.estimate(self) -> Estimate fails Problem {
 pub spec fn estimate_for(name: Str, checks: [Check]) -> Estimate {
   check = checks.first_where(check => check.name == name)
     else return Estimate { cost: 0.0, pass_rate: 0.0 }
-  check.evidence.reading()
+  check.evidence.as_estimate()
 }

@@ -101,48 +101,27 @@ fn add_steps(
     }
     :negated(inner) =>
       add_steps(edit steps, inner, estimates, agreeing, on_pass: on_fail, on_fail: on_pass)
-    :all(parts) => {
-      var rest = on_pass
+    :all(parts) | :any(parts) => {
+      is_all = tree is :all(_)
+      var rest = if is_all { on_pass } else { on_fail }
       for at, part in reverse parts {
         invariant every checks: List<Check>, if_passed: Flow, if_failed: Flow {
+          flow = if is_all {
+            flow_of_group(parts, at, true, if_passed, if_failed)
+          } else {
+            flow_of_group(parts, at, false, if_failed, if_passed)
+          }
+
           if estimates.come_from(checks)
               and leads_to(on_pass, old steps, if_passed, checks, agreeing)
               and leads_to(on_fail, old steps, if_failed, checks, agreeing) {
-            leads_to(
-              rest,
-              steps,
-              flow_of_group(parts, at, true, if_passed, if_failed),
-              checks,
-              agreeing,
-            )
+            leads_to(rest, steps, flow, checks, agreeing)
           }
         }
 
         proof places_stay(steps, old steps, agreeing)
-        rest = add_steps(edit steps, part, estimates, agreeing, on_pass: rest, on_fail)
-      }
-
-      rest
-    }
-    :any(parts) => {
-      var rest = on_fail
-      for at, part in reverse parts {
-        invariant every checks: List<Check>, if_passed: Flow, if_failed: Flow {
-          if estimates.come_from(checks)
-              and leads_to(on_pass, old steps, if_passed, checks, agreeing)
-              and leads_to(on_fail, old steps, if_failed, checks, agreeing) {
-            leads_to(
-              rest,
-              steps,
-              flow_of_group(parts, at, false, if_failed, if_passed),
-              checks,
-              agreeing,
-            )
-          }
-        }
-
-        proof places_stay(steps, old steps, agreeing)
-        rest = add_steps(edit steps, part, estimates, agreeing, on_pass, on_fail: rest)
+        (after_pass, after_fail) = if is_all { (rest, on_fail) } else { (on_pass, rest) }
+        rest = add_steps(edit steps, part, estimates, agreeing, after_pass, after_fail)
       }
 
       rest
