@@ -2,12 +2,12 @@
 
 import ./checks { Check, Note }
 import ./condition { Condition }
-import ./contested { Roles, contested_in, watched }
+import ./contested { Roles, contested_in, lists_repeats, watched }
 import ./flow { flow_of }
 import ./inputs { Input, runs_on_one_like }
 import ./layout { names_in, nothing_crosses }
 import ./meaning { are_equivalent }
-import ./notes { Notes }
+import ./notes { Notes, guards_are_known }
 import ./reach { Scenario, reaches }
 import ./usage { Usage }
 
@@ -50,7 +50,18 @@ pub fn Catalog.new(tree: Condition, usage: Usage, checks: [Check]) -> Catalog {
     guarded: Set.of(notes.by_check.keys()),
   }
 
-  Catalog { notes, effects, contested: contested_in(tree, roles) }
+  contested = contested_in(tree, roles)
+  prove lists_repeats(roles.repeated, tree)
+  prove every check: Check {
+    if notes.has_guards_of(check) and check.is_guarded() {
+      roles.guarded.has(check.name)
+        and every guard in check.every_guard() { roles.guards.has(guard) }
+    }
+  } by {
+    guards_are_known(notes, check)
+  }
+
+  Catalog { notes, effects, contested }
 }
 
 pub fn Catalog.is_contested(self, name: Str) -> Bool { @contested.has(name) }
@@ -91,11 +102,12 @@ pub spec fn Catalog.keeps_protection(self, moved: Condition, given: Condition) -
 // If there's a path to a guarded check once its guards and the contested checks have answered, some
 // real input runs it on those answers from its guards.
 pub spec fn Catalog.settles_paths(self, tree: Condition) -> Bool {
-  every check: Text, guards: List<Text>, input: Input {
-    if @notes.is_guarded(check)
-        and (every guard in guards { @notes.is_guard_of(guard, check) })
-        and reaches(tree, check, :given(watched(guards, @contested), input)) {
-      runs_on_one_like(check, flow_of(tree), input, guards)
+  every check: Check, input: Input {
+    guards = check.every_guard()
+    if @notes.has_guards_of(check)
+        and check.is_guarded()
+        and reaches(tree, check.name, :given(watched(guards, @contested), input)) {
+      runs_on_one_like(check.name, flow_of(tree), input, guards)
     }
   }
 }

@@ -7,6 +7,7 @@
 
 part proofs/contested
 
+import ./checks { Check }
 import ./condition { Condition }
 import ./flow { flow_of }
 import ./inputs { Input, path_has_an_input, runs_on_one_like }
@@ -153,10 +154,12 @@ pub spec fn lists_repeats(repeated: Set<Text>, tree: Condition) -> Bool {
 // this leaves a path to a guarded check. Then a real input with those answers runs that check.
 pub spec fn settle_paths(contested: Set<Text>, tree: Condition, roles: Roles) -> Bool {
   opaque
-  every check in roles.guarded, guards: List<Text>, input: Input {
-    if (every guard in guards { roles.guards.has(guard) })
-        and reaches(tree, check, :given(watched(guards, contested), input)) {
-      runs_on_one_like(check, flow_of(tree), input, guards)
+  every check: Check, input: Input {
+    guards = check.every_guard()
+    if roles.guarded.has(check.name)
+        and (every guard in guards { roles.guards.has(guard) })
+        and reaches(tree, check.name, :given(watched(guards, contested), input)) {
+      runs_on_one_like(check.name, flow_of(tree), input, guards)
     }
   }
 }

@@ -89,9 +89,6 @@ pub fn try_sample<Sample, E>(
     if route.catalog.notes.has_guards_of(check) and check.is_guarded() {
       route.catalog.covers(check.name, scenario)
         and (reaches(route.tree, check.name, scenario) or probe.keeps_out(check.name, scenario))
-        and every guard in check.every_guard() {
-          route.catalog.notes.is_guard_of(guard, check.name)
-        }
     }
   } by {
     guards_are_known(route.catalog.notes, check)

@@ -9,6 +9,7 @@ pub fn positions_in(checks: [Check]) -> Map<Text, Size> fails Problem {
       and every at, check in checks { result.get(check.name) == at }
   }
 
+  claim if succeeds { describes_each(checks, []) }
   claim if fails problem {
     problem is :described_twice(_) and is_badly_described(problem, [], checks)
   }

@@ -138,12 +138,15 @@ pub spec fn Notes.come_from(self, checks: [Check]) -> Bool {
 
 // Having a check's notes makes each guard in them one of its guards.
 pub proof fn guards_are_known(notes: Notes, check: Check) {
-  require notes.has_guards_of(check)
-  claim if check.is_guarded() { notes.is_guarded(check.name) }
-  claim every guard in check.every_guard() { notes.is_guard_of(guard, check.name) }
+  claim if notes.has_guards_of(check) and check.is_guarded() {
+    notes.is_guarded(check.name)
+      and every guard in check.every_guard() { notes.is_guard_of(guard, check.name) }
+  }
 
-  prove every guard in check.guards { notes.has(Note { guards: [guard], check: check.name }) }
-  prove every guards in check.guard_lists { notes.has(Note { guards, check: check.name }) }
+  if notes.has_guards_of(check) {
+    prove every guard in check.guards { notes.has(Note { guards: [guard], check: check.name }) }
+    prove every guards in check.guard_lists { notes.has(Note { guards, check: check.name }) }
+  }
 }
 
 spec fn is_filed(by_guard: Map<Text, List<Size>>, guard: Str, number: Size) -> Bool {

@@ -89,7 +89,13 @@ fn survey_check(name: Str, catalog: Catalog) -> Survey {
   if catalog.notes.by_check.get(name) is some(lists) {
     // A check whose only list is empty has no guards, and still has to stay out of reach.
     needs.add(:dead_end)
-    for list in lists { ask_about(edit needs, catalog.notes.lists[list]) }
+    for at, list in lists {
+      invariant needs.has(:dead_end) and every done in lists[..at] {
+        catalog.notes.lists.get(done) is some(guards) and asks_about(needs, guards)
+      }
+
+      ask_about(edit needs, catalog.notes.lists[list])
+    }
   }
 
   proof asks_for_its_own(needs, name, catalog)
@@ -103,6 +109,8 @@ fn survey_check(name: Str, catalog: Catalog) -> Survey {
 }
 
 fn ask_about(edit needs: Set<Clue>, guards: [Text]) {
+  claim needs.has_all(old needs) and asks_about(needs, guards)
+
   for guard in guards {
     needs.add(:ran(guard))
     needs.add(:answered(guard, true))

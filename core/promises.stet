@@ -122,6 +122,15 @@ pub proof fn promises_are_kept(
   notes_stay_met(moved, flat, checks, catalog)
   notes_stay_met(flat, flat, checks, catalog)
   no_new_inputs(moved, flat, given, checks, catalog)
+  prove every check in checks, scenario: Scenario {
+    if names_in(given).has(check.name)
+        and check.is_guarded()
+        and scenario.is_about(check.every_guard()) {
+      catalog.covers(check.name, scenario)
+    }
+  } by {
+    guards_are_known(catalog.notes, check)
+  }
 }
 
 proof fn notes_stay_met(moved: Condition, flat: Condition, checks: [Check], catalog: Catalog) {

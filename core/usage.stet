@@ -10,7 +10,8 @@ pub type Usage {
   pub readonly repeated: Set<Text>,
   pub readonly names: ProofOnly<List<Text>>,
 }
-  claim every name: Text { @used.has(name) == @names.has(name) }
+  claim every name in @names { @used.has(name) }
+  claim every name in @used { @names.has(name) }
   claim every name: Text { @repeated.has(name) == (@names.count_of(name) > 1) }
 
 pub fn Usage.new(tree: Condition) -> Usage {

@@ -181,18 +181,20 @@ proof fn demands_can_be_met(
   claim if lists_repeats(roles.repeated, tree) { settle_paths(contested, tree, roles) }
 
   paths_are_reaches(tree)
-  prove every check in roles.guarded, guards: List<Text>, input: Input {
+  prove every check: Check, input: Input {
+    guards = check.every_guard()
     if lists_repeats(roles.repeated, tree)
+        and roles.guarded.has(check.name)
         and (every guard in guards { roles.guards.has(guard) })
-        and reaches(tree, check, :given(watched(guards, contested), input)) {
-      runs_on_one_like(check, flow_of(tree), input, guards)
+        and reaches(tree, check.name, :given(watched(guards, contested), input)) {
+      runs_on_one_like(check.name, flow_of(tree), input, guards)
     }
   } by {
-    fixed = watched(guards, contested)
+    fixed = watched(check.every_guard(), contested)
     others = SpecSet.of(roles.repeated.keys()).difference(fixed)
     narrow: Scenario = :given(fixed.union(others), obliging(input, others, made))
     obliging_grants(input, fixed, others, made)
     prove narrows(narrow, :given(fixed, input), roles)
-    path_has_an_input(check, tree, fixed.union(others), obliging(input, others, made))
+    path_has_an_input(check.name, tree, fixed.union(others), obliging(input, others, made))
   }
 }

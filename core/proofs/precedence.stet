@@ -12,7 +12,7 @@ spec fn describes(found: Survey, tree: Condition, catalog: Catalog) -> Bool {
 
 spec fn lists_guards(guards: Set<Text>, names: [Text], catalog: Catalog) -> Bool {
   every name in names {
-    if catalog.notes.is_guard(name) { guards.has(name) }
+    if catalog.notes.by_guard.has(name) { guards.has(name) }
   }
 }
 
@@ -45,13 +45,18 @@ spec fn rules_out(clue: Clue, scenario: Scenario, catalog: Catalog) -> Bool {
   }
 }
 
+spec fn asks_about(needs: Set<Clue>, guards: [Text]) -> Bool {
+  every guard in guards {
+    needs.has(:ran(guard))
+      and needs.has(:answered(guard, true))
+      and needs.has(:answered(guard, false))
+  }
+}
+
 proof fn asks_for_its_own(needs: Set<Clue>, check: Str, catalog: Catalog) {
-  require if catalog.notes.is_guarded(check) { needs.has(:dead_end) }
-  require every guard: Text {
-    if catalog.notes.is_guard_of(guard, check) {
-      needs.has(:ran(guard))
-        and needs.has(:answered(guard, true))
-        and needs.has(:answered(guard, false))
+  require if catalog.notes.by_check.get(check) is some(lists) {
+    needs.has(:dead_end) and every list in lists {
+      catalog.notes.lists.get(list) is some(guards) and asks_about(needs, guards)
     }
   }
 
@@ -60,9 +65,9 @@ proof fn asks_for_its_own(needs: Set<Clue>, check: Str, catalog: Catalog) {
 
 spec fn only_restricts_watched(scenario: Scenario, catalog: Catalog) -> Bool {
   match scenario {
-    :without(note) => every guard in note.guards { catalog.notes.is_guard(guard) }
+    :without(note) => every guard in note.guards { catalog.notes.by_guard.has(guard) }
     :given(fixed, _) => every name in fixed.keys() {
-      catalog.notes.is_guard(name) or catalog.contested.has(name)
+      catalog.notes.by_guard.has(name) or catalog.contested.has(name)
     }
   }
 }
@@ -150,7 +155,7 @@ spec fn says_what_blocks(
       every clue in sibling.shows { not rules_out(clue, scenario, catalog) }
     } else if scenario is :without(note) and has_missing_guard(part, scenario) {
       every guard in note.guards {
-        if names_in(part).has(guard) and catalog.notes.is_guard(guard) {
+        if names_in(part).has(guard) and catalog.notes.by_guard.has(guard) {
           lists(sibling, :ran(guard))
         }
       }
