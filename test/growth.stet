@@ -3,6 +3,7 @@
 
 import checkorder { Check, Condition, Reading, reorder, reorder_by_samples }
 import random
+import ./common { leaves, timed }
 
 // The hub is the group's first check. A part's `previous` is the last one that's sure to run its
 // check, and its `own` guard is a name that's in no other note, nor in the tree.
@@ -73,7 +74,7 @@ fn wide_pairs(width: Size, bond: Bond) -> Group {
     }
 
     // Plain guards all have to run, so they're joined by `and`, in a branch that won't flatten.
-    checks = guards.map(guard => Condition.check(guard))
+    checks = leaves(guards)
     group.parts.insert(
       pair,
       if bond is :one_list {
@@ -82,7 +83,7 @@ fn wide_pairs(width: Size, bond: Bond) -> Group {
         :any([:all(checks), :all([:check("off"), :any([])])])
       },
     )
-    group.parts.push(:any(guarded.map(check => Condition.check(check.name))))
+    group.parts.push(:any(leaves(guarded.map(check => check.name))))
     group.checks.append(guards.map(guard => Check { ..one, name: guard }) + guarded)
   }
 
@@ -92,17 +93,16 @@ fn wide_pairs(width: Size, bond: Bond) -> Group {
 // On each sample, about one check in the whole tree says no.
 fn time_of(group: Group, uses_samples: Bool) -> Duration {
   tree: Condition = :all(group.parts)
+  if not uses_samples { return timed(() => reorder(tree, group.checks)).1 }
+
   var rng = random.new(2)
-  start = Clock.monotonic()
-  if uses_samples {
-    _ = reorder_by_samples(tree, group.checks, [1, 2], (_, _) => {
+  (_, time) = timed(() => {
+    reorder_by_samples(tree, group.checks, [1, 2], (_, _) => {
       Reading { passed: rng.below(group.checks.size) > 0, cost: 1.0 + 99.0 * rng.float() }
     })
-  } else {
-    _ = reorder(tree, group.checks)
-  }
+  })
 
-  Clock.monotonic() - start
+  time
 }
 
 // Sixteen times the size would take 256 times as long, if time grew with its square. A busy machine

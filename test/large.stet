@@ -2,6 +2,7 @@
 
 import checkorder { Check, Condition, reorder }
 import random
+import ./common { expect_saving, in_time, leaves, nested }
 
 // The checks nearly always pass, so that the order matters all the way along a wide group.
 fn some_checks(count: Size) -> List<Check> {
@@ -13,38 +14,19 @@ fn some_checks(count: Size) -> List<Check> {
   checks
 }
 
-fn one_group(checks: [Check]) -> Condition {
-  :all(checks.map(check => Condition.check(check.name)))
-}
+fn names_of(checks: [Check]) -> List<Text> { checks.map(check => check.name) }
 
-// Nests to the left, as a parser would.
-fn nested(checks: [Check], alternates: Bool) -> Condition {
-  var tree: Condition = :check(checks[0].name)
-  for at in 1..checks.size {
-    var pair = List<Condition>()
-    pair.push(tree)
-    pair.push(:check(checks[at].name))
-    tree = if alternates and at % 2 == 0 { :any(pair) } else { :all(pair) }
-  }
+fn one_group(checks: [Check]) -> Condition { :all(leaves(names_of(checks))) }
 
-  tree
-}
-
-fn expect_saving(shape: Str, tree: Condition, checks: [Check]) {
-  start = Clock.monotonic()
-  plan = reorder(tree, checks)
-
-  // This leaves room for a slow machine, though not for time that grows with the size's square.
-  if Clock.monotonic() - start > 20s { panic("it took too long") }
-  if not (plan.saving() > 0.0) { panic("nothing was saved") }
+fn try_shape(shape: Str, tree: Condition, checks: [Check]) {
+  plan = in_time(shape, 20s, () => reorder(tree, checks))
+  expect_saving(plan)
 
   turns = first_turns(plan.tree.names())
   if turns.size != checks.size { panic("a check was lost") }
   for check in checks {
     if check.guards.any(guard => turns[guard] > turns[check.name]) { panic("a guard runs late") }
   }
-
-  Console.print("{shape}: {plan.cost_before.to_fixed(0)} to {plan.cost_after.to_fixed(0)}")
 }
 
 fn first_turns(names: [Text]) -> Map<Text, Int> {
@@ -53,64 +35,102 @@ fn first_turns(names: [Text]) -> Map<Text, Int> {
   turns
 }
 
-fn main() {
-  var checks = some_checks(100_000), rng = random.new(2)
-  expect_saving("wide", one_group(checks), checks)
-
-  for at in 1..checks.size { checks[at].guards = ["c{rng.below(at)}", "c{rng.below(at)}"] }
-  expect_saving("two guards each", one_group(checks), checks)
-
-  // Each check would wait for every earlier appearance of its guard, if those weren't pruned.
-  for at in 1..checks.size { checks[at].guards = ["c0"] }
-  pairs = checks[1..].map(check => Condition.all([:check("c0"), :check(check.name)]))
-  expect_saving("one guard, repeated in a group", :all(pairs), checks)
-  expect_saving("one guard, repeated in each branch", :any(pairs), checks)
-
+fn try_no_guards() {
   checks = some_checks(100_000)
-  last = Check { ..Check.estimated("last", 0.01, 0.01), guards: checks.map(check => check.name) }
-  expect_saving("one check behind all others", one_group(checks + [last]), checks + [last])
+  try_shape("wide", one_group(checks), checks)
+}
 
-  // Each check in the second half waits for each branch in the first.
+fn try_two_guards_each() {
+  var checks = some_checks(100_000), rng = random.new(2)
+  for at in 1..checks.size { checks[at].guards = ["c{rng.below(at)}", "c{rng.below(at)}"] }
+  try_shape("two guards each", one_group(checks), checks)
+}
+
+fn all_guarded_by_first(count: Size) -> List<Check> {
+  var checks = some_checks(count)
+  for edit check in checks[1..] { check.guards = ["c0"] }
+  checks
+}
+
+// Each check would wait for every earlier appearance of its guard, if those weren't pruned.
+fn try_a_repeated_guard() {
+  checks = all_guarded_by_first(100_000)
+  pairs = checks[1..].map(check => Condition.all([:check("c0"), :check(check.name)]))
+  try_shape("one guard, repeated in a group", :all(pairs), checks)
+  try_shape("one guard, repeated in each branch", :any(pairs), checks)
+}
+
+// Each check in the second half waits for each branch in the first.
+fn try_a_guard_in_many_branches() {
+  checks = all_guarded_by_first(100_000)
   var parts: List<Condition> = [:check("c0")]
   for at in 1..checks.size {
-    checks[at].guards = ["c0"]
     check: Condition = :check(checks[at].name)
     parts.push(if at < checks.size / 2 { :any([:negated(:check("c0")), check]) } else { check })
   }
 
-  expect_saving("one guard, in many branches ahead of many checks", :all(parts), checks)
+  try_shape("one guard, in many branches ahead of many checks", :all(parts), checks)
+}
 
-  checks = some_checks(100_000)
-  names = checks.map(check => check.name)
-  last_of_any = Check.estimated("last", 0.01, 0.01).guarded_by_any(names)
-  any_one: Condition = :any(names.map(name => Condition.check(name)))
-  expect_saving("one list of all others", :all([any_one, :check("last")]), checks + [last_of_any])
+fn try_a_check_behind_all_others() {
+  guards = some_checks(100_000)
+  checks = guards + [Check { ..Check.estimated("last", 0.01, 0.01), guards: names_of(guards) }]
+  try_shape("one check behind all others", one_group(checks), checks)
+}
 
-  // Each appearance of c0 meets every one of these lists.
-  checks = some_checks(6_667)
-  parts = []
+fn try_a_list_of_all_others() {
+  guards = some_checks(100_000)
+  checks = guards + [Check.estimated("last", 0.01, 0.01).guarded_by_any(names_of(guards))]
+  tree: Condition = :all([:any(leaves(names_of(guards))), :check("last")])
+  try_shape("one list of all others", tree, checks)
+}
+
+// Each appearance of c0 meets every one of these lists.
+fn try_a_repeated_guard_in_many_lists() {
+  var checks = some_checks(6_667), parts = List<Condition>()
   for at in 1..checks.size by 2 {
     checks[at + 1].guard_lists = [["c0", checks[at].name]]
     parts.push(:any([:check(checks[at].name), :check("c0")]))
     parts.push(:check(checks[at + 1].name))
   }
 
-  expect_saving("one guard, repeated and in many lists", :all(parts), checks)
+  try_shape("one guard, repeated and in many lists", :all(parts), checks)
+}
 
+fn try_deep_trees() {
   checks = some_checks(10_000)
-  expect_saving("deep", nested(checks, alternates: false), checks)
-  expect_saving("deep and alternating", nested(checks, alternates: true), checks)
+  try_shape("deep", nested(names_of(checks), alternates: false), checks)
+  try_shape("deep and alternating", nested(names_of(checks), alternates: true), checks)
+}
 
-  // The first twelve checks are repeated throughout, so each order is costed 4,096 times.
-  var repeating = List<Check>()
-  for at, check in checks[..8_000] {
-    repeating.push(check)
-    if at % 4 == 0 { repeating.push(checks[at / 4 % 12]) }
+// The first twelve checks are repeated throughout, so each order is costed 4,096 times.
+fn try_twelve_repeats() {
+  checks = some_checks(10_000).first_items(8_000)
+  var names = List<Text>()
+  for at, check in checks {
+    names.push(check.name)
+    if at % 4 == 0 { names.push(checks[at / 4 % 12].name) }
   }
 
-  expect_saving("twelve repeated", one_group(repeating), checks[..8_000])
-  expect_saving("twelve repeated, deep", nested(repeating, alternates: true), checks[..8_000])
+  try_shape("twelve repeated", :all(leaves(names)), checks)
+  try_shape("twelve repeated, deep", nested(names, alternates: true), checks)
+}
 
-  for at in 11..checks.size by 12 { checks[at].guards = checks[at - 11..at].map(c => c.name) }
-  expect_saving("tangles of twelve", one_group(checks), checks)
+fn try_small_tangles() {
+  var checks = some_checks(10_000)
+  for at in 11..checks.size by 12 { checks[at].guards = names_of(checks[at - 11..at]) }
+  try_shape("tangles of twelve", one_group(checks), checks)
+}
+
+fn main() {
+  try_no_guards()
+  try_two_guards_each()
+  try_a_repeated_guard()
+  try_a_guard_in_many_branches()
+  try_a_check_behind_all_others()
+  try_a_list_of_all_others()
+  try_a_repeated_guard_in_many_lists()
+  try_deep_trees()
+  try_twelve_repeats()
+  try_small_tangles()
 }

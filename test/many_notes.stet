@@ -2,19 +2,10 @@
 
 import checkorder { Check, Condition, Plan, Reading, reorder, reorder_by_samples }
 import random
-
-// The limits leave room for a slow machine.
-fn timed(shape: Str, limit: Duration, make_plan: fn() -> Plan) -> Plan {
-  start = Clock.monotonic()
-  plan = make_plan()
-  time = Clock.monotonic() - start
-  if time > limit { panic("it took too long") }
-  Console.print("{shape}: {time.ms()} ms")
-  plan
-}
+import ./common { expect_saving, in_time, leaves }
 
 fn from_estimates(shape: Str, tree: Condition, checks: [Check]) -> Plan {
-  timed(shape, 8s, () => reorder(tree, checks) catch _ { panic("there's no plan") })
+  in_time(shape, 8s, () => reorder(tree, checks))
 }
 
 // A sample has a reading for each check.
@@ -24,10 +15,8 @@ fn from_samples(
   checks: [Check],
   samples: [Map<Text, Reading>],
 ) -> Plan {
-  timed(shape, 20s, () => {
-    reorder_by_samples(tree, checks, samples, (name, sample) => sample[name]) catch _ {
-      panic("there's no plan")
-    }
+  in_time(shape, 20s, () => {
+    reorder_by_samples(tree, checks, samples, (name, sample) => sample[name])
   })
 }
 
@@ -41,9 +30,8 @@ fn try_guards_that_always_pass() {
   guards = List.filled_by(50_000, at => numbered("g", at + 1))
   guarded = List.filled_by(50_000, at => numbered("c", at + 1).guarded_by(guards[at].name))
   parts = guards.map(guard => Condition.any([:check(guard.name), :all([])]))
-    + guarded.map(check => Condition.check(check.name))
-  plan = from_estimates("guards written as (g or true)", :all(parts), guards + guarded)
-  if not (plan.saving() > 0.0) { panic("nothing was saved") }
+    + leaves(guarded.map(check => check.name))
+  expect_saving(from_estimates("guards written as (g or true)", :all(parts), guards + guarded))
 }
 
 fn try_a_list_each() {
@@ -53,7 +41,7 @@ fn try_a_list_each() {
     listed[at].guard_lists = [["c0", "token{at}"]]
   }
 
-  tree: Condition = :all(plain.map(check => Condition.check(check.name)))
+  tree: Condition = :all(leaves(plain.map(check => check.name)))
   plan = from_estimates("a list each", tree, listed)
   if plan.cost_before.to_fixed(1) != "3192207.2" { panic("the old cost is wrong") }
   if plan.cost_after.to_fixed(1) != "2674075.2" { panic("the new cost is wrong") }
@@ -74,7 +62,7 @@ fn try_long_lists(length: Size) {
   var samples = List.filled(10, Map<Text, Reading>())
   for pair in 0..50 {
     guards = List.filled_by(length, at => "g{pair}_{at}")
-    parts.push(:any(guards.map(guard => Condition.check(guard))))
+    parts.push(:any(leaves(guards)))
     parts.push(:check("c{pair}"))
     checks.push(Check.named("c{pair}").guarded_by_any(guards))
     for edit sample in samples {
@@ -85,8 +73,7 @@ fn try_long_lists(length: Size) {
     }
   }
 
-  plan = from_samples("lists of {length}, with samples", :all(parts), checks, samples)
-  if not (plan.saving() > 0.0) { panic("nothing was saved") }
+  expect_saving(from_samples("lists of {length}, with samples", :all(parts), checks, samples))
 }
 
 fn main() {

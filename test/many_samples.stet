@@ -1,7 +1,10 @@
 // Reorders large filters from many samples, through the public interface.
 
-import checkorder { Check, Condition, Reading, reorder_by_good_samples, reorder_by_samples }
+import checkorder { Check, Condition, Plan, Reading, reorder_by_good_samples, reorder_by_samples }
 import random
+import ./common { expect_saving, in_time, leaves, nested }
+
+const time_limit = 10s
 
 // How the checks' answers and costs go together.
 type Habit =
@@ -35,7 +38,7 @@ fn random_sample(edit rng: random.Rng, habit: Habit, count: Size) -> List<Readin
   })
 }
 
-fn leaves(count: Size) -> List<Condition> { List.filled_by(count, at => Condition.check("{at}")) }
+fn numbers(count: Size) -> List<Text> { List.filled_by(count, at => "{at}") }
 
 // Gathers parts into groups of one size, level by level. Each group is negated, so that none
 // flattens into its parent.
@@ -45,18 +48,6 @@ fn in_groups_of(size: Size, take parts: List<Condition>) -> Condition {
   }
 
   :all(parts)
-}
-
-fn nested(count: Size) -> Condition {
-  var tree: Condition = :check("0")
-  for at in 1..count {
-    var pair = List<Condition>()
-    pair.push(tree)
-    pair.push(:check("{at}"))
-    tree = if at % 2 == 0 { :any(pair) } else { :all(pair) }
-  }
-
-  tree
 }
 
 fn reading_of(name: Str, sample: [Reading]) -> Reading {
@@ -75,25 +66,25 @@ fn real_cost(tree: Condition, samples: [List<Reading>]) -> F64 {
   total / F64(samples.size)
 }
 
-fn expect_saving(shape: Str, tree: Condition, checks: [Check], samples: [List<Reading>]) {
-  start = Clock.monotonic()
-  plan = reorder_by_samples(tree, checks, samples, (name, sample) => reading_of(name, sample))
-  time = Clock.monotonic() - start
-
-  // This leaves room for a slow machine.
-  if time > 10s { panic("it took too long") }
-  if not (plan.saving() > 0.0) { panic("nothing was saved") }
-  if plan.cost_before != real_cost(tree, samples) { panic("the old cost is wrong") }
+fn expect_real_saving(plan: Plan, given: Condition, samples: [List<Reading>]) {
+  expect_saving(plan)
+  if plan.cost_before != real_cost(given, samples) { panic("the old cost is wrong") }
   if plan.cost_after != real_cost(plan.tree, samples) { panic("the new cost is wrong") }
+}
 
-  Console.print("{shape}: {time.ms()} ms")
+fn try_shape(shape: Str, tree: Condition, checks: [Check], samples: [List<Reading>]) {
+  plan = in_time(shape, time_limit, () => {
+    reorder_by_samples(tree, checks, samples, (name, sample) => reading_of(name, sample))
+  })
+
+  expect_real_saving(plan, tree, samples)
 }
 
 type Corrupt {}
 
 // The tree is one group. One sample in every `period` is cut short, so that it gets as far as its
 // last check, and that fails.
-fn expect_left_out(tree: Condition, take samples: List<List<Reading>>, period: Size) {
+fn try_leaving_out(tree: Condition, take samples: List<List<Reading>>, period: Size) {
   var good = List<List<Reading>>(), bad = List<Int>()
   for at, edit sample in samples {
     if at % period == 0 {
@@ -105,42 +96,30 @@ fn expect_left_out(tree: Condition, take samples: List<List<Reading>>, period: S
     }
   }
 
-  start = Clock.monotonic()
-  report = reorder_by_good_samples(tree, [], samples, (name, sample) => {
-    if name.to_int() == sample.size { fail Corrupt {} }
-    reading_of(name, sample)
-  }) catch _ {
-    panic("there's no plan")
-  }
+  report = in_time("{bad.size} of {samples.size} left out", time_limit, () => {
+    reorder_by_good_samples(tree, [], samples, (name, sample) => {
+      if name.to_int() == sample.size { fail Corrupt {} }
+      reading_of(name, sample)
+    })
+  })
 
-  time = Clock.monotonic() - start
-  plan = report.plan
-  if time > 10s { panic("it took too long") }
   if report.left_out.map(sample => sample.position) != bad { panic("the wrong ones were left out") }
-  if not (plan.saving() > 0.0) { panic("nothing was saved") }
-  if plan.cost_before != real_cost(tree, good) { panic("the old cost is wrong") }
-  if plan.cost_after != real_cost(plan.tree, good) { panic("the new cost is wrong") }
-
-  Console.print("{bad.size} of {samples.size} left out: {time.ms()} ms")
+  expect_real_saving(report.plan, tree, good)
 }
 
 // The first check always passes, so each other call is an extra one, and all of those fail.
-fn expect_failed_calls(check_count: Size, sample_count: Size) {
-  tree: Condition = :any(leaves(check_count))
-  start = Clock.monotonic()
-  report = reorder_by_good_samples(tree, [], List.filled(sample_count, 0), (name, _) => {
-    if name != "0" { fail Corrupt {} }
-    Reading { passed: true, cost: 1.0 }
-  }) catch _ {
-    panic("there's no plan")
-  }
+fn try_failed_calls(check_count: Size, sample_count: Size) {
+  tree: Condition = :any(leaves(numbers(check_count)))
+  extra_count = (check_count - 1) * sample_count
+  report = in_time("{extra_count} failed calls", time_limit, () => {
+    reorder_by_good_samples(tree, [], List.filled(sample_count, 0), (name, _) => {
+      if name != "0" { fail Corrupt {} }
+      Reading { passed: true, cost: 1.0 }
+    })
+  })
 
-  time = Clock.monotonic() - start
-  if time > 10s { panic("it took too long") }
   if report.plan.tree != tree or not report.left_out.is_empty() { panic("the plan is wrong") }
-  if report.failed_calls.size != (check_count - 1) * sample_count { panic("a failure was lost") }
-
-  Console.print("{report.failed_calls.size} failed calls: {time.ms()} ms")
+  if report.failed_calls.size != extra_count { panic("a failure was lost") }
 }
 
 fn main() {
@@ -149,25 +128,26 @@ fn main() {
     Check { ..Check.named("{50 + at}"), guards: List.filled_by(at + 1, guard => "{guard}") }
   })
 
+  hundred = numbers(100)
   for habit in Habit.all {
     samples = List.filled_by(10_000, _ => random_sample(edit rng, habit, 100))
-    expect_saving("{habit.name}, one group", :all(leaves(100)), [], samples)
-    expect_saving("{habit.name}, guarded", :all(leaves(100)), guarded, samples)
-    expect_saving("{habit.name}, groups of ten", in_groups_of(10, leaves(100)), [], samples)
-    expect_saving("{habit.name}, pairs", in_groups_of(2, leaves(100)), [], samples)
-    expect_saving("{habit.name}, deep", nested(100), [], samples)
+    try_shape("{habit.name}, one group", :all(leaves(hundred)), [], samples)
+    try_shape("{habit.name}, guarded", :all(leaves(hundred)), guarded, samples)
+    try_shape("{habit.name}, groups of ten", in_groups_of(10, leaves(hundred)), [], samples)
+    try_shape("{habit.name}, pairs", in_groups_of(2, leaves(hundred)), [], samples)
+    try_shape("{habit.name}, deep", nested(hundred, alternates: true), [], samples)
   }
 
   few = List.filled_by(10, _ => random_sample(edit rng, :nearly_always_pass, 100_000))
-  expect_saving("100,000 checks", :all(leaves(100_000)), [], few)
-  expect_saving("10,000 levels", nested(10_000), [], few)
+  try_shape("100,000 checks", :all(leaves(numbers(100_000))), [], few)
+  try_shape("10,000 levels", nested(numbers(10_000), alternates: true), [], few)
 
   traffic = List.filled_by(10_000, _ => random_sample(edit rng, :independent, 100))
-  expect_left_out(:all(leaves(100)), traffic, period: 3_000)
+  try_leaving_out(:all(leaves(hundred)), traffic, period: 3_000)
 
   flood = List.filled_by(500_000, _ => random_sample(edit rng, :independent, 3))
-  expect_left_out(:any(leaves(3)), flood, period: 2)
+  try_leaving_out(:any(leaves(numbers(3))), flood, period: 2)
 
-  expect_failed_calls(100, 10_000)
-  expect_failed_calls(100_000, 10)
+  try_failed_calls(100, 10_000)
+  try_failed_calls(100_000, 10)
 }
