@@ -187,7 +187,7 @@ fn in_turn(take parts: List<Part>, start: Size, rules: [Rules], turns: [Turn]) -
   claim is_allowed(positions_of(result), start, rules)
 
   proof given_order_is_allowed(parts, start, rules)
-  if parts.size < 2 { return parts }
+  if parts.all(part => turns[part.position].number == part.position) { return parts }
 
   // Any sibling from before `start` has been placed already.
   ties = parts.map(part => rules[part.position].ties)

@@ -34,6 +34,11 @@ pub fn contested_in(tree: Condition, roles: Roles) -> Set<Text> {
   claim roles.repeated.has_all(result)
   claim if lists_repeats(roles.repeated, tree) { settle_paths(result, tree, roles) }
 
+  if roles.repeated.is_empty() or roles.guarded.is_empty() {
+    proof nothing_to_contest(tree, roles)
+    return Set()
+  }
+
   var made = Set<Demand>()
   _ = ways_of(tree, roles, edit made)
   contested = roles.repeated.filter(name => {

@@ -76,6 +76,8 @@ fn sorted_all(
 
 // Gives new turns to the last few parts so far, and adds their measures to the group's.
 fn Branch.sort_last(edit self, row: [Measure], rules: [Rules], gaps: [Gaps]) {
+  if row.is_empty() { return }
+
   start = @turns.size - row.size
   for turn, at in order_of(row, rules[start..@turns.size], gaps[start..@turns.size]) {
     @turns[start + at].number = start + turn

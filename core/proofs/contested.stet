@@ -198,3 +198,22 @@ proof fn demands_can_be_met(
     path_has_an_input(check.name, tree, fixed.union(others), obliging(input, others, made))
   }
 }
+
+// Where no check is repeated, each path is taken by some input. Where none is guarded, there's
+// nothing to show.
+proof fn nothing_to_contest(tree: Condition, roles: Roles) {
+  require roles.repeated.is_empty() or roles.guarded.is_empty()
+  claim if lists_repeats(roles.repeated, tree) { settle_paths(Set(), tree, roles) }
+
+  paths_are_reaches(tree)
+  prove every check: Check, input: Input {
+    guards = check.every_guard()
+    if lists_repeats(roles.repeated, tree)
+        and roles.guarded.has(check.name)
+        and reaches(tree, check.name, :given(watched(guards, Set()), input)) {
+      runs_on_one_like(check.name, flow_of(tree), input, guards)
+    }
+  } by {
+    path_has_an_input(check.name, tree, watched(check.every_guard(), Set()), input)
+  }
+}
