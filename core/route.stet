@@ -5,7 +5,8 @@ import ./checks { Check, Problem }
 import ./condition { Condition }
 import ./flatten { flatten }
 import ./guards { refuse_unguarded }
-import ./listing { positions_in }
+import ./layout { names_in }
+import ./listing { describes_each, positions_in }
 import ./marks { Marks, are_marks, marks_of }
 import ./precedence { Rules, rules_for }
 import ./protection { protects }
@@ -23,6 +24,9 @@ pub type Route {
   claim is_ready(@tree, @catalog, @rules, @marks)
 
 pub fn Route.new(given: Condition, checks: [Check]) -> Route fails Problem {
+  claim if succeeds { describes_each(checks, []) and loses_no_note(checks, names_in(given)) }
+  claim if fails :not_in_tree(name) { is_first_stray(name, checks, names_in(given)) }
+
   _ = positions_in(checks)  // This refuses a name that's listed twice.
   usage = Usage(given)
   catalog = Catalog(given, usage, checks)
