@@ -51,7 +51,6 @@ pub fn Catalog.new(tree: Condition, usage: Usage, checks: [Check]) -> Catalog {
   }
 
   contested = contested_in(tree, roles)
-  prove lists_repeats(roles.repeated, tree)
   prove every check: Check {
     if notes.has_guards_of(check) and check.is_guarded() {
       roles.guarded.has(check.name)

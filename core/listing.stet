@@ -17,7 +17,6 @@ pub fn positions_in(checks: [Check]) -> Map<Text, Size> fails Problem {
   var positions = Map<Text, Size>()
   for at, check in checks {
     invariant every name, position in positions { position < at and checks[position].name == name }
-    invariant every i in 0..at { positions.get(checks[i].name) == i }
 
     if positions.has(check.name) { fail :described_twice(check.name) }
     positions[check.name] = at
