@@ -12,7 +12,7 @@ import ./layout {
   tail_crosses_nothing,
 }
 import ./meaning {
-  History, World, are_equivalent, groups_join, has_no_effects, is_harmless, run_first, run_group,
+  History, World, are_equivalent, groups_join, has_no_effects, run_first, run_group,
   tail_can_be_shuffled,
 }
 import ./moves { turns_by_trials }

@@ -1,6 +1,6 @@
 // A tree of named checks, and how it's run and printed.
 
-import ./layout { names_in, names_in_each }
+import ./layout { names_in }
 import ./meaning { Call, History, Outcome, World, history_after, run, run_first, stays_stopped }
 
 // A group runs its parts in order, and stops as soon as its answer is known. So an empty `all`

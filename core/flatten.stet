@@ -3,7 +3,7 @@
 import ./condition { Condition }
 import ./flow { Flow, flow_of, flow_of_group, flow_of_part, flows_join }
 import ./layout { names_in, names_in_each }
-import ./meaning { History, Outcome, World, groups_join, negated_if, run, run_first, run_group }
+import ./meaning { History, World, groups_join, negated_if, run, run_first, run_group }
 
 // Returns a tree that runs the same checks in the same order, and gives the same answer. In it,
 // only checks are negated, no group has just one part, and no group holds one of its own kind.

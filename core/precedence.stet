@@ -16,15 +16,12 @@ import ./condition { Condition }
 import ./layout { has_none_of, names_in, names_in_each }
 import ./notes { Notes }
 import ./protection {
-  ties_of, first_have_an_answer, has_an_answer, holds, holds_each, is_steady, protects,
-  protects_each, has_missing_guard, only_its_own_guards_need_holding,
+  ties_of, first_have_an_answer, holds, is_steady, protects, protects_each, has_missing_guard,
+  only_its_own_guards_need_holding,
 }
-import ./reach {
-  Scenario, can_get_past, can_give, can_stop, one_part_further, reaches, reaches_within,
-}
+import ./reach { Scenario, can_get_past, can_give, can_stop, reaches, reaches_within }
 import ./waits {
-  Clue, Sibling, Ties, Waits, is_in_sight, is_relied_on, relies_on, serves_first, waits_among,
-  waits_for,
+  Clue, Sibling, Ties, Waits, is_relied_on, relies_on, serves_first, waits_among, waits_for,
 }
 
 // The rules for one part of a group. It waits for the siblings that its `ties` say. If it's held,

@@ -3,9 +3,7 @@
 import ./condition { Condition }
 import ./layout { is_group, names_in, parts_of }
 import ./precedence { Rules }
-import ./reach {
-  Scenario, can_get_past, can_give, can_stop, one_part_further, reaches, reaches_within,
-}
+import ./reach { Scenario, can_get_past, can_give, can_stop, reaches, reaches_within }
 import ./waits { Ties, waits_for }
 
 // Wherever the scenario can't get as far as the check, the rules keep it behind a part that's in

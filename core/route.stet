@@ -24,7 +24,10 @@ pub type Route {
   claim is_ready(@tree, @catalog, @rules, @marks)
 
 pub fn Route.new(given: Condition, checks: [Check]) -> Route fails Problem {
-  claim if succeeds { describes_each(checks, []) and loses_no_note(checks, names_in(given)) }
+  claim if succeeds {
+    describes_each(checks, []) and loses_no_note(checks, names_in(given))
+  }
+
   claim if fails :not_in_tree(name) { is_first_stray(name, checks, names_in(given)) }
 
   _ = positions_in(checks)  // This refuses a name that's listed twice.
