@@ -195,7 +195,14 @@ proof fn demands_can_be_met(
     narrow: Scenario = :given(fixed.union(others), obliging(input, others, made))
     obliging_grants(input, fixed, others, made)
     prove narrows(narrow, :given(fixed, input), roles)
+    prove reaches(tree, check.name, narrow)
     path_has_an_input(check.name, tree, fixed.union(others), obliging(input, others, made))
+
+    // The guards keep their answers. Without this step, the proof takes a long search.
+    prove every guard in check.every_guard() {
+      fixed.union(others).has(guard)
+        and obliging(input, others, made).passing.has(guard) == input.passing.has(guard)
+    }
   }
 }
 
